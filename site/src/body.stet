@@ -1,0 +1,62 @@
+// The round things that roll down the ramp, how each one moves, and whether it has passed the door.
+// Lengths are in the picture's units, and times are in seconds.
+import ./vector { Vector }
+
+// The pull of the ramp's slope.
+pub const gravity = 420.0
+
+// Steps are short, so that the stiff springs in contact.stet stay stable.
+pub const steps_per_second = 1200
+pub const step_seconds = 1.0 / F64(steps_per_second)
+
+// Whatever has its center beyond this line is through the door.
+pub const sill_y = 745.0
+
+pub table Kind | density: F64 {
+  head         | 1.0
+  beach_ball   | 0.22
+  small_ball   | 6.0
+}
+
+// What acts on a body during one step, apart from its weight.
+pub data Load { force: Vector = Vector {}, torque: F64 = 0.0 }
+
+pub type Body {
+  pub readonly kind: Kind,
+  pub readonly radius: F64,
+  pub readonly position: Vector,
+  pub readonly velocity: Vector,
+  pub readonly angle: F64 = 0.0,
+  pub readonly spin: F64 = 0.0,
+  // There's no counter to add to twice. A tally is the number of bodies that have this mark.
+  pub readonly has_passed: Bool = false,
+}
+  // Nothing is ever on the far side of the door without having been counted.
+  claim if is_across_sill(@kind, @position) { @has_passed }
+
+// The small ball is fired from inside the storeroom, so it passes the door the other way.
+pub fn is_across_sill(kind: Kind, position: Vector) -> Bool {
+  if kind == :small_ball { position.y < sill_y } else { position.y > sill_y }
+}
+
+pub fn Body.new(kind: Kind, radius: F64, position: Vector, velocity: Vector = Vector {}) -> Body {
+  claim result.has_passed == is_across_sill(kind, position)
+
+  Body { kind, radius, position, velocity, has_passed: is_across_sill(kind, position) }
+}
+
+pub fn Body.mass(self) -> F64 { @kind.density * @radius * @radius }
+
+// Moves the body through one step. This is the only code that changes a body.
+pub fn Body.move(edit self, load: Load) {
+  claim @has_passed == (old @has_passed or is_across_sill(@kind, @position))
+  claim @kind == old @kind
+
+  per_mass = step_seconds / @mass()
+  @velocity.x += load.force.x * per_mass
+  @velocity.y += load.force.y * per_mass + gravity * step_seconds
+  @spin += load.torque * per_mass * 2.0 / (@radius * @radius)
+  @position += @velocity * step_seconds
+  @angle += @spin * step_seconds
+  if is_across_sill(@kind, @position) { @has_passed = true }
+}

@@ -1,0 +1,30 @@
+fn move_for(edit body: Body, seconds: Int, load: Load = Load {}) {
+  for _ in 0..seconds * steps_per_second { body.move(load) }
+}
+
+test "a body that's left alone rolls straight down, faster and faster" {
+  var head = Body(:head, 50.0, Vector { x: 300.0, y: 100.0 })
+  move_for(edit head, 1)
+  expect head.velocity.y.is_near(420.0, 1e-6)
+  expect head.position.distance_to(Vector { x: 300.0, y: 310.0 }) < 0.2
+  expect not head.has_passed
+}
+
+test "a ball that's knocked back out of the door stays counted" {
+  var ball = Body(:beach_ball, 12.0, Vector { y: sill_y - 10.0 })
+  move_for(edit ball, 1)
+  expect ball.has_passed
+
+  move_for(edit ball, 2, load: Load { force: Vector { y: -3.0 * gravity * ball.mass() } })
+  expect ball.position.y < sill_y and ball.has_passed
+}
+
+test "the small ball is counted on its way out of the storeroom, if it gets that far" {
+  start = Vector { y: sill_y + 100.0 }
+  var weak = Body(:small_ball, 10.0, start, velocity: Vector { y: -100.0 })
+  var strong = Body(:small_ball, 10.0, start, velocity: Vector { y: -400.0 })
+  move_for(edit weak, 3)
+  move_for(edit strong, 3)
+  expect not weak.has_passed
+  expect strong.has_passed and strong.position.y > sill_y
+}
