@@ -1,0 +1,104 @@
+// The ramp and everything on it. The same start always plays out in the same way.
+import ./body { Body, Kind, Load, steps_per_second }
+import ./contact { Contact }
+import ./pair { Other, Pair, overlap, wall_overlap }
+import ./vector { Vector }
+import ./wall { Wall }
+
+pub const width = 800.0
+pub const height = 900.0
+
+pub const ticks_per_second = 60
+const steps_per_tick = steps_per_second / ticks_per_second
+
+// Things with a smaller gap than this are paired. Two bodies can't close a wider gap until one of
+// them has moved half as far, so the pairs are good until then.
+const reach = 12.0
+
+pub type World {
+  pub readonly bodies: List<Body>,
+  pub readonly walls: List<Wall>,
+  pub readonly pairs: List<Pair> = [],
+  // Where each body was when the pairs were found.
+  paired_at: List<Vector> = [],
+}
+
+pub fn World.new(take walls: List<Wall>, take bodies: List<Body>) -> World {
+  World { walls, bodies }
+}
+
+pub fn World.add(edit self, take body: Body) { @bodies.push(body) }
+
+// The gate has to be the last wall, so that the others keep their indexes.
+pub fn World.open_gate(edit self) {
+  if @walls.last()?.part != some(:gate) { return }
+  @walls.truncate(@walls.size - 1)
+  gate = Other.wall(@walls.size)
+  @pairs.retain(pair => pair.other != gate)
+}
+
+pub fn World.count(self, kind: Kind) -> Int { @bodies.count(body => body.kind == kind) }
+
+// How many of this kind have passed the door.
+pub fn World.tally(self, kind: Kind) -> Int {
+  @bodies.count(body => body.kind == kind and body.has_passed)
+}
+
+pub fn World.tick(edit self) {
+  for _ in 0..steps_per_tick { @step() }
+}
+
+fn World.step(edit self) {
+  if @has_outrun_pairs() {
+    @pairs = find_pairs(@bodies, @walls, @pairs)
+    @paired_at = @bodies.map(body => body.position)
+  }
+
+  var loads = List.filled(@bodies.size, Load {})
+  for edit pair in @pairs { pair.press(@bodies, @walls, edit loads) }
+  for i in 0..@bodies.size { @bodies[i].move(loads[i]) }
+}
+
+// Whether a body has rolled out of the picture, into the back of the storeroom.
+pub fn is_stored(body: Body) -> Bool { body.position.y - body.radius > height }
+
+fn World.has_outrun_pairs(self) -> Bool {
+  if @paired_at.size != @bodies.size { return true }
+  for i, body in @bodies {
+    moved = body.position - @paired_at[i]
+    if moved.dot(moved) > reach * reach / 4.0 and not is_stored(body) { return true }
+  }
+
+  false
+}
+
+// A pair that was known before keeps its contact, and so its friction goes on holding.
+fn find_pairs(bodies: [Body], walls: [Wall], before: [Pair]) -> List<Pair> {
+  var contacts = Map<(Int, Other), Contact>()
+  for pair in before {
+    if pair.contact.push > 0.0 { contacts[(pair.body, pair.other)] = pair.contact }
+  }
+
+  var pairs = List<Pair>()
+  for i, body in bodies {
+    if is_stored(body) { continue }
+    for j in i + 1..bodies.size {
+      if are_near(body, bodies[j]) { pairs.push(Pair { body: i, other: :body(j) }) }
+    }
+
+    for j, wall in walls {
+      if wall_overlap(body, wall) > -reach { pairs.push(Pair { body: i, other: :wall(j) }) }
+    }
+  }
+
+  for edit pair in pairs {
+    if contacts.get((pair.body, pair.other)) is some(contact) { pair.contact = contact }
+  }
+
+  pairs
+}
+
+fn are_near(a: Body, b: Body) -> Bool {
+  // Most bodies are far apart, which the first test finds without a square root.
+  (a.position.x - b.position.x).abs() < a.radius + b.radius + reach and overlap(a, b) > -reach
+}
