@@ -3,7 +3,11 @@
 import ./vector { Vector }
 
 // The pull of the ramp's slope.
-pub const gravity = 420.0
+pub const gravity = 560.0
+
+// The share of its speed that a body loses to the ramp's boards, per second. This is nothing for a
+// body at rest, so it can't hold one up.
+pub const slowing = 1.5
 
 // Steps are short, so that the stiff springs in contact.stet stay stable.
 pub const steps_per_second = 1200
@@ -15,7 +19,7 @@ pub const sill_y = 745.0
 pub table Kind | density: F64 {
   head         | 1.0
   beach_ball   | 0.22
-  small_ball   | 6.0
+  small_ball   | 9.0
 }
 
 // What acts on a body during one step, apart from its weight.
@@ -53,6 +57,8 @@ pub fn Body.move(edit self, load: Load) {
   claim @kind == old @kind
 
   per_mass = step_seconds / @mass()
+  @velocity *= 1.0 - slowing * step_seconds
+  @spin *= 1.0 - slowing * step_seconds
   @velocity.x += load.force.x * per_mass
   @velocity.y += load.force.y * per_mass + gravity * step_seconds
   @spin += load.torque * per_mass * 2.0 / (@radius * @radius)

@@ -5,8 +5,10 @@ fn move_for(edit body: Body, seconds: Int, load: Load = Load {}) {
 test "a body that's left alone rolls straight down, faster and faster" {
   var head = Body(:head, 50.0, Vector { x: 300.0, y: 100.0 })
   move_for(edit head, 1)
-  expect head.velocity.y.is_near(420.0, 1e-6)
-  expect head.position.distance_to(Vector { x: 300.0, y: 310.0 }) < 0.2
+
+  // The speed is 560 / 1.5 × (1 - e^(-1.5 t)), and the distance is its integral.
+  expect head.velocity.y.is_near(290.03, 0.1)
+  expect head.position.distance_to(Vector { x: 300.0, y: 279.98 }) < 0.2
   expect not head.has_passed
 }
 
@@ -22,7 +24,7 @@ test "a ball that's knocked back out of the door stays counted" {
 test "the small ball is counted on its way out of the storeroom, if it gets that far" {
   start = Vector { y: sill_y + 100.0 }
   var weak = Body(:small_ball, 10.0, start, velocity: Vector { y: -100.0 })
-  var strong = Body(:small_ball, 10.0, start, velocity: Vector { y: -400.0 })
+  var strong = Body(:small_ball, 10.0, start, velocity: Vector { y: -600.0 })
   move_for(edit weak, 3)
   move_for(edit strong, 3)
   expect not weak.has_passed

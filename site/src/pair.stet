@@ -5,8 +5,8 @@ import ./vector { Vector }
 import ./wall { Wall }
 
 // Heads are rough, lumpy papier-mâché. Balls are smooth and bouncy.
-const head_on_head = Surface { grip: 0.6, drag: 0.12, damping: 0.7 }
-const ball_on_anything = Surface { grip: 0.15, drag: 0.0, damping: 0.22 }
+const head_on_head = Surface { grip: 0.8, drag: 0.32, damping: 1.0 }
+const ball_on_anything = Surface { grip: 0.15, drag: 0.0, damping: 0.3 }
 
 // Each holds an index into the world's list of those.
 pub type Other = body(Int) | wall(Int)
@@ -72,7 +72,7 @@ fn Pair.part(edit self) {
 
 fn surface_against(wall: Wall, a: Body) -> Surface {
   if a.kind != :head { return ball_on_anything }
-  Surface { ..head_on_head, grip: wall.part.grip, drag: wall.part.grip / 5.0 }
+  Surface { ..head_on_head, grip: wall.part.grip, drag: wall.part.grip * 0.4 }
 }
 
 // Two centers in the same place have no direction between them, so any one will do to part them.

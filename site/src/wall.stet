@@ -5,8 +5,8 @@ pub table Part | grip: F64 {
   fence        | 0.05
   gate         | 0.05
   bollard      | 0.1
-  left_post    | 0.7
-  right_post   | 0.7
+  left_post    | 0.8
+  right_post   | 0.8
 }
 
 // Every point within `radius` of a line. A bollard's line has no length.

@@ -1,0 +1,106 @@
+// One try at a puzzle, from the push that starts the heads to the last ball through the door.
+import ./aim { Aim, Swing, barrel_direction }
+import ./arch { find_arch, is_arch }
+import ./body { Body }
+import ./puzzle { Puzzle }
+import ./ramp { Door }
+import ./vector { Vector }
+import ./world { World, ticks_per_second }
+
+// The gate opens at about the time that well aimed heads reach the door.
+pub const gate_ticks = 75
+const settling_ticks = ticks_per_second / 2
+
+// Nothing is judged while anything on the ramp is moving faster than this.
+const calm_speed = 25.0
+
+const cannon_y = 850.0
+const small_ball_radius = 10.0
+const muzzle_speed = 1300.0
+
+pub type Phase =
+  | rolling
+  | spilled  // Too few heads are left to span the door.
+  | stuck    // Everything has stopped, but there's no arch.
+  | jammed(chain: List<Int>)
+  | shooting
+  | missed
+  | cleared
+
+pub type Round {
+  pub readonly world: World,
+  pub readonly phase: Phase = :rolling,
+  pub readonly door: Door,
+  pub readonly ticks: Int = 0,
+  // The beach balls that are still behind the gate.
+  pub readonly penned: List<Body>,
+  calm_ticks: Int = 0,
+}
+  // A jam is declared only for an arch, and only for as long as it stands.
+  claim if @phase is :jammed(chain) { is_arch(chain, @world.bodies, @world.walls) }
+  // A puzzle is won only when every head and every beach ball has passed the door.
+  claim if @phase == :cleared { is_all_through(@world) }
+  claim if @phase is :jammed(_) | :shooting | :missed | :cleared { @penned.is_empty() }
+
+fn is_all_through(scene: World) -> Bool {
+  scene.bodies.all(body => body.kind == :small_ball or body.has_passed)
+}
+
+pub fn Round.new(puzzle: Puzzle, aims: [Aim]) -> Round {
+  require aims.size == puzzle.heads.size
+
+  Round { world: puzzle.launch(aims), door: puzzle.door, penned: ramp.flood(puzzle.beach_balls) }
+}
+
+// Time stands still once everything is at rest, so a shot can be tried again on the same arch.
+pub fn Round.tick(edit self) {
+  if @phase is :stuck | :jammed(_) | :missed { return }
+  if @ticks == gate_ticks { @release_flood() }
+  @world.tick()
+  @ticks += 1
+  @calm_ticks = if @is_calm() { @calm_ticks + 1 } else { 0 }
+  match @phase {
+    :rolling => @phase = @judge_roll()
+    :shooting => @phase = @judge_shot()
+    else => {}
+  }
+}
+
+fn Round.release_flood(edit self) {
+  @world.open_gate()
+  for ball in replace(edit @penned, []) { @world.add(ball) }
+}
+
+fn Round.is_calm(self) -> Bool {
+  @penned.is_empty()
+    and @world.bodies.all(body => { world.is_stored(body) or body.velocity.length() < calm_speed })
+}
+
+fn Round.judge_roll(self) -> Phase {
+  left = @world.bodies.filter(body => body.kind == :head and not body.has_passed)
+  if left.sum(head => 2.0 * head.radius) < @door.gap { return :spilled }
+  if @calm_ticks < settling_ticks { return :rolling }
+  if find_arch(@world.bodies, @world.walls) is some(chain) { return :jammed(chain) }
+
+  // A chain that's still creeping gets a while longer to stop.
+  if @calm_ticks < 4 * settling_ticks { :rolling } else { :stuck }
+}
+
+fn Round.judge_shot(self) -> Phase {
+  if is_all_through(@world) { return :cleared }
+  if @calm_ticks < settling_ticks { :shooting } else { :missed }
+}
+
+// Whether there's an outcome still to come, without the player doing anything.
+pub fn Round.is_undecided(self) -> Bool { @phase is :rolling | :shooting }
+
+pub fn cannon(door: Door) -> Vector { Vector { x: door.x, y: cannon_y } }
+
+// Does nothing unless there's a jam to shoot at.
+pub fn Round.fire(edit self, swing: Swing) {
+  if @phase is not :jammed(_) { return }
+  velocity = barrel_direction(swing) * muzzle_speed
+  @phase = :shooting
+  @calm_ticks = 0
+  @world.add(Body(:small_ball, small_ball_radius, cannon(@door), velocity: velocity))
+}

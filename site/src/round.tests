@@ -1,0 +1,78 @@
+import ./helpers { answer, play_out, rolled }
+import ./puzzles
+import ./ramp { Bollard }
+import ./body { Kind }
+
+const first = puzzles.all[0]
+
+fn shot_at_first_arch(swing: Swing) -> Round {
+  var round = rolled(first, answer(first))
+  round.fire(swing)
+  play_out(edit round)
+  round
+}
+
+test "two heads that arrive together jam, and hold back every beach ball" {
+  round = rolled(first, answer(first))
+  expect round.phase == :jammed([0, 1])
+  expect round.world.count(:beach_ball) == 54 and round.world.tally(:beach_ball) == 0
+}
+
+test "heads that arrive one at a time spill, and the flood follows them" {
+  var round = rolled(first, [Aim {}, Aim {}])
+  expect round.phase == :spilled
+  for _ in 0..10 * ticks_per_second { round.tick() }
+  expect round.phase == :spilled
+  expect round.world.tally(:head) == 2 and round.world.tally(:beach_ball) == 54
+}
+
+test "heads that stop on anything but the doorposts are stuck, and not jammed" {
+  shelf = List.filled_by(20, i => Bollard { x: 20.0 + 40.0 * F64(i), y: 400.0, radius: 20.0 })
+  expect rolled(Puzzle { ..first, bollards: shelf }, [Aim {}, Aim {}]).phase == :stuck
+}
+
+test "a shot at the right spot brings everything through" {
+  round = shot_at_first_arch(-15)
+  expect round.phase == :cleared
+  expect Kind.all.map(kind => round.world.tally(kind)) == [2, 54, 1]
+}
+
+test "a shot straight into the joint leaves the arch standing" {
+  round = shot_at_first_arch(0)
+  expect round.phase == :missed and round.world.tally(:head) == 0
+}
+
+test "the cannon fires once, and only at a jam" {
+  var early = Round(first, answer(first))
+  early.fire(0)
+  expect early.phase == :rolling and early.world.count(:small_ball) == 0
+
+  var round = rolled(first, answer(first))
+  round.fire(0)
+  round.fire(5)
+  expect round.world.count(:small_ball) == 1
+}
+
+test "with any aims, the tally is the number that have gone between the posts" (
+  left: Aim,
+  right: Aim,
+  swing: Swing,
+) {
+  set_time_limit(2m)
+  var round = Round(Puzzle { ..first, beach_balls: 6 }, [left, right])
+  var seen = Set<Int>()
+  for _ in 0..30 * ticks_per_second {
+    round.tick()
+    round.fire(swing)
+    for id, body in round.world.bodies {
+      if body.kind == :small_ball or body.position.y <= 745.0 or seen.has(id) { continue }
+      expect (body.position.x - 400.0).abs() < 115.0
+      seen.add(id)
+    }
+
+    expect round.world.tally(:head) + round.world.tally(:beach_ball) == seen.size
+    if not round.is_undecided() { break }
+  }
+
+  expect not round.is_undecided()
+}
