@@ -1,0 +1,25 @@
+// The page's state, and the clock that moves it on.
+import ./puzzles
+import ./session { Session }
+import ./world { ticks_per_second }
+
+// A hidden tab gets no frames, so a longer gap than this counts as this.
+const longest_frame_seconds = 0.1
+
+pub var session = Session(puzzles.all[0])
+
+// Time that has passed, but isn't yet a whole tick.
+var ticks_owed = 0.0
+
+pub fn roll() { @session.roll() }
+pub fn aim_again() { @session.aim_again() }
+
+pub fn pass_time(seconds: F64) {
+  @ticks_owed += min(seconds, longest_frame_seconds) * F64(ticks_per_second)
+
+  // Rounding, where flooring would do, keeps a 60 Hz screen's jitter from dropping a tick.
+  while @ticks_owed >= 0.5 {
+    @ticks_owed -= 1.0
+    @session.tick()
+  }
+}

@@ -1,0 +1,35 @@
+// The canvas.
+import browser
+import ./game
+import ./paint/picture
+import ./world
+
+pub view Stage() {
+  <div class="stage">
+    <canvas role="img" aria-label="The ramp" on.mount={await animate(element)}></canvas>
+  </div>
+}
+
+fn animate(canvas: HTMLCanvasElement) {
+  pen = canvas.get_context("2d") else return
+  var last_frame = await Window.next_frame()
+  loop {
+    now = await Window.next_frame()
+    game.pass_time((now - last_frame) / 1000.0)
+    last_frame = now
+    fit_to_screen(canvas, pen)
+    picture.paint(pen, game.session)
+  }
+}
+
+// Gives the canvas a pixel for each of the screen's, and has the pen use the world's units.
+fn fit_to_screen(canvas: HTMLCanvasElement, pen: CanvasRenderingContext2D) {
+  pixels = (F64(canvas.client_width) * window.device_pixel_ratio).to_int_clamped(100, 1600)
+  scale = F64(pixels) / world.width
+  if canvas.width != pixels {
+    canvas.width = pixels
+    canvas.height = (world.height * scale).to_int_clamped(100, 1800)
+  }
+
+  pen.set_transform(scale, 0, 0, scale, 0, 0)
+}
