@@ -62,6 +62,11 @@ canvas {
   width: 100%;
   height: auto;
   aspect-ratio: 8 / 9;
+  touch-action: none;
+}
+
+canvas.grabbable {
+  cursor: grab;
 }
 
 .panel {
@@ -108,6 +113,51 @@ canvas {
 
 .actions button:hover:enabled {
   filter: brightness(1.15);
+}
+
+.controls {
+  display: grid;
+  gap: 0.5rem;
+  padding: 0.75rem 1rem;
+  border-radius: var(--radius);
+  background: var(--booth);
+}
+
+.cast {
+  display: flex;
+  gap: 0.25rem;
+}
+
+.cast button {
+  flex: 1;
+  min-width: 0;
+  padding-inline: 0;
+  border: 2px solid transparent;
+  background: var(--night);
+}
+
+.cast button[aria-pressed="true"] {
+  border-color: currentColor;
+}
+
+.slider {
+  display: grid;
+  grid-template-columns: 4rem 1fr 4.25rem;
+  gap: 0.5rem;
+  align-items: center;
+  color: var(--faded);
+}
+
+.slider input {
+  width: 100%;
+  accent-color: var(--gold);
+}
+
+.reading {
+  color: var(--cream);
+  font-variant-numeric: tabular-nums;
+  text-align: end;
+  white-space: nowrap;
 }
 
 .tally {

@@ -1,4 +1,5 @@
 // The page's state, and the clock that moves it on.
+import ./aim { Aim }
 import ./puzzles
 import ./session { Session }
 import ./world { ticks_per_second }
@@ -11,6 +12,8 @@ pub var session = Session(puzzles.all[0])
 // Time that has passed, but isn't yet a whole tick.
 var ticks_owed = 0.0
 
+pub fn choose_head(head: Int) { @session.choose_head(head) }
+pub fn set_aim(aim: Aim) { @session.set_aim(aim) }
 pub fn roll() { @session.roll() }
 pub fn aim_again() { @session.aim_again() }
 

@@ -1,5 +1,6 @@
 // The words and the controls that go beside the ramp.
 import icons { Icon }
+import ./controls { AimControls }
 import ./body { Kind }
 import ./game
 import ./round { Phase }
@@ -21,6 +22,7 @@ pub view Panel() {
         {if @phase is some(phase) { report(phase) } else { game.session.puzzle.advice }}
       </p>
     </div>
+    if @phase is none { <AimControls/> }
     <dl class="tally" aria-label="Through the door">
       <Count label="Heads through" kind={:head} total={game.session.puzzle.heads.size}/>
       <Count label="Beach balls" kind={:beach_ball} total={game.session.puzzle.beach_balls}/>

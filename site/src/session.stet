@@ -1,4 +1,5 @@
 // A player's visit to one puzzle: their aims, and the round that those started.
+import ./forecast { Forecast }
 import ./aim { Aim }
 import ./puzzle { Puzzle }
 import ./round { Round }
@@ -6,6 +7,9 @@ import ./round { Round }
 pub type Session {
   pub readonly puzzle: Puzzle,
   pub readonly aims: List<Aim>,
+  pub readonly forecast: Forecast,
+  // The head that the sliders and the keys aim.
+  pub readonly chosen: Int = 0,
   // It's none while the heads are being aimed.
   pub readonly round: Round? = none,
 }
@@ -13,7 +17,18 @@ pub type Session {
 
 pub fn Session.new(take puzzle: Puzzle) -> Session {
   aims = puzzle.heads.map(_ => Aim {})
-  Session { puzzle, aims }
+  Session { forecast: Forecast(puzzle, aims), puzzle, aims }
+}
+
+pub fn Session.choose_head(edit self, head: Int) {
+  if 0 <= head < @aims.size { @chosen = head }
+}
+
+// Aims the chosen head, unless the heads have already gone.
+pub fn Session.set_aim(edit self, aim: Aim) {
+  if @round is not none or @aims[@chosen] == aim { return }
+  @aims[@chosen] = aim
+  @forecast = Forecast(@puzzle, @aims)
 }
 
 pub fn Session.roll(edit self) {

@@ -1,12 +1,22 @@
 // The canvas.
 import browser
+import ./pointer
 import ./game
 import ./paint/picture
 import ./world
 
 pub view Stage() {
   <div class="stage">
-    <canvas role="img" aria-label="The ramp" on.mount={await animate(element)}></canvas>
+    <canvas
+      role="img"
+      aria-label="The ramp"
+      class.grabbable={pointer.can_grab}
+      on.pointerdown={pointer.press(event)}
+      on.pointermove={pointer.move(event)}
+      on.pointerup={pointer.release(event)}
+      on.pointercancel={pointer.cancel(event)}
+      on.mount={await animate(element)}
+    ></canvas>
   </div>
 }
 

@@ -1,5 +1,7 @@
 // Paints a whole frame, from the back to the front.
 import browser
+import ./aiming { paint_aiming }
+import ../ramp
 import ../body { Body }
 import ../round { Round }
 import ../session { Session }
@@ -15,8 +17,20 @@ pub fn paint(pen: Pen, session: Session) {
   if session.round is some(round) {
     paint_round(pen, session, round)
   } else {
-    paint_round(pen, session, Round(session.puzzle, session.aims))
+    paint_start(pen, session)
   }
+}
+
+fn paint_start(pen: Pen, session: Session) {
+  puzzle = session.puzzle
+  walls = ramp.walls(puzzle.door, puzzle.bollards)
+  paint_floor(pen, puzzle.door, walls)
+  paint_walls(pen, walls)
+  for i, ball in ramp.flood(puzzle.beach_balls) {
+    paint_beach_ball(pen, ball, puzzle.heads.size + i)
+  }
+
+  paint_aiming(pen, session)
 }
 
 fn paint_round(pen: Pen, session: Session, round: Round) {
@@ -27,15 +41,14 @@ fn paint_round(pen: Pen, session: Session, round: Round) {
   for id, body in round.world.bodies {
     if is_stored(body) { continue }
     match body.kind {
-      :head => paint_head(pen, body, heads[id].who, mood(round, body), gaze(round, body))
+      :head => paint_head(pen, body, heads[id].who, mood(body), gaze(round, body))
       :beach_ball => paint_beach_ball(pen, body, id)
       :small_ball => paint_small_ball(pen, body)
     }
   }
 }
 
-fn mood(round: Round, head: Body) -> Mood {
-  if round.ticks == 0 { return :cheerful }
+fn mood(head: Body) -> Mood {
   if head.velocity.length() > 40.0 { :startled } else { :straining }
 }
 

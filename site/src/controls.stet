@@ -1,0 +1,59 @@
+// Sliders that do what dragging on the ramp does, a notch at a time.
+import ./aim { Aim, full_power, widest_lean }
+import ./game
+import ./paint/costumes { color_of }
+
+pub view AimControls() {
+  live aim = game.session.aims[game.session.chosen]
+
+  <div class="controls">
+    <div class="cast" role="group" aria-label="Head to aim">
+      for i, head in game.session.puzzle.heads key i {
+        <button
+          aria-pressed={i == game.session.chosen}
+          style.color={color_of(head.who)}
+          on.click={game.choose_head(i)}
+        >
+          {head.who.title}
+        </button>
+      }
+    </div>
+    <Slider
+      label="Direction"
+      reading={describe_angle(@aim.lean)}
+      low={-widest_lean}
+      high={widest_lean}
+      setting={@aim.lean}
+      on.slide={game.set_aim(Aim.clamped(value, @aim.power))}
+    />
+    <Slider
+      label="Push"
+      reading="{@aim.power}%"
+      low={0}
+      high={full_power}
+      setting={@aim.power}
+      on.slide={game.set_aim(Aim.clamped(@aim.lean, value))}
+    />
+  </div>
+}
+
+fn describe_angle(degrees: Int) -> Text {
+  if degrees == 0 { return "straight" }
+  if degrees < 0 { "{-degrees}° left" } else { "{degrees}° right" }
+}
+
+view Slider(label: Str, reading: Str, low: Int, high: Int, setting: Int, on.slide: Int) {
+  <div class="slider">
+    <span aria-hidden="true">{label}</span>
+    <input
+      type="range"
+      aria-label={label}
+      aria-valuetext={reading}
+      min={low}
+      max={high}
+      value={setting}
+      on.input={on.slide(value)}
+    />
+    <span class="reading" aria-hidden="true">{reading}</span>
+  </div>
+}

@@ -1,0 +1,54 @@
+// What a pointer can take hold of on the ramp, and what dragging it does.
+import ./aim { Aim, speed_per_power }
+import ./forecast { aim_to_reach }
+import ./puzzle { Head }
+import ./session { Session }
+import ./vector { Vector }
+
+// An arrow with no power is this long, so that it still shows a direction.
+const shortest_arrow = 20.0
+const length_per_power = 1.7
+const tip_reach = 34.0
+
+// `offset` leads from the pointer to the middle of the outline, which then doesn't jump.
+pub type Grip = arrow | outline(offset: Vector)
+
+pub data Handle { head: Int, grip: Grip }
+
+pub fn arrow_tip(head: Head, aim: Aim) -> Vector {
+  length = head.radius + shortest_arrow + length_per_power * F64(aim.power)
+  head.mark() + Vector.leaning(F64(aim.lean)) * length
+}
+
+// An arrow's tip is the smallest thing to hit, so it wins where handles overlap.
+pub fn handle_at(session: Session, point: Vector) -> Handle? {
+  heads = session.puzzle.heads
+  for i, head in heads {
+    if point.distance_to(arrow_tip(head, session.aims[i])) < tip_reach {
+      return Handle { head: i, grip: :arrow }
+    }
+  }
+
+  if heads.find_where(head => point.distance_to(head.mark()) < head.radius) is some(i) {
+    return Handle { head: i, grip: :arrow }
+  }
+
+  outlines = session.forecast.outlines
+  i = try outlines.find_where(outline => point.distance_to(outline.position) < outline.radius)
+  Handle { head: i, grip: :outline(outlines[i].position - point) }
+}
+
+// It's none while the pointer is on the head itself, so a tap chooses a head and keeps its aim.
+pub fn Grip.aim_for(self, head: Head, point: Vector) -> Aim? {
+  if self is :outline(offset) { return aim_to_reach(head.mark(), point + offset) }
+
+  pull = point - head.mark()
+  if pull.length() < head.radius { return none }
+  power = max(pull.length() - head.radius - shortest_arrow, 0.01) / length_per_power
+  Aim.nearest(pull * (power * speed_per_power / pull.length()))
+}
+
+test "an arrow that's dragged to its own tip keeps its aim" (aim: Aim) {
+  head = Head { who: :cat, radius: 40.0, x: 300.0, y: 200.0, answer: Aim {} }
+  expect Grip.arrow.aim_for(head, arrow_tip(head, aim)) == aim
+}

@@ -1,0 +1,43 @@
+// Steps and questions that the page tests share. Points are in the world's units.
+import test_tabs { BrowserTab, TestColor, becomes_true, css, open_tab, wait }
+import ./puzzle { Puzzle }
+
+pub fn open_game() -> BrowserTab {
+  tab = open_tab("/")
+  tab.set_frame_rate(10)
+  wait(200ms)
+  tab
+}
+
+pub fn canvas() -> Text { css("canvas") }
+pub fn scale(tab: BrowserTab) -> F64 { tab.bounding_box(canvas()).width / 800.0 }
+
+pub fn point(tab: BrowserTab, x: F64, y: F64) {
+  tab.point_at(canvas(), x * scale(tab), y * scale(tab))
+}
+
+pub fn drag(tab: BrowserTab, from: (F64, F64), to: (F64, F64)) {
+  point(tab, from.0, from.1)
+  tab.pointer_down()
+  point(tab, to.0, to.1)
+  tab.pointer_up()
+}
+
+pub fn color(tab: BrowserTab, x: F64, y: F64) -> TestColor {
+  tab.color_at(canvas(), x * scale(tab), y * scale(tab))
+}
+
+pub fn readings(tab: BrowserTab) -> List<Text> { tab.texts(css(".reading")) }
+pub fn tally(tab: BrowserTab) -> List<Text> { tab.texts(css(".tally dd")) }
+
+pub fn comes_to_say(tab: BrowserTab, words: Str) -> Bool {
+  becomes_true(20s, () => tab.has_text(css(".story"), words))
+}
+
+pub fn enter_answer(tab: BrowserTab, puzzle: Puzzle) {
+  for head in puzzle.heads {
+    tab.click(head.who.title)
+    tab.type("Direction", "{head.answer.lean}")
+    tab.type("Push", "{head.answer.power}")
+  }
+}

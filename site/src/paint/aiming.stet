@@ -1,0 +1,40 @@
+// The arrows, paths and outlines that show how the heads are aimed.
+import browser
+import ../body { Body }
+import ../handle { arrow_tip }
+import ../session { Session }
+import ../vector { Vector }
+import ./bodies { paint_head }
+import ./brush { Pen, cream, disc, ink, line, placed, polygon, ring }
+import ./costumes { color_of }
+
+pub fn paint_aiming(pen: Pen, session: Session) {
+  for i, head in session.puzzle.heads {
+    outline = session.forecast.outlines[i]
+    pen.global_alpha = 0.6
+    for dot in session.forecast.paths[i] { disc(pen, dot.x, dot.y, 3, color_of(head.who)) }
+    pen.global_alpha = 0.28
+    paint_head(pen, outline, head.who, :startled, outline.position + outline.velocity)
+    pen.global_alpha = 1
+    pen.set_line_dash([9.0, 9.0])
+    ring(pen, outline.position, outline.radius - 1.5, 3, color_of(head.who))
+    pen.set_line_dash(List<F64>())
+  }
+
+  for i, head in session.puzzle.heads {
+    tip = arrow_tip(head, session.aims[i])
+    if i == session.chosen { ring(pen, head.mark(), head.radius + 6.0, 3, cream) }
+    paint_arrow(pen, head.mark(), tip, color_of(head.who))
+    paint_head(pen, Body(:head, head.radius, head.mark()), head.who, :cheerful, tip)
+  }
+}
+
+fn paint_arrow(pen: Pen, from: Vector, tip: Vector, color: Str) {
+  line(pen, from, tip, 12, ink)
+  line(pen, from, tip, 7, color)
+  placed(pen, tip, -(tip - from).lean().to_radians(), () => {
+    disc(pen, 0, 0, 19, ink)
+    disc(pen, 0, 0, 16.5, color)
+    polygon(pen, [(-9, -7), (0, -3), (9, -7), (0, 11)], ink)
+  })
+}

@@ -1,0 +1,68 @@
+// In the first puzzle the King starts at (150, 230) and the Queen at (560, 290). Their radius
+// is 57.
+import test_tabs { TestColor, wait }
+import ./pages { canvas, color, comes_to_say, drag, open_game, point, readings, scale, tally }
+
+with test_tabs
+
+test "dragging from a head chooses it, and draws its arrow to the pointer" {
+  tab = open_game()
+  expect readings(tab) == ["straight", "30%"]
+
+  // This is 162 units away, of which 85 count as power.
+  drag(tab, (560.0, 290.0), (445.5, 404.5))
+  expect readings(tab) == ["45° left", "50%"]
+  wait(200ms)
+  expect color(tab, 489.3, 360.7) == TestColor { r: 217, g: 162, b: 255, a: 255 }
+
+  tab.click("King")
+  expect readings(tab) == ["straight", "30%"]
+}
+
+test "a tap on a head, or a drag from bare boards, changes no aim" {
+  tab = open_game()
+  drag(tab, (560.0, 290.0), (570.0, 280.0))
+  drag(tab, (380.0, 200.0), (300.0, 400.0))
+  expect tab.attribute("Queen", "aria-pressed") == "true"
+  expect readings(tab) == ["straight", "30%"]
+}
+
+test "dragging the outlines side by side over the door makes a jam" {
+  tab = open_game()
+
+  // A head that is pushed sideways rolls 256 units down before the gate opens.
+  tab.type("Direction", "90")
+  tab.type("Push", "35")
+  drag(tab, (308.0, 486.0), (338.0, 590.0))
+  tab.click("Queen")
+  tab.type("Direction", "-90")
+  tab.type("Push", "22")
+  drag(tab, (461.0, 546.0), (462.0, 590.0))
+  tab.click("Roll")
+  expect comes_to_say(tab, "2 heads link the posts.")
+  expect tally(tab)[..2] == ["0 / 2", "0 / 54"]
+}
+
+test "a drag that's interrupted is undone, and a second finger is ignored" {
+  tab = open_game()
+  unit = scale(tab)
+  tab.finger_down(canvas(), 150.0 * unit, 230.0 * unit)
+  tab.finger_down(canvas(), 560.0 * unit, 290.0 * unit, finger: 2)
+  tab.finger_move(canvas(), 312.0 * unit, 230.0 * unit)
+  tab.finger_move(canvas(), 560.0 * unit, 500.0 * unit, finger: 2)
+  expect readings(tab) == ["90° right", "50%"]
+  tab.cancel_touch()
+  expect readings(tab) == ["straight", "30%"]
+}
+
+test "a drag can't change an aim once the heads have gone, and the aims are kept for next time" {
+  tab = open_game()
+  point(tab, 150.0, 230.0)
+  tab.pointer_down()
+  point(tab, 312.0, 230.0)
+  tab.press_in("Roll", "enter")
+  point(tab, 150.0, 500.0)
+  tab.pointer_up()
+  tab.click("Aim again")
+  expect readings(tab) == ["90° right", "50%"]
+}
