@@ -1,5 +1,7 @@
 // Paints a whole frame, from the back to the front.
 import browser
+import ./glow { paint_load_lines }
+import ../load_lines { load_lines }
 import ./aiming { paint_aiming }
 import ../ramp
 import ../body { Body }
@@ -46,6 +48,8 @@ fn paint_round(pen: Pen, session: Session, round: Round) {
       :small_ball => paint_small_ball(pen, body)
     }
   }
+
+  paint_load_lines(pen, load_lines(round.world))
 }
 
 fn mood(head: Body) -> Mood {
