@@ -69,6 +69,10 @@ canvas.grabbable {
   cursor: grab;
 }
 
+canvas.sighting {
+  cursor: crosshair;
+}
+
 .panel {
   display: flex;
   flex-direction: column;
@@ -109,6 +113,10 @@ canvas.grabbable {
   background: var(--gold);
   color: var(--night);
   font-weight: 700;
+}
+
+.actions button[aria-disabled="true"] {
+  opacity: 0.5;
 }
 
 .actions button:hover:enabled {

@@ -1,5 +1,4 @@
-// How a head is pushed off, and how the cannon is pointed. Aims are whole numbers, so that a good
-// one can be found again.
+// How a head is pushed off. An aim is in whole numbers, so that a good one can be found again.
 import ./vector { Vector }
 
 pub const widest_lean = 90
@@ -27,10 +26,3 @@ pub fn Aim.nearest(velocity: Vector) -> Aim {
 
 expect Aim.nearest(Vector { x: -80.0, y: -500.0 }) == Aim { lean: -90, power: 10 }
 expect Aim.nearest(Vector { x: 9000.0, y: 9000.0 }) == Aim { lean: 45, power: 100 }
-
-pub const widest_swing = 45
-
-// Degrees to the right of straight up.
-pub type Swing = Int where -widest_swing <= it <= widest_swing
-
-pub fn barrel_direction(swing: Swing) -> Vector { Vector.leaning(180.0 - F64(swing)) }

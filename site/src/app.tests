@@ -1,31 +1,66 @@
 import test_tabs { TestColor, css, wait }
+import ./cannon
+import ./world { World }
 import ./helpers { answer, rolled }
-import ./pages { color, comes_to_say, enter_answer, open_game, tally }
+import ./pages { color, comes_to_say, drag, jam_first_puzzle, open_game, readings, tally }
 import ./puzzles
 
 with test_tabs
 
+fn first_arch() -> World { rolled(puzzles.all[0], answer(puzzles.all[0])).world }
+
 test "heads that aren't aimed spill, and each ball is counted on its way through" {
   tab = open_game()
-  expect tally(tab) == ["0 / 2", "0 / 54"]
+  expect tally(tab) == ["0 / 2", "0 / 54", "0 / 1"]
   tab.click("Roll")
   wait(10s)
   expect tab.has_text(css(".story"), "Too many heads got through.")
-  expect tally(tab) == ["2 / 2", "54 / 54"]
+  expect tally(tab) == ["2 / 2", "54 / 54", "0 / 1"]
 
   tab.click("Aim again")
-  expect tally(tab) == ["0 / 2", "0 / 54"]
+  expect tally(tab) == ["0 / 2", "0 / 54", "0 / 1"]
 }
 
 test "a glowing line joins the heads of an arch, and stops at the doorposts" {
-  puzzle = puzzles.all[0]
   tab = open_game()
-  enter_answer(tab, puzzle)
-  tab.click("Roll")
-  expect comes_to_say(tab, "2 heads link the posts.")
+  jam_first_puzzle(tab)
 
-  arch = rolled(puzzle, answer(puzzle)).world.bodies
+  arch = first_arch().bodies
   joint = (arch[0].position + arch[1].position) / 2.0
   expect color(tab, joint.x, joint.y) == TestColor { r: 255, g: 250, b: 205, a: 255 }
   expect color(tab, joint.x, joint.y + 60.0).r < 160
+}
+
+test "a miss can be taken back, and the right spot then brings everything through" {
+  set_time_limit(2m)
+  tab = open_game()
+  jam_first_puzzle(tab)
+  tab.click("Fire")
+  expect comes_to_say(tab, "Not everything came through.")
+  expect tally(tab) == ["0 / 2", "0 / 54", "1 / 1"]
+
+  tab.click("Shoot again")
+  expect tally(tab) == ["0 / 2", "0 / 54", "0 / 1"]
+  drag(tab, (700.0, 800.0), (346.4, 650.0))
+  expect readings(tab) == ["15° left"]
+  wait(200ms)
+  impact = cannon.point_of_impact(first_arch(), puzzles.all[0].door, -15)
+  expect color(tab, impact.x, impact.y) == TestColor { r: 140, g: 240, b: 255, a: 255 }
+  miss = cannon.point_of_impact(first_arch(), puzzles.all[0].door, 0)
+  expect color(tab, miss.x, miss.y) == TestColor { r: 255, g: 107, b: 139, a: 255 }
+
+  tab.click("Fire")
+  expect comes_to_say(tab, "Every head and every beach ball is in storage.")
+  expect tally(tab) == ["2 / 2", "54 / 54", "1 / 1"]
+}
+
+test "a roll can be given up partway, and a double click doesn't take two steps" {
+  tab = open_game()
+  tab.click("Roll")
+  wait(500ms)
+  tab.click("Rebuild")
+  tab.click("Roll")
+  expect comes_to_say(tab, "Too many heads got through.")
+  tab.double_click("Aim again")
+  expect tab.is_visible("Roll")
 }

@@ -1,4 +1,5 @@
 // Sliders that do what dragging on the ramp does, a notch at a time.
+import ./cannon
 import ./aim { Aim, full_power, widest_lean }
 import ./game
 import ./paint/costumes { color_of }
@@ -33,6 +34,21 @@ pub view AimControls() {
       high={full_power}
       setting={@aim.power}
       on.slide={game.set_aim(Aim.clamped(@aim.lean, value))}
+    />
+  </div>
+}
+
+pub view CannonControls() {
+  live widest = cannon.widest_swing(game.session.puzzle.door)
+
+  <div class="controls">
+    <Slider
+      label="Cannon"
+      reading={describe_angle(game.session.swing)}
+      low={-@widest}
+      high={@widest}
+      setting={game.session.swing}
+      on.slide={game.swing_to(value)}
     />
   </div>
 }

@@ -14,8 +14,19 @@ var ticks_owed = 0.0
 
 pub fn choose_head(head: Int) { @session.choose_head(head) }
 pub fn set_aim(aim: Aim) { @session.set_aim(aim) }
-pub fn roll() { @session.roll() }
 pub fn aim_again() { @session.aim_again() }
+pub fn swing_to(degrees: Int) { @session.swing_to(degrees) }
+
+// Does the one thing that comes next, which is what the main button offers.
+pub fn go_on() {
+  match @session.phase() {
+    none => @session.roll()
+    some(:spilled | :stuck | :cleared) => aim_again()
+    some(:jammed(_)) => @session.fire()
+    some(:missed) => @session.rewind()
+    some(:rolling | :shooting) => {}
+  }
+}
 
 pub fn pass_time(seconds: F64) {
   @ticks_owed += min(seconds, longest_frame_seconds) * F64(ticks_per_second)

@@ -1,5 +1,6 @@
 // Steps and questions that the page tests share. Points are in the world's units.
 import test_tabs { BrowserTab, TestColor, becomes_true, css, open_tab, wait }
+import ./puzzles
 import ./puzzle { Puzzle }
 
 pub fn open_game() -> BrowserTab {
@@ -40,4 +41,10 @@ pub fn enter_answer(tab: BrowserTab, puzzle: Puzzle) {
     tab.type("Direction", "{head.answer.lean}")
     tab.type("Push", "{head.answer.power}")
   }
+}
+
+pub fn jam_first_puzzle(tab: BrowserTab) {
+  enter_answer(tab, puzzles.all[0])
+  tab.click("Roll")
+  expect comes_to_say(tab, "2 heads link the posts.")
 }

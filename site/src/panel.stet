@@ -1,21 +1,15 @@
 // The words and the controls that go beside the ramp.
 import icons { Icon }
-import ./controls { AimControls }
+import ./controls { AimControls, CannonControls }
 import ./body { Kind }
 import ./game
 import ./round { Phase }
 
-live phase = game.session.round?.phase
+live phase = game.session.phase()
 
 pub view Panel() {
   <section class="panel">
-    <div class="actions">
-      if @phase is none {
-        <button class="primary" on.click={game.roll()}><Icon name={icons.play}/>"Roll"</button>
-      } else {
-        <button on.click={game.aim_again()}><Icon name={icons.undo_2}/>"Aim again"</button>
-      }
-    </div>
+    <Actions/>
     <div class="story" role="status">
       <h2>{game.session.puzzle.title}</h2>
       <p>
@@ -23,11 +17,39 @@ pub view Panel() {
       </p>
     </div>
     if @phase is none { <AimControls/> }
+    if game.session.is_jammed() { <CannonControls/> }
     <dl class="tally" aria-label="Through the door">
       <Count label="Heads through" kind={:head} total={game.session.puzzle.heads.size}/>
       <Count label="Beach balls" kind={:beach_ball} total={game.session.puzzle.beach_balls}/>
+      <Count label="Small ball" kind={:small_ball} total={1}/>
     </dl>
   </section>
+}
+
+// The main button stays in place from phase to phase, and so it keeps the focus. The second half of
+// a double click would land on its next meaning, so that's ignored.
+view Actions() {
+  <div class="actions">
+    <button
+      class="primary"
+      aria-disabled={@phase is some(:rolling | :shooting)}
+      on.click={if event.click_count <= 1 { game.go_on() }}
+    >
+      {if @phase is some(phase) { next_step(phase) } else { "Roll" }}
+    </button>
+    if @phase is some(:rolling | :jammed(_) | :shooting | :missed) {
+      <button on.click={game.aim_again()}><Icon name={icons.undo_2}/>"Rebuild"</button>
+    }
+  </div>
+}
+
+table next_step(now: Phase) -> Str {
+  :rolling           => "Rolling…"
+  :spilled or :stuck => "Aim again"
+  :jammed(_)         => "Fire"
+  :shooting          => "Fired…"
+  :missed            => "Shoot again"
+  :cleared           => "Play again"
 }
 
 fn report(now: Phase) -> Text {

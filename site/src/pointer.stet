@@ -1,12 +1,14 @@
 // Dragging on the ramp, with a mouse or a finger.
 import ./aim { Aim }
+import ./cannon { Swing }
 import ./game
 import ./handle { Handle, handle_at }
 import ./vector { Vector }
 import ./world
 
-// `before` is the aim to go back to if the browser cancels the drag.
-data Drag { pointer: Int, handle: Handle, before: Aim }
+// `before` is what to go back to if the browser cancels the drag.
+type Held = head(handle: Handle, before: Aim) | barrel(before: Swing)
+data Drag { pointer: Int, held: Held }
 
 var drag: Drag? = none
 pub var can_grab = false
@@ -15,34 +17,43 @@ fn position(event: PointerEvent) -> Vector {
   Vector { x: event.x, y: event.y } * (world.width / event.width)
 }
 
-fn handle_under(event: PointerEvent) -> Handle? {
-  if game.session.round is none { handle_at(game.session, position(event)) } else { none }
+fn thing_under(event: PointerEvent) -> Held? {
+  if game.session.is_jammed() { return :barrel(game.session.swing) }
+  if game.session.round is not none { return none }
+  handle = try handle_at(game.session, position(event))
+  :head(handle, game.session.aims[handle.head])
+}
+
+// A drag is over if the player has since chosen another head by some other means.
+fn held_by(event: PointerEvent) -> Held? {
+  current = try @drag
+  if current.pointer != event.id { return none }
+  if current.held is :head(handle, _) and handle.head != game.session.chosen { return none }
+  current.held
 }
 
 // A second finger is ignored until the first has let go.
 pub fn press(event: PointerEvent) {
   if event.button != 0 or (@drag is some(drag) and drag.pointer != event.id) { return }
   @drag = none
-  handle = handle_under(event) else return
-  game.choose_head(handle.head)
-  @drag = Drag { pointer: event.id, handle, before: game.session.aims[handle.head] }
-}
-
-// The drag that this event belongs to, unless the player has since chosen another head.
-fn drag_of(event: PointerEvent) -> Drag? {
-  current = try @drag
-  if current.pointer == event.id and current.handle.head == game.session.chosen {
-    current
-  } else {
-    none
+  held = thing_under(event) else return
+  @drag = Drag { pointer: event.id, held }
+  match held {
+    :head(handle, _) => game.choose_head(handle.head)
+    :barrel(_) => move(event)
   }
 }
 
 pub fn move(event: PointerEvent) {
-  @can_grab = handle_under(event) is not none
-  current = drag_of(event) else return
-  head = game.session.puzzle.heads[current.handle.head]
-  if current.handle.grip.aim_for(head, position(event)) is some(aim) { game.set_aim(aim) }
+  @can_grab = thing_under(event) is not none
+  held = held_by(event) else return
+  match held {
+    :head(handle, _) => {
+      head = game.session.puzzle.heads[handle.head]
+      if handle.grip.aim_for(head, position(event)) is some(aim) { game.set_aim(aim) }
+    }
+    :barrel(_) => game.swing_to(cannon.degrees_toward(game.session.puzzle.door, position(event)))
+  }
 }
 
 pub fn release(event: PointerEvent) {
@@ -50,6 +61,11 @@ pub fn release(event: PointerEvent) {
 }
 
 pub fn cancel(event: PointerEvent) {
-  if drag_of(event) is some(current) { game.set_aim(current.before) }
+  match held_by(event) {
+    some(:head(_, before)) => game.set_aim(before)
+    some(:barrel(before)) => game.swing_to(before)
+    none => {}
+  }
+
   release(event)
 }

@@ -40,7 +40,7 @@ test "dragging the outlines side by side over the door makes a jam" {
   drag(tab, (461.0, 546.0), (462.0, 590.0))
   tab.click("Roll")
   expect comes_to_say(tab, "2 heads link the posts.")
-  expect tally(tab)[..2] == ["0 / 2", "0 / 54"]
+  expect tally(tab) == ["0 / 2", "0 / 54", "0 / 1"]
 }
 
 test "a drag that's interrupted is undone, and a second finger is ignored" {
@@ -63,6 +63,6 @@ test "a drag can't change an aim once the heads have gone, and the aims are kept
   tab.press_in("Roll", "enter")
   point(tab, 150.0, 500.0)
   tab.pointer_up()
-  tab.click("Aim again")
+  tab.click("Rebuild")
   expect readings(tab) == ["90° right", "50%"]
 }

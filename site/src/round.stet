@@ -1,10 +1,10 @@
 // One try at a puzzle, from the push that starts the heads to the last ball through the door.
-import ./aim { Aim, Swing, barrel_direction }
+import ./aim { Aim }
+import ./cannon { Swing }
 import ./arch { find_arch, is_arch }
 import ./body { Body }
 import ./puzzle { Puzzle }
 import ./ramp { Door }
-import ./vector { Vector }
 import ./world { World, ticks_per_second }
 
 // The gate opens at about the time that well aimed heads reach the door.
@@ -13,10 +13,6 @@ const settling_ticks = ticks_per_second / 2
 
 // Nothing is judged while anything on the ramp is moving faster than this.
 const calm_speed = 25.0
-
-const cannon_y = 850.0
-const small_ball_radius = 10.0
-const muzzle_speed = 1300.0
 
 pub type Phase =
   | rolling
@@ -94,13 +90,10 @@ fn Round.judge_shot(self) -> Phase {
 // Whether there's an outcome still to come, without the player doing anything.
 pub fn Round.is_undecided(self) -> Bool { @phase is :rolling | :shooting }
 
-pub fn cannon(door: Door) -> Vector { Vector { x: door.x, y: cannon_y } }
-
 // Does nothing unless there's a jam to shoot at.
 pub fn Round.fire(edit self, swing: Swing) {
   if @phase is not :jammed(_) { return }
-  velocity = barrel_direction(swing) * muzzle_speed
   @phase = :shooting
   @calm_ticks = 0
-  @world.add(Body(:small_ball, small_ball_radius, cannon(@door), velocity: velocity))
+  @world.add(cannon.small_ball(@door, swing))
 }

@@ -1,8 +1,9 @@
 // A player's visit to one puzzle: their aims, and the round that those started.
+import ./cannon { Swing }
 import ./forecast { Forecast }
 import ./aim { Aim }
 import ./puzzle { Puzzle }
-import ./round { Round }
+import ./round { Phase, Round }
 
 pub type Session {
   pub readonly puzzle: Puzzle,
@@ -12,6 +13,12 @@ pub type Session {
   pub readonly chosen: Int = 0,
   // It's none while the heads are being aimed.
   pub readonly round: Round? = none,
+  pub readonly swing: Swing = 0,
+  // The shots that have been tried on this arch, and taken back.
+  pub readonly misses: List<Swing> = [],
+  pub readonly shots: Int = 0,
+  // The round as it was before the latest shot.
+  before_shot: Round? = none,
 }
   claim @aims.size == @puzzle.heads.size
 
@@ -35,7 +42,33 @@ pub fn Session.roll(edit self) {
   if @round is none { @round = Round(@puzzle, @aims) }
 }
 
-pub fn Session.aim_again(edit self) { @round = none }
+pub fn Session.aim_again(edit self) {
+  @round = none
+  @before_shot = none
+  @misses = []
+  @swing = 0
+}
+
+pub fn Session.phase(self) -> Phase? { @round?.phase }
+pub fn Session.is_jammed(self) -> Bool { @phase() is some(:jammed(_)) }
+
+pub fn Session.swing_to(edit self, degrees: Int) {
+  if @is_jammed() { @swing = cannon.nearest_swing(@puzzle.door, degrees) }
+}
+
+pub fn Session.fire(edit self) {
+  if not @is_jammed() { return }
+  @before_shot = @round
+  @shots += 1
+  if edit @round is some(round) { round.fire(@swing) }
+}
+
+// Puts the arch back just as it was before a shot that missed.
+pub fn Session.rewind(edit self) {
+  if @phase() != some(:missed) { return }
+  @round = @before_shot.take()
+  @misses.push(@swing)
+}
 
 pub fn Session.tick(edit self) {
   if edit @round is some(round) { round.tick() }

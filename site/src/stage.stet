@@ -11,6 +11,7 @@ pub view Stage() {
       role="img"
       aria-label="The ramp"
       class.grabbable={pointer.can_grab}
+      class.sighting={game.session.is_jammed()}
       on.pointerdown={pointer.press(event)}
       on.pointermove={pointer.move(event)}
       on.pointerup={pointer.release(event)}

@@ -1,5 +1,7 @@
 // Paints a whole frame, from the back to the front.
 import browser
+import ./gunnery { paint_cannon, paint_miss, paint_sight }
+import ../cannon { point_of_impact }
 import ./glow { paint_load_lines }
 import ../load_lines { load_lines }
 import ./aiming { paint_aiming }
@@ -38,6 +40,14 @@ fn paint_start(pen: Pen, session: Session) {
 fn paint_round(pen: Pen, session: Session, round: Round) {
   paint_floor(pen, round.door, round.world.walls)
   paint_walls(pen, round.world.walls)
+
+  // After its shot the cannon fades, since what comes through the door rolls right over its place.
+  if round.phase is :shooting | :missed {
+    pen.global_alpha = 0.25
+    paint_cannon(pen, round.door, session.swing)
+    pen.global_alpha = 1
+  }
+
   heads = session.puzzle.heads
   for i, ball in round.penned { paint_beach_ball(pen, ball, heads.size + i) }
   for id, body in round.world.bodies {
@@ -50,6 +60,14 @@ fn paint_round(pen: Pen, session: Session, round: Round) {
   }
 
   paint_load_lines(pen, load_lines(round.world))
+  if session.is_jammed() {
+    for miss in session.misses {
+      paint_miss(pen, point_of_impact(round.world, round.door, miss))
+    }
+
+    paint_sight(pen, round.door, point_of_impact(round.world, round.door, session.swing))
+    paint_cannon(pen, round.door, session.swing)
+  }
 }
 
 fn mood(head: Body) -> Mood {
@@ -57,6 +75,10 @@ fn mood(head: Body) -> Mood {
 }
 
 // A head looks where it's going, and once it has stopped, it keeps an eye on the cannon.
-fn gaze(now: Round, head: Body) -> Vector {
-  if head.velocity.length() > 40.0 { head.position + head.velocity } else { round.cannon(now.door) }
+fn gaze(round: Round, head: Body) -> Vector {
+  if head.velocity.length() > 40.0 {
+    head.position + head.velocity
+  } else {
+    cannon.pivot(round.door)
+  }
 }
