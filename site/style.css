@@ -49,6 +49,7 @@ h1 small {
 
 .stage {
   position: relative;
+  container-type: inline-size;
   grid-row: 1 / -1;
   grid-column: 1;
   align-self: start;
@@ -71,6 +72,101 @@ canvas.grabbable {
 
 canvas.sighting {
   cursor: crosshair;
+}
+
+.banner {
+  position: absolute;
+  inset: 4% 0 auto;
+  text-align: center;
+  pointer-events: none;
+  animation: arrive 0.4s cubic-bezier(0.3, 1.7, 0.5, 1);
+}
+
+.banner strong {
+  color: var(--gold);
+  font: 700 9cqw / 1.1 var(--font-heading);
+  text-shadow: 0 0.06em 0 #b3243c, 0 0 0.5em #000;
+}
+
+.banner.sorry strong {
+  color: var(--cream);
+  font-size: 7cqw;
+}
+
+.applause {
+  top: 18%;
+}
+
+.applause ul {
+  display: flex;
+  justify-content: center;
+  gap: 5cqw;
+  margin: 1cqw 0 0;
+  padding: 0;
+  color: var(--faded);
+  font-size: max(0.8rem, 2.6cqw);
+  list-style: none;
+}
+
+.applause li {
+  margin: 0;
+}
+
+.applause span {
+  display: block;
+  color: var(--night);
+  font-size: 11cqw;
+  line-height: 1.1;
+}
+
+.applause .earned {
+  color: var(--cream);
+}
+
+.applause .earned span {
+  color: var(--gold);
+  text-shadow: 0 0 0.4em #ffc84588;
+}
+
+@keyframes arrive {
+  from {
+    opacity: 0;
+    scale: 0.6;
+  }
+}
+
+.picker {
+  display: grid;
+  grid-auto-columns: minmax(0, 1fr);
+  grid-auto-flow: column;
+  gap: 0.25rem;
+}
+
+.picker button {
+  display: grid;
+  place-content: center;
+  gap: 0;
+  height: 2.9rem;
+  padding: 0;
+  border: 2px solid transparent;
+  background: var(--booth);
+  color: var(--cream);
+  font-weight: 700;
+  line-height: 1.2;
+}
+
+.picker button[aria-current="true"] {
+  border-color: var(--gold);
+}
+
+.picker small {
+  color: var(--trim);
+  font-size: 0.65rem;
+}
+
+.picker b {
+  color: var(--gold);
+  font-weight: inherit;
 }
 
 .panel {
@@ -208,8 +304,18 @@ canvas.sighting {
     grid-row: 2;
   }
 
+  .picker {
+    grid-row: 4;
+  }
+
   .story {
     order: 0;
     min-height: 5rem;
+  }
+}
+
+@media (prefers-reduced-motion: reduce) {
+  .banner {
+    animation: none;
   }
 }

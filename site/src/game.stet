@@ -1,4 +1,6 @@
 // The page's state, and the clock that moves it on.
+import storage
+import ./progress { Progress }
 import ./aim { Aim }
 import ./puzzles
 import ./session { Session }
@@ -7,10 +9,20 @@ import ./world { ticks_per_second }
 // A hidden tab gets no frames, so a longer gap than this counts as this.
 const longest_frame_seconds = 0.1
 
-pub var session = Session(puzzles.all[0])
+live saved = storage.slot("progress", Progress {})
+pub live progress = @saved.value
+
+pub var puzzle_number = @progress.first_unsolved(puzzles.all.size)
+pub var session = Session(puzzles.all[@puzzle_number])
+pub live is_last_puzzle = @puzzle_number == puzzles.all.size - 1
 
 // Time that has passed, but isn't yet a whole tick.
 var ticks_owed = 0.0
+
+pub fn open(number: Int) {
+  @puzzle_number = number
+  @session = Session(puzzles.all[number])
+}
 
 pub fn choose_head(head: Int) { @session.choose_head(head) }
 pub fn set_aim(aim: Aim) { @session.set_aim(aim) }
@@ -21,9 +33,10 @@ pub fn swing_to(degrees: Int) { @session.swing_to(degrees) }
 pub fn go_on() {
   match @session.phase() {
     none => @session.roll()
-    some(:spilled | :stuck | :cleared) => aim_again()
+    some(:spilled | :stuck) => aim_again()
     some(:jammed(_)) => @session.fire()
     some(:missed) => @session.rewind()
+    some(:cleared) => open((@puzzle_number + 1) % puzzles.all.size)
     some(:rolling | :shooting) => {}
   }
 }
@@ -34,6 +47,13 @@ pub fn pass_time(seconds: F64) {
   // Rounding, where flooring would do, keeps a 60 Hz screen's jitter from dropping a tick.
   while @ticks_owed >= 0.5 {
     @ticks_owed -= 1.0
-    @session.tick()
+    tick()
   }
+}
+
+fn tick() {
+  had_no_stars = @session.stars() == 0
+  @session.tick()
+  (number, stars) = (@puzzle_number, @session.stars())
+  if had_no_stars and stars > 0 { @saved.change(it => it.record(number, stars)) }
 }

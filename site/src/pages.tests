@@ -48,3 +48,8 @@ pub fn jam_first_puzzle(tab: BrowserTab) {
   tab.click("Roll")
   expect comes_to_say(tab, "2 heads link the posts.")
 }
+
+pub fn shoot(tab: BrowserTab, swing: Int) {
+  tab.type("Cannon", "{swing}")
+  tab.click("Fire")
+}

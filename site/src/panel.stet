@@ -40,16 +40,23 @@ view Actions() {
     if @phase is some(:rolling | :jammed(_) | :shooting | :missed) {
       <button on.click={game.aim_again()}><Icon name={icons.undo_2}/>"Rebuild"</button>
     }
+    if @phase is some(:cleared) {
+      <button on.click={game.open(game.puzzle_number)}>
+        <Icon name={icons.rotate_ccw}/>"Replay"
+      </button>
+    }
   </div>
 }
 
-table next_step(now: Phase) -> Str {
-  :rolling           => "Rolling…"
-  :spilled or :stuck => "Aim again"
-  :jammed(_)         => "Fire"
-  :shooting          => "Fired…"
-  :missed            => "Shoot again"
-  :cleared           => "Play again"
+fn next_step(now: Phase) -> Text {
+  match now {
+    :rolling => "Rolling…"
+    :spilled | :stuck => "Aim again"
+    :jammed(_) => "Fire"
+    :shooting => "Fired…"
+    :missed => "Shoot again"
+    :cleared => if game.is_last_puzzle { "Back to the first" } else { "Next puzzle" }
+  }
 }
 
 fn report(now: Phase) -> Text {

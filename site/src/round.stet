@@ -35,7 +35,7 @@ pub type Round {
   // A jam is declared only for an arch, and only for as long as it stands.
   claim if @phase is :jammed(chain) { is_arch(chain, @world.bodies, @world.walls) }
   // A puzzle is won only when every head and every beach ball has passed the door.
-  claim if @phase == :cleared { is_all_through(@world) }
+  claim if @phase is :cleared { is_all_through(@world) }
   claim if @phase is :jammed(_) | :shooting | :missed | :cleared { @penned.is_empty() }
 
 fn is_all_through(scene: World) -> Bool {

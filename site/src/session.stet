@@ -1,4 +1,5 @@
 // A player's visit to one puzzle: their aims, and the round that those started.
+import ./progress { Stars }
 import ./cannon { Swing }
 import ./forecast { Forecast }
 import ./aim { Aim }
@@ -17,6 +18,7 @@ pub type Session {
   // The shots that have been tried on this arch, and taken back.
   pub readonly misses: List<Swing> = [],
   pub readonly shots: Int = 0,
+  pub readonly was_hinted: Bool = false,
   // The round as it was before the latest shot.
   before_shot: Round? = none,
 }
@@ -65,11 +67,17 @@ pub fn Session.fire(edit self) {
 
 // Puts the arch back just as it was before a shot that missed.
 pub fn Session.rewind(edit self) {
-  if @phase() != some(:missed) { return }
+  if @phase() is not some(:missed) { return }
   @round = @before_shot.take()
   @misses.push(@swing)
 }
 
 pub fn Session.tick(edit self) {
   if edit @round is some(round) { round.tick() }
+}
+
+// One star is for clearing the puzzle, one for doing so at the first shot, and one for no hints.
+pub fn Session.stars(self) -> Stars {
+  if @phase() is not some(:cleared) { return 0 }
+  1 + (if @shots == 1 { 1 } else { 0 }) + (if @was_hinted { 0 } else { 1 })
 }

@@ -1,5 +1,6 @@
 // The canvas.
 import browser
+import ./banner { Banner }
 import ./pointer
 import ./game
 import ./paint/picture
@@ -18,6 +19,7 @@ pub view Stage() {
       on.pointercancel={pointer.cancel(event)}
       on.mount={await animate(element)}
     ></canvas>
+    <Banner/>
   </div>
 }
 

@@ -31,7 +31,7 @@ pub fn World.add(edit self, take body: Body) { @bodies.push(body) }
 
 // The gate has to be the last wall, so that the others keep their indexes.
 pub fn World.open_gate(edit self) {
-  if @walls.last()?.part != some(:gate) { return }
+  if @walls.last()?.part is not some(:gate) { return }
   @walls.truncate(@walls.size - 1)
   gate = Other.wall(@walls.size)
   @pairs.retain(pair => pair.other != gate)

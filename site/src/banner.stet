@@ -1,0 +1,33 @@
+// The announcements that appear over the top of the ramp.
+import ./game
+
+pub view Banner() {
+  match game.session.phase() {
+    some(:jammed(_)) => <div class="banner"><strong>"Jammed!"</strong></div>
+    some(:spilled) => <div class="banner sorry"><strong>"No arch"</strong></div>
+    some(:stuck) => <div class="banner sorry"><strong>"Stuck, but no arch"</strong></div>
+    some(:missed) => <div class="banner sorry"><strong>"Not the spot"</strong></div>
+    some(:cleared) => <Applause/>
+    else => {}
+  }
+}
+
+view Applause() {
+  <div class="banner applause">
+    <strong>"All through!"</strong>
+    <ul>
+      <Award is_earned={true} label="Cleared"/>
+      <Award is_earned={game.session.shots == 1} label="First shot"/>
+      <Award is_earned={not game.session.was_hinted} label="No hints"/>
+    </ul>
+  </div>
+}
+
+view Award(is_earned: Bool, label: Str) {
+  <li class.earned={is_earned}>
+    <span role="img" aria-label={if is_earned { "Earned" } else { "Not earned" }}>
+      "★"
+    </span>
+    {label}
+  </li>
+}

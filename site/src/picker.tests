@@ -1,0 +1,55 @@
+import test_tabs { BrowserTab, css, wait }
+import ./pages { comes_to_say, jam_first_puzzle, open_game, shoot, tally }
+
+with test_tabs
+
+fn title(tab: BrowserTab) -> List<Text> { tab.texts(css(".story h2")) }
+
+test "stars are earned, kept after a reload, and not lost by a worse replay" {
+  set_time_limit(2m)
+  tab = open_game()
+  jam_first_puzzle(tab)
+  expect not tab.is_visible("Replay") and tab.is_visible("After You, 0 stars")
+  shoot(tab, -15)
+  expect comes_to_say(tab, "is in storage.")
+  expect tab.texts(css(".earned")) == ["★ Cleared", "★ First shot", "★ No hints"]
+
+  expect tab.is_visible("After You, 3 stars")
+
+  tab.click("Replay")
+  jam_first_puzzle(tab)
+  shoot(tab, 0)
+  expect comes_to_say(tab, "Not everything came through.")
+  tab.click("Shoot again")
+  shoot(tab, -15)
+  expect comes_to_say(tab, "is in storage.")
+  expect tab.texts(css(".earned")) == ["★ Cleared", "★ No hints"]
+  tab.click("Next puzzle")
+  expect title(tab) == ["The Keystone"]
+
+  tab.reload()
+  expect title(tab) == ["The Keystone"]
+  expect tab.is_visible("After You, 3 stars") and tab.is_visible("The Keystone, 0 stars")
+  expect tab.texts(css(".picker button:first-child b")) == ["★★★"]
+}
+
+test "another puzzle can be picked in the middle of a roll, and it starts afresh" {
+  tab = open_game()
+  tab.click("Roll")
+  wait(3s)
+  tab.click("The Grand Finale, 0 stars")
+  wait(1s)
+  expect title(tab) == ["The Grand Finale"] and tab.is_visible("Roll")
+  expect tally(tab) == ["0 / 5", "0 / 135", "0 / 1"]
+}
+
+test "saved progress that makes no sense is ignored" {
+  tab = open_game()
+  tab.store(:local, "progress", `{"best":[[0,7]]}`)
+  tab.reload()
+  expect title(tab) == ["After You"] and tab.is_visible("After You, 0 stars")
+
+  tab.store(:local, "progress", `{"best":[[0,2]]}`)
+  tab.reload()
+  expect title(tab) == ["The Keystone"] and tab.is_visible("After You, 2 stars")
+}
