@@ -64,3 +64,28 @@ test "a roll can be given up partway, and a double click doesn't take two steps"
   tab.double_click("Aim again")
   expect tab.is_visible("Roll")
 }
+
+test "hints alone finish a puzzle, and they cost a star" {
+  set_time_limit(2m)
+  tab = open_game()
+  tab.click("Hint")
+  expect readings(tab) == ["52° right", "53%"]
+  tab.click("Hint")
+  expect readings(tab) == ["45° left", "29%"]
+  expect tab.attribute("Hint", "aria-disabled") == "true"
+  tab.click("Roll")
+  expect comes_to_say(tab, "2 heads link the posts.")
+
+  tab.click("Hint")
+  expect comes_to_say(tab, "That's the spot.")
+  spot = readings(tab)
+  tab.type("Cannon", "1")
+  expect not tab.has_text(css(".story"), "That's the spot.")
+  tab.click("Hint")
+  expect readings(tab) == spot
+
+  tab.click("Fire")
+  expect comes_to_say(tab, "is in storage.")
+  expect tab.texts(css(".earned")) == ["★ Cleared", "★ First shot"]
+  expect tab.is_visible("After You, 2 stars")
+}

@@ -27,6 +27,7 @@ pub fn open(number: Int) {
 pub fn choose_head(head: Int) { @session.choose_head(head) }
 pub fn set_aim(aim: Aim) { @session.set_aim(aim) }
 pub fn aim_again() { @session.aim_again() }
+pub fn hint() { @session.hint() }
 pub fn swing_to(degrees: Int) { @session.swing_to(degrees) }
 
 // Does the one thing that comes next, which is what the main button offers.
@@ -42,6 +43,7 @@ pub fn go_on() {
 }
 
 pub fn pass_time(seconds: F64) {
+  @session.work_on_hint()
   @ticks_owed += min(seconds, longest_frame_seconds) * F64(ticks_per_second)
 
   // Rounding, where flooring would do, keeps a 60 Hz screen's jitter from dropping a tick.

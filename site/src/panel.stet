@@ -40,6 +40,11 @@ view Actions() {
     if @phase is some(:rolling | :jammed(_) | :shooting | :missed) {
       <button on.click={game.aim_again()}><Icon name={icons.undo_2}/>"Rebuild"</button>
     }
+    if @phase is none | some(:jammed(_)) {
+      <button aria-disabled={not game.session.can_hint()} on.click={game.hint()}>
+        <Icon name={icons.lightbulb}/>"Hint"
+      </button>
+    }
     if @phase is some(:cleared) {
       <button on.click={game.open(game.puzzle_number)}>
         <Icon name={icons.rotate_ccw}/>"Replay"
@@ -64,10 +69,19 @@ fn report(now: Phase) -> Text {
     :rolling => "Here they come, with the beach balls right behind…"
     :spilled => "Too many heads got through. Line their outlines up across the door."
     :stuck => "They've stopped, but no chain of touching heads links the two striped posts."
-    :jammed(chain) => "{chain.size} heads link the posts. Now find the spot that frees them."
+    :jammed(chain) => "{chain.size} heads link the posts. {advise_on_shot()}"
     :shooting => "One small ball…"
     :missed => "Not everything came through. Try another spot on the same arch."
     :cleared => "Every head and every beach ball is in storage."
+  }
+}
+
+fn advise_on_shot() -> Text {
+  match game.session.finding() {
+    some(:searching) => "The stagehand is sizing up your arch…"
+    some(:hopeless) => "The stagehand tried every shot, and none frees them. Rebuild the arch."
+    some(:found(swing)) if swing == game.session.swing => "That's the spot. Fire!"
+    else => "Point the cannon at the spot that will knock one out of line, and bring all through."
   }
 }
 

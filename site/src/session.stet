@@ -1,10 +1,14 @@
 // A player's visit to one puzzle: their aims, and the round that those started.
+import ./spotter { Finding, Spotter }
 import ./progress { Stars }
 import ./cannon { Swing }
 import ./forecast { Forecast }
 import ./aim { Aim }
 import ./puzzle { Puzzle }
 import ./round { Phase, Round }
+
+// How many ticks of the search for a shot fit in a frame.
+const spotter_ticks = 12
 
 pub type Session {
   pub readonly puzzle: Puzzle,
@@ -21,6 +25,7 @@ pub type Session {
   pub readonly was_hinted: Bool = false,
   // The round as it was before the latest shot.
   before_shot: Round? = none,
+  spotter: Spotter? = none,
 }
   claim @aims.size == @puzzle.heads.size
 
@@ -47,6 +52,7 @@ pub fn Session.roll(edit self) {
 pub fn Session.aim_again(edit self) {
   @round = none
   @before_shot = none
+  @spotter = none
   @misses = []
   @swing = 0
 }
@@ -62,6 +68,7 @@ pub fn Session.fire(edit self) {
   if not @is_jammed() { return }
   @before_shot = @round
   @shots += 1
+  @spotter = none
   if edit @round is some(round) { round.fire(@swing) }
 }
 
@@ -74,6 +81,49 @@ pub fn Session.rewind(edit self) {
 
 pub fn Session.tick(edit self) {
   if edit @round is some(round) { round.tick() }
+}
+
+pub fn Session.finding(self) -> Finding? { @spotter?.finding }
+
+pub fn Session.can_hint(self) -> Bool {
+  if @round is none { return @first_astray() is not none }
+  match @finding() {
+    none => @is_jammed()
+    some(:found(swing)) => swing != @swing
+    some(:searching | :hopeless) => false
+  }
+}
+
+fn Session.first_astray(self) -> Int? {
+  for i, head in @puzzle.heads {
+    if @aims[i] != head.answer { return i }
+  }
+
+  none
+}
+
+// Before the roll, each hint aims one more head. At a jam, a hint points the cannon.
+pub fn Session.hint(edit self) {
+  if not @can_hint() { return }
+  @was_hinted = true
+  if @finding() is some(:found(swing)) {
+    @swing = swing
+  } else if @round is some(arch) {
+    @spotter = Spotter(arch)
+  } else if @first_astray() is some(head) {
+    @choose_head(head)
+    @set_aim(@puzzle.heads[head].answer)
+  }
+}
+
+// Goes on with the search for a shot, if a hint has started one.
+pub fn Session.work_on_hint(edit self) {
+  if @finding() is not some(:searching) { return }
+  if edit @spotter is some(spotter) {
+    for _ in 0..spotter_ticks { spotter.work() }
+  }
+
+  if @finding() is some(:found(swing)) { @swing = swing }
 }
 
 // One star is for clearing the puzzle, one for doing so at the first shot, and one for no hints.

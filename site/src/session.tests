@@ -1,0 +1,71 @@
+import ./puzzles
+
+const short_puzzle = Puzzle { ..puzzles.all[0], beach_balls: 2 }
+
+type Move =
+  | choose(i8)
+  | aim(Aim)
+  | roll
+  | rebuild
+  | swing(i8)
+  | fire
+  | rewind
+  | hint
+  | settle
+  | wait
+
+fn make(edit session: Session, move: Move) {
+  match move {
+    :choose(head) => session.choose_head(head)
+    :aim(aim) => session.set_aim(aim)
+    :roll => session.roll()
+    :rebuild => session.aim_again()
+    :swing(degrees) => session.swing_to(degrees)
+    :fire => session.fire()
+    :rewind => session.rewind()
+    :hint => session.hint()
+    :settle => while session.phase() is some(:rolling | :shooting) { session.tick() }
+    :wait => for _ in 0..5 {
+      session.work_on_hint()
+      session.tick()
+    }
+  }
+}
+
+fn jammed() -> Session {
+  var session = Session(short_puzzle)
+  for move in [Move.hint, :hint, :roll, :settle] { make(edit session, move) }
+  expect session.is_jammed()
+  session
+}
+
+test "taking back a miss restores the very same arch" {
+  var session = jammed()
+  arch = copy session.round
+  for move in [Move.fire, :settle, :rewind, :rewind] { make(edit session, move) }
+  expect session.round == arch and session.misses == [0] and session.shots == 1
+}
+
+test "a search doesn't move the cannon once the player has fired or rebuilt" {
+  var session = jammed()
+  session.hint()
+  make(edit session, each(Move.fire, Move.rebuild))
+  for _ in 0..2000 { session.work_on_hint() }
+  expect session.swing == 0 and session.finding() is none
+}
+
+test "whatever is done after a jam, the session stays consistent" (moves: [Move; 12]) {
+  set_time_limit(2m)
+  var session = jammed()
+  for move in moves {
+    make(edit session, move)
+    expect session.swing.abs() <= 29
+    if session.finding() is not none { expect session.is_jammed() }
+    if session.round is some(round) {
+      expect round.world.count(:small_ball) <= 1
+      expect (session.stars() > 0) == (round.phase is :cleared)
+    } else {
+      expect session.forecast == Forecast(short_puzzle, session.aims) and session.misses.is_empty()
+    }
+  }
+}
