@@ -1,21 +1,32 @@
-import test_tabs { TestColor, css, wait }
+import test_tabs { BrowserTab, TestColor, css, wait }
 import ./cannon
 import ./world { World }
 import ./helpers { answer, rolled }
-import ./pages { color, comes_to_say, drag, jam_first_puzzle, open_game, readings, tally }
+import ./pages {
+  close_up, color, color_close_up, comes_to_say, drag, jam_first_puzzle, open_game, readings, tally,
+}
 import ./puzzles
 
 with test_tabs
 
 fn first_arch() -> World { rolled(puzzles.all[0], answer(puzzles.all[0])).world }
 
+// The crate holds 13 balls in a row. This looks at the middle of the first in each.
+fn filled_rows(tab: BrowserTab) -> Int {
+  List
+    .filled_by(10, row => color(tab, 559.2 + 4.2 * F64(row % 2), 877.0 - 7.4 * F64(row)))
+    .count(pixel => pixel.r + pixel.g + pixel.b > 250)
+}
+
 test "heads that aren't aimed spill, and each ball is counted on its way through" {
   tab = open_game()
   expect tally(tab) == ["0 / 2", "0 / 54", "0 / 1"]
+  expect filled_rows(tab) == 0
   tab.click("Roll")
   wait(10s)
   expect tab.has_text(css(".story"), "Too many heads got through.")
   expect tally(tab) == ["2 / 2", "54 / 54", "0 / 1"]
+  expect filled_rows(tab) == 5
 
   tab.click("Aim again")
   expect tally(tab) == ["0 / 2", "0 / 54", "0 / 1"]
@@ -27,8 +38,8 @@ test "a glowing line joins the heads of an arch, and stops at the doorposts" {
 
   arch = first_arch().bodies
   joint = (arch[0].position + arch[1].position) / 2.0
-  expect color(tab, joint.x, joint.y) == TestColor { r: 255, g: 250, b: 205, a: 255 }
-  expect color(tab, joint.x, joint.y + 60.0).r < 160
+  expect color_close_up(tab, joint.x, joint.y) == TestColor { r: 255, g: 250, b: 205, a: 255 }
+  expect color_close_up(tab, joint.x, joint.y + 60.0).r < 160
 }
 
 test "a miss can be taken back, and the right spot then brings everything through" {
@@ -41,13 +52,13 @@ test "a miss can be taken back, and the right spot then brings everything throug
 
   tab.click("Shoot again")
   expect tally(tab) == ["0 / 2", "0 / 54", "0 / 1"]
-  drag(tab, (700.0, 800.0), (346.4, 650.0))
+  drag(tab, (700.0, 800.0), close_up(346.4, 650.0))
   expect readings(tab) == ["15° left"]
   wait(200ms)
   impact = cannon.point_of_impact(first_arch(), puzzles.all[0].door, -15)
-  expect color(tab, impact.x, impact.y) == TestColor { r: 140, g: 240, b: 255, a: 255 }
+  expect color_close_up(tab, impact.x, impact.y) == TestColor { r: 140, g: 240, b: 255, a: 255 }
   miss = cannon.point_of_impact(first_arch(), puzzles.all[0].door, 0)
-  expect color(tab, miss.x, miss.y) == TestColor { r: 255, g: 107, b: 139, a: 255 }
+  expect color_close_up(tab, miss.x, miss.y) == TestColor { r: 255, g: 107, b: 139, a: 255 }
 
   tab.click("Fire")
   expect comes_to_say(tab, "Every head and every beach ball is in storage.")

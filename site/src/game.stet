@@ -1,5 +1,6 @@
 // The page's state, and the clock that moves it on.
 import storage
+import ./camera { Camera }
 import ./progress { Progress }
 import ./aim { Aim }
 import ./puzzles
@@ -16,12 +17,17 @@ pub var puzzle_number = @progress.first_unsolved(puzzles.all.size)
 pub var session = Session(puzzles.all[@puzzle_number])
 pub live is_last_puzzle = @puzzle_number == puzzles.all.size - 1
 
+pub var camera = Camera()
+pub var seconds_since_cleared = 0.0
+
 // Time that has passed, but isn't yet a whole tick.
 var ticks_owed = 0.0
 
 pub fn open(number: Int) {
   @puzzle_number = number
   @session = Session(puzzles.all[number])
+  @camera = Camera()
+  @seconds_since_cleared = 0.0
 }
 
 pub fn choose_head(head: Int) { @session.choose_head(head) }
@@ -42,9 +48,13 @@ pub fn go_on() {
   }
 }
 
-pub fn pass_time(seconds: F64) {
+pub fn pass_time(frame_seconds: F64, is_motion_reduced: Bool) {
+  seconds = min(frame_seconds, longest_frame_seconds)
+  wants_close = @session.phase() is some(:jammed(_) | :shooting | :missed)
+  @camera.follow(wants_close, if is_motion_reduced { F64.infinity() } else { seconds })
+  if @session.phase() is some(:cleared) { @seconds_since_cleared += seconds }
   @session.work_on_hint()
-  @ticks_owed += min(seconds, longest_frame_seconds) * F64(ticks_per_second)
+  @ticks_owed += seconds * F64(ticks_per_second)
 
   // Rounding, where flooring would do, keeps a 60 Hz screen's jitter from dropping a tick.
   while @ticks_owed >= 0.5 {

@@ -1,4 +1,4 @@
-// Steps and questions that the page tests share. Points are in the world's units.
+// Steps and questions that the page tests share. Points are in a picture that's 800 wide.
 import test_tabs { BrowserTab, TestColor, becomes_true, css, open_tab, wait }
 import ./puzzles
 import ./puzzle { Puzzle }
@@ -28,6 +28,15 @@ pub fn color(tab: BrowserTab, x: F64, y: F64) -> TestColor {
   tab.color_at(canvas(), x * scale(tab), y * scale(tab))
 }
 
+// Where a point of the first puzzle shows once the camera has moved in.
+pub fn close_up(x: F64, y: F64) -> (F64, F64) {
+  (400.0 + (x - 400.0) * 1.4, 900.0 + (y - 900.0) * 1.4)
+}
+
+pub fn color_close_up(tab: BrowserTab, x: F64, y: F64) -> TestColor {
+  color(tab, close_up(x, y).0, close_up(x, y).1)
+}
+
 pub fn readings(tab: BrowserTab) -> List<Text> { tab.texts(css(".reading")) }
 pub fn tally(tab: BrowserTab) -> List<Text> { tab.texts(css(".tally dd")) }
 
@@ -47,6 +56,7 @@ pub fn jam_first_puzzle(tab: BrowserTab) {
   enter_answer(tab, puzzles.all[0])
   tab.click("Roll")
   expect comes_to_say(tab, "2 heads link the posts.")
+  wait(1s)
 }
 
 pub fn shoot(tab: BrowserTab, swing: Int) {

@@ -14,7 +14,8 @@ var drag: Drag? = none
 pub var can_grab = false
 
 fn position(event: PointerEvent) -> Vector {
-  Vector { x: event.x, y: event.y } * (world.width / event.width)
+  in_picture = Vector { x: event.x, y: event.y } * (world.width / event.width)
+  game.camera.to_world(game.session.puzzle.door, in_picture)
 }
 
 fn thing_under(event: PointerEvent) -> Held? {

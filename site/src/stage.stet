@@ -1,5 +1,6 @@
 // The canvas.
 import browser
+import ./paint/confetti { paint_confetti }
 import ./banner { Banner }
 import ./pointer
 import ./game
@@ -28,10 +29,14 @@ fn animate(canvas: HTMLCanvasElement) {
   var last_frame = await Window.next_frame()
   loop {
     now = await Window.next_frame()
-    game.pass_time((now - last_frame) / 1000.0)
+    is_motion_reduced = Window.matches_media("(prefers-reduced-motion: reduce)")
+    game.pass_time((now - last_frame) / 1000.0, is_motion_reduced)
     last_frame = now
     fit_to_screen(canvas, pen)
-    picture.paint(pen, game.session)
+    picture.paint(pen, game.session, game.camera)
+    if game.seconds_since_cleared > 0.0 and not is_motion_reduced {
+      paint_confetti(pen, game.seconds_since_cleared)
+    }
   }
 }
 

@@ -4,12 +4,10 @@ import math { tau }
 import ../body { Body }
 import ../puzzle { Character }
 import ../vector { Vector }
-import ./brush { Pen, both_sides, cream, curve, disc, gold, ink, oval, placed, red, ring }
+import ./brush { Pen, both_sides, cream, curve, disc, ink, oval, party_colors, placed, ring }
 import ./costumes { paint_costume }
 
 pub type Mood = cheerful | startled | straining
-
-const stripe_colors = [red, "#2f9fe0", gold, "#35c48d", "#f06fb4"]
 
 pub fn paint_head(pen: Pen, head: Body, who: Character, mood: Mood, looking_at: Vector) {
   disc(pen, head.position.x + 4.0, head.position.y + 8.0, head.radius, "rgb(10 0 20 / 0.35)")
@@ -82,20 +80,20 @@ fn paint_varnish(pen: Pen) {
   pen.fill_rect(-100, -100, 200, 200)
 }
 
-// `number` chooses the color of the stripes.
-pub fn paint_beach_ball(pen: Pen, ball: Body, number: Size) {
+// `number` chooses the colors of the stripes.
+pub fn paint_beach_ball(pen: Pen, ball: Body, number: Int) {
   (x, y) = (ball.position.x, ball.position.y)
   disc(pen, x, y, ball.radius, cream)
-  pen.fill_style = stripe_colors[number * 7 % 11 % stripe_colors.size]
-  pen.begin_path()
   for stripe in 0..3 {
     start = ball.angle + F64(number) + F64(stripe) * tau / 3.0
+    pen.fill_style = party_colors[(number * 7 % 11 + stripe) % party_colors.size]
+    pen.begin_path()
     pen.move_to(x, y)
-    pen.arc(x, y, ball.radius, start, start + tau / 4.6)
+    pen.arc(x, y, ball.radius, start, start + tau / 4.2)
+    pen.fill()
   }
 
-  pen.fill()
-  disc(pen, x, y, 2.6, "#ffffff")
+  disc(pen, x, y, ball.radius / 4.5, "#ffffff")
 }
 
 pub fn paint_small_ball(pen: Pen, ball: Body) {

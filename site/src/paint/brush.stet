@@ -9,6 +9,7 @@ pub const ink = "#24122e"
 pub const cream = "#fff4dc"
 pub const gold = "#ffc845"
 pub const red = "#e8403f"
+pub const party_colors = [red, "#2f9fe0", gold, "#35c48d", "#f06fb4"]
 
 pub fn disc(pen: Pen, x: F64, y: F64, radius: F64, color: Str) {
   pen.fill_style = color

@@ -1,44 +1,80 @@
 // Paints a whole frame, from the back to the front.
 import browser
-import ./gunnery { paint_cannon, paint_miss, paint_sight }
-import ../cannon { point_of_impact }
-import ./glow { paint_load_lines }
-import ../load_lines { load_lines }
-import ./aiming { paint_aiming }
-import ../ramp
 import ../body { Body }
+import ../camera { Camera }
+import ../cannon { point_of_impact }
+import ../load_lines { load_lines }
+import ../ramp
 import ../round { Round }
 import ../session { Session }
 import ../vector { Vector }
-import ../world { is_stored }
+import ../wall { Wall }
+import ../world { height, is_stored, width }
+import ./aiming { paint_aiming }
 import ./bodies { Mood, paint_beach_ball, paint_head, paint_small_ball }
 import ./brush { Pen }
+import ./glow { paint_load_lines }
+import ./gunnery { paint_cannon, paint_miss, paint_sight }
 import ./scenery { paint_floor, paint_walls }
+import ./storeroom { paint_crate, paint_shelves }
 
-pub fn paint(pen: Pen, session: Session) {
+// A head that's faster than this looks alarmed, and watches where it's going.
+const alarming_speed = 40.0
+
+pub fn paint(pen: Pen, session: Session, camera: Camera) {
+  pen.save()
   pen.line_cap = :round
   pen.line_join = :round
+  corner = camera.corner(session.puzzle.door)
+  pen.scale(camera.zoom(), camera.zoom())
+  pen.translate(-corner.x, -corner.y)
   if session.round is some(round) {
-    paint_round(pen, session, round)
+    paint_round(pen, session, round, camera.closeness())
   } else {
     paint_start(pen, session)
   }
+
+  pen.restore()
 }
 
 fn paint_start(pen: Pen, session: Session) {
   puzzle = session.puzzle
   walls = ramp.walls(puzzle.door, puzzle.bollards)
-  paint_floor(pen, puzzle.door, walls)
+  paint_set(pen, session, walls)
   paint_walls(pen, walls)
-  for i, ball in ramp.flood(puzzle.beach_balls) {
-    paint_beach_ball(pen, ball, puzzle.heads.size + i)
-  }
-
+  paint_penned(pen, session, ramp.flood(puzzle.beach_balls))
   paint_aiming(pen, session)
 }
 
-fn paint_round(pen: Pen, session: Session, round: Round) {
-  paint_floor(pen, round.door, round.world.walls)
+fn paint_set(pen: Pen, session: Session, walls: [Wall]) {
+  (door, heads) = (session.puzzle.door, session.puzzle.heads)
+  paint_floor(pen, door, walls)
+  is_away = List.filled_by(heads.size, i => {
+    session.round is some(round) and is_stored(round.world.bodies[i])
+  })
+
+  paint_shelves(pen, door, heads, is_away)
+  paint_crate(pen, door, session.round?.world.tally(:beach_ball) else 0)
+}
+
+// Each ball gets the number that it will have in the world, and so it keeps its colors.
+fn paint_penned(pen: Pen, session: Session, balls: [Body]) {
+  for i, ball in balls { paint_beach_ball(pen, ball, session.puzzle.heads.size + i) }
+}
+
+fn paint_round(pen: Pen, session: Session, round: Round, closeness: F64) {
+  paint_set(pen, session, round.world.walls)
+  paint_penned(pen, session, round.penned)
+  for id, body in round.world.bodies {
+    if body.kind == :beach_ball and not is_stored(body) { paint_beach_ball(pen, body, id) }
+  }
+
+  // The house lights go down as the camera moves in, so that the arch and its lines stand out.
+  if closeness > 0.0 {
+    pen.fill_style = "rgb(16 6 28 / {0.5 * closeness})"
+    pen.fill_rect(0, 0, width, height)
+  }
+
   paint_walls(pen, round.world.walls)
 
   // After its shot the cannon fades, since what comes through the door rolls right over its place.
@@ -48,37 +84,35 @@ fn paint_round(pen: Pen, session: Session, round: Round) {
     pen.global_alpha = 1
   }
 
-  heads = session.puzzle.heads
-  for i, ball in round.penned { paint_beach_ball(pen, ball, heads.size + i) }
-  for id, body in round.world.bodies {
-    if is_stored(body) { continue }
-    match body.kind {
-      :head => paint_head(pen, body, heads[id].who, mood(body), gaze(round, body))
-      :beach_ball => paint_beach_ball(pen, body, id)
-      :small_ball => paint_small_ball(pen, body)
+  for id, head in session.puzzle.heads {
+    body = round.world.bodies[id]
+    if not is_stored(body) {
+      paint_head(pen, body, head.who, mood(body), gaze(round, body))
     }
   }
 
   paint_load_lines(pen, load_lines(round.world))
-  if session.is_jammed() {
-    for miss in session.misses {
-      paint_miss(pen, point_of_impact(round.world, round.door, miss))
-    }
-
-    paint_sight(pen, round.door, point_of_impact(round.world, round.door, session.swing))
-    paint_cannon(pen, round.door, session.swing)
+  if round.world.bodies.last_where(body => body.kind == :small_ball) is some(ball) {
+    paint_small_ball(pen, ball)
   }
+
+  if session.is_jammed() { paint_gunnery(pen, session, round) }
+}
+
+fn paint_gunnery(pen: Pen, session: Session, round: Round) {
+  for miss in session.misses {
+    paint_miss(pen, point_of_impact(round.world, round.door, miss))
+  }
+
+  paint_sight(pen, round.door, point_of_impact(round.world, round.door, session.swing))
+  paint_cannon(pen, round.door, session.swing)
 }
 
 fn mood(head: Body) -> Mood {
-  if head.velocity.length() > 40.0 { :startled } else { :straining }
+  if head.velocity.length() > alarming_speed { :startled } else { :straining }
 }
 
-// A head looks where it's going, and once it has stopped, it keeps an eye on the cannon.
+// A head that has stopped keeps an eye on the cannon.
 fn gaze(round: Round, head: Body) -> Vector {
-  if head.velocity.length() > 40.0 {
-    head.position + head.velocity
-  } else {
-    cannon.pivot(round.door)
-  }
+  if mood(head) == :startled { head.position + head.velocity } else { cannon.pivot(round.door) }
 }
