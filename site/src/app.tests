@@ -3,7 +3,8 @@ import ./cannon
 import ./world { World }
 import ./helpers { answer, rolled }
 import ./pages {
-  close_up, color, color_close_up, comes_to_say, drag, jam_first_puzzle, open_game, readings, tally,
+  close_up, color, color_close_up, comes_to_say, drag, jam_first_puzzle, open_game, readings, shoot,
+  tally,
 }
 import ./puzzles
 
@@ -46,7 +47,8 @@ test "a miss can be taken back, and the right spot then brings everything throug
   set_time_limit(2m)
   tab = open_game()
   jam_first_puzzle(tab)
-  tab.click("Fire")
+  expect readings(tab) == ["29° left"]
+  shoot(tab, 0)
   expect comes_to_say(tab, "Not everything came through.")
   expect tally(tab) == ["0 / 2", "0 / 54", "1 / 1"]
 

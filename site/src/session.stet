@@ -46,7 +46,11 @@ pub fn Session.set_aim(edit self, aim: Aim) {
 }
 
 pub fn Session.roll(edit self) {
-  if @round is none { @round = Round(@puzzle, @aims) }
+  if @round is not none { return }
+  @round = Round(@puzzle, @aims)
+
+  // The cannon starts at one side, since straight up is too often the answer.
+  @swing = cannon.nearest_swing(@puzzle.door, -90)
 }
 
 pub fn Session.aim_again(edit self) {
@@ -54,7 +58,6 @@ pub fn Session.aim_again(edit self) {
   @before_shot = none
   @spotter = none
   @misses = []
-  @swing = 0
 }
 
 pub fn Session.phase(self) -> Phase? { @round?.phase }

@@ -42,7 +42,7 @@ fn jammed() -> Session {
 test "taking back a miss restores the very same arch" {
   var session = jammed()
   arch = copy session.round
-  for move in [Move.fire, :settle, :rewind, :rewind] { make(edit session, move) }
+  for move in [Move.swing(0), :fire, :settle, :rewind, :rewind] { make(edit session, move) }
   expect session.round == arch and session.misses == [0] and session.shots == 1
 }
 
@@ -51,7 +51,7 @@ test "a search doesn't move the cannon once the player has fired or rebuilt" {
   session.hint()
   make(edit session, each(Move.fire, Move.rebuild))
   for _ in 0..2000 { session.work_on_hint() }
-  expect session.swing == 0 and session.finding() is none
+  expect session.swing == -29 and session.finding() is none
 }
 
 test "whatever is done after a jam, the session stays consistent" (moves: [Move; 12]) {
