@@ -23,7 +23,7 @@ body {
 .game {
   --stage-width: max(20rem, min((100dvh - 2rem) * 8 / 9, 100vw - 26rem));
   display: grid;
-  grid-template: auto auto 1fr / var(--stage-width) 22rem;
+  grid-template: auto auto 1fr auto / var(--stage-width) 22rem;
   gap: 1rem 2rem;
   justify-content: center;
   padding: 1rem;
@@ -91,6 +91,16 @@ canvas.sighting {
 .banner.sorry strong {
   color: var(--cream);
   font-size: 7cqw;
+}
+
+.caption {
+  position: absolute;
+  inset: auto 0 11.5%;
+  margin: 0;
+  font-size: max(0.75rem, 2.4cqw);
+  text-align: center;
+  text-shadow: 0 0 0.5em #000;
+  pointer-events: none;
 }
 
 .applause {
@@ -285,6 +295,17 @@ canvas.sighting {
   font-size: 1.4rem;
   font-weight: 700;
   font-variant-numeric: tabular-nums;
+}
+
+.game > footer {
+  display: flex;
+  justify-content: space-between;
+}
+
+dialog ol {
+  display: grid;
+  gap: 0.5rem;
+  margin: 0;
 }
 
 @media (max-width: 47rem) {

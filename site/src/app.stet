@@ -1,13 +1,16 @@
 // A puzzle in which carnival heads are wedged into an arch, and then freed with one shot.
+import ./help { Help }
+import ./keys
 import ./picker { Picker }
 import ./panel { Panel }
 import ./stage { Stage }
 
 view Page() {
-  <main class="game dark">
+  <main class="game dark" on.keydown={keys.press(event)}>
     <h1>"Heads " <small>"in the"</small> " Doorway"</h1>
     <Picker/>
     <Stage/>
     <Panel/>
+    <footer><Help/></footer>
   </main>
 }

@@ -3,12 +3,13 @@ import ./game
 
 pub view Banner() {
   match game.session.phase() {
+    none => <p class="caption">"Drag the dashed outlines into an arch across the door"</p>
     some(:jammed(_)) => <div class="banner"><strong>"Jammed!"</strong></div>
     some(:spilled) => <div class="banner sorry"><strong>"No arch"</strong></div>
     some(:stuck) => <div class="banner sorry"><strong>"Stuck, but no arch"</strong></div>
     some(:missed) => <div class="banner sorry"><strong>"Not the spot"</strong></div>
     some(:cleared) => <Applause/>
-    else => {}
+    some(:rolling | :shooting) => {}
   }
 }
 

@@ -58,6 +58,7 @@ fn describe_angle(degrees: Int) -> Text {
   if degrees < 0 { "{-degrees}° left" } else { "{degrees}° right" }
 }
 
+// While a slider has the focus, the arrow keys are its own and not the page's.
 view Slider(label: Str, reading: Str, low: Int, high: Int, setting: Int, on.slide: Int) {
   <div class="slider">
     <span aria-hidden="true">{label}</span>
@@ -68,6 +69,7 @@ view Slider(label: Str, reading: Str, low: Int, high: Int, setting: Int, on.slid
       min={low}
       max={high}
       value={setting}
+      on.keydown={if event.key.starts_with("Arrow") { event.stop_propagation() }}
       on.input={on.slide(value)}
     />
     <span class="reading" aria-hidden="true">{reading}</span>

@@ -27,7 +27,6 @@ pub fn open(number: Int) {
   @puzzle_number = number
   @session = Session(puzzles.all[number])
   @camera = Camera()
-  @seconds_since_cleared = 0.0
 }
 
 pub fn choose_head(head: Int) { @session.choose_head(head) }
@@ -52,7 +51,7 @@ pub fn pass_time(frame_seconds: F64, is_motion_reduced: Bool) {
   seconds = min(frame_seconds, longest_frame_seconds)
   wants_close = @session.phase() is some(:jammed(_) | :shooting | :missed)
   @camera.follow(wants_close, if is_motion_reduced { F64.infinity() } else { seconds })
-  if @session.phase() is some(:cleared) { @seconds_since_cleared += seconds }
+  @seconds_since_cleared = if @session.stars() > 0 { @seconds_since_cleared + seconds } else { 0.0 }
   @session.work_on_hint()
   @ticks_owed += seconds * F64(ticks_per_second)
 

@@ -1,0 +1,45 @@
+import test_tabs { css }
+import ./pages { comes_to_say, open_game, readings }
+
+with test_tabs
+
+test "the keys alone aim, roll and fire" {
+  set_time_limit(2m)
+  tab = open_game()
+  for key in ["left", "left", "up"] { tab.press(key) }
+  expect readings(tab) == ["2° left", "31%"]
+  for key in ["n", "right", "down"] { tab.press(key) }
+  expect readings(tab) == ["1° right", "29%"]
+
+  for key in ["h", "h", "g"] { tab.press(key) }
+  expect comes_to_say(tab, "2 heads link the posts.")
+  for key in ["left", "right", "right"] { tab.press(key) }
+  expect readings(tab) == ["27° left"]
+  tab.press("g")
+  expect tab.is_visible("Fired…")
+  tab.press("r")
+  expect readings(tab) == ["45° left", "29%"]
+}
+
+test "a slider that has the focus keeps the arrow keys to itself" {
+  tab = open_game()
+  tab.press_in("Push", "right")
+  expect readings(tab) == ["straight", "31%"]
+}
+
+test "a key that's held down takes only one step" {
+  tab = open_game()
+  tab.key_down("g")
+  expect comes_to_say(tab, "Too many heads got through.")
+  tab.key_repeat("g")
+  expect tab.is_visible("Aim again")
+}
+
+test "the help lists the keys, and they do nothing while it's open" {
+  tab = open_game()
+  tab.click("How to play")
+  expect tab.has_text(css("dialog"), "Choose the next head")
+  tab.press("g")
+  tab.press("escape")
+  expect tab.count(css("dialog")) == 0 and tab.is_visible("Roll")
+}
