@@ -1,4 +1,5 @@
 // A puzzle in which carnival heads are wedged into an arch, and then freed with one shot.
+import ./sound { SoundButton }
 import ./help { Help }
 import ./keys
 import ./picker { Picker }
@@ -11,6 +12,6 @@ view Page() {
     <Picker/>
     <Stage/>
     <Panel/>
-    <footer><Help/></footer>
+    <footer><Help/><SoundButton/></footer>
   </main>
 }

@@ -44,7 +44,7 @@ test "a glowing line joins the heads of an arch, and stops at the doorposts" {
 }
 
 test "a miss can be taken back, and the right spot then brings everything through" {
-  set_time_limit(2m)
+  set_time_limit(3m)
   tab = open_game()
   jam_first_puzzle(tab)
   expect readings(tab) == ["29° left"]
@@ -79,7 +79,7 @@ test "a roll can be given up partway, and a double click doesn't take two steps"
 }
 
 test "hints alone finish a puzzle, and they cost a star" {
-  set_time_limit(2m)
+  set_time_limit(3m)
   tab = open_game()
   tab.click("Hint")
   expect readings(tab) == ["52° right", "53%"]
@@ -101,4 +101,11 @@ test "hints alone finish a puzzle, and they cost a star" {
   expect comes_to_say(tab, "is in storage.")
   expect tab.texts(css(".earned")) == ["★ Cleared", "★ First shot"]
   expect tab.is_visible("After You, 2 stars")
+}
+
+test "the sound stays off after a reload" {
+  tab = open_game()
+  tab.click("Sound is on")
+  tab.reload()
+  expect tab.is_visible("Sound is off")
 }

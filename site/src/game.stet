@@ -1,5 +1,7 @@
 // The page's state, and the clock that moves it on.
 import storage
+import ./cues { Glimpse, cues_since }
+import ./sound
 import ./camera { Camera }
 import ./progress { Progress }
 import ./aim { Aim }
@@ -37,14 +39,20 @@ pub fn swing_to(degrees: Int) { @session.swing_to(degrees) }
 
 // Does the one thing that comes next, which is what the main button offers.
 pub fn go_on() {
+  sound.wake()
   match @session.phase() {
     none => @session.roll()
     some(:spilled | :stuck) => aim_again()
-    some(:jammed(_)) => @session.fire()
+    some(:jammed(_)) => fire()
     some(:missed) => @session.rewind()
     some(:cleared) => open((@puzzle_number + 1) % puzzles.all.size)
     some(:rolling | :shooting) => {}
   }
+}
+
+fn fire() {
+  @session.fire()
+  sound.play(:bang)
 }
 
 pub fn pass_time(frame_seconds: F64, is_motion_reduced: Bool) {
@@ -63,8 +71,14 @@ pub fn pass_time(frame_seconds: F64, is_motion_reduced: Bool) {
 }
 
 fn tick() {
-  had_no_stars = @session.stars() == 0
+  before = @session.round.map(round => Glimpse(round)) else return
   @session.tick()
+  round = @session.round else return
+  for cue in cues_since(before, round) { sound.play(cue) }
+  if before.phase is :shooting and round.phase is :cleared { record_stars() }
+}
+
+fn record_stars() {
   (number, stars) = (@puzzle_number, @session.stars())
-  if had_no_stars and stars > 0 { @saved.change(it => it.record(number, stars)) }
+  @saved.change(it => it.record(number, stars))
 }

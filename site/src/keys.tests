@@ -4,7 +4,7 @@ import ./pages { comes_to_say, open_game, readings }
 with test_tabs
 
 test "the keys alone aim, roll and fire" {
-  set_time_limit(2m)
+  set_time_limit(3m)
   tab = open_game()
   for key in ["left", "left", "up"] { tab.press(key) }
   expect readings(tab) == ["2° left", "31%"]

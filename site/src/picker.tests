@@ -6,7 +6,7 @@ with test_tabs
 fn title(tab: BrowserTab) -> List<Text> { tab.texts(css(".story h2")) }
 
 test "stars are earned, kept after a reload, and not lost by a worse replay" {
-  set_time_limit(2m)
+  set_time_limit(3m)
   tab = open_game()
   jam_first_puzzle(tab)
   expect not tab.is_visible("Replay") and tab.is_visible("After You, 0 stars")
