@@ -56,6 +56,11 @@ pub fn Body.move(edit self, load: Load) {
   claim @has_passed == (old @has_passed or is_across_sill(@kind, @position))
   claim @kind == old @kind
 
+  // The ramp never holds a body still. One that nothing touches starts to roll.
+  claim if load == Load {} and old @velocity.y == 0.0 and 1.0 <= @radius <= 1000.0 {
+    @velocity.y > 0.0
+  }
+
   per_mass = step_seconds / @mass()
   @velocity *= 1.0 - slowing * step_seconds
   @spin *= 1.0 - slowing * step_seconds

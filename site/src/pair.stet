@@ -11,7 +11,7 @@ const ball_on_anything = Surface { grip: 0.15, drag: 0.0, damping: 0.3 }
 // Each holds an index into the world's list of those.
 pub type Other = body(Int) | wall(Int)
 
-pub data Pair { body: Int, other: Other, contact: Contact = Contact {} }
+pub data Pair { body: Int, other: Other, contact: Contact = Contact {} } where other != :body(body)
 
 // How far two bodies are pressed into each other. It's negative if there's a gap.
 pub fn overlap(a: Body, b: Body) -> F64 { a.radius + b.radius - a.position.distance_to(b.position) }
@@ -20,8 +20,20 @@ pub fn wall_overlap(a: Body, wall: Wall) -> F64 {
   a.radius + wall.radius - a.position.distance_to(wall.nearest(a.position))
 }
 
+pub spec fn touches_something(id: Int, bodies: [Body], walls: [Wall]) -> Bool {
+  0 <= id < bodies.size
+    and ((any other in 0..bodies.size {
+      other != id
+        and (overlap(bodies[id], bodies[other]) > 0.0 or overlap(bodies[other], bodies[id]) > 0.0)
+    }) or (any wall in walls { wall_overlap(bodies[id], wall) > 0.0 }))
+}
+
 // Brings the contact up to date, and adds what it does to the loads of its bodies.
 pub fn Pair.press(edit self, bodies: [Body], walls: [Wall], edit loads: [Load]) {
+  claim every id in 0..loads.size {
+    identical(loads[id], (old loads)[id]) or touches_something(id, bodies, walls)
+  }
+
   match @other {
     :body(other) => @press_bodies(bodies[@body], bodies[other], other, edit loads)
     :wall(other) => @press_wall(bodies[@body], walls[other], edit loads)

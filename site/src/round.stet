@@ -50,6 +50,10 @@ pub fn Round.new(puzzle: Puzzle, aims: [Aim]) -> Round {
 
 // Time stands still once everything is at rest, so a shot can be tried again on the same arch.
 pub fn Round.tick(edit self) {
+  // No ball is lost or made up on the way out of the pen, and none is ever uncounted.
+  claim @world.bodies.size + @penned.size == old (@world.bodies.size + @penned.size)
+  claim every id, body in old @world.bodies { @world.bodies[id].has_passed or not body.has_passed }
+
   if @phase is :stuck | :jammed(_) | :missed { return }
   if @ticks == gate_ticks { @release_flood() }
   @world.tick()

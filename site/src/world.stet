@@ -1,7 +1,7 @@
 // The ramp and everything on it. The same start always plays out in the same way.
-import ./body { Body, Kind, Load, steps_per_second }
+import ./body { Body, Kind, Load, is_across_sill, steps_per_second }
 import ./contact { Contact }
-import ./pair { Other, Pair, overlap, wall_overlap }
+import ./pair { Other, Pair, overlap, touches_something, wall_overlap }
 import ./vector { Vector }
 import ./wall { Wall }
 
@@ -44,19 +44,55 @@ pub fn World.tally(self, kind: Kind) -> Int {
   @bodies.count(body => body.kind == kind and body.has_passed)
 }
 
+// The same bodies are there, and every one that had been counted still is.
+spec fn keeps_count(before: [Body], after: [Body]) -> Bool {
+  after.size == before.size
+    and (every id, body in before {
+      after[id].kind == body.kind and (after[id].has_passed or not body.has_passed)
+    })
+}
+
 pub fn World.tick(edit self) {
+  claim keeps_count(old @bodies, @bodies)
+
   for _ in 0..steps_per_tick { @step() }
 }
 
 fn World.step(edit self) {
+  // A step counts just the bodies that it leaves across the sill.
+  claim keeps_count(old @bodies, @bodies)
+  claim every id, body in @bodies {
+    body.has_passed == ((old @bodies)[id].has_passed or is_across_sill(body.kind, body.position))
+  }
+
   if @has_outrun_pairs() {
     @pairs = find_pairs(@bodies, @walls, @pairs)
     @paired_at = @bodies.map(body => body.position)
   }
 
-  var loads = List.filled(@bodies.size, Load {})
-  for edit pair in @pairs { pair.press(@bodies, @walls, edit loads) }
+  loads = press_all(edit @pairs, @bodies, @walls)
   for i in 0..@bodies.size { @bodies[i].move(loads[i]) }
+}
+
+// Returns the load on each body.
+fn press_all(edit pairs: [Pair], bodies: [Body], walls: [Wall]) -> List<Load> {
+  // There's no load on a body that touches nothing.
+  claim result.size == bodies.size
+  claim every id, load in result {
+    identical(load, Load {}) or touches_something(id, bodies, walls)
+  }
+
+  var loads = List.filled(bodies.size, Load {})
+  for edit pair in pairs {
+    invariant loads.size == bodies.size
+    invariant every id, load in loads {
+      identical(load, Load {}) or touches_something(id, bodies, walls)
+    }
+
+    pair.press(bodies, walls, edit loads)
+  }
+
+  loads
 }
 
 // Whether a body has rolled out of the picture, into the back of the storeroom.
