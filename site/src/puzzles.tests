@@ -1,3 +1,7 @@
+import random
+import ./cannon
+import ./body { sill_y }
+import ./round { Round }
 import ./arch
 import ./helpers { answer, rolled }
 import ./pair { overlap, wall_overlap }
@@ -29,4 +33,31 @@ test "each answer makes an arch, which would go on standing if time ran on" {
   for _ in 0..5 * ticks_per_second { later.tick() }
   expect arch.find_arch(later.bodies, later.walls) == chain
   expect later.tally(:beach_ball) == 0
+}
+
+test "however a puzzle is played, nothing gets past the sill except between the posts" {
+  set_time_limit(3m)
+  puzzle = all[each(0..all.size)]
+  var rng = random.new(each(0..5))
+  var aims = answer(puzzle)
+  for edit aim in aims {
+    aim = Aim.clamped(aim.lean + rng.between(-15, 15), aim.power + rng.between(-15, 15))
+  }
+
+  var round = Round(puzzle, aims)
+  swing = cannon.nearest_swing(puzzle.door, rng.between(-30, 30))
+  var seen = Set<Int>()
+  for _ in 0..25 * ticks_per_second {
+    round.tick()
+    round.fire(swing)
+    for id, body in round.world.bodies {
+      if body.kind == :small_ball or body.position.y <= sill_y or seen.has(id) { continue }
+      expect (body.position.x - puzzle.door.x).abs() < puzzle.door.gap / 2.0 + 20.0
+      seen.add(id)
+    }
+  }
+
+  expect not round.is_undecided()
+  expect round.world.tally(:head) + round.world.tally(:beach_ball) == seen.size
+  if round.phase is :spilled { expect round.world.tally(:beach_ball) == puzzle.beach_balls }
 }

@@ -41,7 +41,7 @@ fn side(door: Door, post: Part, outward: F64) -> List<Wall> {
   corner = Vector { x: edge, y: top.y - 0.5 * (edge - top.x).abs() }
 
   // The fence meets the top of the post flush, so there's no ledge for a ball to lodge on.
-  joint = top + Vector { x: -outward * 0.48, y: -0.877 } * (post_radius - fence_radius)
+  joint = top + Vector { x: -outward * 0.447, y: -0.894 } * (post_radius - fence_radius)
   [
     Wall { part: :fence, from: Vector { x: edge, y: -60.0 }, to: corner, radius: fence_radius },
     Wall { part: :fence, from: corner, to: joint, radius: fence_radius },

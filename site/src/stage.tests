@@ -1,0 +1,31 @@
+import test_tabs { css, wait }
+import ./pages { canvas, comes_to_say, open_game }
+import ./puzzles
+
+with test_tabs
+
+test "each puzzle's hints make a jam in the browser too" {
+  set_time_limit(5m)
+  tab = open_game()
+  for puzzle in puzzles.all[1..] {
+    tab.click("{puzzle.title}, 0 stars")
+    for _ in puzzle.heads { tab.click("Hint") }
+    tab.click("Roll")
+    expect comes_to_say(tab, "{puzzle.heads.size} heads link the posts.")
+  }
+}
+
+test "on a phone, the whole ramp and the main button are on the first screen" {
+  tab = open_game()
+  tab.click("The Grand Finale, 0 stars")
+  tab.resize(360, 640)
+  wait(200ms)
+  expect not tab.overflows_horizontally(css("html"))
+  expect tab.bounding_box(canvas()).width >= 340.0
+  expect tab.bounding_box("Roll").y + tab.bounding_box("Roll").height <= 640.0
+}
+
+test "the page survives someone who presses everything" {
+  set_time_limit(5m)
+  open_game().run_random_steps(60)
+}
