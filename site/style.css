@@ -180,6 +180,7 @@ canvas.sighting {
 }
 
 .panel {
+  position: relative;
   display: flex;
   flex-direction: column;
   gap: 1rem;
@@ -302,10 +303,22 @@ canvas.sighting {
   justify-content: space-between;
 }
 
+dialog {
+  --border: var(--trim);
+  width: min(32rem, 100vw - 2rem);
+  background: var(--booth);
+  color: var(--cream);
+}
+
+dialog h2 {
+  color: var(--gold);
+  font-size: 1.5rem;
+}
+
 dialog ol {
   display: grid;
   gap: 0.5rem;
-  margin: 0;
+  margin: 0.75rem 0 1rem;
 }
 
 @media (max-width: 47rem) {

@@ -23,10 +23,9 @@ pub fn arrow_tip(head: Head, aim: Aim) -> Vector {
 // An arrow's tip is the smallest thing to hit, so it wins where handles overlap.
 pub fn handle_at(session: Session, point: Vector) -> Handle? {
   heads = session.puzzle.heads
-  for i, head in heads {
-    if point.distance_to(arrow_tip(head, session.aims[i])) < tip_reach {
-      return Handle { head: i, grip: :arrow }
-    }
+  reaches = List.filled_by(heads.size, i => point.distance_to(arrow_tip(heads[i], session.aims[i])))
+  if reaches.min() is some(nearest) and nearest < tip_reach {
+    return Handle { head: try reaches.find(nearest), grip: :arrow }
   }
 
   if heads.find_where(head => point.distance_to(head.mark()) < head.radius) is some(i) {

@@ -81,7 +81,7 @@ fn advise_on_shot() -> Text {
     some(:searching) => "The stagehand is sizing up your arch…"
     some(:hopeless) => "The stagehand tried every shot, and none frees them. Rebuild the arch."
     some(:found(swing)) if swing == game.session.swing => "That's the spot. Fire!"
-    else => "Point the cannon at the spot that will knock one out of line, and bring all through."
+    else => "Now point the cannon, and knock one of them out of line."
   }
 }
 

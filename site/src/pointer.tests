@@ -66,3 +66,13 @@ test "a drag can't change an aim once the heads have gone, and the aims are kept
   tab.click("Rebuild")
   expect readings(tab) == ["90° right", "50%"]
 }
+
+test "of two arrow tips that are close together, the nearer one is taken" {
+  tab = open_game()
+  drag(tab, (150.0, 230.0), (360.0, 290.0))
+  drag(tab, (560.0, 290.0), (385.0, 290.0))
+  tab.click("King")
+  drag(tab, (380.0, 290.0), (560.0, 452.0))
+  expect tab.attribute("Queen", "aria-pressed") == "true"
+  expect readings(tab) == ["straight", "50%"]
+}
