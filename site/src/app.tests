@@ -1,4 +1,5 @@
 import test_tabs { BrowserTab, TestColor, css, wait }
+import ./load_lines { load_lines }
 import ./cannon
 import ./world { World }
 import ./helpers { answer, rolled }
@@ -19,21 +20,25 @@ fn filled_rows(tab: BrowserTab) -> Int {
     .count(pixel => pixel.r + pixel.g + pixel.b > 250)
 }
 
+fn is_king_on_shelf(tab: BrowserTab) -> Bool { color(tab, 147.0, 865.0).r > 150 }
+fn banner(tab: BrowserTab) -> List<Text> { tab.texts(css(".banner strong")) }
+
 test "heads that aren't aimed spill, and each ball is counted on its way through" {
   tab = open_game()
   expect tally(tab) == ["0 / 2", "0 / 54", "0 / 1"]
-  expect filled_rows(tab) == 0
+  expect filled_rows(tab) == 0 and not is_king_on_shelf(tab)
   tab.click("Roll")
   wait(10s)
   expect tab.has_text(css(".story"), "Too many heads got through.")
   expect tally(tab) == ["2 / 2", "54 / 54", "0 / 1"]
-  expect filled_rows(tab) == 5
+  expect filled_rows(tab) == 5 and is_king_on_shelf(tab)
+  expect banner(tab) == ["No arch"]
 
   tab.click("Aim again")
   expect tally(tab) == ["0 / 2", "0 / 54", "0 / 1"]
 }
 
-test "a glowing line joins the heads of an arch, and stops at the doorposts" {
+test "a glowing line joins the heads of an arch, and is as wide as its load" {
   tab = open_game()
   jam_first_puzzle(tab)
 
@@ -41,16 +46,23 @@ test "a glowing line joins the heads of an arch, and stops at the doorposts" {
   joint = (arch[0].position + arch[1].position) / 2.0
   expect color_close_up(tab, joint.x, joint.y) == TestColor { r: 255, g: 250, b: 205, a: 255 }
   expect color_close_up(tab, joint.x, joint.y + 60.0).r < 160
+
+  // The bright core is 7.5 units wide for five heads' weight, and narrower for less.
+  between_heads = load_lines(first_arch()).first_where(line => line.to == arch[1].position)
+  load = between_heads?.load else panic("the heads don't touch")
+  samples = List.filled_by(48, i => color_close_up(tab, joint.x, joint.y - 6.0 + F64(i) / 4.0))
+  core_width = F64(samples.count(pixel => pixel.g == 250 and pixel.b == 205)) / 4.0
+  expect core_width.is_near(7.5 * (load / 5.0).pow(0.35), 1.2)
 }
 
 test "a miss can be taken back, and the right spot then brings everything through" {
   set_time_limit(3m)
   tab = open_game()
   jam_first_puzzle(tab)
-  expect readings(tab) == ["29° left"]
+  expect readings(tab) == ["29° left"] and banner(tab) == ["Jammed!"]
   shoot(tab, 0)
   expect comes_to_say(tab, "Not everything came through.")
-  expect tally(tab) == ["0 / 2", "0 / 54", "1 / 1"]
+  expect tally(tab) == ["0 / 2", "0 / 54", "1 / 1"] and banner(tab) == ["Not the spot"]
 
   tab.click("Shoot again")
   expect tally(tab) == ["0 / 2", "0 / 54", "0 / 1"]
@@ -64,7 +76,7 @@ test "a miss can be taken back, and the right spot then brings everything throug
 
   tab.click("Fire")
   expect comes_to_say(tab, "Every head and every beach ball is in storage.")
-  expect tally(tab) == ["2 / 2", "54 / 54", "1 / 1"]
+  expect tally(tab) == ["2 / 2", "54 / 54", "1 / 1"] and banner(tab) == ["All through!"]
 }
 
 test "a roll can be given up partway, and a double click doesn't take two steps" {

@@ -1,7 +1,9 @@
 // In the first puzzle the King starts at (150, 230) and the Queen at (560, 290). Their radius
 // is 57.
 import test_tabs { TestColor, wait }
-import ./pages { canvas, color, comes_to_say, drag, open_game, point, readings, scale, tally }
+import ./pages {
+  canvas, color, comes_to_say, drag, jam_first_puzzle, open_game, point, readings, scale, tally,
+}
 
 with test_tabs
 
@@ -31,12 +33,17 @@ test "dragging the outlines side by side over the door makes a jam" {
   tab = open_game()
 
   // A head that is pushed sideways rolls 256 units down before the gate opens.
+  bare = [color(tab, 308.0, 486.0), color(tab, 425.0, 546.0)]
   tab.type("Direction", "90")
   tab.type("Push", "35")
+  wait(200ms)
+  expect color(tab, 308.0, 486.0) != bare[0] and color(tab, 425.0, 546.0) == bare[1]
   drag(tab, (308.0, 486.0), (338.0, 590.0))
   tab.click("Queen")
   tab.type("Direction", "-90")
   tab.type("Push", "22")
+  wait(200ms)
+  expect color(tab, 425.0, 546.0) != bare[1]
   drag(tab, (461.0, 546.0), (462.0, 590.0))
   tab.click("Roll")
   expect comes_to_say(tab, "2 heads link the posts.")
@@ -75,4 +82,14 @@ test "of two arrow tips that are close together, the nearer one is taken" {
   drag(tab, (380.0, 290.0), (560.0, 452.0))
   expect tab.attribute("Queen", "aria-pressed") == "true"
   expect readings(tab) == ["straight", "50%"]
+}
+
+test "a touch points the cannon, which swings back if the touch is interrupted" {
+  set_time_limit(3m)
+  tab = open_game()
+  jam_first_puzzle(tab)
+  tab.finger_down(canvas(), 400.0 * scale(tab), 500.0 * scale(tab))
+  expect readings(tab) == ["straight"]
+  tab.cancel_touch()
+  expect readings(tab) == ["29° left"]
 }
