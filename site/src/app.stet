@@ -1,9 +1,9 @@
 // A puzzle in which carnival heads are wedged into an arch, and then freed with one shot.
-import ./sound { SoundButton }
 import ./help { Help }
 import ./keys
-import ./picker { Picker }
 import ./panel { Panel }
+import ./picker { Picker }
+import ./sound { SoundButton }
 import ./stage { Stage }
 
 view Page() {

@@ -1,13 +1,13 @@
 import test_tabs { BrowserTab, TestColor, css, wait }
-import ./load_lines { load_lines }
 import ./cannon
-import ./world { World }
 import ./helpers { answer, rolled }
+import ./load_lines { load_lines }
 import ./pages {
   close_up, color, color_close_up, comes_to_say, drag, jam_first_puzzle, open_game, readings, shoot,
   tally,
 }
 import ./puzzles
+import ./world { World }
 
 with test_tabs
 

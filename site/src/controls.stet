@@ -1,6 +1,6 @@
 // Sliders that do what dragging on the ramp does, a notch at a time.
-import ./cannon
 import ./aim { Aim, full_power, widest_lean }
+import ./cannon
 import ./game
 import ./paint/costumes { color_of }
 

@@ -1,12 +1,12 @@
 // The page's state, and the clock that moves it on.
 import storage
-import ./cues { Glimpse, cues_since }
-import ./sound
-import ./camera { Camera }
-import ./progress { Progress }
 import ./aim { Aim }
+import ./camera { Camera }
+import ./cues { Glimpse, cues_since }
+import ./progress { Progress }
 import ./puzzles
 import ./session { Session }
+import ./sound
 import ./world { ticks_per_second }
 
 // A hidden tab gets no frames, so a longer gap than this counts as this.

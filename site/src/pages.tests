@@ -1,7 +1,7 @@
 // Steps and questions that the page tests share. Points are in a picture that's 800 wide.
 import test_tabs { BrowserTab, TestColor, becomes_true, css, open_tab, wait }
-import ./puzzles
 import ./puzzle { Puzzle }
+import ./puzzles
 
 pub fn open_game() -> BrowserTab {
   tab = open_tab("/")

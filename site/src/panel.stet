@@ -1,7 +1,7 @@
 // The words and the controls that go beside the ramp.
 import icons { Icon }
-import ./controls { AimControls, CannonControls }
 import ./body { Kind }
+import ./controls { AimControls, CannonControls }
 import ./game
 import ./round { Phase }
 

@@ -1,10 +1,10 @@
 import random
-import ./cannon
-import ./body { sill_y }
-import ./round { Round }
 import ./arch
+import ./body { sill_y }
+import ./cannon
 import ./helpers { answer, rolled }
 import ./pair { overlap, wall_overlap }
+import ./round { Round }
 import ./world { ticks_per_second }
 
 test "nothing overlaps at the start" {

@@ -1,8 +1,8 @@
 // One try at a puzzle, from the push that starts the heads to the last ball through the door.
 import ./aim { Aim }
-import ./cannon { Swing }
 import ./arch { find_arch, is_arch }
 import ./body { Body }
+import ./cannon { Swing }
 import ./puzzle { Puzzle }
 import ./ramp { Door }
 import ./world { World, ticks_per_second }

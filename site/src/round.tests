@@ -1,7 +1,7 @@
+import ./body { Kind }
 import ./helpers { answer, play_out, rolled }
 import ./puzzles
 import ./ramp { Bollard }
-import ./body { Kind }
 
 const first = puzzles.all[0]
 

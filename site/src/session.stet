@@ -1,11 +1,11 @@
 // A player's visit to one puzzle: their aims, and the round that those started.
-import ./spotter { Finding, Spotter }
-import ./progress { Stars }
+import ./aim { Aim }
 import ./cannon { Swing }
 import ./forecast { Forecast }
-import ./aim { Aim }
+import ./progress { Stars }
 import ./puzzle { Puzzle }
 import ./round { Phase, Round }
+import ./spotter { Finding, Spotter }
 
 // How many ticks of the search for a shot fit in a frame.
 const spotter_ticks = 12

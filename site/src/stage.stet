@@ -1,10 +1,10 @@
 // The canvas.
 import browser
-import ./paint/confetti { paint_confetti }
 import ./banner { Banner }
-import ./pointer
 import ./game
+import ./paint/confetti { paint_confetti }
 import ./paint/picture
+import ./pointer
 import ./world
 
 pub view Stage() {
