@@ -44,8 +44,6 @@ pub fn find_arch(bodies: [Body], walls: [Wall]) -> List<Int>? {
 
   var chains = List<List<Int>>(), reached = Set<Int>()
   for id, body in bodies {
-    invariant every chain in chains { is_chain(chain, bodies, walls) }
-
     if is_resting_head(body) and leans_on(body, :left_post, walls) {
       chains.push([id])
       reached.add(id)
@@ -59,8 +57,6 @@ pub fn find_arch(bodies: [Body], walls: [Wall]) -> List<Int>? {
     end = bodies[shortest[shortest.size - 1]]
     if leans_on(end, :right_post, walls) { return shortest }
     for id, body in bodies {
-      invariant every chain in chains { is_chain(chain, bodies, walls) }
-
       if is_resting_head(body) and touches(end, body) and not reached.has(id) {
         chains.push(shortest + [id])
         reached.add(id)

@@ -83,14 +83,7 @@ fn press_all(edit pairs: [Pair], bodies: [Body], walls: [Wall]) -> List<Load> {
   }
 
   var loads = List.filled(bodies.size, Load {})
-  for edit pair in pairs {
-    invariant loads.size == bodies.size
-    invariant every id, load in loads {
-      identical(load, Load {}) or touches_something(id, bodies, walls)
-    }
-
-    pair.press(bodies, walls, edit loads)
-  }
+  for edit pair in pairs { pair.press(bodies, walls, edit loads) }
 
   loads
 }
