@@ -1,7 +1,7 @@
 import test_tabs { BrowserTab, TestColor, css, wait }
 import ./cannon
 import ./helpers { answer, rolled }
-import ./load_lines { load_lines }
+import ./load_lines { LoadLine, load_lines }
 import ./pages {
   close_up, color, color_close_up, comes_to_say, drag, jam_first_puzzle, open_game, readings, shoot,
   tally,
@@ -23,6 +23,14 @@ fn filled_rows(tab: BrowserTab) -> Int {
 fn is_king_on_shelf(tab: BrowserTab) -> Bool { color(tab, 147.0, 865.0).r > 150 }
 fn banner(tab: BrowserTab) -> List<Text> { tab.texts(css(".banner strong")) }
 
+// Measures the brightest part of a glowing line, across its middle.
+fn core_width(tab: BrowserTab, line: LoadLine) -> F64 {
+  across = (line.to - line.from).turned() / line.to.distance_to(line.from)
+  points = List.filled_by(48, i => (line.from + line.to) / 2.0 + across * (F64(i - 24) / 4.0))
+  pixels = points.map(point => color_close_up(tab, point.x, point.y))
+  F64(pixels.count(pixel => pixel.g == 250 and pixel.b == 205)) / 4.0
+}
+
 test "heads that aren't aimed spill, and each ball is counted on its way through" {
   tab = open_game()
   expect tally(tab) == ["0 / 2", "0 / 54", "0 / 1"]
@@ -39,6 +47,7 @@ test "heads that aren't aimed spill, and each ball is counted on its way through
 }
 
 test "a glowing line joins the heads of an arch, and is as wide as its load" {
+  set_time_limit(3m)
   tab = open_game()
   jam_first_puzzle(tab)
 
@@ -48,11 +57,10 @@ test "a glowing line joins the heads of an arch, and is as wide as its load" {
   expect color_close_up(tab, joint.x, joint.y + 60.0).r < 160
 
   // The bright core is 7.5 units wide for five heads' weight, and narrower for less.
-  between_heads = load_lines(first_arch()).first_where(line => line.to == arch[1].position)
-  load = between_heads?.load else panic("the heads don't touch")
-  samples = List.filled_by(48, i => color_close_up(tab, joint.x, joint.y - 6.0 + F64(i) / 4.0))
-  core_width = F64(samples.count(pixel => pixel.g == 250 and pixel.b == 205)) / 4.0
-  expect core_width.is_near(7.5 * (load / 5.0).pow(0.35), 1.2)
+  lines = load_lines(first_arch()).filter(line => line.load > 0.01).sorted_by(line => line.load)
+  heavy = lines.first_where(line => line.to == arch[1].position) else panic("the heads don't touch")
+  expect core_width(tab, heavy).is_near(7.5 * (heavy.load / 5.0).pow(0.35), 1.2)
+  expect core_width(tab, lines[0]) < 1.5
 }
 
 test "a miss can be taken back, and the right spot then brings everything through" {
