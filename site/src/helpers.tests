@@ -20,3 +20,15 @@ pub fn rolled(puzzle: Puzzle, aims: [Aim]) -> Round {
   play_out(edit round)
   round
 }
+
+// Lets time run on in a copy of a paused round, to show that the pause holds nothing up.
+pub fn expect_to_stay_put(round: Round, seconds: Int) {
+  var later = copy round.world
+  for _ in 0..seconds * ticks_per_second { later.tick() }
+  for id, body in round.world.bodies {
+    expect later.bodies[id].has_passed == body.has_passed
+    if body.kind == :head and not body.has_passed {
+      expect later.bodies[id].position.distance_to(body.position) < 0.5
+    }
+  }
+}

@@ -14,6 +14,10 @@ const settling_ticks = ticks_per_second / 2
 // Nothing is judged while anything on the ramp is moving faster than this.
 const calm_speed = 25.0
 
+// Nor while a head is moving or turning faster than this. Balls may go on jostling behind a sound
+// arch, but one that's giving way can slip at about 1 unit a second before it falls.
+const still_speed = 0.2
+
 pub type Phase =
   | rolling
   | spilled  // Too few heads are left to span the door.
@@ -72,8 +76,12 @@ fn Round.release_flood(edit self) {
 }
 
 fn Round.is_calm(self) -> Bool {
-  @penned.is_empty()
-    and @world.bodies.all(body => { world.is_stored(body) or body.velocity.length() < calm_speed })
+  @penned.is_empty() and @world.bodies.all(body => world.is_stored(body) or has_settled(body))
+}
+
+fn has_settled(body: Body) -> Bool {
+  if body.kind != :head { return body.velocity.length() < calm_speed }
+  body.velocity.length() < still_speed and (body.spin * body.radius).abs() < still_speed
 }
 
 fn Round.judge_roll(self) -> Phase {
@@ -82,7 +90,7 @@ fn Round.judge_roll(self) -> Phase {
   if @calm_ticks < settling_ticks { return :rolling }
   if find_arch(@world.bodies, @world.walls) is some(chain) { return :jammed(chain) }
 
-  // A chain that's still creeping gets a while longer to stop.
+  // Heads that are barely creeping may yet close a chain, so they get a while longer.
   if @calm_ticks < 4 * settling_ticks { :rolling } else { :stuck }
 }
 

@@ -1,5 +1,5 @@
 import ./body { Kind }
-import ./helpers { answer, play_out, rolled }
+import ./helpers { answer, expect_to_stay_put, play_out, rolled }
 import ./puzzles
 import ./ramp { Bollard }
 
@@ -40,6 +40,31 @@ test "a shot at the right spot brings everything through" {
 test "a shot straight into the joint leaves the arch standing" {
   round = shot_at_first_arch(0)
   expect round.phase == :missed and round.world.tally(:head) == 0
+}
+
+fn shot_with(puzzle: Puzzle, pushes: [(Int, Int)], swing: Swing) -> Round {
+  var round = rolled(puzzle, pushes.map(((lean, power)) => Aim.clamped(lean, power)))
+  round.fire(swing)
+  play_out(edit round)
+  round
+}
+
+// After each of these shots, the heads slip at 1 to 20 units a second for over half a second.
+test "a shot isn't a miss if the arch is slowly giving way" {
+  (band, finale) = (puzzles.all[6], puzzles.all[7])
+  shots = [
+    shot_with(band, [(23, 55), (61, 15), (-67, 14), (-35, 46)], 1),
+    shot_with(finale, [(60, 34), (71, 24), (-90, 5), (-60, 20), (-61, 30)], 33),
+    shot_with(finale, [(66, 38), (74, 26), (-90, 0), (-62, 28), (-68, 32)], -29),
+  ]
+
+  expect shots.map(round => round.phase) == [:cleared, :cleared, :cleared]
+}
+
+test "an arch that slips and catches again is a miss only once it has caught" {
+  round = shot_with(puzzles.all[6], [(17, 49), (64, 7), (-67, 7), (-29, 52)], 1)
+  expect round.phase is :missed
+  expect_to_stay_put(round, 5)
 }
 
 test "the cannon fires once, and only at a jam" {
