@@ -2,7 +2,7 @@ import random
 import ./arch
 import ./body { sill_y }
 import ./cannon
-import ./helpers { answer, rolled }
+import ./helpers { answer, expect_to_stay_put, play_out, rolled }
 import ./pair { overlap, wall_overlap }
 import ./round { Round }
 import ./world { ticks_per_second }
@@ -35,16 +35,54 @@ test "each answer makes an arch, which would go on standing if time ran on" {
   expect later.tally(:beach_ball) == 0
 }
 
+// The puzzle's answer, with each lean and each power off by as much as `spread`.
+fn stray_aims(puzzle: Puzzle, spread: Int, edit rng: random.Rng) -> List<Aim> {
+  var aims = answer(puzzle)
+  for edit aim in aims {
+    lean = aim.lean + rng.between(-spread, spread)
+    aim = Aim.clamped(lean, aim.power + rng.between(-spread, spread))
+  }
+
+  aims
+}
+
+fn stray_arch(puzzle: Puzzle, spread: Int, edit rng: random.Rng) -> Round {
+  for _ in 0..200 {
+    round = rolled(puzzle, stray_aims(puzzle, spread, edit rng))
+    if round.phase is :jammed(_) { return round }
+  }
+
+  panic("no stray aims jam {puzzle.title}")
+}
+
+test "an arch from other aims would go on standing too, before a shot and after a miss" {
+  set_time_limit(5m)
+  number = each(0..all.size)
+  puzzle = all[number]
+  widest = cannon.widest_swing(puzzle.door)
+  var rng = random.new(u32(number)), misses = 0
+  for spread in [2, 4, 6, 9, 12, 16] {
+    jam = stray_arch(puzzle, spread, edit rng)
+    expect_to_stay_put(jam, 5)
+    for _ in 0..2 {
+      var shot = copy jam
+      shot.fire(cannon.nearest_swing(puzzle.door, rng.between(-widest, widest)))
+      play_out(edit shot)
+      if shot.phase is :cleared { continue }
+      expect shot.phase is :missed
+      expect_to_stay_put(shot, 5)
+      misses += 1
+    }
+  }
+
+  expect misses > 0
+}
+
 test "however a puzzle is played, nothing gets past the sill except between the posts" {
   set_time_limit(3m)
   puzzle = all[each(0..all.size)]
   var rng = random.new(each(0..5))
-  var aims = answer(puzzle)
-  for edit aim in aims {
-    aim = Aim.clamped(aim.lean + rng.between(-15, 15), aim.power + rng.between(-15, 15))
-  }
-
-  var round = Round(puzzle, aims)
+  var round = Round(puzzle, stray_aims(puzzle, 15, edit rng))
   swing = cannon.nearest_swing(puzzle.door, rng.between(-30, 30))
   var seen = Set<Int>()
   for _ in 0..25 * ticks_per_second {

@@ -28,7 +28,9 @@ test "heads that arrive one at a time spill, and the flood follows them" {
 
 test "heads that stop on anything but the doorposts are stuck, and not jammed" {
   shelf = List.filled_by(20, i => Bollard { x: 20.0 + 40.0 * F64(i), y: 400.0, radius: 20.0 })
-  expect rolled(Puzzle { ..first, bollards: shelf }, [Aim {}, Aim {}]).phase == :stuck
+  round = rolled(Puzzle { ..first, bollards: shelf }, [Aim {}, Aim {}])
+  expect round.phase == :stuck
+  expect_to_stay_put(round, 5)
 }
 
 test "a shot at the right spot brings everything through" {
@@ -40,6 +42,7 @@ test "a shot at the right spot brings everything through" {
 test "a shot straight into the joint leaves the arch standing" {
   round = shot_at_first_arch(0)
   expect round.phase == :missed and round.world.tally(:head) == 0
+  expect_to_stay_put(round, 5)
 }
 
 fn shot_with(puzzle: Puzzle, pushes: [(Int, Int)], swing: Swing) -> Round {
