@@ -33,6 +33,31 @@ test "a chain that's sliding or turning isn't an arch" {
   expect find_arch(with_keystone(turning), posts) is none
 }
 
+// One step of this torque leaves a head turning at about this speed, measured at its rim.
+fn turning_keystone(rim_speed: F64) -> Body {
+  var keystone = head(148.5)
+  keystone.move(Load { torque: 7.5e7 * rim_speed })
+  expect (keystone.spin * 50.0).is_near(rim_speed, 1e-6)
+  keystone
+}
+
+test "a head rests at just under 2 units a second, and not at just over, whichever way it goes" {
+  speed = each(-2.01, -1.99, 1.99, 2.01)
+  velocity = Vector { x: 0.6, y: 0.8 } * speed
+  sliding = Body(:head, 50.0, Vector { x: 148.5 }, velocity: velocity)
+  for keystone in [sliding, turning_keystone(speed)] {
+    expect (find_arch(with_keystone(keystone), posts) is not none) == (speed.abs() < 2.0)
+  }
+}
+
+test "a post has a round end, which a head has to overlap" {
+  // The head is 36 to the right of the post's end and 48 beyond it, so that they'd just meet.
+  for (nudge, is_touching) in [(-0.01, true), (0.01, false)] {
+    expect leans_on(head(26.0, y: 448.0 + nudge), :left_post, posts) == is_touching
+    expect leans_on(head(26.0, y: -48.0 - nudge), :left_post, posts) == is_touching
+  }
+}
+
 test "a ball isn't a link, and a fence isn't a doorpost" {
   expect find_arch(with_keystone(Body(:beach_ball, 50.0, Vector { x: 148.5 })), posts) is none
   expect find_arch(with_keystone(head(148.5)), [posts[0], post(:fence, 307.0)]) is none

@@ -1,6 +1,7 @@
 // A body and something near it, with the geometry that turns their contact into loads.
 import ./body { Body, Load, step_seconds }
 import ./contact { Contact, Meeting, Surface }
+import ./terms { touches_body, touches_wall }
 import ./vector { Vector }
 import ./wall { Wall }
 
@@ -14,9 +15,15 @@ pub type Other = body(Int) | wall(Int)
 pub data Pair { body: Int, other: Other, contact: Contact = Contact {} } where other != :body(body)
 
 // How far two bodies are pressed into each other. It's negative if there's a gap.
-pub fn overlap(a: Body, b: Body) -> F64 { a.radius + b.radius - a.position.distance_to(b.position) }
+pub fn overlap(a: Body, b: Body) -> F64 {
+  claim (result > 0.0) == touches_body(a, b)
+
+  a.radius + b.radius - a.position.distance_to(b.position)
+}
 
 pub fn wall_overlap(a: Body, wall: Wall) -> F64 {
+  claim (result > 0.0) == touches_wall(a, wall)
+
   a.radius + wall.radius - a.position.distance_to(wall.nearest(a.position))
 }
 
@@ -24,8 +31,8 @@ pub spec fn touches_something(id: Int, bodies: [Body], walls: [Wall]) -> Bool {
   0 <= id < bodies.size
     and ((any other in 0..bodies.size {
       other != id
-        and (overlap(bodies[id], bodies[other]) > 0.0 or overlap(bodies[other], bodies[id]) > 0.0)
-    }) or (any wall in walls { wall_overlap(bodies[id], wall) > 0.0 }))
+        and (touches_body(bodies[id], bodies[other]) or touches_body(bodies[other], bodies[id]))
+    }) or (any wall in walls { touches_wall(bodies[id], wall) }))
 }
 
 // Brings the contact up to date, and adds what it does to the loads of its bodies.

@@ -27,3 +27,15 @@ test "the nearest point is beside a wall's middle, or at one of its ends" {
   expect wall.nearest(Vector { x: 90.0, y: -7.0 }) == wall.to
   expect Wall { ..wall, to: wall.from }.nearest(Vector { y: 7.0 }) == wall.from
 }
+
+test "no point along a wall is nearer than the nearest" (
+  from: (i8, i8),
+  to: (i8, i8),
+  at: (i8, i8),
+) {
+  [start, end, point] = [from, to, at].map(((x, y)) => Vector { x: F64(x), y: F64(y) }) else return
+  nearest = Wall { part: :fence, from: start, to: end, radius: 5.0 }.nearest(point)
+  along = List.filled_by(1001, i => start + (end - start) * (F64(i) / 1000.0))
+  expect along.any(other => other.distance_to(nearest) < 0.2)
+  expect along.all(other => point.distance_to(other) > point.distance_to(nearest) - 1e-9)
+}
