@@ -13,6 +13,10 @@ pub spec fn is_arch(chain: [Int], bodies: [Body], walls: [Wall]) -> Bool {
   is_chain(chain, bodies, walls) and touches_post(bodies[chain[chain.size - 1]], :right_post, walls)
 }
 
+pub spec fn has_no_arch(bodies: [Body], walls: [Wall]) -> Bool {
+  every chain: List<Int> { not is_arch(chain, bodies, walls) }
+}
+
 // Resting heads that each touch the next, starting at the left post.
 spec fn is_chain(chain: [Int], bodies: [Body], walls: [Wall]) -> Bool {
   chain.size > 0
@@ -53,9 +57,16 @@ fn leans_on(body: Body, post: Part, walls: [Wall]) -> Bool {
 // Returns the arch that has the fewest heads, if there is one.
 pub fn find_arch(bodies: [Body], walls: [Wall]) -> List<Int>? {
   claim if result is some(chain) { is_arch(chain, bodies, walls) }
+  claim if result is none { has_no_arch(bodies, walls) }
 
   var chains = List<List<Int>>(), reached = Set<Int>()
   for id, body in bodies {
+    invariant every earlier in 0..id {
+      if is_first_link(bodies[earlier], walls) { reached.has(earlier) }
+    }
+
+    invariant every known in reached { is_waiting(known, chains) }
+
     if is_resting_head(body) and leans_on(body, :left_post, walls) {
       chains.push([id])
       reached.add(id)
@@ -64,11 +75,34 @@ pub fn find_arch(bodies: [Body], walls: [Wall]) -> List<Int>? {
 
   while not chains.is_empty() {
     invariant every chain in chains { is_chain(chain, bodies, walls) }
+    invariant every id, body in bodies {
+      if is_first_link(body, walls) { reached.has(id) }
+    }
+
+    invariant every id, body in bodies {
+      if reached.has(id) {
+        is_waiting(id, chains) or is_dead_end(body, reached, bodies, walls)
+      }
+    }
 
     shortest = chains.remove(0)
     end = bodies[shortest[shortest.size - 1]]
     if leans_on(end, :right_post, walls) { return shortest }
     for id, body in bodies {
+      invariant every earlier in 0..id {
+        if can_be_link(bodies[earlier]) and touches_body(end, bodies[earlier]) {
+          reached.has(earlier)
+        }
+      }
+
+      invariant every known, other in bodies {
+        if reached.has(known) {
+          known == shortest[shortest.size - 1]
+            or is_waiting(known, chains)
+            or is_dead_end(other, reached, bodies, walls)
+        }
+      }
+
       if is_resting_head(body) and touches(end, body) and not reached.has(id) {
         chains.push(shortest + [id])
         reached.add(id)
@@ -76,5 +110,45 @@ pub fn find_arch(bodies: [Body], walls: [Wall]) -> List<Int>? {
     }
   }
 
+  prove every chain: List<Int> { not is_arch(chain, bodies, walls) } by {
+    if is_chain(chain, bodies, walls) {
+      stays_within(reached, chain, chain.size - 1, bodies, walls)
+    }
+  }
+
   none
+}
+
+spec fn is_first_link(body: Body, walls: [Wall]) -> Bool {
+  can_be_link(body) and touches_post(body, :left_post, walls)
+}
+
+// The search has yet to go on from this head.
+spec fn is_waiting(id: Int, chains: [List<Int>]) -> Bool {
+  any chain in chains { chain.size > 0 and chain[chain.size - 1] == id }
+}
+
+// This head isn't on the right post, and leads to no head that the search hasn't reached.
+spec fn is_dead_end(body: Body, reached: Set<Int>, bodies: [Body], walls: [Wall]) -> Bool {
+  not touches_post(body, :right_post, walls)
+    and (every id, next in bodies {
+      if can_be_link(next) and touches_body(body, next) { reached.has(id) }
+    })
+}
+
+// Once the search has run out, no chain from the left post leads to a head that it didn't reach.
+proof fn stays_within(reached: Set<Int>, chain: [Int], link: Int, bodies: [Body], walls: [Wall]) {
+  require is_chain(chain, bodies, walls) and 0 <= link < chain.size
+  require every id, body in bodies {
+    if is_first_link(body, walls) { reached.has(id) }
+  }
+
+  require every id, body in bodies {
+    if reached.has(id) { is_dead_end(body, reached, bodies, walls) }
+  }
+
+  claim reached.has(chain[link])
+  decreases link
+
+  if link > 0 { stays_within(reached, chain, link - 1, bodies, walls) }
 }
