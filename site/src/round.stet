@@ -1,10 +1,11 @@
 // One try at a puzzle, from the push that starts the heads to the last ball through the door.
 import ./aim { Aim }
-import ./arch { find_arch, is_arch }
+import ./arch { find_arch, has_no_arch, is_arch }
 import ./body { Body }
 import ./cannon { Swing }
 import ./puzzle { Puzzle }
 import ./ramp { Door }
+import ./terms { moves_under, turns_under }
 import ./world { World, ticks_per_second }
 
 // The gate opens at about the time that well aimed heads reach the door.
@@ -41,6 +42,30 @@ pub type Round {
   // A puzzle is won only when every head and every beach ball has passed the door.
   claim if @phase is :cleared { is_all_through(@world) }
   claim if @phase is :jammed(_) | :shooting | :missed | :cleared { @penned.is_empty() }
+  // Time stands still only after half a second of calm, and a roll is given up only after two.
+  claim if is_paused(@phase) { @calm_ticks >= 30 }
+  claim if @phase is :stuck {
+    @calm_ticks >= 120 and has_no_arch(@world.bodies, @world.walls)
+  }
+  claim if @calm_ticks > 0 { @penned.is_empty() and is_settled(@world) }
+  // Calm is counted a tick at a time, and starts again whenever something stirs.
+  claim every pub method except [tick] { @calm_ticks == 0 or identical(self, old self) }
+  // A shot that has brought everything through is never called a miss.
+  claim if @phase is :missed { not is_all_through(@world) }
+
+spec fn is_paused(phase: Phase) -> Bool { phase is :stuck | :jammed(_) | :missed }
+
+// Of the bodies that are still in the picture, no head is stirring and no ball is moving fast.
+spec fn is_settled(scene: World) -> Bool {
+  every body in scene.bodies {
+    body.position.y - body.radius > 900.0
+      or if body.kind == :head {
+        moves_under(0.2, body) and turns_under(0.2, body)
+      } else {
+        moves_under(25.0, body)
+      }
+  }
+}
 
 fn is_all_through(scene: World) -> Bool {
   scene.bodies.all(body => body.kind == :small_ball or body.has_passed)
@@ -58,11 +83,28 @@ pub fn Round.tick(edit self) {
   claim @world.bodies.size + @penned.size == old (@world.bodies.size + @penned.size)
   claim every id, body in old @world.bodies { @world.bodies[id].has_passed or not body.has_passed }
 
+  // Only a pause stops the world, and it changes nothing.
+  claim if is_paused(old @phase) { identical(self, old self) }
+  claim if not is_paused(old @phase) {
+    identical(@world, ticked(if old @ticks == gate_ticks { flooded(old self) } else { old @world }))
+  }
+
+  claim if not is_paused(old @phase) {
+    @calm_ticks == if @penned.is_empty() and is_settled(@world) { old @calm_ticks + 1 } else { 0 }
+  }
+
+  // An outcome isn't put off once it's due.
+  claim if @phase is :rolling and @calm_ticks >= 30 {
+    @calm_ticks < 120 and has_no_arch(@world.bodies, @world.walls)
+  }
+
+  claim if @phase is :shooting { @calm_ticks < 30 and not is_all_through(@world) }
+
   if @phase is :stuck | :jammed(_) | :missed { return }
   if @ticks == gate_ticks { @release_flood() }
   @world.tick()
   @ticks += 1
-  @calm_ticks = if @is_calm() { @calm_ticks + 1 } else { 0 }
+  @calm_ticks = if is_calm(@world, @penned) { @calm_ticks + 1 } else { 0 }
   match @phase {
     :rolling => @phase = @judge_roll()
     :shooting => @phase = @judge_shot()
@@ -70,13 +112,24 @@ pub fn Round.tick(edit self) {
   }
 }
 
+// These two let a claim say what the physics alone would make of a world.
+fn ticked(take scene: World) -> World {
+  scene.tick()
+  scene
+}
+
+fn flooded(take round: Round) -> World {
+  round.release_flood()
+  round.world
+}
+
 fn Round.release_flood(edit self) {
   @world.open_gate()
   for ball in replace(edit @penned, []) { @world.add(ball) }
 }
 
-fn Round.is_calm(self) -> Bool {
-  @penned.is_empty() and @world.bodies.all(body => world.is_stored(body) or has_settled(body))
+fn is_calm(scene: World, penned: [Body]) -> Bool {
+  penned.is_empty() and scene.bodies.all(body => world.is_stored(body) or has_settled(body))
 }
 
 fn has_settled(body: Body) -> Bool {
