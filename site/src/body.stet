@@ -37,6 +37,10 @@ pub type Body {
 }
   // Nothing is ever on the far side of the door without having been counted.
   claim if is_across_sill(@kind, @position) { @has_passed }
+  // No method, even one that's added later, can change a body except as a load would.
+  claim every method {
+    any load: Load { obeys_newton(old self, load, self) }
+  }
 
 // The small ball is fired from inside the storeroom, so it passes the door the other way.
 pub fn is_across_sill(kind: Kind, position: Vector) -> Bool {
@@ -51,6 +55,25 @@ pub fn Body.new(kind: Kind, radius: F64, position: Vector, velocity: Vector = Ve
 
 pub fn Body.mass(self) -> F64 { @kind.density * @radius * @radius }
 
+// One step of 1/1200 of a second, for a disk. The numbers are written out again, so that a slip in
+// the code's own can't change the rule.
+pub spec fn obeys_newton(before: Body, load: Load, after: Body) -> Bool {
+  seconds = 1.0 / 1200.0
+  kept = 1.0 - 1.5 * seconds
+  per_mass = seconds / (before.kind.density * before.radius * before.radius)
+  falling = load.force.y * per_mass + 560.0 * seconds
+  turning = load.torque * per_mass * 2.0 / (before.radius * before.radius)
+
+  after.kind == before.kind
+    and identical(after.radius, before.radius)
+    and identical(after.velocity.x, before.velocity.x * kept + load.force.x * per_mass)
+    and identical(after.velocity.y, before.velocity.y * kept + falling)
+    and identical(after.spin, before.spin * kept + turning)
+    and identical(after.position.x, before.position.x + after.velocity.x * seconds)
+    and identical(after.position.y, before.position.y + after.velocity.y * seconds)
+    and identical(after.angle, before.angle + after.spin * seconds)
+}
+
 // Moves the body through one step. This is the only code that changes a body.
 pub fn Body.move(edit self, load: Load) {
   claim @has_passed == (old @has_passed or is_across_sill(@kind, @position))
@@ -58,6 +81,16 @@ pub fn Body.move(edit self, load: Load) {
 
   // The ramp never holds a body still. One that nothing touches starts to roll.
   claim if load == Load {} and old @velocity.y == 0.0 and 1.0 <= @radius <= 1000.0 {
+    @velocity.y > 0.0
+  }
+
+  // However slow a body is, it's never put to sleep or snapped into place. Only its load, its
+  // weight and the ramp's slowing change its motion, and it goes just where that motion takes it.
+  claim obeys_newton(old self, load, self)
+
+  // Nothing but its load holds a body up. If that falls short of its weight, the body heads down.
+  spec falls_short = 0.0 <= -load.force.y <= 0.999 * 560.0 * old @mass()
+  claim if falls_short and 0.0 <= old @velocity.y <= 1e6 and 1.0 <= @radius <= 1000.0 {
     @velocity.y > 0.0
   }
 

@@ -30,3 +30,15 @@ test "the small ball is counted on its way out of the storeroom, if it gets that
   expect not weak.has_passed
   expect strong.has_passed and strong.position.y > sill_y
 }
+
+test "a slow head that's almost supported goes on sinking, and one that's fully supported doesn't" {
+  var sinking = Body(:head, 50.0, Vector {}), held = Body(:head, 50.0, Vector {})
+  weight = 2500.0 * gravity
+  move_for(edit sinking, 10, load: Load { force: Vector { y: -0.9999 * weight } })
+  move_for(edit held, 10, load: Load { force: Vector { y: -weight } })
+
+  // What's left of its weight takes it up to 0.056 / 1.5 units a second.
+  expect sinking.velocity.y.is_near(0.03733, 1e-5)
+  expect sinking.position.y.is_near(0.3485, 1e-3)
+  expect held.position.y.is_near(0.0, 1e-9)
+}

@@ -1,5 +1,5 @@
 // The ramp and everything on it. The same start always plays out in the same way.
-import ./body { Body, Kind, Load, is_across_sill, steps_per_second }
+import ./body { Body, Kind, Load, is_across_sill, obeys_newton, steps_per_second }
 import ./contact { Contact }
 import ./pair { Other, Pair, overlap, touches_something, wall_overlap }
 import ./vector { Vector }
@@ -55,7 +55,26 @@ spec fn keeps_count(before: [Body], after: [Body]) -> Bool {
 pub fn World.tick(edit self) {
   claim keeps_count(old @bodies, @bodies)
 
-  for _ in 0..steps_per_tick { @step() }
+  // A tick is twenty steps, and nothing else.
+  claim identical(self, stepped(old self, 20))
+
+  spec start = self
+  for done in 0..steps_per_tick {
+    invariant identical(self, stepped(start, done))
+
+    @step()
+  }
+}
+
+spec fn stepped(scene: World, steps: Int) -> World {
+  decreases steps
+
+  if steps <= 0 { scene } else { stepped_once(stepped(scene, steps - 1)) }
+}
+
+fn stepped_once(take scene: World) -> World {
+  scene.step()
+  scene
 }
 
 fn World.step(edit self) {
@@ -63,6 +82,15 @@ fn World.step(edit self) {
   claim keeps_count(old @bodies, @bodies)
   claim every id, body in @bodies {
     body.has_passed == ((old @bodies)[id].has_passed or is_across_sill(body.kind, body.position))
+  }
+
+  // Every body moves under some load, and that's nothing for a body that touches nothing.
+  claim identical(@walls, old @walls)
+  claim every id, body in old @bodies {
+    any load: Load {
+      obeys_newton(body, load, @bodies[id])
+        and (identical(load, Load {}) or touches_something(id, old @bodies, @walls))
+    }
   }
 
   if @has_outrun_pairs() {
