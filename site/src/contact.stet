@@ -38,7 +38,7 @@ pub fn Contact.next(self, meeting: Meeting, surface: Surface, seconds: F64) -> C
   }
 }
 
-spec fn is_within(force: F64, limit: F64) -> Bool { force == 0.0 or force.abs() <= limit }
+pub spec fn is_within(force: F64, limit: F64) -> Bool { force == 0.0 or force.abs() <= limit }
 
 fn spring(mass: F64, stretch: F64, speed: F64, damping: F64) -> F64 {
   mass * frequency * (frequency * stretch + 2.0 * damping * speed)

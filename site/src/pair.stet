@@ -1,6 +1,7 @@
 // A body and something near it, with the geometry that turns their contact into loads.
 import ./body { Body, Load, step_seconds }
 import ./contact { Contact, Meeting, Surface }
+import ./laws { is_fair, is_unglued, with_contact }
 import ./terms { touches_body, touches_wall }
 import ./vector { Vector }
 import ./wall { Wall }
@@ -41,6 +42,12 @@ pub fn Pair.press(edit self, bodies: [Body], walls: [Wall], edit loads: [Load]) 
     identical(loads[id], (old loads)[id]) or touches_something(id, bodies, walls)
   }
 
+  claim every id in 0..loads.size {
+    identical(loads[id], with_contact((old loads)[id], id, self, bodies, walls))
+  }
+
+  claim is_fair(self, bodies, walls)
+
   match @other {
     :body(other) => @press_bodies(bodies[@body], bodies[other], other, edit loads)
     :wall(other) => @press_wall(bodies[@body], walls[other], edit loads)
@@ -48,6 +55,8 @@ pub fn Pair.press(edit self, bodies: [Body], walls: [Wall], edit loads: [Load]) 
 }
 
 fn Pair.press_bodies(edit self, a: Body, b: Body, other: Int, edit loads: [Load]) {
+  claim if touches_body(a, b) { is_unglued(@contact) }
+
   depth = overlap(a, b)
   if not (depth > 0.0) { return @part() }
 
@@ -69,6 +78,8 @@ fn Pair.press_bodies(edit self, a: Body, b: Body, other: Int, edit loads: [Load]
 }
 
 fn Pair.press_wall(edit self, a: Body, wall: Wall, edit loads: [Load]) {
+  claim if touches_wall(a, wall) { is_unglued(@contact) }
+
   depth = wall_overlap(a, wall)
   if not (depth > 0.0) { return @part() }
 

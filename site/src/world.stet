@@ -1,6 +1,7 @@
 // The ramp and everything on it. The same start always plays out in the same way.
 import ./body { Body, Kind, Load, is_across_sill, obeys_newton, steps_per_second }
 import ./contact { Contact }
+import ./laws { is_fair, load_of }
 import ./pair { Other, Pair, overlap, touches_something, wall_overlap }
 import ./vector { Vector }
 import ./wall { Wall }
@@ -93,6 +94,12 @@ fn World.step(edit self) {
     }
   }
 
+  // That load is the sum of the body's contacts, with nothing added to hold it still.
+  claim every pair in @pairs { is_fair(pair, old @bodies, @walls) }
+  claim every id, body in old @bodies {
+    obeys_newton(body, load_of(id, @pairs, old @bodies, @walls), @bodies[id])
+  }
+
   if @has_outrun_pairs() {
     @pairs = find_pairs(@bodies, @walls, @pairs)
     @paired_at = @bodies.map(body => body.position)
@@ -110,8 +117,18 @@ fn press_all(edit pairs: [Pair], bodies: [Body], walls: [Wall]) -> List<Load> {
     identical(load, Load {}) or touches_something(id, bodies, walls)
   }
 
+  claim every id, load in result { identical(load, load_of(id, pairs, bodies, walls)) }
+  claim every pair in pairs { is_fair(pair, bodies, walls) }
+
   var loads = List.filled(bodies.size, Load {})
-  for edit pair in pairs { pair.press(bodies, walls, edit loads) }
+  for i in 0..pairs.size {
+    invariant every id, load in loads { identical(load, load_of(id, pairs[..i], bodies, walls)) }
+    invariant every pair in pairs[..i] { is_fair(pair, bodies, walls) }
+
+    spec done = pairs[..i]
+    pairs[i].press(bodies, walls, edit loads)
+    prove identical(pairs[..i + 1][..i], done)
+  }
 
   loads
 }
