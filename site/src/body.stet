@@ -44,6 +44,8 @@ pub type Body {
 
 // The small ball is fired from inside the storeroom, so it passes the door the other way.
 pub fn is_across_sill(kind: Kind, position: Vector) -> Bool {
+  claim result == if kind == :small_ball { position.y < 745.0 } else { position.y > 745.0 }
+
   if kind == :small_ball { position.y < sill_y } else { position.y > sill_y }
 }
 

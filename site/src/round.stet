@@ -49,9 +49,26 @@ pub type Round {
   }
   claim if @calm_ticks > 0 { @penned.is_empty() and is_settled(@world) }
   // Calm is counted a tick at a time, and starts again whenever something stirs.
-  claim every pub method except [tick] { @calm_ticks == 0 or identical(self, old self) }
+  claim every method except [tick] { @calm_ticks == 0 or identical(self, old self) }
   // A shot that has brought everything through is never called a miss.
   claim if @phase is :missed { not is_all_through(@world) }
+  // No method loses a ball or makes one up, or takes back a mark.
+  claim every method { keeps_count(old self, self) }
+  claim every ball in @penned { ball.kind == :beach_ball and not ball.has_passed }
+  claim @world.count(:small_ball) == if @phase is :shooting | :missed | :cleared { 1 } else { 0 }
+
+spec fn keeps_count(before: Round, after: Round) -> Bool {
+  after.heads() == before.heads()
+    and after.beach_balls() == before.beach_balls()
+    and (every id, body in before.world.bodies {
+      after.world.bodies.get(id) is some(same)
+        and same.kind == body.kind
+        and (same.has_passed or not body.has_passed)
+    })
+}
+
+pub spec fn Round.heads(self) -> Int { @world.count(:head) }
+pub spec fn Round.beach_balls(self) -> Int { @world.count(:beach_ball) + @penned.size }
 
 spec fn is_paused(phase: Phase) -> Bool { phase is :stuck | :jammed(_) | :missed }
 
@@ -68,11 +85,17 @@ spec fn is_settled(scene: World) -> Bool {
 }
 
 fn is_all_through(scene: World) -> Bool {
+  claim result
+    == (scene.tally(:head) == scene.count(:head)
+      and scene.tally(:beach_ball) == scene.count(:beach_ball))
+
   scene.bodies.all(body => body.kind == :small_ball or body.has_passed)
 }
 
 pub fn Round.new(puzzle: Puzzle, aims: [Aim]) -> Round {
   require aims.size == puzzle.heads.size
+  claim result.phase is :rolling
+  claim result.heads() == puzzle.heads.size and result.beach_balls() == puzzle.beach_balls
 
   Round { world: puzzle.launch(aims), door: puzzle.door, penned: ramp.flood(puzzle.beach_balls) }
 }
@@ -86,7 +109,10 @@ pub fn Round.tick(edit self) {
   // Only a pause stops the world, and it changes nothing.
   claim if is_paused(old @phase) { identical(self, old self) }
   claim if not is_paused(old @phase) {
-    identical(@world, ticked(if old @ticks == gate_ticks { flooded(old self) } else { old @world }))
+    identical(
+      @world,
+      ticked(old (if @ticks == gate_ticks { flooded(@world, @penned) } else { @world })),
+    )
   }
 
   claim if not is_paused(old @phase) {
@@ -101,7 +127,7 @@ pub fn Round.tick(edit self) {
   claim if @phase is :shooting { @calm_ticks < 30 and not is_all_through(@world) }
 
   if @phase is :stuck | :jammed(_) | :missed { return }
-  if @ticks == gate_ticks { @release_flood() }
+  if @ticks == gate_ticks { @world = flooded(@world, replace(edit @penned, [])) }
   @world.tick()
   @ticks += 1
   @calm_ticks = if is_calm(@world, @penned) { @calm_ticks + 1 } else { 0 }
@@ -112,20 +138,19 @@ pub fn Round.tick(edit self) {
   }
 }
 
-// These two let a claim say what the physics alone would make of a world.
+// This lets a claim say what the physics alone would make of a world.
 fn ticked(take scene: World) -> World {
   scene.tick()
   scene
 }
 
-fn flooded(take round: Round) -> World {
-  round.release_flood()
-  round.world
-}
+// The world once the gate has opened on these balls.
+fn flooded(take scene: World, penned: [Body]) -> World {
+  claim identical(result.bodies, (old scene).bodies + penned)
 
-fn Round.release_flood(edit self) {
-  @world.open_gate()
-  for ball in replace(edit @penned, []) { @world.add(ball) }
+  scene.open_gate()
+  for ball in penned { scene.add(ball) }
+  scene
 }
 
 fn is_calm(scene: World, penned: [Body]) -> Bool {
@@ -157,6 +182,19 @@ pub fn Round.is_undecided(self) -> Bool { @phase is :rolling | :shooting }
 
 // Does nothing unless there's a jam to shoot at.
 pub fn Round.fire(edit self, swing: Swing) {
+  claim if old @phase is not :jammed(_) { identical(self, old self) }
+
+  // A shot adds one small ball, which isn't counted yet, and leaves the arch for that ball to move.
+  claim if old @phase is :jammed(_) {
+    @phase is :shooting
+      and @world.bodies.last() is some(ball)
+      and ball.kind == :small_ball
+      and not ball.has_passed
+      and identical(@world.bodies, old @world.bodies + [ball])
+      and identical(@world.walls, old @world.walls)
+      and identical(@world.pairs, old @world.pairs)
+  }
+
   if @phase is not :jammed(_) { return }
   @phase = :shooting
   @calm_ticks = 0

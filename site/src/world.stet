@@ -42,6 +42,8 @@ pub fn World.count(self, kind: Kind) -> Int { @bodies.count(body => body.kind ==
 
 // How many of this kind have passed the door.
 pub fn World.tally(self, kind: Kind) -> Int {
+  claim result + @bodies.count(body => body.kind == kind and not body.has_passed) == @count(kind)
+
   @bodies.count(body => body.kind == kind and body.has_passed)
 }
 
@@ -55,6 +57,8 @@ spec fn keeps_count(before: [Body], after: [Body]) -> Bool {
 
 pub fn World.tick(edit self) {
   claim keeps_count(old @bodies, @bodies)
+
+  claim every kind: Kind { @count(kind) == (old self).count(kind) }
 
   // A tick is twenty steps, and nothing else.
   claim identical(self, stepped(old self, 20))
