@@ -57,7 +57,7 @@ pub type Round {
   claim every ball in @penned { ball.kind == :beach_ball and not ball.has_passed }
   claim @world.count(:small_ball) == if @phase is :shooting | :missed | :cleared { 1 } else { 0 }
 
-spec fn keeps_count(before: Round, after: Round) -> Bool {
+pub spec fn keeps_count(before: Round, after: Round) -> Bool {
   after.heads() == before.heads()
     and after.beach_balls() == before.beach_balls()
     and (every id, body in before.world.bodies {
@@ -117,6 +117,13 @@ pub fn Round.tick(edit self) {
 
   claim if not is_paused(old @phase) {
     @calm_ticks == if @penned.is_empty() and is_settled(@world) { old @calm_ticks + 1 } else { 0 }
+  }
+
+  // A roll ends in one of its own outcomes, and a shot in one of its own.
+  claim match old @phase {
+    :rolling => @phase is :rolling | :spilled | :stuck | :jammed(_)
+    :shooting => @phase is :shooting | :missed | :cleared
+    else => identical(@phase, old @phase)
   }
 
   // An outcome isn't put off once it's due.

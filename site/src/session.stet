@@ -4,7 +4,7 @@ import ./cannon { Swing }
 import ./forecast { Forecast }
 import ./progress { Stars }
 import ./puzzle { Puzzle }
-import ./round { Phase, Round }
+import ./round { Phase, Round, keeps_count }
 import ./spotter { Finding, Spotter }
 
 // How many ticks of the search for a shot fit in a frame.
@@ -28,6 +28,31 @@ pub type Session {
   spotter: Spotter? = none,
 }
   claim @aims.size == @puzzle.heads.size
+  // A round has just the puzzle's heads and beach balls, and a win has counted each of them once.
+  claim is_round_of(@puzzle, @round) and is_round_of(@puzzle, @before_shot)
+  claim if @round is some(round) and round.phase is :cleared {
+    round.world.tally(:head) == @puzzle.heads.size
+      and round.world.tally(:beach_ball) == @puzzle.beach_balls
+  }
+  // There's always an arch to go back to after a shot, and it's the very one that was shot at.
+  claim if has_shot(@round) { @before_shot?.phase is some(:jammed(_)) }
+  claim every method {
+    if has_shot(@round) {
+      identical(@before_shot, old (if has_shot(@round) { @before_shot } else { @round }))
+    }
+  }
+  // Only taking back a shot or starting again undoes any counting.
+  claim every method except [rewind, aim_again] {
+    if old @round is some(before) { @round is some(after) and keeps_count(before, after) }
+  }
+
+spec fn is_round_of(puzzle: Puzzle, round: Round?) -> Bool {
+  if round is some(it) {
+    it.heads() == puzzle.heads.size and it.beach_balls() == puzzle.beach_balls
+  }
+}
+
+spec fn has_shot(round: Round?) -> Bool { round?.phase is some(:shooting | :missed | :cleared) }
 
 pub fn Session.new(take puzzle: Puzzle) -> Session {
   aims = puzzle.heads.map(_ => Aim {})
@@ -68,6 +93,12 @@ pub fn Session.swing_to(edit self, degrees: Int) {
 }
 
 pub fn Session.fire(edit self) {
+  claim if old @round?.phase is some(:jammed(_)) {
+    @round?.phase is some(:shooting) and @shots == old @shots + 1
+  } else {
+    identical(self, old self)
+  }
+
   if not @is_jammed() { return }
   @before_shot = @round
   @shots += 1
@@ -77,6 +108,12 @@ pub fn Session.fire(edit self) {
 
 // Puts the arch back just as it was before a shot that missed.
 pub fn Session.rewind(edit self) {
+  claim if old @round?.phase is some(:missed) {
+    identical(@round, old @before_shot) and @shots == old @shots
+  } else {
+    identical(self, old self)
+  }
+
   if @phase() is not some(:missed) { return }
   @round = @before_shot.take()
   @misses.push(@swing)

@@ -1,3 +1,4 @@
+import ./body { Kind }
 import ./puzzles
 
 const short_puzzle = Puzzle { ..puzzles.all[0], beach_balls: 2 }
@@ -44,6 +45,21 @@ test "taking back a miss restores the very same arch" {
   arch = copy session.round
   for move in [Move.swing(0), :fire, :settle, :rewind, :rewind] { make(edit session, move) }
   expect session.round == arch and session.misses == [0] and session.shots == 1
+}
+
+test "taking back a miss takes back whatever it counted, time after time" {
+  var session = jammed()
+  arch = copy session.round
+  for _ in 0..3 {
+    for move in [Move.swing(0), :fire, :settle] { make(edit session, move) }
+    expect session.phase() is some(:missed) and session.round?.world.tally(:small_ball) == 1
+    session.rewind()
+    expect session.round == arch and session.round?.world.tally(:small_ball) == 0
+  }
+
+  for move in [Move.swing(-15), :fire, :settle, :rewind] { make(edit session, move) }
+  expect session.phase() is some(:cleared) and session.shots == 4
+  expect Kind.all.map(kind => session.round?.world.tally(kind) else 0) == [2, 2, 1]
 }
 
 test "a search doesn't move the cannon once the player has fired or rebuilt" {
