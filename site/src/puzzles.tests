@@ -5,7 +5,7 @@ import ./cannon
 import ./helpers { answer, expect_to_stay_put, play_out, rolled }
 import ./pair { overlap, wall_overlap }
 import ./round { Round }
-import ./world { ticks_per_second }
+import ./world { World, ticks_per_second }
 
 test "nothing overlaps at the start" {
   puzzle = all[each(0..all.size)]
@@ -14,6 +14,36 @@ test "nothing overlaps at the start" {
   for i, body in bodies {
     expect bodies[..i].all(other => overlap(body, other) < 0.0)
     expect start.walls.all(wall => wall_overlap(body, wall) < 0.0)
+  }
+}
+
+test "the doorposts are the two walls that end at the door, and are as far apart as it says" {
+  puzzle = all[each(0..all.size)]
+  door = puzzle.door
+  walls = puzzle.launch(answer(puzzle)).walls
+  [left, right] = walls.filter(wall => wall.part is :left_post | :right_post)
+    else panic("{puzzle.title} doesn't have two posts")
+  expect left.part == :left_post and right.part == :right_post
+  expect left.to.x + left.radius == door.x - door.gap / 2.0
+  expect right.to.x - right.radius == door.x + door.gap / 2.0
+  expect walls.filter(wall => wall.to.y >= 700.0) == [left, right]
+}
+
+test "at any swing, the small ball is counted once, as it goes between the posts" {
+  puzzle = all[each(0..all.size)]
+  for degrees in -60..=60 {
+    ball = cannon.small_ball(puzzle.door, cannon.nearest_swing(puzzle.door, degrees))
+    var scene = World(puzzle.launch(answer(puzzle)).walls, [ball])
+    while scene.bodies[0].position.y >= sill_y {
+      expect scene.tally(:small_ball) == 0 and scene.bodies[0].velocity.y < 0.0
+      scene.tick()
+    }
+
+    expect (scene.bodies[0].position.x - puzzle.door.x).abs() < puzzle.door.gap / 2.0
+    for _ in 0..5 * ticks_per_second {
+      expect scene.tally(:small_ball) == 1
+      scene.tick()
+    }
   }
 }
 

@@ -117,3 +117,23 @@ test "no touch is missed by looking only at the pairs" {
     }
   }
 }
+
+test "two bodies that meet head on are paired by the time they touch, from any distance" {
+  gap = F64(each(1..40)) + 0.1
+  left = Body(:head, 50.0, at(100.0, 0.0), velocity: at(200.0, 0.0))
+  right = Body(:head, 50.0, at(200.0 + gap, 0.0), velocity: at(-200.0, 0.0))
+  var world = World([], [left, right])
+  while overlap(world.bodies[0], world.bodies[1]) <= 0.0 { world.step() }
+  world.step()
+  expect world.pairs.map(pair => pair.contact.push > 0.0) == [true]
+}
+
+test "opening the gate lets go of what leaned on it, and of nothing else" {
+  gate = Wall { part: :gate, from: at(0.0, 200.0), to: at(800.0, 200.0), radius: 10.0 }
+  var world = World([floor, gate], [head(100.0, 539.0), head(400.0, 139.0)])
+  run(edit world, 1)
+  before = copy world.pairs
+  expect before.map(pair => pair.other) == [:wall(0), :wall(1)]
+  world.open_gate()
+  expect world.pairs == before[..1] and world.walls == [floor]
+}
