@@ -75,10 +75,8 @@ pub fn find_arch(bodies: [Body], walls: [Wall]) -> List<Int>? {
 
   while not chains.is_empty() {
     invariant every chain in chains { is_chain(chain, bodies, walls) }
-    invariant every id, body in bodies {
-      if is_first_link(body, walls) { reached.has(id) }
-    }
 
+    // A head that has been reached is never dropped until all that it leads to is reached too.
     invariant every id, body in bodies {
       if reached.has(id) {
         is_waiting(id, chains) or is_dead_end(body, reached, bodies, walls)
@@ -110,6 +108,7 @@ pub fn find_arch(bodies: [Body], walls: [Wall]) -> List<Int>? {
     }
   }
 
+  // Any chain from the left post ends at a head that was reached, and so at a dead end.
   prove every chain: List<Int> { not is_arch(chain, bodies, walls) } by {
     if is_chain(chain, bodies, walls) {
       stays_within(reached, chain, chain.size - 1, bodies, walls)

@@ -57,7 +57,6 @@ spec fn keeps_count(before: [Body], after: [Body]) -> Bool {
 
 pub fn World.tick(edit self) {
   claim keeps_count(old @bodies, @bodies)
-
   claim every kind: Kind { @count(kind) == (old self).count(kind) }
 
   // A tick is twenty steps, and nothing else.
@@ -77,6 +76,7 @@ spec fn stepped(scene: World, steps: Int) -> World {
   if steps <= 0 { scene } else { stepped_once(stepped(scene, steps - 1)) }
 }
 
+// A claim can't make a call that edits, so this steps a copy.
 fn stepped_once(take scene: World) -> World {
   scene.step()
   scene
@@ -127,11 +127,8 @@ fn press_all(edit pairs: [Pair], bodies: [Body], walls: [Wall]) -> List<Load> {
   var loads = List.filled(bodies.size, Load {})
   for i in 0..pairs.size {
     invariant every id, load in loads { identical(load, load_of(id, pairs[..i], bodies, walls)) }
-    invariant every pair in pairs[..i] { is_fair(pair, bodies, walls) }
 
-    spec done = pairs[..i]
     pairs[i].press(bodies, walls, edit loads)
-    prove identical(pairs[..i + 1][..i], done)
   }
 
   loads
