@@ -24,31 +24,58 @@ It's written in Stet, whose pages are experimental. It has been tried only in Ch
 ## The rules that it keeps
 
 **A jam is declared only when a resting chain of touching heads links one doorpost to the other.**
-Touching means a real overlap, with no allowance for a near miss. Resting means moving and turning
-at under 2 units a second, where a head is about 100 wide.
+Touching means a real overlap, with no allowance for a near miss. Resting means moving, and turning
+at the rim, at under 2 units a second, where a head is about 100 wide.
 
-- Proved: a round is never in its jammed phase without such a chain (round.stet, arch.stet).
-- Only tested: that an arch is found whenever there is one, and the geometry that measures a
-  distance or finds the nearest point of a post.
+- Proved: a round is never in its jammed phase without such a chain. The search finds a chain
+  whenever there is one, so a round is never called stuck while one stands (round.stet, arch.stet).
+  The rule's own words for resting and touching are in arch.stet and terms.stet, and share no code
+  or constant with the search.
+- Only tested: that the two walls marked as doorposts are the ones at the door, and that the formula
+  for a wall's nearest point, which both the rule and the code use, really gives the nearest. So is
+  the giving up of a roll as spilled, once too few heads are left to span the door.
 
 **Heads never stick by any means except contact and friction.** Nothing is glued, snapped into place
-or put to sleep. The whole world does pause once it has settled, so that a shot can be tried again.
+or put to sleep.
 
-- Proved: surfaces that are apart exert no force, a contact never pulls, and its sliding and rolling
-  friction stay within a fixed share of its push (contact.stet). A body that touches nothing gets no
-  load (world.stet), and one that's still and has no load starts down the ramp (body.stet).
-- Only tested: that those forces are applied in the right directions, that no touch is missed, that
-  a heap never has more energy than it began with, and that each puzzle's known arch would go on
-  standing if time ran on.
+- Proved: in every step, each body moves just as its load, its weight and the ramp's slowing
+  dictate, however slow it is (body.stet). Its load is the sum of the contacts in the world's list
+  of pairs, and is nothing if it touches nothing. A contact acts only while its surfaces overlap,
+  and pushes them straight apart. Its grip is at most 0.8 of its push, and its drag on rolling at
+  most a third (contact.stet, pair.stet, laws.stet). A tick of a round that isn't paused is twenty
+  such steps, with the gate opened first when it's due. Firing moves nothing (world.stet,
+  round.stet).
+- Only tested: how hard a contact pushes, that friction acts against the sliding and rolling, that
+  the list of pairs misses no touch, and that a heap never has more energy than it began with. So is
+  the page's clock, which asks for the ticks.
+
+**The whole world pauses only once it has settled.** It pauses at a jam, at a miss and when the
+heads are stuck, so that a shot can be tried again. Settled means that no head in the picture is
+moving or turning at 0.2 units a second or more, and no ball is moving at 25 or more. Balls get more
+leeway because they go on jostling behind a sound arch.
+
+- Proved: the world was settled at the end of each tick for half a second before any pause, and for
+  two seconds before a roll is called stuck. A shot starts that count again. Once the wait is over,
+  the outcome isn't put off (round.stet).
+- Only tested: that a world which has settled would stay put if time ran on, and that it does settle
+  in the end. No limit on speed can promise the first, since a head could be all but balanced. The
+  tests run five more seconds on each puzzle's known arch, on six others for each, on their misses
+  and on a stuck roll. They also play shots after which an arch gives way very slowly.
 
 **Every ball that passes the door is counted exactly once.** A body is marked the first time that
 its center crosses the sill, and a tally is the number of marked bodies. The small ball crosses from
 the storeroom's side. Taking back a shot takes back what it counted.
 
-- Proved: nothing is across the sill without its mark, a step marks only what it leaves across the
-  sill, and a round never loses a mark or a ball. A puzzle is cleared only when every head and every
-  beach ball has its mark (body.stet, world.stet, round.stet).
+- Proved: nothing is across the sill without its mark, and a step marks only what it leaves across
+  the sill (body.stet, world.stet). A round always has just its puzzle's heads and beach balls, and
+  one small ball once it's fired. Neither a tick nor a shot loses a ball or a mark, and only taking
+  back a shot or rebuilding does so in a session. Taking back a miss restores the very round that
+  was shot at, with its counts. A shot clears the puzzle when the tallies of heads and beach balls
+  reach the puzzle's numbers, and not otherwise (round.stet, session.stet).
 - Only tested: that nothing reaches the sill except between the posts, and the figures on the page.
+
+The proofs are about calls that return, and say nothing of one that panics. They cover the rules'
+files, and not the page's state, input or painting.
 
 It's also proved that recording a result never lowers your stars. That every puzzle can be solved is
 tested, and so are the hints, the gestures and the keys, and a few pixels of the arrows, the glowing
@@ -61,6 +88,7 @@ It's all in site/src.
 | Files | What they hold |
 |-|-|
 | body, wall, contact, pair, world | The physics, in fixed steps, so the same aims always play out alike |
+| terms, laws | What the claims mean by touching, resting and a contact's load. None of it runs |
 | arch, round, session, spotter, progress | The rules of a jam, a round, a visit, a hint and the stars |
 | ramp, puzzle, puzzles, aim, cannon | The pieces, and the eight puzzles |
 | forecast, handle, load_lines, camera, cues | What's to be shown, grabbed or heard |
