@@ -1,5 +1,5 @@
-import test_tabs { css, wait }
-import ./pages { canvas, comes_to_say, open_game }
+import test_tabs { BrowserTab, TestColor, css, open_blank_tab, wait }
+import ./pages { canvas, color, comes_to_say, open_game }
 import ./puzzles
 
 with test_tabs
@@ -23,6 +23,20 @@ test "on a phone, the whole ramp and the main button are on the first screen" {
   expect not tab.overflows_horizontally(css("html"))
   expect tab.bounding_box(canvas()).width >= 340.0
   expect tab.bounding_box("Roll").y + tab.bounding_box("Roll").height <= 640.0
+}
+
+// Whether the gold feet of the first puzzle's doorposts are where a pointer would find them.
+fn shows_door(tab: BrowserTab) -> Bool {
+  [288.0, 518.0].all(x => color(tab, x, 703.0) == TestColor { r: 255, g: 200, b: 69, a: 255 })
+}
+
+test "the door shows on a canvas that's 300 pixels wide, as a new one is already" {
+  tab = open_blank_tab()
+  tab.resize(316, 640)
+  tab.visit("/")
+  wait(100ms)
+  expect tab.bounding_box(canvas()).width == 300.0
+  expect shows_door(tab)
 }
 
 test "the page survives someone who presses everything" {
