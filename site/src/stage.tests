@@ -39,6 +39,20 @@ test "the door shows on a canvas that's 300 pixels wide, as a new one is already
   expect shows_door(tab)
 }
 
+test "whatever window and screen the page opens in, the door is where it should be" {
+  set_time_limit(5m)
+  tab = open_blank_tab()
+  tab.set_frame_rate(10)
+  for width in [216, 280, 316, 360, 416, 768, 1280, 2560] {
+    for pixel_ratio in [0.75, 1.0, 1.5, 3.0] {
+      tab.resize(width, 800, pixel_ratio: pixel_ratio)
+      tab.visit("/")
+      wait(300ms)
+      expect shows_door(tab)
+    }
+  }
+}
+
 test "the page survives someone who presses everything" {
   set_time_limit(5m)
   open_game().run_random_steps(60)
