@@ -44,10 +44,8 @@ fn animate(canvas: HTMLCanvasElement) {
 fn fit_to_screen(canvas: HTMLCanvasElement, pen: CanvasRenderingContext2D) {
   pixels = (F64(canvas.client_width) * window.device_pixel_ratio).to_int_clamped(100, 1600)
   scale = F64(pixels) / world.width
-  if canvas.width != pixels {
-    canvas.width = pixels
-    canvas.height = (world.height * scale).to_int_clamped(100, 1800)
-  }
-
+  rows = (world.height * scale).to_int_clamped(100, 1800)
+  if canvas.width != pixels { canvas.width = pixels }
+  if canvas.height != rows { canvas.height = rows }
   pen.set_transform(scale, 0, 0, scale, 0, 0)
 }
