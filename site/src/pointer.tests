@@ -29,6 +29,17 @@ test "a tap on a head, or a drag from bare boards, changes no aim" {
   expect readings(tab) == ["straight", "30%"]
 }
 
+test "a tap on an outline changes no aim, even if the finger slips by a pixel" {
+  tab = open_game()
+  (x, y) = (208.0 * scale(tab), 477.0 * scale(tab))
+  tab.click("Queen")
+  tab.finger_down(canvas(), x, y)
+  tab.finger_move(canvas(), x + 1.0, y)
+  tab.finger_up()
+  expect tab.attribute("King", "aria-pressed") == "true"
+  expect readings(tab) == ["straight", "30%"]
+}
+
 test "dragging the outlines side by side over the door makes a jam" {
   tab = open_game()
 
