@@ -1,9 +1,14 @@
 // In the first puzzle the King starts at (150, 230) and the Queen at (560, 290). Their radius
 // is 57.
-import test_tabs { TestColor, wait }
+import random
+import test_tabs { BrowserTab, TestColor, wait }
+import ./forecast { Forecast }
+import ./handle { arrow_tip }
+import ./helpers { answer }
 import ./pages {
   canvas, color, comes_to_say, drag, jam_first_puzzle, open_game, point, readings, scale, tally,
 }
+import ./puzzles
 
 with test_tabs
 
@@ -38,6 +43,40 @@ test "a tap on an outline changes no aim, even if the finger slips by a pixel" {
   tab.finger_up()
   expect tab.attribute("King", "aria-pressed") == "true"
   expect readings(tab) == ["straight", "30%"]
+}
+
+// Taps and then clicks on a point of the picture, and slips by a few pixels each time.
+fn tap_shakily(tab: BrowserTab, point: Vector, slip: Vector) {
+  from = point * scale(tab)
+  tab.finger_down(canvas(), from.x, from.y)
+  tab.finger_move(canvas(), from.x + 6.0 * slip.x, from.y + 6.0 * slip.y)
+  tab.finger_up()
+
+  tab.point_at(canvas(), from.x, from.y)
+  tab.pointer_down()
+  tab.point_at(canvas(), from.x + 2.0 * slip.x, from.y + 2.0 * slip.y)
+  tab.pointer_up()
+}
+
+test "no shaky tap or click changes an aim, whatever it lands on" {
+  set_time_limit(5m)
+  tab = open_game()
+  var rng = random.new(1)
+  for puzzle in [puzzles.all[0], puzzles.all[6]] {
+    tab.click("{puzzle.title}, 0 stars")
+    for _ in puzzle.heads { tab.click("Hint") }
+    outlines = Forecast(puzzle, answer(puzzle)).outlines
+    for i, head in puzzle.heads {
+      slip = Vector.leaning(360.0 * rng.float())
+      rim = head.mark() + slip * (head.radius - 1.0)
+      for point in [rim, arrow_tip(head, head.answer) + slip * 15.0, outlines[i].position] {
+        tap_shakily(tab, point, slip)
+
+        // There's no hint to give for as long as every head has its known aim.
+        expect tab.attribute("Hint", "aria-disabled") == "true"
+      }
+    }
+  }
 }
 
 test "dragging the outlines side by side over the door makes a jam" {
