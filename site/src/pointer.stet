@@ -8,13 +8,17 @@ import ./world
 
 // `before` is what to go back to if the browser cancels the drag.
 type Held = head(handle: Handle, before: Aim) | barrel(before: Swing)
-data Drag { pointer: Int, held: Held }
+
+// `tap_at` is where on the screen the press began, for as long as it may be only a tap.
+data Drag { pointer: Int, held: Held, tap_at: Vector? }
 
 var drag: Drag? = none
 pub var can_grab = false
 
+fn on_screen(event: PointerEvent) -> Vector { Vector { x: event.x, y: event.y } }
+
 fn position(event: PointerEvent) -> Vector {
-  in_picture = Vector { x: event.x, y: event.y } * (world.width / event.width)
+  in_picture = on_screen(event) * (world.width / event.width)
   game.camera.to_world(game.session.puzzle.door, in_picture)
 }
 
@@ -38,11 +42,17 @@ pub fn press(event: PointerEvent) {
   if event.button != 0 or (@drag is some(drag) and drag.pointer != event.id) { return }
   @drag = none
   held = thing_under(event) else return
-  @drag = Drag { pointer: event.id, held }
+  @drag = Drag { pointer: event.id, held, tap_at: on_screen(event) }
   match held {
     :head(handle, _) => game.choose_head(handle.head)
     :barrel(_) => move(event)
   }
+}
+
+// A tap chooses a head and keeps its aim, though it may slip by this many pixels.
+fn is_only_a_tap(event: PointerEvent) -> Bool {
+  slip = if event.touch or event.pen { 8.0 } else { 4.0 }
+  @drag?.tap_at is some(start) and start.distance_to(on_screen(event)) < slip
 }
 
 pub fn move(event: PointerEvent) {
@@ -50,6 +60,8 @@ pub fn move(event: PointerEvent) {
   held = held_by(event) else return
   match held {
     :head(handle, _) => {
+      if is_only_a_tap(event) { return }
+      if edit @drag is some(drag) { drag.tap_at = none }
       head = game.session.puzzle.heads[handle.head]
       if handle.grip.aim_for(head, position(event)) is some(aim) { game.set_aim(aim) }
     }

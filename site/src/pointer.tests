@@ -79,6 +79,16 @@ test "no shaky tap or click changes an aim, whatever it lands on" {
   }
 }
 
+test "once a drag is under way, it follows the pointer right back to where it began" {
+  tab = open_game()
+  point(tab, 150.0, 358.0)
+  tab.pointer_down()
+  point(tab, 150.0, 392.0)
+  expect readings(tab) == ["straight", "50%"]
+  point(tab, 150.0, 359.7)
+  expect readings(tab) == ["straight", "31%"]
+}
+
 test "dragging the outlines side by side over the door makes a jam" {
   tab = open_game()
 
