@@ -1,5 +1,5 @@
 import test_tabs { css }
-import ./pages { comes_to_say, open_game, readings }
+import ./pages { comes_to_say, jam_first_puzzle, open_game, readings, shoot }
 
 with test_tabs
 
@@ -42,4 +42,14 @@ test "the help lists the keys, and they do nothing while it's open" {
   tab.press("g")
   tab.press("escape")
   expect tab.count(css("dialog")) == 0 and tab.is_visible("Roll")
+}
+
+test "the key that rebuilds an arch doesn't take back a win" {
+  set_time_limit(3m)
+  tab = open_game()
+  jam_first_puzzle(tab)
+  shoot(tab, -15)
+  expect comes_to_say(tab, "is in storage.")
+  tab.press("r")
+  expect tab.texts(css(".earned")) == ["★ Cleared", "★ First shot", "★ No hints"]
 }
