@@ -45,6 +45,9 @@ pub type Session {
   claim every method except [rewind, aim_again] {
     if old @round is some(before) { @round is some(after) and keeps_count(before, after) }
   }
+  claim if @spotter is not none { @is_jammed() }
+  // A win ends the visit. Nothing takes it back, or changes the stars that it earned.
+  claim every method { old @stars() == 0 or @stars() == old @stars() }
 
 spec fn is_round_of(puzzle: Puzzle, round: Round?) -> Bool {
   if round is some(it) {
