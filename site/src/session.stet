@@ -82,6 +82,7 @@ pub fn Session.roll(edit self) {
 }
 
 pub fn Session.aim_again(edit self) {
+  if @phase() is some(:cleared) { return }
   @round = none
   @before_shot = none
   @spotter = none
