@@ -1,5 +1,5 @@
 import test_tabs { BrowserTab, css, wait }
-import ./pages { comes_to_say, jam_first_puzzle, open_game, shoot, tally }
+import ./pages { comes_to_say, jam_first_puzzle, open_game, readings, shoot, tally }
 
 with test_tabs
 
@@ -52,4 +52,17 @@ test "saved progress that makes no sense is ignored" {
   tab.store(:local, "progress", `{"best":[[0,2]]}`)
   tab.reload()
   expect title(tab) == ["The Keystone"] and tab.is_visible("After You, 2 stars")
+}
+
+test "a puzzle's aims are still there after a look at another puzzle, and after a reload" {
+  tab = open_game()
+  tab.type("Direction", "40")
+  tab.click("The Keystone, 0 stars")
+  expect readings(tab) == ["straight", "30%"]
+  tab.click("After You, 0 stars")
+  expect readings(tab) == ["40° right", "30%"]
+
+  tab.type("Push", "55")
+  tab.reload()
+  expect readings(tab) == ["40° right", "55%"]
 }
