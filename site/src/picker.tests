@@ -1,5 +1,8 @@
+import random
 import test_tabs { BrowserTab, css, wait }
-import ./pages { comes_to_say, jam_first_puzzle, open_game, readings, shoot, tally }
+import ./aim { Aim }
+import ./pages { comes_to_say, drag, jam_first_puzzle, open_game, readings, shoot, tally }
+import ./puzzles
 
 with test_tabs
 
@@ -65,4 +68,44 @@ test "a puzzle's aims are still there after a look at another puzzle, and after 
   tab.type("Push", "55")
   tab.reload()
   expect readings(tab) == ["40° right", "55%"]
+}
+
+fn aims_shown(tab: BrowserTab, number: Int) -> List<Text> {
+  puzzles.all[number].heads.map(head => {
+    tab.click(head.who.title)
+    readings(tab).join(", ")
+  })
+}
+
+fn change_an_aim(tab: BrowserTab, number: Int, edit rng: random.Rng) {
+  heads = puzzles.all[number].heads
+  head = heads[rng.below(heads.size)]
+  tab.click(head.who.title)
+  match rng.below(4) {
+    0 => tab.type("Direction", "{rng.between(-90, 90)}")
+    1 => tab.press("up")
+    2 => tab.press("h")
+    else => drag(tab, (head.x, head.y), (F64(rng.between(100, 700)), 450.0))
+  }
+}
+
+test "however its aims were set, and however it was left, an unfinished puzzle is as it was" {
+  set_time_limit(5m)
+  tab = open_game()
+  var rng = random.new(each(0..2)), number = 0
+  var left = List.filled_by(3, i => puzzles.all[i].heads.map(_ => Text("straight, 30%")))
+  for _ in 0..12 {
+    change_an_aim(tab, number, edit rng)
+    left[number] = aims_shown(tab, number)
+    if rng.below(3) == 0 { tab.click("Roll") }
+    if rng.below(2) == 0 {
+      tab.reload()
+      number = 0
+    } else {
+      number = (number + 1 + rng.below(2)) % 3
+      tab.click("{puzzles.all[number].title}, 0 stars")
+    }
+
+    expect aims_shown(tab, number) == left[number]
+  }
 }
