@@ -1,4 +1,5 @@
 // How a head is pushed off. An aim is in whole numbers, so that a good one can be found again.
+import json { Json }
 import ./vector { Vector }
 
 pub const widest_lean = 90
@@ -10,6 +11,7 @@ pub type Lean = Int where -widest_lean <= it <= widest_lean
 pub type Power = Int where 0 <= it <= full_power
 
 pub data Aim { lean: Lean = 0, power: Power = 30 }
+pub Aim is Json
 
 pub fn Aim.velocity(self) -> Vector { Vector.leaning(F64(@lean)) * F64(@power) * speed_per_power }
 

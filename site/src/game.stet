@@ -1,6 +1,7 @@
 // The page's state, and the clock that moves it on.
 import storage
 import ./aim { Aim }
+import ./attempt { Attempt }
 import ./camera { Camera }
 import ./cues { Glimpse, cues_since }
 import ./progress { Progress }
@@ -15,8 +16,11 @@ const longest_frame_seconds = 0.1
 live saved = storage.slot("progress", Progress {})
 pub live progress = @saved.value
 
+// The keys are the puzzles' numbers.
+live attempts = storage.slot("attempts", Map<Int, Attempt>())
+
 pub var puzzle_number = @progress.first_unsolved(puzzles.all.size)
-pub var session = Session(puzzles.all[@puzzle_number])
+pub var session = Session(puzzles.all[@puzzle_number], kept_attempt(@puzzle_number))
 pub live is_last_puzzle = @puzzle_number == puzzles.all.size - 1
 
 pub var camera = Camera()
@@ -25,9 +29,28 @@ pub var seconds_since_cleared = 0.0
 // Time that has passed, but isn't yet a whole tick.
 var ticks_owed = 0.0
 
+// Saved aims are no use if the puzzle has since been given more heads, or fewer.
+fn kept_attempt(number: Int) -> Attempt {
+  puzzle = puzzles.all[number]
+  if @attempts.value.get(number) is some(kept) and kept.aims.size == puzzle.heads.size {
+    return kept
+  }
+
+  Attempt(puzzle)
+}
+
+live attempt = @session.attempt()
+
+task keep_attempt {
+  restart on @puzzle_number, @attempt
+
+  (number, latest) = (@puzzle_number, @attempt)
+  if latest != kept_attempt(number) { @attempts.change(it => it[number] = copy latest) }
+}
+
 pub fn open(number: Int) {
   @puzzle_number = number
-  @session = Session(puzzles.all[number])
+  @session = Session(puzzles.all[number], kept_attempt(number))
   @camera = Camera()
 }
 

@@ -109,3 +109,63 @@ test "however its aims were set, and however it was left, an unfinished puzzle i
     expect aims_shown(tab, number) == left[number]
   }
 }
+
+test "a reload doesn't forgive a hint or a miss, and a win wipes the slate" {
+  set_time_limit(3m)
+  tab = open_game()
+  for key in ["h", "h", "g"] { tab.press(key) }
+  expect comes_to_say(tab, "2 heads link the posts.")
+  shoot(tab, 0)
+  tab.reload()
+  tab.click("Roll")
+  expect comes_to_say(tab, "2 heads link the posts.")
+  shoot(tab, -15)
+  expect comes_to_say(tab, "is in storage.")
+  expect tab.texts(css(".earned")) == ["★ Cleared"]
+
+  tab.click("Replay")
+  expect readings(tab) == ["straight", "30%"]
+  jam_first_puzzle(tab)
+  shoot(tab, -15)
+  expect comes_to_say(tab, "is in storage.")
+  expect tab.is_visible("After You, 3 stars")
+}
+
+test "saved aims that don't fit the puzzle are ignored" {
+  tab = open_game()
+  aim = `{"lean":-5,"power":9}`
+  for (aims, reading) in [
+    ("{aim},{aim}", "5° left"),
+    ("{aim}", "straight"),
+    ("{aim},{aim},{aim}", "straight"),
+    (aim + `,{"lean":120,"power":9}`, "straight"),
+  ] {
+    tab.store(:local, "attempts", `[[0,{"aims":[` + aims + `]}]]`)
+    tab.reload()
+    expect readings(tab)[0] == reading
+  }
+}
+
+test "two tabs that are on different puzzles keep each other's aims" {
+  (first, second) = (open_game(), open_game())
+  second.click("The Keystone, 0 stars")
+  for push in ["41", "42"] {
+    first.type("Push", push)
+    second.type("Direction", push)
+  }
+
+  second.click("After You, 0 stars")
+  first.click("The Keystone, 0 stars")
+  expect readings(second) == ["straight", "42%"] and readings(first) == ["42° right", "30%"]
+}
+
+test "a tab that's left open doesn't overwrite the aims that another tab sets" {
+  (idle, busy) = (open_game(), open_game())
+  idle.click("Roll")
+  busy.type("Push", "77")
+  wait(5s)
+  idle.click("Aim again")
+  idle.click("The Keystone, 0 stars")
+  busy.reload()
+  expect readings(busy) == ["straight", "77%"]
+}

@@ -1,5 +1,6 @@
 // A player's visit to one puzzle: their aims, and the round that those started.
 import ./aim { Aim }
+import ./attempt { Attempt }
 import ./cannon { Swing }
 import ./forecast { Forecast }
 import ./progress { Stars }
@@ -21,8 +22,8 @@ pub type Session {
   pub readonly swing: Swing = 0,
   // The shots that have been tried on this arch, and taken back.
   pub readonly misses: List<Swing> = [],
-  pub readonly shots: Int = 0,
-  pub readonly was_hinted: Bool = false,
+  pub readonly shots: Size,
+  pub readonly was_hinted: Bool,
   // The round as it was before the latest shot.
   before_shot: Round? = none,
   spotter: Spotter? = none,
@@ -57,9 +58,18 @@ spec fn is_round_of(puzzle: Puzzle, round: Round?) -> Bool {
 
 spec fn has_shot(round: Round?) -> Bool { round?.phase is some(:shooting | :missed | :cleared) }
 
-pub fn Session.new(take puzzle: Puzzle) -> Session {
-  aims = puzzle.heads.map(_ => Aim {})
-  Session { forecast: Forecast(puzzle, aims), puzzle, aims }
+pub fn Session.new(take puzzle: Puzzle, take attempt: Attempt) -> Session {
+  require attempt.aims.size == puzzle.heads.size
+  claim result.attempt() == attempt
+
+  Attempt { aims, shots, was_hinted } = take attempt
+  Session { forecast: Forecast(puzzle, aims), puzzle, aims, shots, was_hinted }
+}
+
+// Where the next visit takes up. After a win, that's the beginning.
+pub fn Session.attempt(self) -> Attempt {
+  if @phase() is some(:cleared) { return Attempt(@puzzle) }
+  Attempt { aims: @aims, shots: @shots, was_hinted: @was_hinted }
 }
 
 pub fn Session.choose_head(edit self, head: Int) {

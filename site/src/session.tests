@@ -34,7 +34,7 @@ fn make(edit session: Session, move: Move) {
 }
 
 fn jammed() -> Session {
-  var session = Session(short_puzzle)
+  var session = Session(short_puzzle, Attempt(short_puzzle))
   for move in [Move.hint, :hint, :roll, :settle] { make(edit session, move) }
   expect session.is_jammed()
   session
