@@ -1,6 +1,5 @@
 import random
 import test_tabs { BrowserTab, css, wait }
-import ./aim { Aim }
 import ./pages { comes_to_say, drag, jam_first_puzzle, open_game, readings, shoot, tally }
 import ./puzzles
 

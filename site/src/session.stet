@@ -47,6 +47,9 @@ pub type Session {
     if old @round is some(before) { @round is some(after) and keeps_count(before, after) }
   }
   claim if @spotter is not none { @is_jammed() }
+  // No shot or hint is ever forgiven, and the player is charged for no others.
+  claim every method except [fire] { @shots == old @shots }
+  claim every method except [hint] { @was_hinted == old @was_hinted }
   // A win ends the visit. Nothing takes it back, or changes the stars that it earned.
   claim every method { old @stars() == 0 or @stars() == old @stars() }
 
@@ -158,6 +161,8 @@ fn Session.first_astray(self) -> Int? {
 
 // Before the roll, each hint aims one more head. At a jam, a hint points the cannon.
 pub fn Session.hint(edit self) {
+  claim if old @can_hint() { @was_hinted } else { identical(self, old self) }
+
   if not @can_hint() { return }
   @was_hinted = true
   if @finding() is some(:found(swing)) {
