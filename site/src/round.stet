@@ -6,6 +6,7 @@ import ./cannon { Swing }
 import ./puzzle { Puzzle }
 import ./ramp { Door }
 import ./terms { moves_under, turns_under }
+import ./wall { Wall }
 import ./world { World, ticks_per_second }
 
 // The gate opens at about the time that well aimed heads reach the door.
@@ -54,6 +55,8 @@ pub type Round {
   claim if @phase is :missed { not is_all_through(@world) }
   // No method loses a ball or makes one up, or takes back a mark.
   claim every method { keeps_count(old self, self) }
+  // No wall is moved or put up to hold the heads, and only the gate is ever taken away.
+  claim every method { keeps_walls(old @world.walls, @world.walls) }
   claim every ball in @penned { ball.kind == :beach_ball and not ball.has_passed }
   claim @world.count(:small_ball) == if @phase is :shooting | :missed | :cleared { 1 } else { 0 }
 
@@ -65,6 +68,11 @@ pub spec fn keeps_count(before: Round, after: Round) -> Bool {
         and same.kind == body.kind
         and (same.has_passed or not body.has_passed)
     })
+}
+
+spec fn keeps_walls(before: [Wall], after: [Wall]) -> Bool {
+  identical(after, before)
+    or (before.last()?.part is some(:gate) and identical(after, before[..before.size - 1]))
 }
 
 pub spec fn Round.heads(self) -> Int { @world.count(:head) }
@@ -154,6 +162,7 @@ fn ticked(take scene: World) -> World {
 // The world once the gate has opened on these balls.
 fn flooded(take scene: World, penned: [Body]) -> World {
   claim identical(result.bodies, (old scene).bodies + penned)
+  claim keeps_walls((old scene).walls, result.walls)
 
   scene.open_gate()
   for ball in penned { scene.add(ball) }

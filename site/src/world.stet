@@ -58,6 +58,7 @@ spec fn keeps_count(before: [Body], after: [Body]) -> Bool {
 pub fn World.tick(edit self) {
   claim keeps_count(old @bodies, @bodies)
   claim every kind: Kind { @count(kind) == (old self).count(kind) }
+  claim identical(@walls, old @walls)
 
   // A tick is twenty steps, and nothing else.
   claim identical(self, stepped(old self, 20))
