@@ -26,6 +26,20 @@ test "heads that arrive one at a time spill, and the flood follows them" {
   expect round.world.tally(:head) == 2 and round.world.tally(:beach_ball) == 54
 }
 
+test "a roll is given up just when the heads that are left are too narrow for the door" {
+  // The first puzzle's two heads are 228 wide between them.
+  gap = each(227.9, 228.1)
+  var round = Round(Puzzle { ..first, door: Door { ..first.door, gap } }, answer(first))
+  round.tick()
+  expect (round.phase is :spilled) == (gap > 228.0)
+}
+
+test "a roll can lose a head and still jam" {
+  pushes = [(38, 38), (41, 35), (-76, 24), (-44, 43)]
+  round = rolled(puzzles.all[6], pushes.map(((lean, power)) => Aim.clamped(lean, power)))
+  expect round.phase is :jammed(_) and round.world.tally(:head) == 1
+}
+
 test "heads that stop on anything but the doorposts are stuck, and not jammed" {
   shelf = List.filled_by(20, i => Bollard { x: 20.0 + 40.0 * F64(i), y: 400.0, radius: 20.0 })
   round = rolled(Puzzle { ..first, bollards: shelf }, [Aim {}, Aim {}])

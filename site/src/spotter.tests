@@ -21,11 +21,19 @@ test "every puzzle can be finished with the shot that the spotter finds" {
   expect Kind.all.map(kind => round.world.tally(kind)) == [puzzle.heads.size, puzzle.beach_balls, 1]
 }
 
-test "the search is hopeless for a head that's wider than the door" {
+test "the search is hopeless for a head that's wider than the door, once every swing is tried" {
   first = puzzles.all[0]
   door = Door { x: 400.0, gap: 90.0 }
   puzzle = Puzzle { ..first, door, heads: [first.heads[0]], beach_balls: 1 }
   arch = rolled(puzzle, answer(puzzle))
   expect arch.phase == :jammed([0])
-  expect search(arch) is :hopeless
+
+  var spotter = Spotter(arch), tried = Set<Int>()
+  while spotter.finding is :searching {
+    spotter.work()
+    if spotter.trial is some(trial) { tried.add(trial.swing) }
+  }
+
+  expect spotter.finding is :hopeless
+  for degrees in -90..=90 { expect tried.has(cannon.nearest_swing(door, degrees)) }
 }
