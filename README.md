@@ -11,8 +11,12 @@ physics game of eight puzzles, and each has two halves.
 
 A puzzle gives one star for clearing it, one for needing only one shot, and one for taking no hints.
 Before the roll, a hint aims one head. At a jam, it plays shots out on a copy of your own arch until
-one works, or tells you that none does. The browser keeps your stars. A mouse, a finger or the
-keyboard will do, and "How to play" lists the keys.
+one works, or tells you that none does. A mouse, a finger or the keyboard will do, and "How to play"
+lists the keys. A tap on a head, its arrow or its outline chooses it, and keeps its aim.
+
+The browser keeps your stars, and your aims for each puzzle that you've begun. The shots and hints
+that you've used stay on the count through a rebuild, a reload or a visit to another puzzle. After a
+win, the puzzle starts afresh. If two tabs have the same puzzle, the later change is kept.
 
 It's written in Stet, whose pages are experimental. It has been tried only in Chromium.
 
@@ -20,6 +24,22 @@ It's written in Stet, whose pages are experimental. It has been tried only in Ch
     stet test           # the page tests need Chromium
     stet prove
     stet release        # writes the site to site/dist
+
+## Open questions
+
+The spec doesn't settle these.
+
+- **Should a hint or a win discard the player's aims?** A hint replaces one head's aim with no way
+  back, and a replay starts from nothing. Keeping a winning arch would make its stars easy.
+- **Has the small ball passed the door if it strikes a head in the doorway?** A low arch can turn it
+  back just short of the sill. It isn't counted then, so a win can show "Small ball 0 / 1". It could
+  be counted when its front edge crosses instead.
+- **Is it a jam if beach balls got through before the arch closed?** It is now, however many did.
+  That's rare, and they're counted like the rest.
+- **Should the lines go on widening past five heads' weight?** They stop there, so a flat arch that
+  carries forty looks like one that carries five.
+- **Should a dragged outline allow for what's in the way?** It's aimed as if the ramp were clear, so
+  one that had bounced off a drum can land over 100 units from the pointer.
 
 ## The rules that it keeps
 
@@ -43,11 +63,12 @@ or put to sleep.
   of pairs, and is nothing if it touches nothing. A contact acts only while its surfaces overlap,
   and pushes them straight apart. Its grip is at most 0.8 of its push, and its drag on rolling at
   most a third (contact.stet, pair.stet, laws.stet). A tick of a round that isn't paused is twenty
-  such steps, with the gate opened first when it's due. Firing moves nothing (world.stet,
-  round.stet).
+  such steps, with the gate opened first when it's due. No other wall ever changes, and firing moves
+  nothing (world.stet, round.stet).
 - Only tested: how hard a contact pushes, that friction acts against the sliding and rolling, that
-  the list of pairs misses no touch, and that a heap never has more energy than it began with. So is
-  the page's clock, which asks for the ticks.
+  the list of pairs misses no touch within the picture, and that a heap never has more energy than
+  it began with. So is the page's clock, which asks for the ticks. A body that has rolled out of the
+  bottom of the picture may pass through others.
 
 **The whole world pauses only once it has settled.** It pauses at a jam, at a miss and when the
 heads are stuck, so that a shot can be tried again. Settled means that no head in the picture is
@@ -77,9 +98,11 @@ the storeroom's side. Taking back a shot takes back what it counted.
 The proofs are about calls that return, and say nothing of one that panics. They cover the rules'
 files, and not the page's state, input or painting.
 
-It's also proved that recording a result never lowers your stars. That every puzzle can be solved is
-tested, and so are the hints, the gestures and the keys, and a few pixels of the arrows, the glowing
-lines, the sight and the crate. Which sounds are due is tested, but not how they sound.
+It's also proved that recording a result never lowers your stars. Within a visit, each shot and each
+hint is charged and never forgiven, and nothing takes back a win or changes its stars. That every
+puzzle can be solved is tested, and so are the stars that a win earns, what's kept between visits,
+the hints, the gestures and the keys, and a few pixels of the arrows, the glowing lines, the sight
+and the crate. Which sounds are due is tested, but not how they sound.
 
 ## The code
 
@@ -89,7 +112,8 @@ It's all in site/src.
 |-|-|
 | body, wall, contact, pair, world | The physics, in fixed steps, so the same aims always play out alike |
 | terms, laws | What the claims mean by touching, resting and a contact's load. None of it runs |
-| arch, round, session, spotter, progress | The rules of a jam, a round, a visit, a hint and the stars |
+| arch, round, session, spotter | The rules of a jam, a round, a visit and a hint |
+| progress, attempt | What the browser keeps: the stars, and the puzzles that have been begun |
 | ramp, puzzle, puzzles, aim, cannon | The pieces, and the eight puzzles |
 | forecast, handle, load_lines, camera, cues | What's to be shown, grabbed or heard |
 | game, pointer, keys, sound | The page's state, input and sound |

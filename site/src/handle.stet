@@ -10,7 +10,7 @@ const shortest_arrow = 20.0
 const length_per_power = 1.7
 const tip_reach = 34.0
 
-// `offset` leads from the pointer to the middle of the outline, which then doesn't jump.
+// `offset` leads from the pointer to the middle of the outline, which can be held at any point.
 pub type Grip = arrow | outline(offset: Vector)
 
 pub data Handle { head: Int, grip: Grip }
