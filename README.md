@@ -15,8 +15,8 @@ one works, or tells you that none does. A mouse, a finger or the keyboard will d
 lists the keys. A tap on a head, its arrow or its outline chooses it, and keeps its aim.
 
 The browser keeps your stars, and your aims for each puzzle that you've begun. The shots and hints
-that you've used stay on the count through a rebuild, a reload or a visit to another puzzle. After a
-win, the puzzle starts afresh. If two tabs have the same puzzle, the later change is kept.
+that you've used stay on the count through a rebuild, a reload or a visit to another puzzle. If two
+tabs have the same puzzle, the later change is kept.
 
 It's written in Stet, whose pages are experimental. It has been tried only in Chromium.
 
@@ -25,17 +25,20 @@ It's written in Stet, whose pages are experimental. It has been tried only in Ch
     stet prove
     stet release        # writes the site to site/dist
 
+## Rules of play
+
+The owner has settled these, where the spec is silent.
+
+- **A hint replaces one head's aim, and a win starts the puzzle afresh.** Shots and hints stay on the
+  count until that win.
+- **The small ball is counted only when its center crosses the sill.** A low arch can turn it back
+  just short of that, so a win may show "Small ball 0 / 1".
+- **It's a jam even if beach balls got through first,** and they're counted like the rest.
+
 ## Open questions
 
 The spec doesn't settle these.
 
-- **Should a hint or a win discard the player's aims?** A hint replaces one head's aim with no way
-  back, and a replay starts from nothing. Keeping a winning arch would make its stars easy.
-- **Has the small ball passed the door if it strikes a head in the doorway?** A low arch can turn it
-  back just short of the sill. It isn't counted then, so a win can show "Small ball 0 / 1". It could
-  be counted when its front edge crosses instead.
-- **Is it a jam if beach balls got through before the arch closed?** It is now, however many did.
-  That's rare, and they're counted like the rest.
 - **Should the lines go on widening past five heads' weight?** They stop there, so a flat arch that
   carries forty looks like one that carries five.
 - **Should a dragged outline allow for what's in the way?** It's aimed as if the ramp were clear, so

@@ -1,10 +1,10 @@
 import test_tabs { BrowserTab, TestColor, css, wait }
 import ./cannon
-import ./helpers { answer, rolled }
+import ./helpers { aims_of, answer, rolled }
 import ./load_lines { LoadLine, load_lines }
 import ./pages {
-  close_up, color, color_close_up, comes_to_say, drag, jam_first_puzzle, open_game, readings, shoot,
-  tally,
+  close_up, color, color_close_up, comes_to_say, drag, enter_aims, jam_first_puzzle, open_game,
+  readings, shoot, tally,
 }
 import ./puzzles
 import ./world { World }
@@ -85,6 +85,19 @@ test "a miss can be taken back, and the right spot then brings everything throug
   tab.click("Fire")
   expect comes_to_say(tab, "Every head and every beach ball is in storage.")
   expect tally(tab) == ["2 / 2", "54 / 54", "1 / 1"] and banner(tab) == ["All through!"]
+}
+
+test "a player's own arch and one good shot earn three stars" {
+  set_time_limit(3m)
+  tab = open_game()
+  tab.click("Little and Large, 0 stars")
+  enter_aims(tab, puzzles.all[2], aims_of([(48, 60), (25, 19), (-59, 42)]))
+  tab.click("Roll")
+  expect comes_to_say(tab, "heads link the posts.")
+  shoot(tab, -18)
+  expect comes_to_say(tab, "is in storage.")
+  expect tally(tab) == ["3 / 3", "81 / 81", "1 / 1"]
+  expect tab.is_visible("Little and Large, 3 stars")
 }
 
 test "a roll can be given up partway, and a double click doesn't take two steps" {

@@ -5,6 +5,10 @@ import ./world { ticks_per_second }
 
 pub fn answer(puzzle: Puzzle) -> List<Aim> { puzzle.heads.map(head => head.answer) }
 
+pub fn aims_of(pushes: [(Int, Int)]) -> List<Aim> {
+  pushes.map(((lean, power)) => Aim.clamped(lean, power))
+}
+
 pub fn play_out(edit round: Round) {
   for _ in 0..30 * ticks_per_second {
     if not round.is_undecided() { return }

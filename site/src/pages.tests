@@ -1,5 +1,7 @@
 // Steps and questions that the page tests share. Points are in a picture that's 800 wide.
 import test_tabs { BrowserTab, TestColor, becomes_true, css, open_tab, wait }
+import ./aim { Aim }
+import ./helpers { answer }
 import ./puzzle { Puzzle }
 import ./puzzles
 
@@ -44,16 +46,16 @@ pub fn comes_to_say(tab: BrowserTab, words: Str) -> Bool {
   becomes_true(20s, () => tab.has_text(css(".story"), words))
 }
 
-pub fn enter_answer(tab: BrowserTab, puzzle: Puzzle) {
-  for head in puzzle.heads {
+pub fn enter_aims(tab: BrowserTab, puzzle: Puzzle, aims: [Aim]) {
+  for i, head in puzzle.heads {
     tab.click(head.who.title)
-    tab.type("Direction", "{head.answer.lean}")
-    tab.type("Push", "{head.answer.power}")
+    tab.type("Direction", "{aims[i].lean}")
+    tab.type("Push", "{aims[i].power}")
   }
 }
 
 pub fn jam_first_puzzle(tab: BrowserTab) {
-  enter_answer(tab, puzzles.all[0])
+  enter_aims(tab, puzzles.all[0], answer(puzzles.all[0]))
   tab.click("Roll")
   expect comes_to_say(tab, "2 heads link the posts.")
   wait(1s)

@@ -1,5 +1,6 @@
 import ./body { Kind }
-import ./helpers { answer, expect_to_stay_put, play_out, rolled }
+import ./helpers { aims_of, answer, expect_to_stay_put, play_out, rolled }
+import ./puzzle { Head }
 import ./puzzles
 import ./ramp { Bollard }
 
@@ -36,8 +37,17 @@ test "a roll is given up just when the heads that are left are too narrow for th
 
 test "a roll can lose a head and still jam" {
   pushes = [(38, 38), (41, 35), (-76, 24), (-44, 43)]
-  round = rolled(puzzles.all[6], pushes.map(((lean, power)) => Aim.clamped(lean, power)))
+  round = rolled(puzzles.all[6], aims_of(pushes))
   expect round.phase is :jammed(_) and round.world.tally(:head) == 1
+}
+
+test "it's a jam even if beach balls got through first, and they're counted" {
+  // From the far corners, with no push, the heads are overtaken by the front of the flood.
+  heads = [87.0, 713.0].map(x => Head { ..first.heads[0], x })
+  round = rolled(Puzzle { ..first, heads }, aims_of([(0, 0), (0, 0)]))
+  expect round.phase is :jammed(_)
+  expect round.world.bodies.count(body => body.position.y > 745.0) == 7
+  expect round.world.tally(:beach_ball) == 7
 }
 
 test "heads that stop on anything but the doorposts are stuck, and not jammed" {
@@ -60,10 +70,16 @@ test "a shot straight into the joint leaves the arch standing" {
 }
 
 fn shot_with(puzzle: Puzzle, pushes: [(Int, Int)], swing: Swing) -> Round {
-  var round = rolled(puzzle, pushes.map(((lean, power)) => Aim.clamped(lean, power)))
+  var round = rolled(puzzle, aims_of(pushes))
   round.fire(swing)
   play_out(edit round)
   round
+}
+
+test "a small ball that a low arch turns back before the sill isn't counted, though it wins" {
+  round = shot_with(first, [(50, 53), (-46, 39)], 2)
+  expect round.phase == :cleared
+  expect Kind.all.map(kind => round.world.tally(kind)) == [2, 54, 0]
 }
 
 // After each of these shots, the heads slip at 1 to 20 units a second for over half a second.
