@@ -4,13 +4,17 @@ import random
 import test_tabs { BrowserTab, TestColor, wait }
 import ./forecast { Forecast }
 import ./handle { arrow_tip }
-import ./helpers { answer }
+import ./helpers { aims_of, answer }
 import ./pages {
   canvas, color, comes_to_say, drag, jam_first_puzzle, open_game, point, readings, scale, tally,
 }
+import ./puzzle { Puzzle }
 import ./puzzles
 
 with test_tabs
+
+const drum = puzzles.all[5]
+const band = puzzles.all[6]
 
 test "dragging from a head chooses it, and draws its arrow to the pointer" {
   tab = open_game()
@@ -108,6 +112,82 @@ test "dragging the outlines side by side over the door makes a jam" {
   tab.click("Roll")
   expect comes_to_say(tab, "2 heads link the posts.")
   expect tally(tab) == ["0 / 2", "0 / 54", "0 / 1"]
+}
+
+// Opens a puzzle, and takes some hints.
+fn open_puzzle(puzzle: Puzzle, hints: Int = 0) -> BrowserTab {
+  tab = open_game()
+  tab.click("{puzzle.title}, 0 stars")
+  for _ in 0..hints { tab.click("Hint") }
+  tab
+}
+
+// Reads every head's aim from the sliders.
+fn aims_set(tab: BrowserTab, puzzle: Puzzle) -> List<Aim> {
+  aims_of(puzzle.heads.map(head => {
+    tab.click(head.who.title)
+    (setting(tab, "Direction"), setting(tab, "Push"))
+  }))
+}
+
+fn setting(tab: BrowserTab, slider: Str) -> Int {
+  tab.value(slider).to_int() else panic("{slider} isn't set to a number")
+}
+
+// Drags a head's outline, expects the other heads to keep their aims, and returns how far from
+// `to` it ends.
+fn miss_after_drag(
+  tab: BrowserTab,
+  puzzle: Puzzle,
+  head: Int,
+  from: (F64, F64),
+  to: (F64, F64),
+  moves: Int = 1,
+) -> F64 {
+  (start, goal) = (Vector { x: from.0, y: from.1 }, Vector { x: to.0, y: to.1 })
+  before = aims_set(tab, puzzle)
+  expect Forecast(puzzle, before).outlines[head].position.distance_to(start) < 1.0
+
+  point(tab, start.x, start.y)
+  tab.pointer_down()
+  for move in 1..=moves {
+    spot = start + (goal - start) * (F64(move) / F64(moves))
+    point(tab, spot.x, spot.y)
+  }
+
+  tab.pointer_up()
+  after = aims_set(tab, puzzle)
+  expect after[..head] == before[..head] and after[head + 1..] == before[head + 1..]
+  Forecast(puzzle, after).outlines[head].position.distance_to(goal)
+}
+
+test "an outline can be dragged to a spot that's behind a drum" {
+  tab = open_puzzle(band)
+  expect miss_after_drag(tab, band, 0, (160.0, 483.0), (260.0, 580.0), moves: each(1, 12)) <= 15.0
+}
+
+test "an outline that a hint has sent past a drum can be nudged" {
+  (head, from, to) = each((0, (259.0, 578.0), (259.0, 588.0)), (3, (537.0, 545.0), (530.0, 570.0)))
+  tab = open_puzzle(band, hints: 4)
+  expect miss_after_drag(tab, band, head, from, to, moves: each(1, 5)) <= 15.0
+}
+
+test "an outline that's dragged below a drum doesn't go back up the ramp" {
+  tab = open_puzzle(drum, hints: 3)
+  expect miss_after_drag(tab, drum, 1, (510.0, 430.0), (400.0, 480.0)) <= 122.0
+}
+
+test "an outline that's dragged to a spot that no aim reaches doesn't run away" {
+  tab = open_puzzle(band, hints: 4)
+  expect miss_after_drag(tab, band, 0, (259.0, 578.0), (239.0, 578.0)) <= 21.0
+}
+
+test "where there's no drum, an outline is aimed as if the ramp were clear" {
+  tab = open_game()
+  tab.type("Direction", "90")
+  tab.type("Push", "35")
+  drag(tab, (308.0, 486.0), (338.0, 633.0))
+  expect readings(tab) == ["52° right", "53%"]
 }
 
 test "a drag that's interrupted is undone, and a second finger is ignored" {
