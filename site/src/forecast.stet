@@ -13,6 +13,7 @@ pub data Forecast { paths: List<List<Vector>>, outlines: List<Body> }
 
 pub fn Forecast.new(puzzle: Puzzle, aims: [Aim]) -> Forecast {
   require aims.size == puzzle.heads.size
+  claim result.outlines.size == aims.size
 
   var rehearsal = puzzle.launch(aims)
   var paths = List.filled(aims.size, List<Vector>())

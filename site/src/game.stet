@@ -8,6 +8,7 @@ import ./progress { Progress }
 import ./puzzles
 import ./session { Session }
 import ./sound
+import ./vector { Vector }
 import ./world { ticks_per_second }
 
 // A hidden tab gets no frames, so a longer gap than this counts as this.
@@ -56,6 +57,7 @@ pub fn open(number: Int) {
 
 pub fn choose_head(head: Int) { @session.choose_head(head) }
 pub fn set_aim(aim: Aim) { @session.set_aim(aim) }
+pub fn drag_outline(goal: Vector) { @session.drag_outline(goal) }
 pub fn aim_again() { @session.aim_again() }
 pub fn hint() { @session.hint() }
 pub fn swing_to(degrees: Int) { @session.swing_to(degrees) }

@@ -1,6 +1,5 @@
-// What a pointer can take hold of on the ramp, and what dragging it does.
+// What a pointer can take hold of on the ramp, and what dragging an arrow does.
 import ./aim { Aim, speed_per_power }
-import ./forecast { aim_to_reach }
 import ./puzzle { Head }
 import ./session { Session }
 import ./vector { Vector }
@@ -38,9 +37,7 @@ pub fn handle_at(session: Session, point: Vector) -> Handle? {
 }
 
 // It's none while the pointer is on the head itself, so a tap chooses a head and keeps its aim.
-pub fn Grip.aim_for(self, head: Head, point: Vector) -> Aim? {
-  if self is :outline(offset) { return aim_to_reach(head.mark(), point + offset) }
-
+pub fn arrow_aim(head: Head, point: Vector) -> Aim? {
   pull = point - head.mark()
   if pull.length() < head.radius { return none }
   power = max(pull.length() - head.radius - shortest_arrow, 0.01) / length_per_power
@@ -49,5 +46,5 @@ pub fn Grip.aim_for(self, head: Head, point: Vector) -> Aim? {
 
 test "an arrow that's dragged to its own tip keeps its aim" (aim: Aim) {
   head = Head { who: :cat, radius: 40.0, x: 300.0, y: 200.0, answer: Aim {} }
-  expect Grip.arrow.aim_for(head, arrow_tip(head, aim)) == aim
+  expect arrow_aim(head, arrow_tip(head, aim)) == aim
 }

@@ -2,7 +2,7 @@
 import ./aim { Aim }
 import ./cannon { Swing }
 import ./game
-import ./handle { Handle, handle_at }
+import ./handle { Handle, arrow_aim, handle_at }
 import ./vector { Vector }
 import ./world
 
@@ -63,7 +63,10 @@ pub fn move(event: PointerEvent) {
       if is_only_a_tap(event) { return }
       if edit @drag is some(drag) { drag.tap_at = none }
       head = game.session.puzzle.heads[handle.head]
-      if handle.grip.aim_for(head, position(event)) is some(aim) { game.set_aim(aim) }
+      match handle.grip {
+        :arrow => if arrow_aim(head, position(event)) is some(aim) { game.set_aim(aim) }
+        :outline(offset) => game.drag_outline(position(event) + offset)
+      }
     }
     :barrel(_) => game.swing_to(cannon.degrees_toward(game.session.puzzle.door, position(event)))
   }

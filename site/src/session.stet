@@ -2,11 +2,12 @@
 import ./aim { Aim }
 import ./attempt { Attempt }
 import ./cannon { Swing }
-import ./forecast { Forecast }
+import ./forecast { Forecast, aim_to_reach }
 import ./progress { Stars }
 import ./puzzle { Puzzle }
 import ./round { Phase, Round, keeps_count }
 import ./spotter { Finding, Spotter }
+import ./vector { Vector }
 
 // How many ticks of the search for a shot fit in a frame.
 const spotter_ticks = 12
@@ -29,6 +30,9 @@ pub type Session {
   spotter: Spotter? = none,
 }
   claim @aims.size == @puzzle.heads.size
+  // The outlines are always those of the aims that a roll would use.
+  claim identical(@forecast, Forecast(@puzzle, @aims))
+  claim @forecast.outlines.size == @aims.size
   // A round has just the puzzle's heads and beach balls, and a win has counted each of them once.
   claim is_round_of(@puzzle, @round) and is_round_of(@puzzle, @before_shot)
   claim if @round is some(round) and round.phase is :cleared {
@@ -84,6 +88,22 @@ pub fn Session.set_aim(edit self, aim: Aim) {
   if @round is not none or @aims[@chosen] == aim { return }
   @aims[@chosen] = aim
   @forecast = Forecast(@puzzle, @aims)
+}
+
+// Aims the chosen head so as to bring the middle of its outline to `goal`.
+pub fn Session.drag_outline(edit self, goal: Vector) {
+  require 0 <= @chosen < @aims.size
+  claim @chosen == old @chosen
+  claim every head, aim in old @aims { head == @chosen or @aims[head] == aim }
+
+  // Where there's a drum, the outline either stays put or ends no farther from the goal.
+  claim if not @puzzle.bollards.is_empty() {
+    before = old @forecast.outlines[@chosen].position
+    after = @forecast.outlines[@chosen].position
+    identical(after, before) or after.distance_to(goal) <= before.distance_to(goal)
+  }
+
+  @set_aim(aim_to_reach(@puzzle.heads[@chosen].mark(), goal))
 }
 
 pub fn Session.roll(edit self) {

@@ -85,3 +85,37 @@ test "whatever is done after a jam, the session stays consistent" (moves: [Move;
     }
   }
 }
+
+// A spot in the picture, or a little way outside it.
+data Spot { x: Int where -100 <= it <= 900, y: Int where -100 <= it <= 1000 }
+
+// A pointer leaps to a spot, or moves on by a few units.
+type Pull = leap(Spot) | nudge(i8, i8)
+
+test "with a drum, however the heads are aimed, no move of a drag sends the outline away" (
+  aims: [Aim; 4],
+  pick: u8,
+  pulls: [Pull; 6],
+) {
+  set_time_limit(2m)
+  puzzle = each(puzzles.all[5], puzzles.all[6])
+  head = Int(pick) % puzzle.heads.size
+  var session = Session(puzzle, Attempt { aims: aims[..puzzle.heads.size] })
+  session.choose_head(head)
+  start = session.forecast.outlines[head].position
+  var goal = start, last = start
+  for pull in pulls {
+    goal = match pull {
+      :leap(spot) => Vector { x: F64(spot.x), y: F64(spot.y) }
+      :nudge(x, y) => goal + Vector { x: F64(x), y: F64(y) } / 4.0
+    }
+
+    session.drag_outline(goal)
+    now = Forecast(puzzle, session.aims).outlines[head].position
+
+    // The aim could have been left alone since the last move, or since the drag began.
+    expect now.distance_to(goal) <= 15.0
+      or [last, start].all(alone => now.distance_to(goal) <= alone.distance_to(goal))
+    last = now
+  }
+}
