@@ -34,6 +34,15 @@ The owner has settled these, where the spec is silent.
 - **The small ball is counted only when its center crosses the sill.** A low arch can turn it back
   just short of that, so a win may show "Small ball 0 / 1".
 - **It's a jam even if beach balls got through first,** and they're counted like the rest.
+- **On a puzzle with a drum, a dragged outline allows for what it bounces off.** After each move of
+  the pointer, its middle is within 15 units of the spot that it's being dragged to, or else no
+  farther from that spot than if its aim had been left alone, since the last move or since the drag
+  began. With no drum, it's aimed as if the ramp were clear.
+
+  It can fall short in two ways. No aim reaches some spots, such as those in a drum's shadow. And
+  each move tries only a few aims, so it can miss a spot that takes a narrow gap or a glancing
+  bounce, most often in one quick flick. Then it goes to a place that it has found nearby, which
+  may be on a drum's other side. Moving the pointer about makes it look further.
 
 ## Open questions
 
@@ -41,8 +50,6 @@ The spec doesn't settle these.
 
 - **Should the lines go on widening past five heads' weight?** They stop there, so a flat arch that
   carries forty looks like one that carries five.
-- **Should a dragged outline allow for what's in the way?** It's aimed as if the ramp were clear, so
-  one that had bounced off a drum can land over 100 units from the pointer.
 
 ## The rules that it keeps
 
@@ -98,6 +105,15 @@ the storeroom's side. Taking back a shot takes back what it counted.
   reach the puzzle's numbers, and not otherwise (round.stet, session.stet).
 - Only tested: that nothing reaches the sill except between the posts, and the figures on the page.
 
+**On a puzzle with a drum, a dragged outline never runs away from the pointer.**
+
+- Proved: no move leaves the outline farther from its spot than it was just before. That's checked
+  on every move, and an aim that fails the check isn't taken. A drag changes no other head's aim,
+  and the outlines are always the forecast for the aims that are set (session.stet).
+- Only tested: that the outline gets anywhere, which it does for at least nine in ten of the spots
+  that a random aim reaches. So is the comparison with where the drag began, that a move tries at
+  most 25 aims, that the forecast matches the roll, and the turning of a pointer's place into a spot.
+
 The proofs are about calls that return, and say nothing of one that panics. They cover the rules'
 files, and not the page's state, input or painting.
 
@@ -119,6 +135,7 @@ It's all in site/src.
 | progress, attempt | What the browser keeps: the stars, and the puzzles that have been begun |
 | ramp, puzzle, puzzles, aim, cannon | The pieces, and the eight puzzles |
 | forecast, handle, load_lines, camera, cues | What's to be shown, grabbed or heard |
+| scout | The search for a dragged outline's aim, where there's a drum |
 | game, pointer, keys, sound | The page's state, input and sound |
 | app, stage, panel, controls, picker, banner, help, paint/ | The views, and the painting |
 

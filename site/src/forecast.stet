@@ -26,6 +26,11 @@ pub fn Forecast.new(puzzle: Puzzle, aims: [Aim]) -> Forecast {
   Forecast { paths, outlines: rehearsal.bodies }
 }
 
+// How far the middle of a head's outline is from `goal`.
+pub fn Forecast.miss(self, head: Int, goal: Vector) -> F64 {
+  @outlines[head].position.distance_to(goal)
+}
+
 // The aim that gets a head nearest to `goal` as the gate opens, if nothing is in its way.
 pub fn aim_to_reach(mark: Vector, goal: Vector) -> Aim {
   seconds = F64(gate_ticks) / F64(ticks_per_second)

@@ -57,6 +57,7 @@ pub fn open(number: Int) {
 
 pub fn choose_head(head: Int) { @session.choose_head(head) }
 pub fn set_aim(aim: Aim) { @session.set_aim(aim) }
+pub fn hold_outline() { @session.hold_outline() }
 pub fn drag_outline(goal: Vector) { @session.drag_outline(goal) }
 pub fn aim_again() { @session.aim_again() }
 pub fn hint() { @session.hint() }

@@ -44,7 +44,10 @@ pub fn press(event: PointerEvent) {
   held = thing_under(event) else return
   @drag = Drag { pointer: event.id, held, tap_at: on_screen(event) }
   match held {
-    :head(handle, _) => game.choose_head(handle.head)
+    :head(handle, _) => {
+      game.choose_head(handle.head)
+      if handle.grip is :outline(_) { game.hold_outline() }
+    }
     :barrel(_) => move(event)
   }
 }

@@ -182,6 +182,15 @@ test "an outline that's dragged to a spot that no aim reaches doesn't run away" 
   expect miss_after_drag(tab, band, 0, (259.0, 578.0), (239.0, 578.0)) <= 21.0
 }
 
+test "an outline's drag past a drum is undone if it's interrupted" {
+  tab = open_puzzle(band)
+  tab.finger_down(canvas(), 160.0 * scale(tab), 483.0 * scale(tab))
+  tab.finger_move(canvas(), 260.0 * scale(tab), 580.0 * scale(tab))
+  expect readings(tab) != ["straight", "30%"]
+  tab.cancel_touch()
+  expect readings(tab) == ["straight", "30%"]
+}
+
 test "where there's no drum, an outline is aimed as if the ramp were clear" {
   tab = open_game()
   tab.type("Direction", "90")

@@ -6,6 +6,7 @@ import ./forecast { Forecast, aim_to_reach }
 import ./progress { Stars }
 import ./puzzle { Puzzle }
 import ./round { Phase, Round, keeps_count }
+import ./scout { Scout }
 import ./spotter { Finding, Spotter }
 import ./vector { Vector }
 
@@ -28,6 +29,8 @@ pub type Session {
   // The round as it was before the latest shot.
   before_shot: Round? = none,
   spotter: Spotter? = none,
+  // What the drag of an outline has found so far. Choosing a head or setting an aim ends it.
+  scout: Scout? = none,
 }
   claim @aims.size == @puzzle.heads.size
   // The outlines are always those of the aims that a roll would use.
@@ -81,6 +84,7 @@ pub fn Session.attempt(self) -> Attempt {
 
 pub fn Session.choose_head(edit self, head: Int) {
   if 0 <= head < @aims.size { @chosen = head }
+  @scout = none
 }
 
 // Aims the chosen head, unless the heads have already gone.
@@ -88,6 +92,12 @@ pub fn Session.set_aim(edit self, aim: Aim) {
   if @round is not none or @aims[@chosen] == aim { return }
   @aims[@chosen] = aim
   @forecast = Forecast(@puzzle, @aims)
+  @scout = none
+}
+
+// A scout takes a few frames to get ready, which doesn't show if the outline has yet to move.
+pub fn Session.hold_outline(edit self) {
+  if not @puzzle.bollards.is_empty() { @scout = Scout(@puzzle, @aims, @chosen) }
 }
 
 // Aims the chosen head so as to bring the middle of its outline to `goal`.
@@ -103,7 +113,22 @@ pub fn Session.drag_outline(edit self, goal: Vector) {
     identical(after, before) or after.distance_to(goal) <= before.distance_to(goal)
   }
 
-  @set_aim(aim_to_reach(@puzzle.heads[@chosen].mark(), goal))
+  if @round is not none { return }
+  if @puzzle.bollards.is_empty() {
+    return @set_aim(aim_to_reach(@puzzle.heads[@chosen].mark(), goal))
+  }
+
+  var scout = @scout.take() else Scout(@puzzle, @aims, @chosen)
+  var aims = copy @aims
+  aims[@chosen] = scout.aim_for(goal, @aims[@chosen])
+  @scout = scout
+
+  // The scout only proposes, so no slip in its search can send the outline away.
+  forecast = Forecast(@puzzle, aims)
+  if forecast.miss(@chosen, goal) <= @forecast.miss(@chosen, goal) {
+    @aims = aims
+    @forecast = forecast
+  }
 }
 
 pub fn Session.roll(edit self) {

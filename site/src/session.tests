@@ -119,3 +119,31 @@ test "with a drum, however the heads are aimed, no move of a drag sends the outl
     last = now
   }
 }
+
+test "with no drum, a dragged outline is aimed as if the ramp were clear" (pick: u8, spot: Spot) {
+  puzzle = puzzles.all[each(0, 1, 2, 3, 4, 7)]
+  head = Int(pick) % puzzle.heads.size
+  goal = Vector { x: F64(spot.x), y: F64(spot.y) }
+  var session = Session(puzzle, Attempt(puzzle))
+  session.choose_head(head)
+  session.hold_outline()
+  session.drag_outline(goal)
+  expect session.aims[head] == aim_to_reach(puzzle.heads[head].mark(), goal)
+}
+
+test "a drag goes on afresh after a key or a hint, and stops once the heads have gone" {
+  band = puzzles.all[6]
+  goal = Vector { x: 260.0, y: 580.0 }
+  var session = Session(band, Attempt(band))
+  session.hold_outline()
+  make(edit session, each(Move.aim(Aim { lean: 80, power: 90 }), Move.hint, Move.choose(1)))
+  var fresh = Session(band, session.attempt())
+  fresh.choose_head(session.chosen)
+  session.drag_outline(goal)
+  fresh.drag_outline(goal)
+  expect session.aims == fresh.aims
+
+  session.roll()
+  session.drag_outline(Vector { x: 400.0, y: 700.0 })
+  expect session.aims == fresh.aims
+}
