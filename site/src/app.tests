@@ -1,4 +1,5 @@
 import test_tabs { BrowserTab, TestColor, css, wait }
+import ./aim { Aim }
 import ./cannon
 import ./helpers { aims_of, answer, rolled }
 import ./load_lines { LoadLine, load_lines }
@@ -23,12 +24,17 @@ fn filled_rows(tab: BrowserTab) -> Int {
 fn is_king_on_shelf(tab: BrowserTab) -> Bool { color(tab, 147.0, 865.0).r > 150 }
 fn banner(tab: BrowserTab) -> List<Text> { tab.texts(css(".banner strong")) }
 
-// Measures the brightest part of a glowing line, across its middle.
-fn core_width(tab: BrowserTab, line: LoadLine) -> F64 {
+// Four pixels to a unit, across the middle of a glowing line, as far as `reach` on each side.
+fn pixels_across(tab: BrowserTab, line: LoadLine, reach: Size) -> List<TestColor> {
   across = (line.to - line.from).turned() / line.to.distance_to(line.from)
-  points = List.filled_by(48, i => (line.from + line.to) / 2.0 + across * (F64(i - 24) / 4.0))
-  pixels = points.map(point => color_close_up(tab, point.x, point.y))
-  F64(pixels.count(pixel => pixel.g == 250 and pixel.b == 205)) / 4.0
+  start = (line.from + line.to) / 2.0 - across * F64(reach)
+  points = List.filled_by(8 * reach, i => start + across * (F64(i) / 4.0))
+  points.map(point => color_close_up(tab, point.x, point.y))
+}
+
+// Measures the brightest part of a glowing line.
+fn core_width(tab: BrowserTab, line: LoadLine) -> F64 {
+  F64(pixels_across(tab, line, 6).count(pixel => pixel.g == 250 and pixel.b == 205)) / 4.0
 }
 
 test "heads that aren't aimed spill, and each ball is counted on its way through" {
@@ -61,6 +67,33 @@ test "a glowing line joins the heads of an arch, and is as wide as its load" {
   heavy = lines.first_where(line => line.to == arch[1].position) else panic("the heads don't touch")
   expect core_width(tab, heavy).is_near(7.5 * (heavy.load / 5.0).pow(0.35), 1.2)
   expect core_width(tab, lines[0]) < 1.5
+}
+
+// Jams The Keystone, and returns the load between the Jester and the Moon with its stripe's width.
+// That's measured through their joint, where the boards behind it are dark.
+fn load_and_stripe(tab: BrowserTab, aims: [Aim]) -> (F64, F64) {
+  enter_aims(tab, puzzles.all[1], aims)
+  tab.click("Roll")
+  expect comes_to_say(tab, "3 heads link the posts.")
+  wait(1s)
+  arch = rolled(puzzles.all[1], aims).world
+  line = load_lines(arch).first_where(it => {
+    it.from == arch.bodies[1].position and it.to == arch.bodies[2].position
+  }) else panic("the Jester doesn't touch the Moon")
+
+  (line.load, F64(pixels_across(tab, line, 20).count(pixel => pixel.r > 240)) / 4.0)
+}
+
+test "the stripe for fifty heads' weight is much wider than the one for seven" {
+  set_time_limit(3m)
+  tab = open_game()
+  tab.click("The Keystone, 0 stars")
+  (light, narrow) = load_and_stripe(tab, aims_of([(62, 40), (17, 22), (-52, 50)]))
+  tab.click("Rebuild")
+  (heavy, wide) = load_and_stripe(tab, aims_of([(58, 40), (16, 23), (-49, 37)]))
+  expect light.is_near(6.7, 0.1) and heavy.is_near(50.6, 0.1)
+  expect 13.0 < narrow < 17.0
+  expect 1.5 * narrow <= wide <= 32.0
 }
 
 test "a miss can be taken back, and the right spot then brings everything through" {
