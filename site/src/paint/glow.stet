@@ -1,14 +1,11 @@
 // The glowing lines. The more that a contact carries, the wider and brighter its line is.
 import browser
-import ../load_lines { LoadLine }
+import ../load_lines { LoadLine, boldness, stripe_width }
 import ./brush { Pen, line }
-
-// A line that carries this many heads' weights is as wide as any gets.
-const heaviest = 5.0
 
 pub fn paint_load_lines(pen: Pen, lines: [LoadLine]) {
   pen.save()
-  for shown in lines { paint_layer(pen, shown, 14.0, "rgb(255 94 20)", 0.75) }
+  for shown in lines { paint_layer(pen, shown, stripe_width, "rgb(255 94 20)", 0.75) }
   pen.global_composite_operation = :lighter
   for shown in lines {
     if shown.load > 0.15 {
@@ -22,9 +19,8 @@ pub fn paint_load_lines(pen: Pen, lines: [LoadLine]) {
   pen.restore()
 }
 
-fn paint_layer(pen: Pen, shown: LoadLine, widest: F64, color: Str, opacity: F64) {
-  // The root keeps a beach ball's share visible beside a head's, which is a hundred times more.
-  strength = min(shown.load / heaviest, 1.0).pow(0.35)
+fn paint_layer(pen: Pen, shown: LoadLine, width: F64, color: Str, opacity: F64) {
+  strength = boldness(shown.load)
   pen.global_alpha = opacity * min(0.3 + 2.5 * strength, 1.0)
-  line(pen, shown.from, shown.to, widest * strength, color)
+  line(pen, shown.from, shown.to, width * strength, color)
 }
