@@ -43,13 +43,9 @@ The owner has settled these, where the spec is silent.
   each move tries only a few aims, so it can miss a spot that takes a narrow gap or a glancing
   bounce, most often in one quick flick. Then it goes to a place that it has found nearby, which
   may be on a drum's other side. Moving the pointer about makes it look further.
-
-## Open questions
-
-The spec doesn't settle these.
-
-- **Should the lines go on widening past five heads' weight?** They stop there, so a flat arch that
-  carries forty looks like one that carries five.
+- **A heavier load has a wider line,** up to 60 heads' weight, and past that never a narrower one.
+  The solid orange stripe is 14 units wide for five heads' weight, and never over 32, before the
+  close-up enlarges it.
 
 ## The rules that it keeps
 
@@ -113,6 +109,9 @@ the storeroom's side. Taking back a shot takes back what it counted.
 - Only tested: that the outline gets anywhere, which it does for at least nine in ten of the spots
   that a random aim reaches. So is the comparison with where the drag began, that a move tries at
   most 25 aims, that the forecast matches the roll, and the turning of a pointer's place into a spot.
+
+**A heavier load never has a narrower line.** This is only tested: at each thousandth of a head's
+weight up to 200, on random pairs of loads, and by measuring a few lines on the page.
 
 The proofs are about calls that return, and say nothing of one that panics. They cover the rules'
 files, and not the page's state, input or painting.

@@ -8,7 +8,7 @@ import ./world { World }
 const head_weight = 2500.0 * gravity
 
 // A line that carries this many heads' weights is as wide as any gets.
-const heaviest = 5.0
+const heaviest = 60.0
 
 // The width of the solid orange stripe, for a boldness of 1.
 pub const stripe_width = 14.0
@@ -19,7 +19,8 @@ pub data LoadLine { from: Vector, to: Vector, load: F64 }
 // What the width of each of a line's layers is multiplied by. It's 1 for five heads' weight.
 pub fn boldness(load: F64) -> F64 {
   // The root keeps a beach ball's share visible beside a head's, which is a hundred times more.
-  min(load / heaviest, 1.0).pow(0.35)
+  // Past five heads' weight it's a little flatter, which keeps the widest stripe under 32.
+  (min(load, heaviest) / 5.0).pow(if load <= 5.0 { 0.35 } else { 0.33 })
 }
 
 // There's a line for each contact that's pushing, from center to center or to the face of a wall.
