@@ -1,0 +1,79 @@
+import test_tabs { BrowserTab, TestColor, wait }
+import ../pages { canvas, comes_to_say, open_game, scale, shoot }
+import ../puzzle { Puzzle }
+import ../puzzles
+
+with test_tabs
+
+const finale = puzzles.all[7]
+
+// Rows of the picture are read at this many units apart.
+const spacing = 4
+
+// A stretch of wood in a row of the picture, from left to right.
+data Plank { from: F64, to: F64 }
+
+// Wood is darker in the close-up, where the house lights are down.
+fn is_wood(pixel: TestColor) -> Bool {
+  [(107, 69, 36), (61, 37, 32)].any(((r, g, b)) => {
+    (pixel.r - r).abs() + (pixel.g - g).abs() + (pixel.b - b).abs() <= 6
+  })
+}
+
+// `y` is in the world, and the planks are in the picture.
+fn planks(tab: BrowserTab, y: F64, zoom: F64) -> List<Plank> {
+  unit = scale(tab)
+  var found = List<Plank>()
+  for column in 0..800 by spacing {
+    x = F64(column)
+    if not is_wood(tab.color_at(canvas(), x * unit, (900.0 + (y - 900.0) * zoom) * unit)) {
+      continue
+    }
+
+    if edit found.last() is some(plank) and plank.to == x - F64(spacing) {
+      plank.to = x
+    } else {
+      found.push(Plank { from: x, to: x })
+    }
+  }
+
+  found
+}
+
+fn expect_whole(plank: Plank, length: F64, zoom: F64) {
+  expect 0.0 < plank.from and plank.to < 800.0 - F64(spacing)
+  expect (plank.to - plank.from).is_near(length * zoom - F64(spacing), 6.0)
+}
+
+// A shelf has 42 units for each of up to three heads, and the crate is 125 wide.
+fn expect_whole_storeroom(tab: BrowserTab, puzzle: Puzzle, zoom: F64) {
+  [shelf, crate] = planks(tab, 884.0, zoom) else panic("{puzzle.title} lacks a shelf or a crate")
+  expect_whole(shelf, 42.0 * F64(min(puzzle.heads.size, 3)) + 6.0, zoom)
+  expect_whole(crate, 125.0, zoom)
+  if puzzle.heads.size > 3 {
+    expect_whole(planks(tab, 834.0, zoom)[0], 42.0 * F64(puzzle.heads.size - 3) + 6.0, zoom)
+  }
+}
+
+fn jam_by_hints(tab: BrowserTab, puzzle: Puzzle) {
+  for _ in puzzle.heads { tab.click("Hint") }
+  tab.click("Roll")
+  expect comes_to_say(tab, "heads link the posts.")
+  wait(1s)
+}
+
+test "The Grand Finale's shelves and crate are whole at the jam, and once they're full" {
+  set_time_limit(5m)
+  tab = open_game()
+  tab.resize(each(1280, 390), 800)
+  tab.click("The Grand Finale, 0 stars")
+  jam_by_hints(tab, finale)
+  expect_whole_storeroom(tab, finale, 1.4)
+
+  shoot(tab, 0)
+  expect comes_to_say(tab, "is in storage.")
+
+  // This lets the confetti fall.
+  wait(7s)
+  expect_whole_storeroom(tab, finale, 1.0)
+}
