@@ -42,3 +42,15 @@ test "close up, the door is in the middle unless that would show what's beyond t
   expect camera.to_world(Door { x: 700.0, gap: 200.0 }, bottom_right).distance_to(bottom_right)
     < 1e-9
 }
+
+test "as the camera moves in, it never shows anything that it had left out" {
+  door = Door { x: each(100.0, 390.0, 400.0, 520.0, 700.0), gap: 200.0 }
+  far_corner = Vector { x: width, y: height }
+  for step in 1..=100 {
+    (wider, closer) = (Camera { progress: F64(step - 1) / 100.0 }, Camera { progress: F64(step) / 100.0 })
+    expect wider.corner(door).x <= closer.corner(door).x
+    expect wider.corner(door).y <= closer.corner(door).y
+    expect wider.to_world(door, far_corner).x >= closer.to_world(door, far_corner).x - 1e-9
+    expect closer.to_world(door, far_corner).y.is_near(height, 1e-9)
+  }
+}

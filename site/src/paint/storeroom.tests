@@ -1,4 +1,5 @@
 import test_tabs { BrowserTab, TestColor, wait }
+import ../cannon
 import ../pages { canvas, comes_to_say, open_game, scale, shoot }
 import ../puzzle { Puzzle }
 import ../puzzles
@@ -76,4 +77,25 @@ test "The Grand Finale's shelves and crate are whole at the jam, and once they'r
   // This lets the confetti fall.
   wait(7s)
   expect_whole_storeroom(tab, finale, 1.0)
+}
+
+// Both stand between y = 790 and the floor. There the cannon reaches 65 units to each side, and its
+// line of fire is farthest out at the top.
+fn expect_clear_of_cannon(tab: BrowserTab, door: Door) {
+  line_of_fire = (850.0 - 790.0) * F64(cannon.widest_swing(door)).to_radians().tan() + 15.0
+  for plank in planks(tab, 884.0, 1.0) {
+    expect max(plank.from - door.x, door.x - plank.to) > max(65.0, line_of_fire)
+  }
+}
+
+test "in every puzzle and both views, the shelves and the crate are whole, and clear of the cannon" {
+  set_time_limit(5m)
+  puzzle = puzzles.all[each(0..puzzles.all.size)]
+  tab = open_game()
+  tab.click("{puzzle.title}, 0 stars")
+  wait(200ms)
+  expect_whole_storeroom(tab, puzzle, 1.0)
+  expect_clear_of_cannon(tab, puzzle.door)
+  jam_by_hints(tab, puzzle)
+  expect_whole_storeroom(tab, puzzle, 1.4)
 }
