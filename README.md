@@ -47,6 +47,9 @@ The owner has settled these, where the spec is silent.
   The solid orange stripe is 14 units wide for five heads' weight, and never over 32, before the
   close-up enlarges it.
 
+In every puzzle, the storeroom's shelves and crate are whole, in the wide view and in the close-up,
+and clear of the cannon and its line of fire.
+
 ## The rules that it keeps
 
 **A jam is declared only when a resting chain of touching heads links one doorpost to the other.**
@@ -119,8 +122,8 @@ files, and not the page's state, input or painting.
 It's also proved that recording a result never lowers your stars. Within a visit, each shot and each
 hint is charged and never forgiven, and nothing takes back a win or changes its stars. That every
 puzzle can be solved is tested, and so are the stars that a win earns, what's kept between visits,
-the hints, the gestures and the keys, and a few pixels of the arrows, the glowing lines, the sight
-and the crate. Which sounds are due is tested, but not how they sound.
+the hints, the gestures and the keys, and a few pixels of the arrows, the glowing lines, the sight,
+the shelves and the crate. Which sounds are due is tested, but not how they sound.
 
 ## The code
 

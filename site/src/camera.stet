@@ -31,6 +31,12 @@ pub fn Camera.to_world(self, door: Door, point: Vector) -> Vector {
   @corner(door) + point / @zoom()
 }
 
+// The left and right edges of the close-up. What's between them is in the picture at every zoom.
+pub fn close_up_edges(door: Door) -> (F64, F64) {
+  left = Camera { progress: 1.0 }.corner(door).x
+  (left, left + width / closest_zoom)
+}
+
 test "close up, the door is in the middle unless that would show what's beyond the ramp" {
   var camera = Camera()
   bottom_right = Vector { x: width, y: height }

@@ -1,10 +1,10 @@
 // What has been put away: a shelf for the heads, and a crate for the beach balls.
 import browser
 import ../body { Body }
+import ../camera { close_up_edges }
 import ../puzzle { Head }
 import ../ramp { Door }
 import ../vector { Vector }
-import ../world { width }
 import ./bodies { paint_head }
 import ./brush { Pen, disc, line, party_colors, ring }
 
@@ -15,9 +15,14 @@ const heads_in_a_row = 3
 const ball_radius = 4.2
 const balls_in_a_row = 13
 
+// The shelves and the crate stand beside the door, but their insides keep this far within the
+// close-up. That leaves room for the wood, and for the picture's rounded corners.
+const shelf_margin = 10.0
+const crate_margin = 14.0
+
 // `is_away` has an item for each head.
 pub fn paint_shelves(pen: Pen, door: Door, heads: [Head], is_away: [Bool]) {
-  left = max(door.x - door.gap / 2.0 - 180.0, 20.0)
+  left = max(door.x - door.gap / 2.0 - 180.0, close_up_edges(door).0 + shelf_margin)
   for i, head in heads {
     shelf_y = floor_y - 50.0 * F64(i / heads_in_a_row)
     place = Vector { x: left + 22.0 + 42.0 * F64(i % heads_in_a_row), y: shelf_y - 22.0 }
@@ -38,7 +43,7 @@ pub fn paint_shelves(pen: Pen, door: Door, heads: [Head], is_away: [Bool]) {
 
 pub fn paint_crate(pen: Pen, door: Door, count: Int) {
   inside = 2.0 * ball_radius * (F64(balls_in_a_row) + 0.5)
-  left = min(door.x + door.gap / 2.0 + 60.0, width - 20.0 - inside)
+  left = min(door.x + door.gap / 2.0 + 60.0, close_up_edges(door).1 - crate_margin - inside)
   for i in 0..count {
     (row, column) = (i / balls_in_a_row, i % balls_in_a_row)
     x = left + ball_radius * F64(1 + 2 * column + row % 2)

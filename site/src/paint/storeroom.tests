@@ -14,11 +14,9 @@ const spacing = 4
 // A stretch of wood in a row of the picture, from left to right.
 data Plank { from: F64, to: F64 }
 
-// Wood is darker in the close-up, where the house lights are down.
+// Wood is (107, 69, 36). It's darker in a head's shadow, and when the house lights are down.
 fn is_wood(pixel: TestColor) -> Bool {
-  [(107, 69, 36), (61, 37, 32)].any(((r, g, b)) => {
-    (pixel.r - r).abs() + (pixel.g - g).abs() + (pixel.b - b).abs() <= 6
-  })
+  59 <= pixel.r <= 107 and 36 <= pixel.g <= 69 and 29 <= pixel.b <= 36
 }
 
 // `y` is in the world, and the planks are in the picture.
