@@ -29,8 +29,8 @@ It's written in Stet, whose pages are experimental. It has been tried only in Ch
 
 The owner has settled these, where the spec is silent.
 
-- **A hint replaces one head's aim, and a win starts the puzzle afresh.** Shots and hints stay on the
-  count until that win.
+- **A hint replaces one head's aim, and a win starts the puzzle afresh.** Shots and hints stay on
+  the count until that win.
 - **The small ball is counted only when its center crosses the sill.** A low arch can turn it back
   just short of that, so a win may show "Small ball 0 / 1".
 - **It's a jam even if beach balls got through first,** and they're counted like the rest.
@@ -109,9 +109,10 @@ the storeroom's side. Taking back a shot takes back what it counted.
 - Proved: no move leaves the outline farther from its spot than it was just before. That's checked
   on every move, and an aim that fails the check isn't taken. A drag changes no other head's aim,
   and the outlines are always the forecast for the aims that are set (session.stet).
-- Only tested: that the outline gets anywhere, which it does for at least nine in ten of the spots
-  that a random aim reaches. So is the comparison with where the drag began, that a move tries at
-  most 25 aims, that the forecast matches the roll, and the turning of a pointer's place into a spot.
+- Only tested: that the outline follows the pointer at all. A steady drag gets within 15 of at least
+  nine in ten of the spots that random aims reach. So is the comparison with where the drag began,
+  that a move tries at most 25 aims, that the forecast matches the roll, and the turning of a
+  pointer's place into a spot.
 
 **A heavier load never has a narrower line.** This is only tested: at each thousandth of a head's
 weight up to 200, on random pairs of loads, and by measuring a few lines on the page.
