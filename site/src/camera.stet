@@ -53,7 +53,8 @@ test "as the camera moves in, it never shows anything that it had left out" {
   door = Door { x: each(100.0, 390.0, 400.0, 520.0, 700.0), gap: 200.0 }
   far_corner = Vector { x: width, y: height }
   for step in 1..=100 {
-    (wider, closer) = (Camera { progress: F64(step - 1) / 100.0 }, Camera { progress: F64(step) / 100.0 })
+    (wider, closer) =
+      (Camera { progress: F64(step - 1) / 100.0 }, Camera { progress: F64(step) / 100.0 })
     expect wider.corner(door).x <= closer.corner(door).x
     expect wider.corner(door).y <= closer.corner(door).y
     expect wider.to_world(door, far_corner).x >= closer.to_world(door, far_corner).x - 1e-9
