@@ -25,6 +25,40 @@ It's written in Stet, whose pages are experimental. It has been tried only in Ch
     stet prove
     stet release        # writes the site to site/dist
 
+## The workshop
+
+**Making.** "Make a puzzle" opens the workshop. There's one draft, which the browser keeps. It begins
+as a copy of the open puzzle, and can be replaced by a copy of any other, after a question. A copy
+brings no answer. A change that would break one of these limits isn't made, and the page says which.
+They're inclusive, and the numbers are whole, in a picture that's 800 across and 900 down.
+
+- The title has 1 to 30 characters, isn't blank, and is shown just as typed.
+- The door's middle is at 280 to 520, and its gap is 150 to 340.
+- There are 27 to 135 beach balls.
+- There are 2 to 6 heads of radius 35 to 70, each a different one of the eight characters.
+- There are up to 3 drums of radius 20 to 40.
+- Each head and drum lies wholly within 20 to 780 across and 150 to 380 down. Two may touch, but not
+  overlap.
+
+**Trying.** "Try it" plays the draft like any puzzle, and "Edit" goes back at any time. Each head
+keeps its aim through edits, and one that's new or copied starts at 0, 30, which is straight down
+with a push of 30%. A draft earns no stars, and Hint works there only at a jam.
+
+**Sharing.** "Share" is offered only while the draft, apart from its title, is just as it was when
+its maker last won it, even after a reload. It shows a link, and can copy it. There's no server, so
+the link itself holds the puzzle, the winning aims and the winning shot. A win whose roll and shot
+together take over two minutes of play can't be shared, and the page says so.
+
+**Opening.** The page first plays a link's win out, unseen and unheard, and says that it's checking.
+If the link is unreadable, breaks a limit, or doesn't win within those two minutes, the page says so,
+keeps nothing of it, and opens as it would with no link. Otherwise the puzzle opens, and is listed by
+title after the eight, with its own stars, aims, shots and hints. Hints before the roll give the
+maker's winning aims. Links that differ only in the maker's win are the same puzzle, and the first
+one's hints stay. "Remove" takes a shared puzzle off the list, and opening its link brings it back
+just as it was. Opening a link never changes the draft.
+
+The rules below hold for made puzzles too.
+
 ## Rules of play
 
 The owner has settled these, where the spec is silent.
@@ -48,7 +82,7 @@ The owner has settled these, where the spec is silent.
   close-up enlarges it.
 
 In every puzzle, the storeroom's shelves and crate are whole, in the wide view and in the close-up,
-and clear of the cannon and its line of fire.
+and clear of the cannon and its line of fire. The empty places on the shelves are easy to see in both.
 
 ## The rules that it keeps
 
