@@ -10,6 +10,9 @@ import ./brush { Pen, disc, line, party_colors, ring }
 
 const floor_y = 884.0
 const wood = "#6b4524"
+
+// This is pale enough to stand out when the close-up has halved its brightness.
+const empty_place = "#e6d8f5"
 const head_radius = 19.0
 const heads_in_a_row = 3
 const ball_radius = 4.2
@@ -36,7 +39,8 @@ pub fn paint_shelves(pen: Pen, door: Door, heads: [Head], is_away: [Bool]) {
     if is_away[i] {
       paint_head(pen, Body(:head, head_radius, place), head.who, :cheerful, Vector { x: door.x })
     } else {
-      ring(pen, place, head_radius - 1.0, 1.5, "#3a2850")
+      disc(pen, place.x, place.y, head_radius - 2.0, "#3a2850")
+      ring(pen, place, head_radius - 2.0, 3, empty_place)
     }
   }
 }

@@ -97,3 +97,37 @@ test "in every puzzle and both views, the shelves and the crate are whole, and c
   jam_by_hints(tab, puzzle)
   expect_whole_storeroom(tab, puzzle, 1.4)
 }
+
+// How bright a color looks, from 0 to 1, as the guidelines on contrast reckon it.
+fn luminance(pixel: TestColor) -> F64 {
+  linear = [pixel.r, pixel.g, pixel.b].map(it => ((F64(it) / 255.0 + 0.055) / 1.055).pow(2.4))
+  0.2126 * linear[0] + 0.7152 * linear[1] + 0.0722 * linear[2]
+}
+
+// Counts the rims that a row of the picture crosses, as far as `up_to`. A rim has to be three
+// times as bright as the dark beside it.
+fn rims(tab: BrowserTab, y: F64, zoom: F64, up_to: Size) -> Int {
+  unit = scale(tab)
+  row = List.filled_by(up_to, x => {
+    luminance(tab.color_at(canvas(), F64(x) * unit, (900.0 + (y - 900.0) * zoom) * unit)) + 0.05
+  })
+
+  dark = row.min() else panic("the row is empty")
+  var count = 0
+  for x in 1..row.size {
+    if row[x] >= 3.0 * dark and row[x - 1] < 3.0 * dark { count += 1 }
+  }
+
+  count
+}
+
+test "each empty place on the shelves stands out, wide and close up" {
+  set_time_limit(5m)
+  tab = open_game()
+  tab.resize(each(1280, 390), 800, pixel_ratio: 2.0)
+  tab.click("The Grand Finale, 0 stars")
+  wait(200ms)
+  expect rims(tab, 862.0, 1.0, 260) == 6 and rims(tab, 812.0, 1.0, 260) == 4
+  jam_by_hints(tab, finale)
+  expect rims(tab, 862.0, 1.4, 200) == 6 and rims(tab, 812.0, 1.4, 200) == 4
+}
