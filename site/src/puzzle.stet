@@ -1,4 +1,5 @@
 // What a puzzle is made of.
+import json { Json }
 import ./aim { Aim }
 import ./body { Body }
 import ./ramp { Bollard, Door }
@@ -15,6 +16,8 @@ pub table Character | title: Str {
   cat               | "Cat"
   frog              | "Frog"
 }
+
+pub Character is Json
 
 // A head on its starting mark. `answer` is its part in one known way to make an arch.
 pub data Head { who: Character, radius: F64, x: F64, y: F64, answer: Aim }
