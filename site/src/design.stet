@@ -1,7 +1,9 @@
 // A made puzzle, in the whole numbers that its maker sets. It may break the limits, since a link
 // can hold anything, so see limits.stet.
 import json { Json }
-import ./puzzle { Character, Puzzle }
+import ./aim { Aim }
+import ./puzzle { Character, Head, Puzzle }
+import ./ramp { Bollard, Door }
 import ./vector { Vector }
 
 // A head, or a drum if it's nobody.
@@ -14,6 +16,15 @@ pub fn Piece.place(self) -> Vector { Vector { x: F64(@x), y: F64(@y) } }
 // All that affects how a puzzle plays.
 pub data Layout { door: Int, gap: Int, beach_balls: Int, pieces: List<Piece> }
 pub Layout is Json
+
+// The physics adds up forces in the pieces' order, and a last digit can decide whether an arch
+// stands. So layouts are played and compared from left to right, however they were put together.
+pub fn Layout.in_order(self) -> Layout {
+  Layout { ..self, pieces: @pieces.sorted_by(piece => (piece.x, piece.y)) }
+}
+
+// No two heads are the same character, so these stay with their heads when the pieces move about.
+pub type Aims = Map<Character, Aim>
 
 pub data Design { title: Text, layout: Layout }
 pub Design is Json
@@ -28,6 +39,27 @@ pub fn Design.copy_of(puzzle: Puzzle) -> Design {
   (door, gap) = (whole(puzzle.door.x), whole(puzzle.door.gap))
   layout = Layout { door, gap, beach_balls: puzzle.beach_balls, pieces: heads + drums }
   Design { title: puzzle.title, layout }
+}
+
+// Hints before the roll give `answers`.
+pub fn Design.puzzle(self, answers: Aims) -> Puzzle {
+  var heads = List<Head>(), bollards = List<Bollard>()
+  for piece in @layout.in_order().pieces {
+    (x, y, radius) = (F64(piece.x), F64(piece.y), F64(piece.radius))
+    match piece.who {
+      some(who) => heads.push(Head { who, radius, x, y, answer: answers.get(who) })
+      none => bollards.push(Bollard { x, y, radius })
+    }
+  }
+
+  Puzzle {
+    title: @title,
+    advice: "Wedge the heads into an arch across the door, and then free them all with one shot.",
+    door: Door { x: F64(@layout.door), gap: F64(@layout.gap) },
+    heads,
+    bollards,
+    beach_balls: @layout.beach_balls,
+  }
 }
 
 fn whole(length: F64) -> Int {

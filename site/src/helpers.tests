@@ -1,9 +1,35 @@
 import ./aim { Aim }
+import ./design { Design, Layout, Piece }
 import ./puzzle { Puzzle }
 import ./round { Round }
 import ./world { ticks_per_second }
 
-pub fn answer(puzzle: Puzzle) -> List<Aim> { puzzle.heads.map(head => head.answer) }
+pub fn answer(puzzle: Puzzle) -> List<Aim> {
+  puzzle.heads.map(head => head.answer else panic("{puzzle.title} has no answer"))
+}
+
+// Case 4 of the workshop's ticket, which is as large as the limits allow.
+pub const largest = Design {
+  title: "The Largest",
+  layout: Layout {
+    door: 280,
+    gap: 340,
+    beach_balls: 135,
+    pieces: [
+      Piece { who: :devil, radius: 50, x: 70, y: 260 },
+      Piece { who: :queen, radius: 45, x: 170, y: 210 },
+      Piece { who: :cat, radius: 35, x: 280, y: 240 },
+      Piece { who: :frog, radius: 45, x: 390, y: 210 },
+      Piece { who: :jester, radius: 50, x: 490, y: 290 },
+      Piece { who: :king, radius: 70, x: 710, y: 220 },
+      Piece { radius: 20, x: 610, y: 170 },
+      Piece { radius: 30, x: 600, y: 310 },
+      Piece { radius: 40, x: 490, y: 190 },
+    ],
+  },
+}
+
+pub const largest_aims = aims_of([(38, 20), (43, 12), (37, 5), (-40, 12), (-27, 19), (20, 30)])
 
 pub fn aims_of(pushes: [(Int, Int)]) -> List<Aim> {
   pushes.map(((lean, power)) => Aim.clamped(lean, power))

@@ -73,7 +73,7 @@ test "no shaky tap or click changes an aim, whatever it lands on" {
     for i, head in puzzle.heads {
       slip = Vector.leaning(360.0 * rng.float())
       rim = head.mark() + slip * (head.radius - 1.0)
-      for point in [rim, arrow_tip(head, head.answer) + slip * 15.0, outlines[i].position] {
+      for point in [rim, arrow_tip(head, answer(puzzle)[i]) + slip * 15.0, outlines[i].position] {
         tap_shakily(tab, point, slip)
 
         // There's no hint to give for as long as every head has its known aim.

@@ -19,8 +19,8 @@ pub table Character | title: Str {
 
 pub Character is Json
 
-// A head on its starting mark. `answer` is its part in one known way to make an arch.
-pub data Head { who: Character, radius: F64, x: F64, y: F64, answer: Aim }
+// A head on its starting mark. `answer` is its part in one known way to make an arch, if any is.
+pub data Head { who: Character, radius: F64, x: F64, y: F64, answer: Aim? }
 
 pub fn Head.mark(self) -> Vector { Vector { x: @x, y: @y } }
 

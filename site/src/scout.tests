@@ -61,7 +61,7 @@ test "a nudge keeps a head on its route" {
 
 test "dragging an outline away and back again restores a hint's aim" {
   head = each(0..band.heads.size)
-  hinted = band.heads[head].answer
+  hinted = answer(band)[head]
   var scout = Scout(band, answer(band), head)
   away = scout.aim_for(Vector { x: 390.0, y: 720.0 }, hinted)
   expect away != hinted

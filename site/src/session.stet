@@ -196,9 +196,10 @@ pub fn Session.can_hint(self) -> Bool {
   }
 }
 
-fn Session.first_astray(self) -> Int? {
+// The first head that isn't aimed as its answer says, with that answer.
+fn Session.first_astray(self) -> (Int, Aim)? {
   for i, head in @puzzle.heads {
-    if @aims[i] != head.answer { return i }
+    if head.answer is some(answer) and @aims[i] != answer { return (i, answer) }
   }
 
   none
@@ -214,9 +215,9 @@ pub fn Session.hint(edit self) {
     @swing = swing
   } else if @round is some(arch) {
     @spotter = Spotter(arch)
-  } else if @first_astray() is some(head) {
+  } else if @first_astray() is some((head, answer)) {
     @choose_head(head)
-    @set_aim(@puzzle.heads[head].answer)
+    @set_aim(answer)
   }
 }
 
