@@ -1,0 +1,91 @@
+import ./helpers { largest }
+import ./puzzles
+
+fn after_you() -> Draft {
+  var draft = Draft(Design.copy_of(puzzles.all[0]))
+  draft.set_aims(Map.of(puzzles.all[0].heads, head => (head.who, head.answer else Aim {})))
+  draft
+}
+
+test "neither of two heads can be removed, and the Queen can't become a second King" {
+  var draft = after_you()
+  expect draft.change(:remove(each(0, 1))) == some(:heads)
+  expect draft.change(:alter(1, Piece { ..draft.design.layout.pieces[1], who: :king }))
+    == some(:twins)
+  expect draft == after_you()
+}
+
+test "heads and drums can be added up to the limits, and no further" {
+  var draft = after_you()
+  for _ in 0..4 { expect draft.change(:add(draft.new_head())) is none }
+  for _ in 0..3 { expect draft.change(:add(draft.new_drum())) is none }
+  for full in [draft, Draft(largest)] {
+    var same = copy full
+    expect same.change(:add(same.new_head())) == some(:heads)
+    expect same.change(:add(same.new_drum())) == some(:drums)
+    expect same == full
+  }
+}
+
+test "a new head finds the gaps that five of the largest leave, though it barely fits" {
+  stagger = each(0, 5, 20, 45)
+  pieces = List.filled_by(5, i => {
+    y = if i % 2 == 0 { 265 - stagger } else { 265 + stagger }
+    Piece { who: Character.all[i], x: 120 + 140 * i, y, radius: 70 }
+  })
+
+  var draft = Draft(Design { ..largest, layout: Layout { ..largest.layout, pieces } })
+  for _ in 0..3 { expect draft.change(:add(draft.new_drum())) is none }
+  expect draft.change(:add(draft.new_head())) is none
+}
+
+type Step =
+  | aim(u8, Aim)
+  | add_head
+  | add_drum
+  | remove(u8)
+  | recast(u8, Character)
+  | move(u8, i8, i8)
+
+test "each head keeps its aim through any edits, and a new one starts at 0, 30" (
+  steps: [Step; 12],
+) {
+  set_time_limit(2m)
+
+  // The model has an aim for each piece, which goes wherever the piece does.
+  var draft = Draft(Design.copy_of(puzzles.all[6])), model = List.filled(6, Aim {})
+  for step in steps {
+    pieces = copy draft.design.layout.pieces
+    match step {
+      :aim(pick, aim) => if pieces[Int(pick) % pieces.size].who is some(who) {
+        draft.set_aims(Map.of([who], it => (it, aim)))
+        model[Int(pick) % pieces.size] = aim
+      }
+      :add_head => if draft.change(:add(draft.new_head())) is none { model.push(Aim {}) }
+      :add_drum => if draft.change(:add(draft.new_drum())) is none { model.push(Aim {}) }
+      :remove(pick) => {
+        at = Int(pick) % pieces.size
+        if draft.change(:remove(at)) is none { _ = model.remove(at) }
+      }
+      :recast(pick, who) => {
+        at = Int(pick) % pieces.size
+        if pieces[at].is_head() { _ = draft.change(:alter(at, Piece { ..pieces[at], who })) }
+      }
+      :move(pick, x, y) => {
+        at = Int(pick) % pieces.size
+        moved = Piece { ..pieces[at], x: pieces[at].x + Int(x), y: pieces[at].y + Int(y) }
+        _ = draft.change(:alter(at, moved))
+      }
+    }
+
+    for i, piece in draft.design.layout.pieces {
+      if piece.who is some(who) { expect draft.aim_of(who) == model[i] }
+    }
+  }
+}
+
+test "a saved draft that breaks a limit isn't read" {
+  saved = json.encode(after_you())
+  expect json.try_decode<Draft>(saved) == after_you()
+  expect json.try_decode<Draft>(saved.replace(`"gap":190`, `"gap":341`)) is none
+}
