@@ -145,6 +145,22 @@ canvas.sighting {
   }
 }
 
+.places {
+  display: grid;
+  grid-template-columns: minmax(0, 1fr);
+  gap: 0.25rem;
+}
+
+.places button {
+  border: 2px solid transparent;
+  background: var(--booth);
+  color: var(--cream);
+}
+
+.places button[aria-current="true"] {
+  border-color: var(--gold);
+}
+
 .picker {
   display: grid;
   grid-auto-columns: minmax(0, 1fr);
@@ -158,15 +174,8 @@ canvas.sighting {
   gap: 0;
   height: 2.9rem;
   padding: 0;
-  border: 2px solid transparent;
-  background: var(--booth);
-  color: var(--cream);
   font-weight: 700;
   line-height: 1.2;
-}
-
-.picker button[aria-current="true"] {
-  border-color: var(--gold);
 }
 
 .picker small {
@@ -275,6 +284,86 @@ canvas.sighting {
   white-space: nowrap;
 }
 
+.workbench {
+  gap: 0.5rem;
+}
+
+.workbench .controls {
+  grid-template-columns: minmax(0, 1fr);
+  gap: 0.25rem;
+  padding: 0.5rem 0.75rem;
+}
+
+.workbench .cast {
+  display: grid;
+  grid-template-columns: repeat(5, minmax(0, 1fr));
+}
+
+.tools {
+  display: flex;
+  gap: 0.25rem;
+}
+
+.tools button {
+  flex: 1;
+  padding-inline: 0;
+  border-color: var(--trim);
+  background: none;
+  color: var(--cream);
+}
+
+.setting {
+  display: grid;
+  grid-template-columns: 6rem minmax(0, 1fr) 3.75rem;
+  gap: 0.5rem;
+  align-items: center;
+  color: var(--faded);
+  font-weight: 400;
+}
+
+.setting input,
+.setting select {
+  width: 100%;
+  min-width: 0;
+  accent-color: var(--gold);
+}
+
+.setting select,
+.setting input:not([type="range"]) {
+  border-color: var(--trim);
+  background-color: var(--night);
+  color: var(--cream);
+}
+
+.setting input[inputmode] {
+  font-variant-numeric: tabular-nums;
+  text-align: end;
+}
+
+label.setting > * {
+  grid-column: 2 / -1;
+}
+
+/* This floats over the window's top, so it's always in sight, and moves no control when it comes. */
+.refusal {
+  position: fixed;
+  inset: 0.5rem 0.5rem auto;
+  z-index: 1;
+  width: fit-content;
+  margin: 0 auto;
+  padding: 0.5rem 1rem;
+  border-radius: var(--radius);
+  background: #b3243c;
+  box-shadow: 0 0.25rem 1rem #000a;
+  font-size: 1rem;
+  text-align: center;
+  pointer-events: none;
+}
+
+.refusal:empty {
+  opacity: 0;
+}
+
 .tally {
   display: flex;
   justify-content: space-between;
@@ -338,7 +427,7 @@ dialog ol {
     grid-row: 2;
   }
 
-  .picker {
+  .places {
     grid-row: 4;
   }
 

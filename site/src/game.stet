@@ -9,6 +9,7 @@ import ./puzzles
 import ./session { Session }
 import ./sound
 import ./vector { Vector }
+import ./workshop
 import ./world { ticks_per_second }
 
 // A hidden tab gets no frames, so a longer gap than this counts as this.
@@ -20,9 +21,16 @@ pub live progress = @saved.value
 // The keys are the puzzles' numbers.
 live attempts = storage.slot("attempts", Map<Int, Attempt>())
 
-pub var puzzle_number = @progress.first_unsolved(puzzles.all.size)
-pub var session = Session(puzzles.all[@puzzle_number], kept_attempt(@puzzle_number))
-pub live is_last_puzzle = @puzzle_number == puzzles.all.size - 1
+// Where the player is. Whatever they do is kept for that place, and for no other.
+pub type Place = numbered(Int) | workshop
+
+live first_unsolved = @progress.first_unsolved(puzzles.all.size)
+pub var place = Place.numbered(@first_unsolved)
+pub live is_editing = @place is :workshop
+pub live is_last_puzzle = @place == :numbered(puzzles.all.size - 1)
+
+// In the workshop, this is left over from the last puzzle, and nothing shows it or moves it on.
+pub var session = Session(puzzles.all[@first_unsolved], kept_attempt(@first_unsolved))
 
 pub var camera = Camera()
 pub var seconds_since_cleared = 0.0
@@ -43,16 +51,33 @@ fn kept_attempt(number: Int) -> Attempt {
 live attempt = @session.attempt()
 
 task keep_attempt {
-  restart on @puzzle_number, @attempt
+  restart on @place, @attempt
 
-  (number, latest) = (@puzzle_number, @attempt)
-  if latest != kept_attempt(number) { @attempts.change(it => it[number] = copy latest) }
+  latest = @attempt
+  match @place {
+    :numbered(number) => {
+      if latest != kept_attempt(number) { @attempts.change(it => it[number] = copy latest) }
+    }
+    :workshop => {}
+  }
 }
 
-pub fn open(number: Int) {
-  @puzzle_number = number
-  @session = Session(puzzles.all[number], kept_attempt(number))
+pub fn open(next: Place) {
+  match next {
+    :numbered(number) => @session = Session(puzzles.all[number], kept_attempt(number))
+    :workshop => workshop.enter(@session.puzzle)
+  }
+
+  @place = next
   @camera = Camera()
+  @seconds_since_cleared = 0.0
+}
+
+fn next_place() -> Place {
+  match @place {
+    :numbered(number) => :numbered((number + 1) % puzzles.all.size)
+    :workshop => :workshop
+  }
 }
 
 pub fn choose_head(head: Int) { @session.choose_head(head) }
@@ -71,7 +96,7 @@ pub fn go_on() {
     some(:spilled | :stuck) => aim_again()
     some(:jammed(_)) => fire()
     some(:missed) => @session.rewind()
-    some(:cleared) => open((@puzzle_number + 1) % puzzles.all.size)
+    some(:cleared) => open(next_place())
     some(:rolling | :shooting) => {}
   }
 }
@@ -82,6 +107,7 @@ fn fire() {
 }
 
 pub fn pass_time(frame_seconds: F64, is_motion_reduced: Bool) {
+  if @is_editing { return }
   seconds = min(frame_seconds, longest_frame_seconds)
   wants_close = @session.phase() is some(:jammed(_) | :shooting | :missed)
   @camera.follow(wants_close, if is_motion_reduced { F64.infinity() } else { seconds })
@@ -105,6 +131,6 @@ fn tick() {
 }
 
 fn record_stars() {
-  (number, stars) = (@puzzle_number, @session.stars())
-  @saved.change(it => it.record(number, stars))
+  stars = @session.stars()
+  if @place is :numbered(number) { @saved.change(it => it.record(number, stars)) }
 }

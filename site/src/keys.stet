@@ -19,6 +19,7 @@ pub const commands: List<Command<Order>> = [
 var listener = shortcuts.Listener()
 
 pub fn press(event: KeyEvent) {
+  if game.is_editing { return }
   order = @listener.press(event, commands) else return
 
   // Holding an arrow keeps nudging, but holding G mustn't go on from one step to the next.

@@ -5,6 +5,9 @@ pub data Span { low: Int, high: Int }
 
 fn Span.has(self, number: Int) -> Bool { @low <= number <= @high }
 
+// Where a piece's middle can be, if all of it is to lie within this.
+pub fn Span.inset(self, radius: Int) -> Span { Span { low: @low + radius, high: @high - radius } }
+
 pub const doors = Span { low: 280, high: 520 }
 pub const gaps = Span { low: 150, high: 340 }
 pub const floods = Span { low: 27, high: 135 }
@@ -93,8 +96,8 @@ fn misfit(piece: Piece) -> Limit? {
     return if piece.is_head() { :head_radius } else { :drum_radius }
   }
 
-  if not (across.low + radius <= x <= across.high - radius) { return :across }
-  if not (down.low + radius <= y <= down.high - radius) { return :down }
+  if not across.inset(radius).has(x) { return :across }
+  if not down.inset(radius).has(y) { return :down }
   none
 }
 

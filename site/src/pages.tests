@@ -1,6 +1,7 @@
 // Steps and questions that the page tests share. Points are in a picture that's 800 wide.
 import test_tabs { BrowserTab, TestColor, becomes_true, css, open_tab, wait }
 import ./aim { Aim }
+import ./design { Design }
 import ./helpers { answer }
 import ./puzzle { Puzzle }
 import ./puzzles
@@ -64,4 +65,53 @@ pub fn jam_first_puzzle(tab: BrowserTab) {
 pub fn shoot(tab: BrowserTab, swing: Int) {
   tab.type("Cannon", "{swing}")
   tab.click("Fire")
+}
+
+pub fn open_workshop(from: Str) -> BrowserTab {
+  tab = open_game()
+  tab.click("{from}, 0 stars")
+  tab.click("Make a puzzle")
+  tab
+}
+
+pub fn set(tab: BrowserTab, field: Str, typed: Str) {
+  tab.type(field, typed)
+  tab.press("enter")
+}
+
+pub fn refusal(tab: BrowserTab) -> Text { tab.texts(css(".refusal")).join("") }
+
+pub fn settings(tab: BrowserTab) -> List<Text> {
+  ["Title", "Door's middle", "Door's gap", "Beach balls"].map(field => tab.value(field))
+}
+
+pub fn piece_shown(tab: BrowserTab) -> List<Text> {
+  ["Across", "Down", "Radius"].map(field => tab.value(field))
+}
+
+// Turns a draft of two heads into `design`, whose heads come first. Each piece travels along the
+// bottom of the ramp while it's small, and the first two wait there.
+pub fn build(tab: BrowserTab, design: Design) {
+  tab.type("Title", design.title)
+  set(tab, "Door's middle", "{design.layout.door}")
+  set(tab, "Door's gap", "{design.layout.gap}")
+  set(tab, "Beach balls", "{design.layout.beach_balls}")
+  for i, piece in design.layout.pieces {
+    if i < 2 {
+      tab.click(css(".cast button:nth-child({i + 1})"))
+    } else {
+      tab.click(if piece.is_head() { "Add a head" } else { "Add a drum" })
+    }
+
+    if piece.who is some(who) { tab.type("Character", who.title) }
+    set(tab, "Radius", if piece.is_head() { "35" } else { "20" })
+    for _ in 0..2 {
+      set(tab, "Down", if piece.is_head() { "345" } else { "360" })
+      set(tab, "Across", "{piece.x}")
+    }
+
+    set(tab, "Down", "{piece.y}")
+    set(tab, "Radius", "{piece.radius}")
+    expect piece_shown(tab) == ["{piece.x}", "{piece.y}", "{piece.radius}"]
+  }
 }

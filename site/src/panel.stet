@@ -46,7 +46,7 @@ view Actions() {
       </button>
     }
     if @phase is some(:cleared) {
-      <button on.click={game.open(game.puzzle_number)}>
+      <button on.click={game.open(game.place)}>
         <Icon name={icons.rotate_ccw}/>"Replay"
       </button>
     }

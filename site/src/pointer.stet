@@ -23,6 +23,7 @@ fn position(event: PointerEvent) -> Vector {
 }
 
 fn thing_under(event: PointerEvent) -> Held? {
+  if game.is_editing { return none }
   if game.session.is_jammed() { return :barrel(game.session.swing) }
   if game.session.round is not none { return none }
   handle = try handle_at(game.session, position(event))

@@ -5,6 +5,7 @@ import ./game
 import ./paint/confetti { paint_confetti }
 import ./paint/picture
 import ./pointer
+import ./workshop
 import ./world
 
 pub view Stage() {
@@ -13,14 +14,14 @@ pub view Stage() {
       role="img"
       aria-label="The ramp"
       class.grabbable={pointer.can_grab}
-      class.sighting={game.session.is_jammed()}
+      class.sighting={not game.is_editing and game.session.is_jammed()}
       on.pointerdown={pointer.press(event)}
       on.pointermove={pointer.move(event)}
       on.pointerup={pointer.release(event)}
       on.pointercancel={pointer.cancel(event)}
       on.mount={await animate(element)}
     ></canvas>
-    <Banner/>
+    if not game.is_editing { <Banner/> }
   </div>
 }
 
@@ -33,7 +34,12 @@ fn animate(canvas: HTMLCanvasElement) {
     game.pass_time((now - last_frame) / 1000.0, is_motion_reduced)
     last_frame = now
     fit_to_screen(canvas, pen)
-    picture.paint(pen, game.session, game.camera)
+    if not game.is_editing {
+      picture.paint(pen, game.session, game.camera)
+    } else if workshop.draft is some(draft) {
+      picture.paint_workshop(pen, draft.design, workshop.chosen)
+    }
+
     if game.seconds_since_cleared > 0.0 and not is_motion_reduced {
       paint_confetti(pen, game.seconds_since_cleared)
     }

@@ -3,7 +3,9 @@ import browser
 import ../body { Body }
 import ../camera { Camera }
 import ../cannon { point_of_impact }
+import ../design { Design }
 import ../load_lines { load_lines }
+import ../puzzle { Puzzle }
 import ../ramp
 import ../round { Round }
 import ../session { Session }
@@ -11,6 +13,7 @@ import ../vector { Vector }
 import ../wall { Wall }
 import ../world { height, is_stored, width }
 import ./aiming { paint_aiming }
+import ./arranging { paint_bounds, paint_pieces }
 import ./bodies { Mood, paint_beach_ball, paint_head, paint_small_ball }
 import ./brush { Pen }
 import ./glow { paint_load_lines }
@@ -31,40 +34,47 @@ pub fn paint(pen: Pen, session: Session, camera: Camera) {
   if session.round is some(round) {
     paint_round(pen, session, round, camera.closeness())
   } else {
-    paint_start(pen, session)
+    paint_start(pen, session.puzzle)
+    paint_aiming(pen, session)
   }
 
   pen.restore()
 }
 
-fn paint_start(pen: Pen, session: Session) {
-  puzzle = session.puzzle
-  walls = ramp.walls(puzzle.door, puzzle.bollards)
-  paint_set(pen, session, walls)
-  paint_walls(pen, walls)
-  paint_penned(pen, session, ramp.flood(puzzle.beach_balls))
-  paint_aiming(pen, session)
+// `chosen` is one of the design's pieces.
+pub fn paint_workshop(pen: Pen, design: Design, chosen: Int) {
+  pen.save()
+  pen.line_cap = :round
+  pen.line_join = :round
+  paint_start(pen, design.puzzle(Map()))
+  paint_bounds(pen)
+  paint_pieces(pen, design.layout.pieces, design.layout.pieces[chosen])
+  pen.restore()
 }
 
-fn paint_set(pen: Pen, session: Session, walls: [Wall]) {
-  (door, heads) = (session.puzzle.door, session.puzzle.heads)
-  paint_floor(pen, door, walls)
-  is_away = List.filled_by(heads.size, i => {
-    session.round is some(round) and is_stored(round.world.bodies[i])
-  })
+fn paint_start(pen: Pen, puzzle: Puzzle) {
+  walls = ramp.walls(puzzle.door, puzzle.bollards)
+  paint_set(pen, puzzle, none, walls)
+  paint_walls(pen, walls)
+  paint_penned(pen, puzzle, ramp.flood(puzzle.beach_balls))
+}
 
+fn paint_set(pen: Pen, puzzle: Puzzle, round: Round?, walls: [Wall]) {
+  (door, heads) = (puzzle.door, puzzle.heads)
+  paint_floor(pen, door, walls)
+  is_away = List.filled_by(heads.size, i => round is some(it) and is_stored(it.world.bodies[i]))
   paint_shelves(pen, door, heads, is_away)
-  paint_crate(pen, door, session.round?.world.tally(:beach_ball) else 0)
+  paint_crate(pen, door, round?.world.tally(:beach_ball) else 0)
 }
 
 // Each ball gets the number that it will have in the world, and so it keeps its colors.
-fn paint_penned(pen: Pen, session: Session, balls: [Body]) {
-  for i, ball in balls { paint_beach_ball(pen, ball, session.puzzle.heads.size + i) }
+fn paint_penned(pen: Pen, puzzle: Puzzle, balls: [Body]) {
+  for i, ball in balls { paint_beach_ball(pen, ball, puzzle.heads.size + i) }
 }
 
 fn paint_round(pen: Pen, session: Session, round: Round, closeness: F64) {
-  paint_set(pen, session, round.world.walls)
-  paint_penned(pen, session, round.penned)
+  paint_set(pen, session.puzzle, session.round, round.world.walls)
+  paint_penned(pen, session.puzzle, round.penned)
   for id, body in round.world.bodies {
     if body.kind == :beach_ball and not is_stored(body) { paint_beach_ball(pen, body, id) }
   }

@@ -1,0 +1,150 @@
+// The workshop's controls, which go beside the ramp. Each sets the draft to the exact number.
+import icons { Icon }
+import ./design { Piece }
+import ./limits { Span }
+import ./paint/costumes { color_of }
+import ./puzzle { Character }
+import ./workshop
+
+pub view Workbench() {
+  design = workshop.draft?.design else return
+
+  <section class="panel workbench" aria-label="Workshop">
+    <div class="controls">
+      <Pieces/>
+      if workshop.pieces.get(workshop.chosen) is some(piece) { <PieceSettings piece={piece}/> }
+    </div>
+    <p class="refusal" role="alert">{workshop.refusal}</p>
+    <div class="controls">
+      <TitleField title={design.title}/>
+      <Setting
+        label="Door's middle"
+        span={limits.doors}
+        number={design.layout.door}
+        on.set={workshop.change(:door(value))}
+      />
+      <Setting
+        label="Door's gap"
+        span={limits.gaps}
+        number={design.layout.gap}
+        on.set={workshop.change(:gap(value))}
+      />
+      <Setting
+        label="Beach balls"
+        span={limits.floods}
+        number={design.layout.beach_balls}
+        on.set={workshop.change(:beach_balls(value))}
+      />
+    </div>
+  </section>
+}
+
+fn name_of(pieces: [Piece], index: Int) -> Text {
+  pieces[index].who?.title else "Drum {pieces[..=index].count(piece => not piece.is_head())}"
+}
+
+view Pieces() {
+  <div class="tools">
+    <button aria-label="Add a head" on.click={workshop.add_head()}>
+      <Icon name={icons.plus}/>"Head"
+    </button>
+    <button aria-label="Add a drum" on.click={workshop.add_drum()}>
+      <Icon name={icons.plus}/>"Drum"
+    </button>
+    <button aria-label="Remove this piece" on.click={workshop.change(:remove(workshop.chosen))}>
+      <Icon name={icons.trash_2}/>"Remove"
+    </button>
+  </div>
+  <div class="cast" role="group" aria-label="Piece to change">
+    for i, piece in workshop.pieces key i {
+      <button
+        aria-pressed={i == workshop.chosen}
+        style.color={if piece.who is some(who) { color_of(who) } else { "#f0dfbd" }}
+        on.click={workshop.choose(i)}
+      >
+        {name_of(workshop.pieces, i)}
+      </button>
+    }
+  </div>
+}
+
+view PieceSettings(piece: Piece) {
+  <Setting
+    label="Across"
+    span={limits.across.inset(piece.radius)}
+    number={piece.x}
+    on.set={workshop.alter(Piece { ..piece, x: value })}
+  />
+  <Setting
+    label="Down"
+    span={limits.down.inset(piece.radius)}
+    number={piece.y}
+    on.set={workshop.alter(Piece { ..piece, y: value })}
+  />
+  <Setting
+    label="Radius"
+    span={limits.radii(piece)}
+    number={piece.radius}
+    on.set={workshop.alter(Piece { ..piece, radius: value })}
+  />
+  if piece.who is some(who) {
+    <label class="setting">
+      "Character"
+      <select value={who} on.change={workshop.alter(Piece { ..piece, who: value })}>
+        for choice in Character.all { <option value={choice.name}>{choice.title}</option> }
+      </select>
+    </label>
+  }
+}
+
+// A number is taken once it has been typed in full, since its first digits may break a limit.
+view Setting(label: Str, span: Span, number: Int, on.set: Int) {
+  <div class="setting">
+    <span aria-hidden="true">{label}</span>
+    <input
+      type="range"
+      aria-label="{label} slider"
+      min={span.low}
+      max={span.high}
+      value={number}
+      on.keydown={if event.key.starts_with("Arrow") { event.stop_propagation() }}
+      on.input={on.set(value)}
+    />
+    <input
+      inputmode="numeric"
+      autocomplete="off"
+      aria-label={label}
+      value="{number}"
+      on.change={
+        if value.trim().to_int() is some(typed) {
+          on.set(typed)
+        } else {
+          workshop.refuse_fraction()
+        }
+      }
+    />
+  </div>
+}
+
+// The field has to hold a title that's refused, or it couldn't be cleared to type another.
+// Meanwhile the draft has the title that it had before the typing began.
+view TitleField(title: Str) {
+  var typed: Text? = none
+  var before = ""
+
+  <label class="setting">
+    "Title"
+    <input
+      autocomplete="off"
+      value={@typed else Text(title)}
+      on.input={
+        if @typed is none { @before = title }
+        @typed = value
+        workshop.change(:title(@before))
+        workshop.change(:title(value))
+      }
+      on.keydown.enter={@typed = none}
+      on.blur={@typed = none}
+    />
+  </label>
+}

@@ -1,0 +1,51 @@
+// The workshop's state: the draft, the piece that's chosen, and the last change that was refused.
+import storage
+import ./design { Design, Piece }
+import ./draft { Change, Draft }
+import ./puzzle { Puzzle }
+
+const no_draft: Draft? = none
+
+live saved = storage.slot("draft", no_draft)
+pub live draft = @saved.value
+pub live pieces: List<Piece> = @draft?.design.layout.pieces else []
+
+// A piece may have been removed since it was picked, even by another tab.
+var picked = 0
+pub live chosen = if @picked < @pieces.size { @picked } else { 0 }
+
+// It's empty unless the latest change was refused.
+pub var refusal = ""
+
+// The draft begins as a copy of this puzzle, if there's none yet.
+pub fn enter(puzzle: Puzzle) {
+  if @draft is none { @saved.set(Draft(Design.copy_of(puzzle))) }
+  @refusal = ""
+}
+
+pub fn choose(index: Int) {
+  @picked = index
+  @refusal = ""
+}
+
+pub fn change(wanted: Change) {
+  broken = @saved.change(it => if edit it is some(draft) { draft.change(wanted) } else { none })
+  @refusal = broken?.words else ""
+}
+
+pub fn refuse_fraction() { @refusal = "The numbers have to be whole." }
+
+pub fn alter(piece: Piece) { change(:alter(@chosen, piece)) }
+
+pub fn add_head() {
+  if @draft is some(draft) { add(draft.new_head()) }
+}
+
+pub fn add_drum() {
+  if @draft is some(draft) { add(draft.new_drum()) }
+}
+
+fn add(piece: Piece) {
+  change(:add(piece))
+  if @refusal.is_empty() { @picked = @pieces.size - 1 }
+}
