@@ -1,7 +1,9 @@
-// The keyboard. One list gives both the keys that work and the ones that the help shows.
+// The keyboard. The same lists give both the keys that work and the ones that the help shows.
 import widgets/shortcuts { Command }
 import ./aim { Aim }
+import ./design { Piece }
 import ./game
+import ./workshop
 
 pub type Order = turn(degrees: Int) | push(percent: Int) | next_head | go_on | rebuild | hint
 
@@ -16,10 +18,36 @@ pub const commands: List<Command<Order>> = [
   Command { id: :hint, label: "Take a hint", keys: "h" },
 ]
 
+pub type Job = move(x: Int, y: Int) | grow(units: Int) | next_piece
+
+pub const jobs: List<Command<Job>> = [
+  Command { id: :move(-1, 0), label: "Move the piece left", keys: "left" },
+  Command { id: :move(1, 0), label: "Move it right", keys: "right" },
+  Command { id: :move(0, -1), label: "Move it up", keys: "up" },
+  Command { id: :move(0, 1), label: "Move it down", keys: "down" },
+  Command { id: :grow(1), label: "Make it larger", keys: "l" },
+  Command { id: :grow(-1), label: "Make it smaller", keys: "s" },
+  Command { id: :next_piece, label: "Choose the next piece", keys: "n" },
+]
+
 var listener = shortcuts.Listener()
 
 pub fn press(event: KeyEvent) {
-  if game.is_editing { return }
+  if game.is_editing { arrange(event) } else { play(event) }
+}
+
+fn arrange(event: KeyEvent) {
+  job = @listener.press(event, jobs) else return
+  if event.repeat and job is not :move(_, _) | :grow(_) { return }
+  piece = workshop.pieces.get(workshop.chosen) else return
+  match job {
+    :move(x, y) => workshop.alter(Piece { ..piece, x: piece.x + x, y: piece.y + y })
+    :grow(units) => workshop.alter(Piece { ..piece, radius: piece.radius + units })
+    :next_piece => workshop.choose((workshop.chosen + 1) % workshop.pieces.size)
+  }
+}
+
+fn play(event: KeyEvent) {
   order = @listener.press(event, commands) else return
 
   // Holding an arrow keeps nudging, but holding G mustn't go on from one step to the next.

@@ -1,5 +1,7 @@
 import test_tabs { css }
-import ./pages { comes_to_say, jam_first_puzzle, open_game, readings, shoot }
+import ./pages {
+  comes_to_say, jam_first_puzzle, open_game, open_workshop, piece_shown, readings, shoot,
+}
 
 with test_tabs
 
@@ -52,4 +54,20 @@ test "the key that rebuilds an arch doesn't take back a win" {
   expect comes_to_say(tab, "is in storage.")
   tab.press("r")
   expect tab.texts(css(".earned")) == ["★ Cleared", "★ First shot", "★ No hints"]
+}
+
+test "in the workshop, the keys move and resize a piece by one unit, and aim nothing" {
+  tab = open_workshop("After You")
+  for key in ["left", "left", "down", "l"] { tab.press(key) }
+  expect piece_shown(tab) == ["148", "231", "58"]
+  for key in ["n", "right", "up", "s", "h"] { tab.press(key) }
+  expect piece_shown(tab) == ["561", "289", "56"]
+
+  tab.press_in("Radius slider", "right")
+  tab.press_in("Title", "left")
+  tab.press_in("Down", "n")
+  tab.press("enter")
+  expect piece_shown(tab) == ["561", "289", "57"]
+  tab.click("After You, 0 stars")
+  expect readings(tab) == ["straight", "30%"]
 }

@@ -1,16 +1,18 @@
 // Dragging on the ramp, with a mouse or a finger.
 import ./aim { Aim }
 import ./cannon { Swing }
-import ./game
+import ./game { Place }
+import ./grasp { Grasp, grasp_at }
 import ./handle { Handle, arrow_aim, handle_at }
 import ./vector { Vector }
+import ./workshop
 import ./world
 
 // `before` is what to go back to if the browser cancels the drag.
-type Held = head(handle: Handle, before: Aim) | barrel(before: Swing)
+type Held = head(handle: Handle, before: Aim) | barrel(before: Swing) | piece(Grasp)
 
 // `tap_at` is where on the screen the press began, for as long as it may be only a tap.
-data Drag { pointer: Int, held: Held, tap_at: Vector? }
+data Drag { pointer: Int, place: Place, held: Held, tap_at: Vector? }
 
 var drag: Drag? = none
 pub var can_grab = false
@@ -23,17 +25,24 @@ fn position(event: PointerEvent) -> Vector {
 }
 
 fn thing_under(event: PointerEvent) -> Held? {
-  if game.is_editing { return none }
+  if game.is_editing {
+    return :piece(try grasp_at(workshop.pieces, workshop.chosen, position(event)))
+  }
+
   if game.session.is_jammed() { return :barrel(game.session.swing) }
   if game.session.round is not none { return none }
   handle = try handle_at(game.session, position(event))
   :head(handle, game.session.aims[handle.head])
 }
 
-// A drag is over if the player has since chosen another head by some other means.
+// A drag is over if the player has since left, or chosen another head or piece by some other means.
 fn held_by(event: PointerEvent) -> Held? {
   current = try @drag
-  if current.pointer != event.id { return none }
+  if current.pointer != event.id or current.place != game.place { return none }
+  if current.held is :piece(grasp) and not workshop.is_chosen(grasp.index, grasp.piece.who) {
+    return none
+  }
+
   if current.held is :head(handle, _) and handle.head != game.session.chosen { return none }
   current.held
 }
@@ -43,13 +52,14 @@ pub fn press(event: PointerEvent) {
   if event.button != 0 or (@drag is some(drag) and drag.pointer != event.id) { return }
   @drag = none
   held = thing_under(event) else return
-  @drag = Drag { pointer: event.id, held, tap_at: on_screen(event) }
+  @drag = Drag { pointer: event.id, place: game.place, held, tap_at: on_screen(event) }
   match held {
     :head(handle, _) => {
       game.choose_head(handle.head)
       if handle.grip is :outline(_) { game.hold_outline() }
     }
     :barrel(_) => move(event)
+    :piece(grasp) => workshop.choose(grasp.index)
   }
 }
 
@@ -62,10 +72,10 @@ fn is_only_a_tap(event: PointerEvent) -> Bool {
 pub fn move(event: PointerEvent) {
   @can_grab = thing_under(event) is not none
   held = held_by(event) else return
+  if held is not :barrel(_) and is_only_a_tap(event) { return }
+  if edit @drag is some(drag) { drag.tap_at = none }
   match held {
     :head(handle, _) => {
-      if is_only_a_tap(event) { return }
-      if edit @drag is some(drag) { drag.tap_at = none }
       head = game.session.puzzle.heads[handle.head]
       match handle.grip {
         :arrow => if arrow_aim(head, position(event)) is some(aim) { game.set_aim(aim) }
@@ -73,6 +83,7 @@ pub fn move(event: PointerEvent) {
       }
     }
     :barrel(_) => game.swing_to(cannon.degrees_toward(game.session.puzzle.door, position(event)))
+    :piece(grasp) => workshop.alter(grasp.dragged_to(position(event)))
   }
 }
 
@@ -84,6 +95,7 @@ pub fn cancel(event: PointerEvent) {
   match held_by(event) {
     some(:head(_, before)) => game.set_aim(before)
     some(:barrel(before)) => game.swing_to(before)
+    some(:piece(grasp)) => workshop.alter(grasp.piece)
     none => {}
   }
 

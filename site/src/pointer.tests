@@ -6,7 +6,8 @@ import ./forecast { Forecast }
 import ./handle { arrow_tip }
 import ./helpers { aims_of, answer }
 import ./pages {
-  canvas, color, comes_to_say, drag, jam_first_puzzle, open_game, point, readings, scale, tally,
+  canvas, color, comes_to_say, drag, jam_first_puzzle, open_game, open_workshop, piece_shown, point,
+  readings, refusal, scale, tally,
 }
 import ./puzzle { Puzzle }
 import ./puzzles
@@ -241,4 +242,52 @@ test "a touch points the cannon, which swings back if the touch is interrupted" 
   expect readings(tab) == ["straight"]
   tab.cancel_touch()
   expect readings(tab) == ["29° left"]
+}
+
+test "in the workshop, a piece follows the pointer from where it's held, as far as the limits" {
+  tab = open_workshop("After You")
+  drag(tab, (540.0, 300.0), (600.0, 250.0))
+  expect piece_shown(tab) == ["620", "240", "57"]
+
+  point(tab, 150.0, 230.0)
+  tab.pointer_down()
+  point(tab, 400.0, 240.0)
+  point(tab, 560.0, 240.0)
+  expect piece_shown(tab) == ["400", "240", "57"]
+  expect refusal(tab) == "Two pieces may touch, but not overlap."
+  point(tab, 300.0, 300.0)
+  tab.pointer_up()
+  expect piece_shown(tab) == ["300", "300", "57"] and refusal(tab) == ""
+}
+
+test "the knob on a piece's rim resizes it" {
+  tab = open_workshop("After You")
+  wait(200ms)
+  expect color(tab, 194.0, 286.0) == TestColor { r: 255, g: 244, b: 220, a: 255 }
+  drag(tab, (200.0, 280.0), (186.0, 266.0))
+  expect piece_shown(tab) == ["150", "230", "37"]
+}
+
+test "on a phone, a shaky tap chooses a drum, a finger drags it, and a canceled drag puts it back" {
+  tab = open_workshop("Mind the Drum")
+  tab.resize(390, 800)
+  tab.scroll_by(canvas(), 0.0, -1000.0)
+  tap_shakily(tab, Vector { x: 400.0, y: 345.0 }, Vector { x: -1.0 })
+  expect piece_shown(tab) == ["400", "345", "30"]
+
+  tab.finger_down(canvas(), 400.0 * scale(tab), 345.0 * scale(tab))
+  tab.finger_move(canvas(), 300.0 * scale(tab), 320.0 * scale(tab))
+  expect piece_shown(tab) == ["300", "320", "30"]
+  tab.cancel_touch()
+  expect piece_shown(tab) == ["400", "345", "30"]
+}
+
+test "a drag ends when its piece is removed, and doesn't take the next one's place" {
+  tab = open_workshop("The Keystone")
+  point(tab, 130.0, 230.0)
+  tab.pointer_down()
+  tab.press_in("Remove this piece", "enter")
+  point(tab, 200.0, 230.0)
+  tab.pointer_up()
+  expect tab.value("Character") == "jester" and piece_shown(tab) == ["360", "260", "54"]
 }

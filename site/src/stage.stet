@@ -21,7 +21,11 @@ pub view Stage() {
       on.pointercancel={pointer.cancel(event)}
       on.mount={await animate(element)}
     ></canvas>
-    if not game.is_editing { <Banner/> }
+    if game.is_editing {
+      <p class="caption">"Drag a piece to move it, or its knob to resize it"</p>
+    } else {
+      <Banner/>
+    }
   </div>
 }
 

@@ -2,7 +2,7 @@
 import storage
 import ./design { Design, Piece }
 import ./draft { Change, Draft }
-import ./puzzle { Puzzle }
+import ./puzzle { Character, Puzzle }
 
 const no_draft: Draft? = none
 
@@ -26,6 +26,11 @@ pub fn enter(puzzle: Puzzle) {
 pub fn choose(index: Int) {
   @picked = index
   @refusal = ""
+}
+
+// Removing a piece gives its index to the next, so that alone doesn't say which piece is meant.
+pub fn is_chosen(index: Int, who: Character?) -> Bool {
+  index == @chosen and @pieces.get(index) is some(piece) and piece.who == who
 }
 
 pub fn change(wanted: Change) {

@@ -2,10 +2,11 @@
 import browser
 import ../body { Body }
 import ../design { Piece }
+import ../grasp { knob, knob_radius }
 import ../limits { across, down }
 import ../vector { Vector }
 import ./bodies { paint_head }
-import ./brush { Pen, cream, ring }
+import ./brush { Pen, both_sides, cream, disc, ink, placed, polygon, ring }
 
 pub fn paint_bounds(pen: Pen) {
   pen.begin_path()
@@ -26,4 +27,9 @@ pub fn paint_pieces(pen: Pen, pieces: [Piece], chosen: Piece) {
   }
 
   ring(pen, chosen.place(), F64(chosen.radius) + 6.0, 3, cream)
+  placed(pen, knob(chosen), 45.0.to_radians(), () => {
+    disc(pen, 0, 0, knob_radius + 2.5, ink)
+    disc(pen, 0, 0, knob_radius, cream)
+    both_sides(pen, () => polygon(pen, [(2, -7), (11, 0), (2, 7)], ink))
+  })
 }
