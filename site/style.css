@@ -200,6 +200,11 @@ canvas.sighting {
   min-height: 6.5rem;
 }
 
+/* "Edit" goes where "Try it" was. */
+.trial {
+  order: -2;
+}
+
 .story h2 {
   margin: 0 0 0.25rem;
   font-size: 1.35rem;
@@ -229,6 +234,10 @@ canvas.sighting {
   background: var(--gold);
   color: var(--night);
   font-weight: 700;
+}
+
+.actions .wide {
+  flex: 1;
 }
 
 .actions button[aria-disabled="true"] {
@@ -434,6 +443,10 @@ dialog ol {
   .story {
     order: 0;
     min-height: 5rem;
+  }
+
+  .trial {
+    order: 0;
   }
 }
 

@@ -16,11 +16,13 @@ pub view Banner() {
 view Applause() {
   <div class="banner applause">
     <strong>"All through!"</strong>
-    <ul>
-      <Award is_earned={true} label="Cleared"/>
-      <Award is_earned={game.session.shots == 1} label="First shot"/>
-      <Award is_earned={not game.session.was_hinted} label="No hints"/>
-    </ul>
+    if not game.is_trying {
+      <ul>
+        <Award is_earned={true} label="Cleared"/>
+        <Award is_earned={game.session.shots == 1} label="First shot"/>
+        <Award is_earned={not game.session.was_hinted} label="No hints"/>
+      </ul>
+    }
   </div>
 }
 

@@ -4,6 +4,7 @@ import ./aim { Aim }
 import ./attempt { Attempt }
 import ./camera { Camera }
 import ./cues { Glimpse, cues_since }
+import ./design { Design }
 import ./progress { Progress }
 import ./puzzles
 import ./session { Session }
@@ -22,11 +23,13 @@ pub live progress = @saved.value
 live attempts = storage.slot("attempts", Map<Int, Attempt>())
 
 // Where the player is. Whatever they do is kept for that place, and for no other.
-pub type Place = numbered(Int) | workshop
+// A trial has the draft as it was when the trial began, since another tab may go on editing it.
+pub type Place = numbered(Int) | workshop | trial(Design)
 
 live first_unsolved = @progress.first_unsolved(puzzles.all.size)
 pub var place = Place.numbered(@first_unsolved)
 pub live is_editing = @place is :workshop
+pub live is_trying = @place is :trial(_)
 pub live is_last_puzzle = @place == :numbered(puzzles.all.size - 1)
 
 // In the workshop, this is left over from the last puzzle, and nothing shows it or moves it on.
@@ -58,14 +61,26 @@ task keep_attempt {
     :numbered(number) => {
       if latest != kept_attempt(number) { @attempts.change(it => it[number] = copy latest) }
     }
-    :workshop => {}
+    :workshop | :trial(_) => {}
   }
+}
+
+// A draft keeps its aims even after a win, since its maker has no hints to find them again by.
+task keep_draft_aims {
+  restart on @session.aims
+
+  if @is_trying { workshop.keep_aims(@session.aims_by_character()) }
 }
 
 pub fn open(next: Place) {
   match next {
     :numbered(number) => @session = Session(puzzles.all[number], kept_attempt(number))
     :workshop => workshop.enter(@session.puzzle)
+    :trial(design) => {
+      puzzle = design.puzzle(Map())
+      @session =
+        Session(puzzle, Attempt { aims: puzzle.heads.map(head => workshop.aim_of(head.who)) })
+    }
   }
 
   @place = next
@@ -73,10 +88,23 @@ pub fn open(next: Place) {
   @seconds_since_cleared = 0.0
 }
 
+pub fn try_draft() {
+  if workshop.draft is some(draft) { open(:trial(draft.design)) }
+}
+
+// After a win, this starts the puzzle afresh.
+pub fn replay() {
+  if @is_trying {
+    workshop.keep_aims(Map.of(@session.puzzle.heads, head => (head.who, Aim {})))
+  }
+
+  open(copy @place)
+}
+
 fn next_place() -> Place {
   match @place {
     :numbered(number) => :numbered((number + 1) % puzzles.all.size)
-    :workshop => :workshop
+    :workshop | :trial(_) => :workshop
   }
 }
 

@@ -115,3 +115,29 @@ pub fn build(tab: BrowserTab, design: Design) {
     expect piece_shown(tab) == ["{piece.x}", "{piece.y}", "{piece.radius}"]
   }
 }
+
+// Each head's aim, from left to right.
+pub fn aims_on_show(tab: BrowserTab) -> List<Text> {
+  tab.texts(css(".cast button")).map(name => {
+    tab.click(name)
+    "{name} {tab.value("Direction")}, {tab.value("Push")}"
+  })
+}
+
+// Aims the heads from left to right, rolls them, and waits for the jam.
+pub fn jam(tab: BrowserTab, pushes: [(Int, Int)]) {
+  for i, name in tab.texts(css(".cast button")) {
+    tab.click(name)
+    tab.type("Direction", "{pushes[i].0}")
+    tab.type("Push", "{pushes[i].1}")
+  }
+
+  tab.click("Roll")
+  expect comes_to_say(tab, "heads link the posts.")
+}
+
+pub fn win(tab: BrowserTab, pushes: [(Int, Int)], swing: Int) {
+  jam(tab, pushes)
+  shoot(tab, swing)
+  expect comes_to_say(tab, "is in storage.")
+}

@@ -3,6 +3,7 @@ import icons { Icon }
 import ./body { Kind }
 import ./controls { AimControls, CannonControls }
 import ./game
+import ./puzzle { Puzzle }
 import ./round { Phase }
 
 live phase = game.session.phase()
@@ -10,6 +11,13 @@ live phase = game.session.phase()
 pub view Panel() {
   <section class="panel">
     <Actions/>
+    if game.is_trying {
+      <div class="actions trial">
+        <button class="wide" on.click={if event.click_count <= 1 { game.open(:workshop) }}>
+          <Icon name={icons.pencil}/>"Edit"
+        </button>
+      </div>
+    }
     <div class="story" role="status">
       <h2>{game.session.puzzle.title}</h2>
       <p>
@@ -40,13 +48,13 @@ view Actions() {
     if @phase is some(:rolling | :jammed(_) | :shooting | :missed) {
       <button on.click={game.aim_again()}><Icon name={icons.undo_2}/>"Rebuild"</button>
     }
-    if @phase is none | some(:jammed(_)) {
+    if game.session.is_jammed() or (@phase is none and not game.is_trying) {
       <button aria-disabled={not game.session.can_hint()} on.click={game.hint()}>
         <Icon name={icons.lightbulb}/>"Hint"
       </button>
     }
     if @phase is some(:cleared) {
-      <button on.click={game.open(game.place)}>
+      <button on.click={game.replay()}>
         <Icon name={icons.rotate_ccw}/>"Replay"
       </button>
     }
@@ -60,6 +68,7 @@ fn next_step(now: Phase) -> Text {
     :jammed(_) => "Fire"
     :shooting => "Fired…"
     :missed => "Shoot again"
+    :cleared if game.is_trying => "Back to the workshop"
     :cleared => if game.is_last_puzzle { "Back to the first" } else { "Next puzzle" }
   }
 }
@@ -67,6 +76,8 @@ fn next_step(now: Phase) -> Text {
 fn report(now: Phase) -> Text {
   match now {
     :rolling => "Here they come, with the beach balls right behind…"
+    :spilled if not can_span(game.session.puzzle) =>
+      "Even side by side, these heads are too narrow for this door."
     :spilled => "Too many heads got through. Line their outlines up across the door."
     :stuck => "They've stopped, but no chain of touching heads links the two striped posts."
     :jammed(chain) => "{chain.size} heads link the posts. {advise_on_shot()}"
@@ -74,6 +85,10 @@ fn report(now: Phase) -> Text {
     :missed => "Not everything came through. Try another spot on the same arch."
     :cleared => "Every head and every beach ball is in storage."
   }
+}
+
+fn can_span(puzzle: Puzzle) -> Bool {
+  puzzle.heads.sum(head => 2.0 * head.radius) >= puzzle.door.gap
 }
 
 fn advise_on_shot() -> Text {

@@ -18,7 +18,7 @@ pub view Picker() {
         </button>
       }
     </div>
-    <button aria-current={game.is_editing} on.click={go_to(:workshop)}>
+    <button aria-current={game.is_editing or game.is_trying} on.click={go_to(:workshop)}>
       <Icon name={icons.hammer}/>"Make a puzzle"
     </button>
   </nav>

@@ -2,6 +2,7 @@
 import ./aim { Aim }
 import ./attempt { Attempt }
 import ./cannon { Swing }
+import ./design { Aims }
 import ./forecast { Forecast, aim_to_reach }
 import ./progress { Stars }
 import ./puzzle { Puzzle }
@@ -80,6 +81,12 @@ pub fn Session.new(take puzzle: Puzzle, take attempt: Attempt) -> Session {
 pub fn Session.attempt(self) -> Attempt {
   if @phase() is some(:cleared) { return Attempt(@puzzle) }
   Attempt { aims: @aims, shots: @shots, was_hinted: @was_hinted }
+}
+
+pub fn Session.aims_by_character(self) -> Aims {
+  var aims = Aims()
+  for i, head in @puzzle.heads { aims[head.who] = @aims[i] }
+  aims
 }
 
 pub fn Session.choose_head(edit self, head: Int) {

@@ -1,6 +1,7 @@
 // The workshop's controls, which go beside the ramp. Each sets the draft to the exact number.
 import icons { Icon }
 import ./design { Piece }
+import ./game
 import ./limits { Span }
 import ./paint/costumes { color_of }
 import ./puzzle { Character }
@@ -10,6 +11,11 @@ pub view Workbench() {
   design = workshop.draft?.design else return
 
   <section class="panel workbench" aria-label="Workshop">
+    <div class="actions">
+      <button class="primary" on.click={if event.click_count <= 1 { game.try_draft() }}>
+        "Try it"
+      </button>
+    </div>
     <div class="controls">
       <Pieces/>
       if workshop.pieces.get(workshop.chosen) is some(piece) { <PieceSettings piece={piece}/> }

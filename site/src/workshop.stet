@@ -1,6 +1,7 @@
 // The workshop's state: the draft, the piece that's chosen, and the last change that was refused.
 import storage
-import ./design { Design, Piece }
+import ./aim { Aim }
+import ./design { Aims, Design, Piece }
 import ./draft { Change, Draft }
 import ./puzzle { Character, Puzzle }
 
@@ -53,4 +54,11 @@ pub fn add_drum() {
 fn add(piece: Piece) {
   change(:add(piece))
   if @refusal.is_empty() { @picked = @pieces.size - 1 }
+}
+
+pub fn aim_of(who: Character) -> Aim { @draft?.aim_of(who) else Aim {} }
+
+pub fn keep_aims(aims: Aims) {
+  if aims.all((who, aim) => aim_of(who) == aim) { return }
+  @saved.change(it => if edit it is some(draft) { draft.set_aims(aims) })
 }
