@@ -1,6 +1,10 @@
 import ./aim { Aim }
-import ./design { Design, Layout, Piece }
+import ./cannon { Swing }
+import ./design { Aims, Design, Layout, Piece }
+import ./link { Link }
 import ./puzzle { Puzzle }
+import ./puzzles
+import ./referee { Fault, Referee, Winnable }
 import ./round { Round }
 import ./world { ticks_per_second }
 
@@ -60,5 +64,33 @@ pub fn expect_to_stay_put(round: Round, seconds: Int) {
     if body.kind == :head and not body.has_passed {
       expect later.bodies[id].position.distance_to(body.position) < 0.5
     }
+  }
+}
+
+// `aims` are the heads', from left to right.
+pub fn link_to(design: Design, aims: [Aim], shot: Swing) -> Link {
+  var by_character = Aims()
+  for i, head in design.puzzle(Map()).heads { by_character[head.who] = aims[i] }
+  Link { design, aims: by_character, shot }
+}
+
+// The win of the workshop's case 5, in a copy of After You.
+pub const first_link = link_to(Design.copy_of(puzzles.all[0]), aims_of([(52, 53), (-45, 29)]), -15)
+
+pub fn with_drum_put_back(take link: Link) -> Link {
+  link.design.layout.pieces.push(Piece { x: 40, y: 360, radius: 20 })
+  link
+}
+
+pub fn retitled(take link: Link, title: Str) -> Link {
+  link.design.title = title
+  link
+}
+
+// The link that a referee lets through, once it has played the win out.
+pub fn judged(fragment: Str) -> Winnable fails Fault {
+  var referee = Referee(fragment)
+  loop {
+    if referee.work() is some(winnable) { return winnable }
   }
 }
