@@ -1,10 +1,11 @@
 // Looks for a shot that frees an arch, by playing each one out on a copy. The work is done a little
 // at a time, so that the page stays lively.
 import ./cannon { Swing }
+import ./link { longest_win }
 import ./round { Round }
-import ./world { ticks_per_second }
 
-const longest_trial = 20 * ticks_per_second
+// A shared puzzle's winning shot may take this long, so no shot is ruled out any sooner.
+const longest_trial = longest_win
 
 pub type Finding = searching | found(Swing) | hopeless
 
