@@ -248,6 +248,27 @@ canvas.sighting {
   filter: brightness(1.15);
 }
 
+/* This is as large with its button as without, so nothing moves when an edit takes that away. */
+.share {
+  display: grid;
+  flex: 1;
+  align-items: center;
+  height: 3rem;
+  color: var(--faded);
+  line-height: 1.2;
+  text-align: center;
+}
+
+.share > button {
+  border-color: var(--gold);
+}
+
+/* A maker's title keeps its spaces, and may be one long word. */
+.title {
+  overflow-wrap: anywhere;
+  white-space: pre-wrap;
+}
+
 .controls {
   display: grid;
   gap: 0.5rem;
@@ -417,6 +438,34 @@ dialog ol {
   display: grid;
   gap: 0.5rem;
   margin: 0.75rem 0 1rem;
+}
+
+.link-dialog {
+  line-height: 1.5;
+  text-align: start;
+}
+
+.link-dialog textarea {
+  width: 100%;
+  height: 6rem;
+  margin-block: 0.75rem;
+  background: var(--night);
+  color: var(--faded);
+  word-break: break-all;
+}
+
+.link-dialog footer {
+  display: flex;
+  gap: 0.5rem;
+  align-items: center;
+}
+
+.link-dialog footer span {
+  flex: 1;
+}
+
+.link-dialog footer .primary {
+  flex: none;
 }
 
 @media (max-width: 47rem) {

@@ -1,13 +1,23 @@
 // The puzzle that a player is making, which the browser keeps.
 import json { Json }
 import ./aim { Aim }
+import ./cannon { Swing }
 import ./design { Aims, Design, Layout, Piece }
 import ./limits { Limit, broken_limit, is_within_limits }
-import ./puzzle { Character, Puzzle }
+import ./link { Link, longest_win }
+import ./puzzle { Character }
+
+// `ticks` is how long the roll and the winning shot took between them.
+pub data Win { layout: Layout, aims: Aims, shot: Swing, ticks: Int }
+pub Win is Json
+
+pub type Offer = unwon | too_slow | ready(Link)
 
 // The `where` is tested when a saved draft is read, so even one that was tampered with keeps to it.
-pub type Draft { pub readonly design: Design, aims: Aims = Map() }
+pub type Draft { pub readonly design: Design, aims: Aims = Map(), last_win: Win? = none }
   where broken_limit(design) is none
+  // Only a win changes which layout has been won, so undoing an edit brings Share back.
+  claim every method except [record] { identical(@last_win, old @last_win) }
 
 pub Draft is Json
 
@@ -24,6 +34,7 @@ pub type Change =
 pub fn Draft.new(take design: Design) -> Draft {
   require broken_limit(design) is none
   claim every who: Character { result.aim_of(who) == Aim { lean: 0, power: 30 } }
+  claim result.offer() is :unwon
 
   Draft { design }
 }
@@ -32,6 +43,31 @@ pub fn Draft.aim_of(self, who: Character) -> Aim { @aims.get(who) else Aim {} }
 
 pub fn Draft.set_aims(edit self, aims: Aims) {
   for who, aim in aims { @aims[who] = aim }
+}
+
+pub fn Draft.record(edit self, take win: Win) { @last_win = win }
+
+pub fn Draft.offer(self) -> Offer {
+  claim (result is not :unwon) == (@last_win?.layout.in_order() == some(@design.layout.in_order()))
+
+  // A link has the draft's title, and everything else from the win, which took at most two minutes.
+  claim if @last_win is some(win) {
+    match result {
+      :ready(link) => win.ticks <= 7200
+        and link.design.title == @design.title
+        and link.design.layout == win.layout.in_order()
+        and link.aims == win.aims
+        and link.shot == win.shot
+      :too_slow => win.ticks > 7200
+      :unwon => true
+    }
+  }
+
+  win = @last_win else return :unwon
+  layout = @design.layout.in_order()
+  if win.layout.in_order() != layout { return :unwon }
+  if win.ticks > longest_win { return :too_slow }
+  :ready(Link { design: Design { title: @design.title, layout }, aims: win.aims, shot: win.shot })
 }
 
 // Makes the change, or else returns the limit that it would break.

@@ -1,4 +1,4 @@
-import ./helpers { largest }
+import ./helpers { first_link, largest }
 import ./puzzles
 
 fn after_you() -> Draft {
@@ -88,4 +88,45 @@ test "a saved draft that breaks a limit isn't read" {
   saved = json.encode(after_you())
   expect json.try_decode<Draft>(saved) == after_you()
   expect json.try_decode<Draft>(saved.replace(`"gap":190`, `"gap":341`)) is none
+}
+
+fn won(take draft: Draft, ticks: Int) -> Draft {
+  draft.record(Win { layout: draft.design.layout, aims: draft.aims, shot: -15, ticks })
+  draft
+}
+
+expect won(after_you(), 7200).offer() == :ready(first_link)
+expect won(after_you(), 7201).offer() == :too_slow
+
+test "any edit but the title's takes Share away, until it's undone" {
+  king = after_you().design.layout.pieces[0]
+  (change, undoing) = each(
+    (Change.door(401), Change.door(400)),
+    (Change.gap(191), Change.gap(190)),
+    (Change.beach_balls(55), Change.beach_balls(54)),
+    (Change.alter(0, Piece { ..king, x: 151 }), Change.alter(0, king)),
+    (Change.alter(0, Piece { ..king, y: 231 }), Change.alter(0, king)),
+    (Change.alter(0, Piece { ..king, radius: 58 }), Change.alter(0, king)),
+    (Change.alter(0, Piece { ..king, who: :cat }), Change.alter(0, king)),
+    (Change.add(Piece { x: 40, y: 360, radius: 20 }), Change.remove(2)),
+  )
+
+  var draft = won(after_you(), 500)
+  expect draft.change(change) is none and draft.offer() == :unwon
+  expect draft.change(undoing) is none and draft.offer() == :ready(first_link)
+}
+
+test "a head that's removed and put back gets Share back, with the aim that won" {
+  var draft = won(after_you(), 500)
+  king = copy draft.design.layout.pieces[0]
+  for change in [
+    Change.add(Piece { who: :cat, x: 350, y: 250, radius: 35 }),
+    :remove(0),
+    :add(king),
+    :remove(1),
+  ] {
+    expect draft.change(change) is none
+  }
+
+  expect draft.aim_of(:king) == Aim {} and draft.offer() == :ready(first_link)
 }

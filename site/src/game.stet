@@ -5,6 +5,7 @@ import ./attempt { Attempt }
 import ./camera { Camera }
 import ./cues { Glimpse, cues_since }
 import ./design { Design }
+import ./draft { Win }
 import ./progress { Progress }
 import ./puzzles
 import ./session { Session }
@@ -155,10 +156,18 @@ fn tick() {
   @session.tick()
   round = @session.round else return
   for cue in cues_since(before, round) { sound.play(cue) }
-  if before.phase is :shooting and round.phase is :cleared { record_stars() }
+  if before.phase is :shooting and round.phase is :cleared { record_win(round.ticks) }
 }
 
-fn record_stars() {
+// A round's ticks leave out the wait at its jam, and any misses that were taken back.
+fn record_win(ticks: Int) {
   stars = @session.stars()
-  if @place is :numbered(number) { @saved.change(it => it.record(number, stars)) }
+  match @place {
+    :numbered(number) => @saved.change(it => it.record(number, stars))
+    :trial(design) => {
+      aims = @session.aims_by_character()
+      workshop.record(Win { layout: design.layout, aims, shot: @session.swing, ticks })
+    }
+    :workshop => {}
+  }
 }

@@ -141,3 +141,12 @@ pub fn win(tab: BrowserTab, pushes: [(Int, Int)], swing: Int) {
   shoot(tab, swing)
   expect comes_to_say(tab, "is in storage.")
 }
+
+// The link that Share shows, without the site's name, which is how a tab is told to visit it.
+pub fn shared_address(tab: BrowserTab) -> Text {
+  tab.click("Share")
+  (site, fragment) = tab.value("Link").cut('#')
+  tab.click("Close")
+  expect site.starts_with("http") and site.ends_with("/")
+  "/#{fragment else panic("the link has no #")}"
+}

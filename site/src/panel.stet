@@ -5,6 +5,7 @@ import ./controls { AimControls, CannonControls }
 import ./game
 import ./puzzle { Puzzle }
 import ./round { Phase }
+import ./share { Share }
 
 live phase = game.session.phase()
 
@@ -16,10 +17,11 @@ pub view Panel() {
         <button class="wide" on.click={if event.click_count <= 1 { game.open(:workshop) }}>
           <Icon name={icons.pencil}/>"Edit"
         </button>
+        <Share/>
       </div>
     }
     <div class="story" role="status">
-      <h2>{game.session.puzzle.title}</h2>
+      <h2 class="title">{game.session.puzzle.title}</h2>
       <p>
         {if @phase is some(phase) { report(phase) } else { game.session.puzzle.advice }}
       </p>

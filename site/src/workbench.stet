@@ -5,6 +5,7 @@ import ./game
 import ./limits { Span }
 import ./paint/costumes { color_of }
 import ./puzzle { Character }
+import ./share { Share }
 import ./workshop
 
 pub view Workbench() {
@@ -15,6 +16,7 @@ pub view Workbench() {
       <button class="primary" on.click={if event.click_count <= 1 { game.try_draft() }}>
         "Try it"
       </button>
+      <Share/>
     </div>
     <div class="controls">
       <Pieces/>

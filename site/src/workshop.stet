@@ -2,7 +2,7 @@
 import storage
 import ./aim { Aim }
 import ./design { Aims, Design, Piece }
-import ./draft { Change, Draft }
+import ./draft { Change, Draft, Offer, Win }
 import ./puzzle { Character, Puzzle }
 
 const no_draft: Draft? = none
@@ -10,6 +10,7 @@ const no_draft: Draft? = none
 live saved = storage.slot("draft", no_draft)
 pub live draft = @saved.value
 pub live pieces: List<Piece> = @draft?.design.layout.pieces else []
+pub live offer: Offer = @draft?.offer() else :unwon
 
 // A piece may have been removed since it was picked, even by another tab.
 var picked = 0
@@ -61,4 +62,8 @@ pub fn aim_of(who: Character) -> Aim { @draft?.aim_of(who) else Aim {} }
 pub fn keep_aims(aims: Aims) {
   if aims.all((who, aim) => aim_of(who) == aim) { return }
   @saved.change(it => if edit it is some(draft) { draft.set_aims(aims) })
+}
+
+pub fn record(win: Win) {
+  @saved.change(it => if edit it is some(draft) { draft.record(win) })
 }

@@ -32,7 +32,7 @@ test "a ball behind a drum makes a miss, and without the drum the same roll and 
   jam(tab, [(52, 53), (-45, 29)])
   shoot(tab, -15)
   expect comes_to_say(tab, "Not everything came through.")
-  expect tally(tab)[..2] == ["2 / 2", "53 / 54"]
+  expect tally(tab)[..2] == ["2 / 2", "53 / 54"] and not tab.is_visible("Share")
 
   tab.click("Edit")
   tab.click("Remove this piece")
@@ -41,7 +41,7 @@ test "a ball behind a drum makes a miss, and without the drum the same roll and 
   tab.click("Roll")
   expect comes_to_say(tab, "heads link the posts.")
   shoot(tab, -15)
-  expect comes_to_say(tab, "is in storage.")
+  expect comes_to_say(tab, "is in storage.") and tab.is_visible("Share")
 }
 
 test "a head keeps its aim when it changes place or character, and after a reload" {
