@@ -1,0 +1,42 @@
+import ./aim { Aim }
+import ./helpers { aims_of, answer, first_link, judged, link_to, retitled }
+
+const second_win = link_to(first_link.design, aims_of([(50, 53), (-46, 39)]), 2)
+
+fn receive(edit collection: Collection, link: Link) -> Design {
+  collection.add(judged(link.fragment()))
+}
+
+test "links that differ only in the win or the pieces' order are one puzzle, with the first hints" {
+  var collection = Collection(), reordered = copy second_win
+  reordered.design.layout.pieces.reverse()
+  for link in [first_link, second_win, reordered] {
+    expect receive(edit collection, link) == first_link.design
+  }
+
+  expect collection.listed().map(it => answer(it.puzzle())) == [aims_of([(52, 53), (-45, 29)])]
+}
+
+test "a puzzle that's removed comes back just as it was, and one with another title is left alone" {
+  var collection = Collection()
+  name = receive(edit collection, first_link)
+  other = receive(edit collection, retitled(first_link, "After you"))
+  attempt = Attempt { aims: [Aim { lean: 5 }, Aim {}], shots: 3, was_hinted: true }
+  collection.keep_attempt(name, attempt)
+  for stars in [Stars(2), 1] { collection.record(name, stars) }
+  before = copy collection
+  expect before.listed().map(it => (it.stars, it.attempt)) == [(2, some(attempt)), (0, none)]
+
+  collection.remove(name)
+  expect collection.listed().map(it => it.link.design) == [other]
+  _ = receive(edit collection, second_win)
+  expect collection == before
+}
+
+test "a saved puzzle that breaks a limit isn't read" {
+  var collection = Collection()
+  _ = receive(edit collection, first_link)
+  saved = json.encode(collection)
+  expect json.try_decode<Collection>(saved) == collection
+  expect json.try_decode<Collection>(saved.replace(`"gap":190`, `"gap":341`)) is none
+}
