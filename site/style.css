@@ -178,14 +178,58 @@ canvas.sighting {
   line-height: 1.2;
 }
 
-.picker small {
+.places small {
   color: var(--trim);
   font-size: 0.65rem;
 }
 
-.picker b {
+.places b {
   color: var(--gold);
   font-weight: inherit;
+}
+
+.shared {
+  display: grid;
+  gap: 0.25rem;
+  max-height: 8.5rem;
+  margin: 0;
+  padding: 0;
+  overflow-y: auto;
+  list-style: none;
+}
+
+.shared li {
+  display: grid;
+  grid-template-columns: minmax(0, 1fr) auto;
+  gap: 0.25rem;
+  margin: 0;
+}
+
+.shared button {
+  justify-content: space-between;
+  height: auto;
+  min-height: 2.25rem;
+  outline-offset: -2px;
+  text-align: start;
+}
+
+.shared button + button {
+  color: var(--faded);
+}
+
+.shared small {
+  flex: none;
+  font-size: 0.8rem;
+}
+
+.toasts {
+  --toasts-inset: 0.5rem 0.5rem auto auto;
+}
+
+.toast {
+  border-color: var(--gold);
+  background: var(--booth);
+  color: var(--cream);
 }
 
 .panel {

@@ -2,6 +2,7 @@
 import ./game
 import ./help { Help }
 import ./keys
+import ./opening { Opening }
 import ./panel { Panel }
 import ./picker { Picker }
 import ./sound { SoundButton }
@@ -15,5 +16,6 @@ view Page() {
     <Stage/>
     if game.is_editing { <Workbench/> } else { <Panel/> }
     <footer><Help/><SoundButton/></footer>
+    <Opening/>
   </main>
 }

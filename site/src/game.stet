@@ -3,11 +3,14 @@ import storage
 import ./aim { Aim }
 import ./attempt { Attempt }
 import ./camera { Camera }
+import ./collection { Collection }
 import ./cues { Glimpse, cues_since }
 import ./design { Design }
 import ./draft { Win }
 import ./progress { Progress }
+import ./puzzle { Puzzle }
 import ./puzzles
+import ./referee { Winnable }
 import ./session { Session }
 import ./sound
 import ./vector { Vector }
@@ -23,15 +26,18 @@ pub live progress = @saved.value
 // The keys are the puzzles' numbers.
 live attempts = storage.slot("attempts", Map<Int, Attempt>())
 
+live collection = storage.slot("shared", Collection())
+pub live shared = @collection.value.listed()
+
 // Where the player is. Whatever they do is kept for that place, and for no other.
 // A trial has the draft as it was when the trial began, since another tab may go on editing it.
-pub type Place = numbered(Int) | workshop | trial(Design)
+pub type Place = numbered(Int) | shared(Design) | workshop | trial(Design)
 
 live first_unsolved = @progress.first_unsolved(puzzles.all.size)
 pub var place = Place.numbered(@first_unsolved)
 pub live is_editing = @place is :workshop
 pub live is_trying = @place is :trial(_)
-pub live is_last_puzzle = @place == :numbered(puzzles.all.size - 1)
+pub live is_last_puzzle = next_place() == :numbered(0)
 
 // In the workshop, this is left over from the last puzzle, and nothing shows it or moves it on.
 pub var session = Session(puzzles.all[@first_unsolved], kept_attempt(@first_unsolved))
@@ -43,14 +49,11 @@ pub var seconds_since_cleared = 0.0
 var ticks_owed = 0.0
 
 // Saved aims are no use if the puzzle has since been given more heads, or fewer.
-fn kept_attempt(number: Int) -> Attempt {
-  puzzle = puzzles.all[number]
-  if @attempts.value.get(number) is some(kept) and kept.aims.size == puzzle.heads.size {
-    return kept
-  }
-
-  Attempt(puzzle)
+fn usable(puzzle: Puzzle, kept: Attempt?) -> Attempt {
+  if kept is some(it) and it.aims.size == puzzle.heads.size { it } else { Attempt(puzzle) }
 }
+
+fn kept_attempt(number: Int) -> Attempt { usable(puzzles.all[number], @attempts.value.get(number)) }
 
 live attempt = @session.attempt()
 
@@ -61,6 +64,9 @@ task keep_attempt {
   match @place {
     :numbered(number) => {
       if latest != kept_attempt(number) { @attempts.change(it => it[number] = copy latest) }
+    }
+    :shared(name) => if latest != usable(@session.puzzle, @collection.value.get(name)?.attempt) {
+      @collection.change(it => it.keep_attempt(name, latest))
     }
     :workshop | :trial(_) => {}
   }
@@ -76,6 +82,10 @@ task keep_draft_aims {
 pub fn open(next: Place) {
   match next {
     :numbered(number) => @session = Session(puzzles.all[number], kept_attempt(number))
+    :shared(name) => {
+      kept = @collection.value.get(name) else return
+      @session = Session(kept.puzzle(), usable(kept.puzzle(), kept.attempt))
+    }
     :workshop => workshop.enter(@session.puzzle)
     :trial(design) => {
       puzzle = design.puzzle(Map())
@@ -87,6 +97,13 @@ pub fn open(next: Place) {
   @place = next
   @camera = Camera()
   @seconds_since_cleared = 0.0
+}
+
+pub fn receive(winnable: Winnable) { open(:shared(@collection.change(it => it.add(winnable)))) }
+
+pub fn remove(name: Design) {
+  @collection.change(it => it.remove(name))
+  if @place == :shared(name) { open(:numbered(@first_unsolved)) }
 }
 
 pub fn try_draft() {
@@ -105,6 +122,10 @@ pub fn replay() {
 fn next_place() -> Place {
   match @place {
     :numbered(number) => :numbered((number + 1) % puzzles.all.size)
+    :shared(name) => {
+      at = @shared.find_where(it => it.link.design == name) else return :numbered(0)
+      if @shared.get(at + 1) is some(next) { :shared(next.link.design) } else { :numbered(0) }
+    }
     :workshop | :trial(_) => :workshop
   }
 }
@@ -164,6 +185,7 @@ fn record_win(ticks: Int) {
   stars = @session.stars()
   match @place {
     :numbered(number) => @saved.change(it => it.record(number, stars))
+    :shared(name) => @collection.change(it => it.record(name, stars))
     :trial(design) => {
       aims = @session.aims_by_character()
       workshop.record(Win { layout: design.layout, aims, shot: @session.swing, ticks })

@@ -1,6 +1,7 @@
-// The row of puzzles, with the stars that each has earned, and the way in to the workshop.
+// The puzzles, with the stars that each has earned, and the way in to the workshop.
 import icons { Icon }
 import ./game { Place }
+import ./progress { Stars }
 import ./puzzles
 
 pub view Picker() {
@@ -14,14 +15,44 @@ pub view Picker() {
           on.click={go_to(:numbered(number))}
         >
           "{number + 1}"
-          <small><b>{"★".repeat(stars)}</b>{"★".repeat(3 - stars)}</small>
+          <StarRow stars={stars}/>
         </button>
       }
     </div>
+    if not game.shared.is_empty() { <SharedList/> }
     <button aria-current={game.is_editing or game.is_trying} on.click={go_to(:workshop)}>
       <Icon name={icons.hammer}/>"Make a puzzle"
     </button>
   </nav>
+}
+
+view SharedList() {
+  <ul class="shared" aria-label="Shared puzzles">
+    for shared in game.shared key shared.link.design {
+      name = shared.link.design
+      <li>
+        <button
+          aria-label="{name.title}, shared, {shared.stars.with_noun("star", "stars")}"
+          aria-current={game.place == :shared(name)}
+          on.click={go_to(:shared(name))}
+        >
+          <span class="title">{name.title}</span>
+          <StarRow stars={shared.stars}/>
+        </button>
+        // The second half of a double click would land on the next row's button.
+        <button
+          aria-label="Remove {name.title}"
+          on.click={if event.click_count <= 1 { game.remove(name) }}
+        >
+          "Remove"
+        </button>
+      </li>
+    }
+  </ul>
+}
+
+view StarRow(stars: Stars) {
+  <small><b>{"★".repeat(stars)}</b>{"★".repeat(3 - stars)}</small>
 }
 
 fn go_to(place: Place) {

@@ -1,0 +1,174 @@
+import test_tabs { BrowserTab, becomes_true, css, open_blank_tab, wait }
+import ./helpers { aims_of, first_link, largest, link_to, retitled, with_drum_put_back }
+import ./link { Link }
+import ./pages {
+  aims_on_show, build, comes_to_say, jam, open_workshop, set, settings, shared_address, shoot,
+  tally, win,
+}
+
+with test_tabs
+
+const checking = "Checking that this link's puzzle can be won…"
+
+fn address_of(link: Link) -> Text { "/#{link.fragment()}" }
+
+// A browser that has nothing saved.
+fn friend(width: Int = 1280) -> BrowserTab {
+  tab = open_blank_tab(browser: "friend")
+  tab.resize(width, 800)
+  tab.set_frame_rate(10)
+  tab
+}
+
+fn follow(tab: BrowserTab, address: Str) {
+  tab.visit(address)
+  expect becomes_true(30s, () => not tab.is_visible(checking))
+}
+
+fn listed(tab: BrowserTab) -> List<Text> { tab.texts(css(".shared .title")) }
+fn is_on_shared(tab: BrowserTab) -> Bool { tab.count(css(".shared [aria-current=true]")) == 1 }
+
+test "a friend gets the maker's puzzle, title and hints, and stars for that puzzle alone" {
+  set_time_limit(5m)
+  maker = open_workshop("Little and Large")
+  maker.click("Try it")
+  win(maker, [(48, 60), (25, 19), (-59, 42)], -18)
+  maker.click("Edit")
+  title = `Grr, <b>"né"</b> & 50% #1?`
+  maker.type("Title", title)
+  address = shared_address(maker)
+  maker.close()
+
+  tab = friend()
+  follow(tab, address)
+  expect listed(tab) == [title] and tab.texts(css(".story h2")) == [title]
+  expect aims_on_show(tab) == ["Cat 0, 30", "King 0, 30", "Frog 0, 30"]
+  for _ in 0..3 { tab.click("Hint") }
+  expect aims_on_show(tab) == ["Cat 48, 60", "King 25, 19", "Frog -59, 42"]
+  tab.click("Roll")
+  expect comes_to_say(tab, "heads link the posts.")
+  shoot(tab, -18)
+  expect comes_to_say(tab, "is in storage.")
+  expect tab.is_visible("{title}, shared, 2 stars") and tab.stored_keys(:local) == ["shared"]
+  tab.click("Back to the first")
+  expect tab.texts(css(".story h2")) == ["After You"]
+}
+
+test "the largest puzzle is won and shared, and opens on a desktop and on a phone" {
+  set_time_limit(5m)
+  maker = open_workshop("After You")
+  build(maker, largest)
+  maker.click("Try it")
+  win(maker, [(38, 20), (43, 12), (37, 5), (-40, 12), (-27, 19), (20, 30)], -15)
+  expect tally(maker)[..2] == ["6 / 6", "135 / 135"]
+  address = shared_address(maker)
+  maker.close()
+
+  for width in [1280, 390] {
+    tab = open_blank_tab(browser: "{width}")
+    tab.resize(width, 800)
+    tab.set_frame_rate(10)
+    follow(tab, address)
+    expect is_on_shared(tab) and tally(tab) == ["0 / 6", "0 / 135", "0 / 1"]
+    expect not tab.overflows_horizontally(css("html, .cast button"))
+    tab.close()
+  }
+}
+
+test "a link that's cut off, breaks a limit or doesn't win is refused, and nothing of it is kept" {
+  set_time_limit(5m)
+  whole = address_of(first_link)
+  tab = friend()
+  for (address, said) in [
+    (Text(whole.first_bytes(whole.size / 2)), "can't be read"),
+    (address_of(Link { ..first_link, shot: 0 }), "don't win"),
+    (address_of(retitled(first_link, "x".repeat(31))), "A title has 1 to 30 characters"),
+    (address_of(with_drum_put_back(first_link)), "don't win"),
+    (Text("/#puzzle=%E0%A4%A"), "can't be read"),
+  ] {
+    follow(tab, address)
+    expect tab.count(css(".toast")) == 1 and tab.has_text(css(".toast"), said)
+    expect listed(tab).is_empty() and tab.stored_keys(:local).is_empty() and tab.address() == "/"
+    expect tab.attribute("After You, 0 stars", "aria-current") == "true"
+  }
+
+  follow(tab, whole)
+  expect tab.count(css(".toast")) == 0 and is_on_shared(tab)
+}
+
+test "the game goes on while a link is checked, shows nothing of its win, and can cancel it" {
+  set_time_limit(3m)
+  tab = friend()
+  tab.visit(address_of(first_link))
+  wait(2s)
+  tab.type("Push", "77")
+  expect tab.is_visible(checking) and tally(tab) == ["0 / 2", "0 / 54", "0 / 1"]
+  expect becomes_true(30s, () => is_on_shared(tab))
+  expect aims_on_show(tab) == ["King 0, 30", "Queen 0, 30"]
+  tab.click("After You, 0 stars")
+  expect aims_on_show(tab) == ["King 0, 77", "Queen 0, 30"]
+
+  tab.visit(address_of(retitled(first_link, "Another")))
+  tab.click("Cancel")
+  wait(10s)
+  expect listed(tab) == ["After You"] and not tab.is_visible(checking)
+}
+
+test "a removed puzzle comes back as it was, and a second win's link is the same puzzle" {
+  set_time_limit(5m)
+  tab = friend()
+  follow(tab, address_of(first_link))
+  jam(tab, [(52, 53), (-45, 29)])
+  shoot(tab, 0)
+  expect comes_to_say(tab, "Not everything came through.")
+  tab.click("Remove After You")
+  tab.reload()
+  expect listed(tab).is_empty() and not tab.is_visible(checking)
+
+  follow(tab, address_of(first_link))
+  expect listed(tab) == ["After You"] and aims_on_show(tab) == ["King 52, 53", "Queen -45, 29"]
+  win(tab, [(52, 53), (-45, 29)], -15)
+  expect tab.texts(css(".earned")) == ["★ Cleared", "★ No hints"]
+  tab.click("After You, 0 stars")
+  expect aims_on_show(tab) == ["King 0, 30", "Queen 0, 30"]
+
+  tab.click("Make a puzzle")
+  set(tab, "Beach balls", "99")
+  draft = tab.stored(:local, "draft")
+  follow(tab, address_of(link_to(first_link.design, aims_of([(50, 53), (-46, 39)]), 2)))
+  expect listed(tab) == ["After You"] and tab.is_visible("After You, shared, 2 stars")
+  for _ in 0..2 { tab.click("Hint") }
+  expect aims_on_show(tab) == ["King 52, 53", "Queen -45, 29"]
+  tab.click("Make a puzzle")
+  expect settings(tab) == ["After You", "400", "190", "99"] and tab.stored(:local, "draft") == draft
+}
+
+test "two tabs that check links at the same time keep both puzzles, and each other's aims" {
+  set_time_limit(3m)
+  (first, second) = (friend(), friend())
+  first.visit(address_of(retitled(first_link, "One")))
+  wait(100ms)
+  second.visit(address_of(retitled(first_link, "Two")))
+  expect becomes_true(30s, () => is_on_shared(first) and is_on_shared(second))
+  first.type("Push", "41")
+  second.type("Push", "42")
+  second.reload()
+  expect becomes_true(30s, () => is_on_shared(second))
+  expect listed(second) == ["One", "Two"] and aims_on_show(second)[0] == "King 0, 42"
+  second.click("One, shared, 0 stars")
+  expect aims_on_show(second)[0] == "King 0, 41"
+  win(second, [(52, 53), (-45, 29)], -15)
+  second.click("Next puzzle")
+  expect second.texts(css(".story h2")) == ["Two"]
+}
+
+test "a link opens, and the workshop works, in a browser that can't keep anything" {
+  set_time_limit(3m)
+  tab = friend()
+  tab.set_storage_full(true)
+  follow(tab, address_of(retitled(first_link, "Kept or not")))
+  expect tab.texts(css(".story h2")) == ["Kept or not"]
+  tab.click("Make a puzzle")
+  set(tab, "Beach balls", "99")
+  expect settings(tab) == ["Kept or not", "400", "190", "99"]
+}
