@@ -378,7 +378,8 @@ canvas.sighting {
   gap: 0.25rem;
 }
 
-.tools button {
+.tools button,
+.setting button {
   flex: 1;
   padding-inline: 0;
   border-color: var(--trim);

@@ -1,10 +1,12 @@
 // The workshop's controls, which go beside the ramp. Each sets the draft to the exact number.
 import icons { Icon }
+import widgets/dialog
 import ./design { Piece }
 import ./game
 import ./limits { Span }
 import ./paint/costumes { color_of }
 import ./puzzle { Character }
+import ./puzzles
 import ./share { Share }
 import ./workshop
 
@@ -44,7 +46,38 @@ pub view Workbench() {
         on.set={workshop.change(:beach_balls(value))}
       />
     </div>
+    <Copier/>
   </section>
+}
+
+view Copier() {
+  var picked = 0
+  live originals = puzzles.all + game.shared.map(it => it.puzzle())
+  live number = if @picked < @originals.size { @picked } else { 0 }
+
+  fn ask() {
+    original = copy @originals[@number]
+    question = "Replace your draft with a copy of “{original.title}”?"
+    detail = "Your draft will be lost, with its aims and its win."
+    if await dialog.confirm(question, detail: detail, accept: "Replace", is_destructive: true) {
+      workshop.start_from(original)
+    }
+  }
+
+  <div class="controls">
+    <div class="setting">
+      <span aria-hidden="true">"Start from"</span>
+      <select aria-label="Puzzle to copy" value={@number} on.change={@picked = value}>
+        for i, original in @originals key i {
+          <option value={i}>
+            {if i < puzzles.all.size { original.title } else { "{original.title} (shared)" }}
+          </option>
+        }
+      </select>
+      <button on.click={await ask()}>"Copy"</button>
+    </div>
+  </div>
+  <dialog.ConfirmDialog/>
 }
 
 fn name_of(pieces: [Piece], index: Int) -> Text {

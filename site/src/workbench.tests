@@ -1,6 +1,8 @@
 import test_tabs { BrowserTab, css, wait }
-import ./helpers { largest }
-import ./pages { build, color, open_workshop, piece_shown, refusal, set, settings }
+import ./helpers { first_link, largest, retitled }
+import ./pages {
+  aims_on_show, build, color, comes_to_say, open_workshop, piece_shown, refusal, set, settings, win,
+}
 
 with test_tabs
 
@@ -112,4 +114,39 @@ test "two tabs that are in the workshop keep each other's changes" {
     expect settings(tab) == ["Mind the Drum", "400", "300", "108"]
     expect tab.texts(css(".cast button")) == ["Moon", "Devil", "Cat"]
   }
+}
+
+fn copy_into_draft(tab: BrowserTab, original: Str, answer: Str) {
+  tab.type("Puzzle to copy", original)
+  tab.click("Copy")
+  tab.click(answer)
+}
+
+test "the draft is replaced only after a yes, and the copy brings no aims and no win" {
+  set_time_limit(3m)
+  tab = open_workshop("After You")
+  tab.click("Try it")
+  win(tab, [(52, 53), (-45, 29)], -15)
+  tab.click("Edit")
+  copy_into_draft(tab, "Four Abreast", "Cancel")
+  expect settings(tab) == ["After You", "400", "190", "54"] and tab.is_visible("Share")
+
+  copy_into_draft(tab, "After You", "Replace")
+  expect not tab.is_visible("Share")
+  tab.click("Try it")
+  expect aims_on_show(tab) == ["King 0, 30", "Queen 0, 30"]
+}
+
+test "a shared puzzle can be copied, without its maker's answer" {
+  set_time_limit(3m)
+  tab = open_workshop("Four Abreast")
+  tab.visit("/#{retitled(first_link, "A gift").fragment()}")
+  expect comes_to_say(tab, "A gift")
+  tab.click("Hint")
+  tab.click("Make a puzzle")
+  copy_into_draft(tab, "A gift (shared)", "Replace")
+  expect settings(tab) == ["A gift", "400", "190", "54"] and not tab.is_visible("Share")
+  tab.click("Try it")
+  tab.press("h")
+  expect aims_on_show(tab) == ["King 0, 30", "Queen 0, 30"]
 }

@@ -21,8 +21,13 @@ pub var refusal = ""
 
 // The draft begins as a copy of this puzzle, if there's none yet.
 pub fn enter(puzzle: Puzzle) {
-  if @draft is none { @saved.set(Draft(Design.copy_of(puzzle))) }
+  if @draft is none { start_from(puzzle) }
   @refusal = ""
+}
+
+pub fn start_from(puzzle: Puzzle) {
+  @saved.set(Draft(Design.copy_of(puzzle)))
+  choose(0)
 }
 
 pub fn choose(index: Int) {
