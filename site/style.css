@@ -479,6 +479,14 @@ dialog h2 {
   font-size: 1.5rem;
 }
 
+dialog h2:focus-visible {
+  outline: none;
+}
+
+dialog dl + h2 {
+  margin-top: 1.5rem;
+}
+
 dialog ol {
   display: grid;
   gap: 0.5rem;

@@ -12,7 +12,8 @@ pub view Help() {
   </button>
   if @is_open {
     <dialog.Dialog aria-label="Instructions" on.close={@is_open = false}>
-      <h2>"The parade is over"</h2>
+      // Otherwise the focus would go to the button, and scroll these past the reader.
+      <h2 tabindex="-1" autofocus>"The parade is over"</h2>
       <ol>
         <li>
           <strong>"Jam the door. "</strong>
@@ -27,6 +28,31 @@ pub view Help() {
         </li>
       </ol>
       <shortcuts.Sheet commands={keys.commands}/>
+      <h2>"The workshop"</h2>
+      <ol>
+        <li>
+          <strong>"Make a puzzle. "</strong>
+          "Your one draft begins as a copy of the open puzzle, and this browser keeps it. Drag its "
+          "heads and drums about inside the dashed line, or set any number exactly. If a change "
+          "would break a limit, you're told which."
+        </li>
+        <li>
+          <strong>"Try it. "</strong>
+          "It plays like any puzzle, but earns no stars, and has hints only at a jam. Edit goes back "
+          "at any time, and each head keeps its aim."
+        </li>
+        <li>
+          <strong>"Share it. "</strong>
+          "Win with a roll and a shot that take two minutes at most, and Share gives you a link. "
+          "After any change but a new title, you have to win again."
+        </li>
+        <li>
+          <strong>"Open a friend's link. "</strong>
+          "The page checks that it can be won, and lists it after the eight, with stars of its own. "
+          "Its hints are its maker's aims. If you remove it, its link brings it back as it was."
+        </li>
+      </ol>
+      <shortcuts.Sheet commands={keys.jobs}/>
       <button class="primary" on.click={@is_open = false}>"Back to the ramp"</button>
     </dialog.Dialog>
   }
