@@ -49,6 +49,7 @@ pub view Opening() {
       }
       :refused(fault) => {
         _ = await toasts.show_with_button(explain(fault), "OK", kind: :error, duration: 0s)
+        @status = :idle
       }
     }
   }

@@ -172,3 +172,13 @@ test "a link opens, and the workshop works, in a browser that can't keep anythin
   set(tab, "Beach balls", "99")
   expect settings(tab) == ["Kept or not", "400", "190", "99"]
 }
+
+test "a link that's refused is refused aloud again, once its notice has been put away" {
+  tab = friend()
+  for _ in 0..2 {
+    follow(tab, "/#puzzle=eyJ")
+    expect tab.has_text(css(".toast"), "can't be read")
+    tab.click("OK")
+    wait(1s)
+  }
+}
