@@ -1,6 +1,10 @@
+import json
 import test_tabs { BrowserTab, TestColor, wait }
 import ../cannon
-import ../pages { canvas, comes_to_say, open_game, scale, shoot }
+import ../design { Design, Layout }
+import ../draft { Draft }
+import ../helpers { largest, largest_aims }
+import ../pages { canvas, comes_to_say, jam, open_game, scale, shoot }
 import ../puzzle { Puzzle }
 import ../puzzles
 
@@ -130,4 +134,33 @@ test "each empty place on the shelves stands out, wide and close up" {
   expect rims(tab, 862.0, 1.0, 260) == 6 and rims(tab, 812.0, 1.0, 260) == 4
   jam_by_hints(tab, finale)
   expect rims(tab, 862.0, 1.4, 200) == 6 and rims(tab, 812.0, 1.4, 200) == 4
+}
+
+fn try_out(design: Design) -> BrowserTab {
+  tab = open_game()
+  tab.store(:local, "draft", json.encode(Draft(design)))
+  tab.click("Make a puzzle")
+  tab.click("Try it")
+  wait(200ms)
+  tab
+}
+
+test "the largest puzzle has its crate and all six places in the close-up" {
+  set_time_limit(5m)
+  tab = try_out(largest)
+  jam(tab, largest_aims.map(aim => (Int(aim.lean), Int(aim.power))))
+  wait(1s)
+  expect_whole_storeroom(tab, largest.puzzle(Map()), 1.4)
+  expect rims(tab, 862.0, 1.4, 200) == 6 and rims(tab, 812.0, 1.4, 200) == 6
+}
+
+test "at each extreme of the door, the shelves and the crate are whole, and clear of the cannon" {
+  set_time_limit(5m)
+  layout = Layout { ..largest.layout, door: each(280, 520), gap: each(150, 340) }
+  design = Design { ..largest, layout }
+  (tab, puzzle) = (try_out(design), design.puzzle(Map()))
+  expect_whole_storeroom(tab, puzzle, 1.0)
+  expect_clear_of_cannon(tab, puzzle.door)
+  (left, right) = close_up_edges(puzzle.door)
+  expect planks(tab, 884.0, 1.0).all(plank => left < plank.from and plank.to < right - F64(spacing))
 }
