@@ -48,7 +48,8 @@ h1 small {
 }
 
 .stage {
-  position: relative;
+  position: sticky;
+  top: 1rem;
   container-type: inline-size;
   grid-row: 1 / -1;
   grid-column: 1;
@@ -535,7 +536,13 @@ dialog ol {
   }
 
   .stage {
+    position: relative;
+    top: 0;
     grid-row: 2;
+  }
+
+  .shared {
+    max-height: none;
   }
 
   .places {

@@ -57,4 +57,7 @@ view StarRow(stars: Stars) {
 
 fn go_to(place: Place) {
   if place != game.place { game.open(place) }
+
+  // On a phone, these buttons are a long way below the ramp.
+  if place is not :numbered(_) { Window.scroll_into_view("ramp") }
 }

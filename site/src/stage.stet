@@ -9,7 +9,7 @@ import ./workshop
 import ./world
 
 pub view Stage() {
-  <div class="stage">
+  <div class="stage" id="ramp">
     <canvas
       role="img"
       aria-label="The ramp"

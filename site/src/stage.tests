@@ -1,5 +1,5 @@
 import test_tabs { BrowserTab, TestColor, css, open_blank_tab, wait }
-import ./pages { canvas, color, comes_to_say, open_game }
+import ./pages { canvas, color, comes_to_say, open_game, open_workshop }
 import ./puzzles
 
 with test_tabs
@@ -23,6 +23,18 @@ test "on a phone, the whole ramp and the main button are on the first screen" {
   expect not tab.overflows_horizontally(css("html"))
   expect tab.bounding_box(canvas()).width >= 340.0
   expect tab.bounding_box("Roll").y + tab.bounding_box("Roll").height <= 640.0
+}
+
+test "the workshop opens with the whole ramp and its main button in sight" {
+  (width, height) = each((360, 640), (1280, 600))
+  tab = open_game()
+  tab.resize(width, height)
+  tab.click("Make a puzzle")
+  wait(200ms)
+  for target in [canvas(), "Try it"] {
+    box = tab.bounding_box(target)
+    expect box.y >= -1.0 and box.y + box.height <= F64(height)
+  }
 }
 
 // Whether the gold feet of the first puzzle's doorposts are where a pointer would find them.
@@ -56,4 +68,9 @@ test "whatever window and screen the page opens in, the door is where it should 
 test "the page survives someone who presses everything" {
   set_time_limit(5m)
   open_game().run_random_steps(60)
+}
+
+test "the workshop survives someone who presses everything" {
+  set_time_limit(5m)
+  open_workshop("The Marching Band").run_random_steps(60)
 }
