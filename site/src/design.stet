@@ -20,6 +20,9 @@ pub Layout is Json
 // The physics adds up forces in the pieces' order, and a last digit can decide whether an arch
 // stands. So layouts are played and compared from left to right, however they were put together.
 pub fn Layout.in_order(self) -> Layout {
+  claim is_permutation(result.pieces, @pieces)
+  claim (result.door, result.gap, result.beach_balls) == (@door, @gap, @beach_balls)
+
   Layout { ..self, pieces: @pieces.sorted_by(piece => (piece.x, piece.y)) }
 }
 

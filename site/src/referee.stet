@@ -12,17 +12,17 @@ pub type Fault = unreadable | breaks(Limit) | no_win
 pub type Winnable { pub readonly link: Link }
   claim is_playable(@link)
   // That's two minutes of play.
-  claim any ticks in 0..=7200 { replayed(@link, ticks).phase is :cleared }
+  claim any ticks in 0..=7200 { replayed(rolled(@link), @link.shot, ticks).phase is :cleared }
 
 // A link that's made by hand could name a shot that no player's cannon turns to.
 spec fn is_playable(link: Link) -> Bool {
   is_within_limits(link.design) and link.shot.abs() <= cannon.widest_swing(rolled(link).door)
 }
 
-spec fn replayed(link: Link, ticks: Int) -> Round {
+spec fn replayed(start: Round, shot: Swing, ticks: Int) -> Round {
   decreases ticks
 
-  if ticks <= 0 { rolled(link) } else { played_on(replayed(link, ticks - 1), link.shot) }
+  if ticks <= 0 { start } else { played_on(replayed(start, shot, ticks - 1), shot) }
 }
 
 // The heads are aimed just as the puzzle's hints would aim them.
@@ -38,9 +38,11 @@ fn played_on(take round: Round, shot: Swing) -> Round {
   round
 }
 
-pub type Referee { link: Link, round: Round, ticks: Int = 0 }
+// `start` is kept for the proof, which follows the round from there a tick at a time.
+pub type Referee { link: Link, start: Round, round: Round, ticks: Int = 0 }
   claim is_playable(@link)
-  claim 0 <= @ticks <= 7200 and identical(@round, replayed(@link, @ticks))
+  claim identical(@start, rolled(@link))
+  claim 0 <= @ticks <= 7200 and identical(@round, replayed(@start, @link.shot, @ticks))
 
 pub fn Referee.new(fragment: Str) -> Referee fails Fault {
   claim if succeeds { link.read(fragment) == result.link }
@@ -53,7 +55,7 @@ pub fn Referee.new(fragment: Str) -> Referee fails Fault {
 
   round = rolled(sent)
   if sent.shot.abs() > cannon.widest_swing(round.door) { fail Fault.no_win }
-  Referee { link: sent, round }
+  Referee { link: sent, start: round, round }
 }
 
 // Plays one tick, and returns none until the link has won.
