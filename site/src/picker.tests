@@ -1,5 +1,6 @@
 import random
 import test_tabs { BrowserTab, css, wait }
+import ./helpers { first_link, retitled }
 import ./pages { comes_to_say, drag, jam_first_puzzle, open_game, readings, shoot, tally }
 import ./puzzles
 
@@ -167,4 +168,43 @@ test "a tab that's left open doesn't overwrite the aims that another tab sets" {
   idle.click("The Keystone, 0 stars")
   busy.reload()
   expect readings(busy) == ["straight", "77%"]
+}
+
+// The place that's marked as open, and what the panel shows.
+fn whereabouts(tab: BrowserTab) -> Text {
+  marked = tab.name_of(css(".places [aria-current=true]"))
+  if tab.is_visible("Try it") { "{marked}: editing" } else { "{marked}: {readings(tab)[1]}" }
+}
+
+test "each kind of place leads to each other, and keeps its own aims" {
+  set_time_limit(5m)
+  tab = open_game()
+  tab.type("Push", "41")
+  for (title, push) in [("Ann", "42"), ("Bob", "43")] {
+    tab.visit("/#{retitled(first_link, title).fragment()}")
+    expect comes_to_say(tab, title)
+    tab.type("Push", push)
+  }
+
+  expect tab.address() != "/"
+  tab.click("Make a puzzle")
+  expect tab.address() == "/"
+  tab.click("Try it")
+  tab.type("Push", "44")
+  places: List<(List<Text>, Text)> = [
+    (["After You, 0 stars"], "After You, 0 stars: 41%"),
+    (["Ann, shared, 0 stars"], "Ann, shared, 0 stars: 42%"),
+    (["Bob, shared, 0 stars"], "Bob, shared, 0 stars: 43%"),
+    (["Make a puzzle"], "Make a puzzle: editing"),
+    (["Make a puzzle", "Try it"], "Make a puzzle: 44%"),
+  ]
+
+  for from in places {
+    for to in places {
+      for (buttons, shown) in [from, to] {
+        for button in buttons { tab.click(button) }
+        expect whereabouts(tab) == shown
+      }
+    }
+  }
 }
