@@ -1,7 +1,7 @@
 # Heads in the Doorway
 
 The parade is over, and its huge round heads are being rolled down a ramp into storage. This is a
-physics game of eight puzzles, and each has two halves.
+physics game of eight puzzles, with a workshop for making more. Each has two halves.
 
 1. **Jam the door.** Drag each head's arrow, or the dashed outline that shows where it will be when
    the gate opens. Then roll them all at once, so that they wedge into an arch and hold back the
@@ -57,7 +57,22 @@ maker's winning aims. Links that differ only in the maker's win are the same puz
 one's hints stay. "Remove" takes a shared puzzle off the list, and opening its link brings it back
 just as it was. Opening a link never changes the draft.
 
-The rules below hold for made puzzles too.
+The rules further down hold for made puzzles too. The ticket left these open, so they're for the owner
+to confirm:
+
+- **A draft keeps its aims after a win,** for the next edit, since its maker has no hints to find them
+  again by. "Replay" starts it afresh, as a win does for any other puzzle.
+- **The order in which pieces were added doesn't matter.** They're played from left to right, so
+  putting a removed head back just as it was brings Share back. A head keeps its aim when it becomes
+  another character. A new piece is as small as it may be, and goes where there's most room.
+- **A title's characters are Unicode code points,** so 🎪 is one and a flag is two. If a title or a
+  number is refused, the draft keeps the one that it had before the typing began. Links with different
+  titles are different puzzles.
+- **Only the last win counts,** so one that's too slow takes Share away. Replacing the draft forgets
+  its win, even if the copy is the same puzzle. The two minutes leave out misses and the wait at a jam.
+- **A link stays in the address while its puzzle is open,** so a reload checks it and comes back to it.
+  Any other reload opens the first of the eight that has no stars, even from the workshop. The game
+  can be played during a check, and the check can be canceled.
 
 ## Rules of play
 
@@ -124,7 +139,8 @@ leeway because they go on jostling behind a sound arch.
 - Only tested: that a world which has settled would stay put if time ran on, and that it does settle
   in the end. No limit on speed can promise the first, since a head could be all but balanced. The
   tests run five more seconds on each puzzle's known arch, on six others for each, on their misses
-  and on a stuck roll. They also play shots after which an arch gives way very slowly.
+  and on a stuck roll. They also play shots after which an arch gives way very slowly, and roll 24
+  made puzzles at random.
 
 **Every ball that passes the door is counted exactly once.** A body is marked the first time that
 its center crosses the sill, and a tally is the number of marked bodies. The small ball crosses from
@@ -151,6 +167,35 @@ the storeroom's side. Taking back a shot takes back what it counted.
 **A heavier load never has a narrower line.** This is only tested: at each thousandth of a head's
 weight up to 200, on random pairs of loads, and by measuring a few lines on the page.
 
+**No link opens a puzzle that breaks a limit or can't be won.**
+
+- Proved: a link gets past the referee only if it's within every limit, the cannon can turn to its
+  shot, and its aims and shot clear its puzzle within two minutes, by the game's own rules. The check
+  of the limits refuses just what the list above does, and a replay isn't given up while it's undecided
+  and has time left. Nothing else can add a puzzle to the list (limits.stet, referee.stet,
+  collection.stet). No change takes the draft outside the limits, and one that's refused changes
+  nothing (draft.stet).
+- Only tested: that the page opens the puzzle that was checked, that it names the right limit, and
+  the turning of a design's numbers into heads and walls, which the check and the game share. What the
+  browser has kept is checked against the limits when it's read, but its win isn't played again.
+
+**Every link that Share gives opens the very puzzle that its maker won.**
+
+- Proved: a draft offers a link just when its layout is that of its last recorded win, and that took
+  at most two minutes. The link has the draft's title and that win's layout, aims and shot, and reads
+  back just as it was written. No edit alters the recorded win (draft.stet, link.stet, design.stet).
+- Only tested: that the page records the win that was played, and that the referee then lets it
+  through. No win of even a minute is known, so the two minutes are tested with a clock that's set
+  forward.
+
+**Making, trying or opening one puzzle never changes another's stars, aims, shots or hints.**
+
+- Proved: keeping one shared puzzle's aims or stars, or removing it, changes no other shared puzzle.
+  A link for a known puzzle only puts it back on the list, and no shared puzzle ever loses a star or
+  has its hints changed (collection.stet).
+- Only tested: that the page keeps what's done under the puzzle that's open. The eight, the shared
+  puzzles and the draft are saved apart. That a draft's heads keep their aims is only tested too.
+
 The proofs are about calls that return, and say nothing of one that panics. They cover the rules'
 files, and not the page's state, input or painting.
 
@@ -158,7 +203,7 @@ It's also proved that recording a result never lowers your stars. Within a visit
 hint is charged and never forgiven, and nothing takes back a win or changes its stars. That every
 puzzle can be solved is tested, and so are the stars that a win earns, what's kept between visits,
 the hints, the gestures and the keys, and a few pixels of the arrows, the glowing lines, the sight,
-the shelves and the crate. Which sounds are due is tested, but not how they sound.
+the shelves, their empty places and the crate. Which sounds are due is tested, but not how they sound.
 
 ## The code
 
@@ -171,12 +216,16 @@ It's all in site/src.
 | arch, round, session, spotter | The rules of a jam, a round, a visit and a hint |
 | progress, attempt | What the browser keeps: the stars, and the puzzles that have been begun |
 | ramp, puzzle, puzzles, aim, cannon | The pieces, and the eight puzzles |
-| forecast, handle, load_lines, camera, cues | What's to be shown, grabbed or heard |
+| design, limits, draft | A made puzzle, its limits, and the one that's being made |
+| link, referee, collection | What a link holds, its check, and the shared puzzles that the browser keeps |
+| forecast, handle, grasp, load_lines, camera, cues | What's to be shown, grabbed or heard |
 | scout | The search for a dragged outline's aim, where there's a drum |
-| game, pointer, keys, sound | The page's state, input and sound |
-| app, stage, panel, controls, picker, banner, help, paint/ | The views, and the painting |
+| game, workshop, opening, pointer, keys, sound | The page's state, input and sound |
+| app, stage, panel, controls, picker, banner, workbench, share, help, paint/ | The views, and the painting |
 
-The page uses Stet's look, icons, dialog and shortcuts. No other ready-made part fits it.
+The page uses Stet's look, icons, dialog, shortcuts and toasts. A broken limit isn't a toast, since it
+comes and goes with each move of a drag, and mustn't catch the pointer. extra/sortable is left because
+pieces are dragged to places on a canvas, and not into an order. No other ready-made part fits.
 
 Test a phase with `is`, and not `==`. In a page built by Stet 56, `phase == some(:cleared)` is also
 true when the phase is `:jammed`.
