@@ -57,22 +57,23 @@ maker's winning aims. Links that differ only in the maker's win are the same puz
 one's hints stay. "Remove" takes a shared puzzle off the list, and opening its link brings it back
 just as it was. Opening a link never changes the draft.
 
-The rules further down hold for made puzzles too. The ticket left these open, so they're for the owner
-to confirm:
+The rules further down hold for made puzzles too. The ticket left these open, so they're for the
+owner to confirm:
 
-- **A draft keeps its aims after a win,** for the next edit, since its maker has no hints to find them
-  again by. "Replay" starts it afresh, as a win does for any other puzzle.
+- **A draft keeps its aims after a win,** for the next edit, since its maker has no hints to find
+  them again by. "Replay" starts it afresh, as a win does for any other puzzle.
 - **The order in which pieces were added doesn't matter.** They're played from left to right, so
   putting a removed head back just as it was brings Share back. A head keeps its aim when it becomes
   another character. A new piece is as small as it may be, and goes where there's most room.
 - **A title's characters are Unicode code points,** so 🎪 is one and a flag is two. If a title or a
-  number is refused, the draft keeps the one that it had before the typing began. Links with different
-  titles are different puzzles.
+  number is refused, the draft keeps the one that it had before the typing began. Links with
+  different titles are different puzzles.
 - **Only the last win counts,** so one that's too slow takes Share away. Replacing the draft forgets
-  its win, even if the copy is the same puzzle. The two minutes leave out misses and the wait at a jam.
-- **A link stays in the address while its puzzle is open,** so a reload checks it and comes back to it.
-  Any other reload opens the first of the eight that has no stars, even from the workshop. The game
-  can be played during a check, and the check can be canceled.
+  its win, even if the copy is the same puzzle. The two minutes leave out misses and the wait at a
+  jam.
+- **A link stays in the address while its puzzle is open,** so a reload checks it and comes back to
+  it. Any other reload opens the first of the eight that has no stars, even from the workshop. The
+  game can be played during a check, and the check can be canceled.
 
 ## Rules of play
 
@@ -97,7 +98,8 @@ The owner has settled these, where the spec is silent.
   close-up enlarges it.
 
 In every puzzle, the storeroom's shelves and crate are whole, in the wide view and in the close-up,
-and clear of the cannon and its line of fire. The empty places on the shelves are easy to see in both.
+and clear of the cannon and its line of fire. The empty places on the shelves are easy to see in
+both.
 
 ## The rules that it keeps
 
@@ -170,14 +172,14 @@ weight up to 200, on random pairs of loads, and by measuring a few lines on the 
 **No link opens a puzzle that breaks a limit or can't be won.**
 
 - Proved: a link gets past the referee only if it's within every limit, the cannon can turn to its
-  shot, and its aims and shot clear its puzzle within two minutes, by the game's own rules. The check
-  of the limits refuses just what the list above does, and a replay isn't given up while it's undecided
-  and has time left. Nothing else can add a puzzle to the list (limits.stet, referee.stet,
+  shot, and its aims and shot clear its puzzle within two minutes, by the game's own rules. The
+  check of the limits refuses just what the list above does, and a replay isn't given up while it's
+  undecided and has time left. Nothing else can add a puzzle to the list (limits.stet, referee.stet,
   collection.stet). No change takes the draft outside the limits, and one that's refused changes
   nothing (draft.stet).
 - Only tested: that the page opens the puzzle that was checked, that it names the right limit, and
-  the turning of a design's numbers into heads and walls, which the check and the game share. What the
-  browser has kept is checked against the limits when it's read, but its win isn't played again.
+  the turning of a design's numbers into heads and walls, which the check and the game share. What
+  the browser has kept is checked against the limits when it's read, but its win isn't played again.
 
 **Every link that Share gives opens the very puzzle that its maker won.**
 
@@ -203,7 +205,8 @@ It's also proved that recording a result never lowers your stars. Within a visit
 hint is charged and never forgiven, and nothing takes back a win or changes its stars. That every
 puzzle can be solved is tested, and so are the stars that a win earns, what's kept between visits,
 the hints, the gestures and the keys, and a few pixels of the arrows, the glowing lines, the sight,
-the shelves, their empty places and the crate. Which sounds are due is tested, but not how they sound.
+the shelves, their empty places and the crate. Which sounds are due is tested, but not how they
+sound.
 
 ## The code
 
@@ -223,9 +226,10 @@ It's all in site/src.
 | game, workshop, opening, pointer, keys, sound | The page's state, input and sound |
 | app, stage, panel, controls, picker, banner, workbench, share, help, paint/ | The views, and the painting |
 
-The page uses Stet's look, icons, dialog, shortcuts and toasts. A broken limit isn't a toast, since it
-comes and goes with each move of a drag, and mustn't catch the pointer. extra/sortable is left because
-pieces are dragged to places on a canvas, and not into an order. No other ready-made part fits.
+The page uses Stet's look, icons, dialog, shortcuts and toasts. A broken limit isn't a toast, since
+it comes and goes with each move of a drag, and mustn't catch the pointer. extra/sortable is left
+because pieces are dragged to places on a canvas, and not into an order. No other ready-made part
+fits.
 
 Test a phase with `is`, and not `==`. In a page built by Stet 56, `phase == some(:cleared)` is also
 true when the phase is `:jammed`.
