@@ -44,10 +44,29 @@ They're inclusive, and the numbers are whole, in a picture that's 800 across and
 keeps its aim through edits, and one that's new or copied starts at 0, 30, which is straight down
 with a push of 30%. A draft earns no stars, and Hint works there only at a jam.
 
-**Sharing.** "Share" is offered only while the draft, apart from its title, is just as it was when
-its maker last won it, even after a reload. It shows a link, and can copy it. There's no server, so
-the link itself holds the puzzle, the winning aims and the winning shot. A win whose roll and shot
-together take over two minutes of play can't be shared, and the page says so.
+**Sharing.** "Share" is offered only while the draft, apart from its title and any flips, is just as
+it was when its maker last won it, even after a reload. It shows a link, and can copy it. There's no
+server, so the link itself holds the puzzle, the winning aims and the winning shot. A win whose roll
+and shot together take over two minutes of play can't be shared, and the page says so.
+
+**Flipping.** "Flip", or the key F, mirrors the draft about the middle of the picture. Each piece's
+place across, and the door's middle, becomes 800 less what it was, and each head's direction changes
+sides. Nothing else changes, and the chosen piece stays chosen. A flip is never refused, and a second
+one gives back the same draft, aims and link. A flipped draft plays just as if it had been built that
+way by hand.
+
+The last win flips too, with its directions and its shot, even while an edit has taken Share away.
+The page plays the flipped win out once, unseen, as a friend's page will, and says that it's
+checking. Then Share is offered with no new win, even after a reload, and its link gives the flipped
+aims as hints.
+
+**For the owner to confirm: a flipped win that no longer wins isn't shared.** The beach balls are
+stacked off center, and a last digit can decide whether an arch falls, so a mirror image doesn't play
+out just the same. Of 613 wins near the eight's answers, 42 didn't win once flipped. In After You,
+King 52, 53 and Queen -45, 29 with a shot at 7 is one. The ticket asks for Share after any flip, but
+a friend's page would refuse that link, and every link that Share gives has to open. Making the ramp
+symmetric would spoil links that have been sent. So the flip is made, and the page says to win it
+again or flip back, which brings the first link back.
 
 **Opening.** The page first plays a link's win out, unseen and unheard, and says that it's checking.
 If the link is unreadable, breaks a limit, or doesn't win within those two minutes, the page says so,
@@ -57,8 +76,7 @@ maker's winning aims. Links that differ only in the maker's win are the same puz
 one's hints stay. "Remove" takes a shared puzzle off the list, and opening its link brings it back
 just as it was. Opening a link never changes the draft.
 
-The rules further down hold for made puzzles too. The ticket left these open, so they're for the
-owner to confirm:
+The rules further down hold for made puzzles too. The owner has also settled these:
 
 - **A draft keeps its aims after a win,** for the next edit, since its maker has no hints to find
   them again by. "Replay" starts it afresh, as a win does for any other puzzle.
@@ -84,6 +102,8 @@ The owner has settled these, where the spec is silent.
 - **The small ball is counted only when its center crosses the sill.** A low arch can turn it back
   just short of that, so a win may show "Small ball 0 / 1".
 - **It's a jam even if beach balls got through first,** and they're counted like the rest.
+- **A miss with every head through shows the wide view,** and says how many beach balls are still on
+  the ramp, since a drum may hold them out of sight of the door. Any other miss keeps the close-up.
 - **On a puzzle with a drum, a dragged outline allows for what it bounces off.** After each move of
   the pointer, its middle is within 15 units of the spot that it's being dragged to, or else no
   farther from that spot than if its aim had been left alone, since the last move or since the drag
