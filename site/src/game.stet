@@ -159,7 +159,8 @@ fn fire() {
 pub fn pass_time(frame_seconds: F64, is_motion_reduced: Bool) {
   if @is_editing { return }
   seconds = min(frame_seconds, longest_frame_seconds)
-  wants_close = @session.phase() is some(:jammed(_) | :shooting | :missed)
+  wants_close =
+    @session.phase() is some(:jammed(_) | :shooting | :missed) and @session.stragglers() is none
   @camera.follow(wants_close, if is_motion_reduced { F64.infinity() } else { seconds })
   @seconds_since_cleared = if @session.stars() > 0 { @seconds_since_cleared + seconds } else { 0.0 }
   @session.work_on_hint()

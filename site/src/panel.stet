@@ -84,13 +84,20 @@ fn report(now: Phase) -> Text {
     :stuck => "They've stopped, but no chain of touching heads links the two striped posts."
     :jammed(chain) => "{chain.size} heads link the posts. {advise_on_shot()}"
     :shooting => "One small ball…"
-    :missed => "Not everything came through. Try another spot on the same arch."
+    :missed => explain_miss()
     :cleared => "Every head and every beach ball is in storage."
   }
 }
 
 fn can_span(puzzle: Puzzle) -> Bool {
   puzzle.heads.sum(head => 2.0 * head.radius) >= puzzle.door.gap
+}
+
+fn explain_miss() -> Text {
+  count = game.session.stragglers()
+    else return "Not everything came through. Try another spot on the same arch."
+  balls = count.with_noun("beach ball is", "beach balls are")
+  "Every head is through, but {balls} still on the ramp."
 }
 
 fn advise_on_shot() -> Text {

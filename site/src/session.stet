@@ -157,6 +157,23 @@ pub fn Session.aim_again(edit self) {
 pub fn Session.phase(self) -> Phase? { @round?.phase }
 pub fn Session.is_jammed(self) -> Bool { @phase() is some(:jammed(_)) }
 
+// How many beach balls are still on the ramp, at a miss with every head through.
+pub fn Session.stragglers(self) -> Int? {
+  claim (result is not none)
+    == (@round is some(round)
+      and round.phase is :missed
+      and round.world.tally(:head) == @puzzle.heads.size)
+
+  claim if result is some(count) and @round is some(round) {
+    count > 0
+      and count == round.world.bodies.count(it => it.kind == :beach_ball and not it.has_passed)
+  }
+
+  round = try @round
+  if round.phase is not :missed or round.world.tally(:head) < @puzzle.heads.size { return none }
+  @puzzle.beach_balls - round.world.tally(:beach_ball)
+}
+
 pub fn Session.swing_to(edit self, degrees: Int) {
   if @is_jammed() { @swing = cannon.nearest_swing(@puzzle.door, degrees) }
 }

@@ -1,5 +1,7 @@
-import test_tabs { css }
-import ./pages { aims_on_show, comes_to_say, jam, open_workshop, set, shoot, tally, win }
+import test_tabs { BrowserTab, TestColor, css, wait }
+import ./pages {
+  aims_on_show, color, color_close_up, comes_to_say, jam, open_workshop, set, shoot, tally, win,
+}
 
 with test_tabs
 
@@ -22,16 +24,20 @@ test "a draft has no hint until the jam, earns no stars, and leaves its original
   expect aims_on_show(tab) == ["Cat 0, 30", "King 0, 30", "Frog 0, 30"]
 }
 
+fn put_drum(tab: BrowserTab, x: Int, y: Int) {
+  tab.click("Add a drum")
+  set(tab, "Down", "{y}")
+  set(tab, "Across", "{x}")
+}
+
 test "a ball behind a drum makes a miss, and without the drum the same roll and shot win" {
   set_time_limit(3m)
   tab = open_workshop("After You")
-  tab.click("Add a drum")
-  set(tab, "Across", "40")
-  set(tab, "Down", "360")
+  put_drum(tab, 40, 360)
   tab.click("Try it")
   jam(tab, [(52, 53), (-45, 29)])
   shoot(tab, -15)
-  expect comes_to_say(tab, "Not everything came through.")
+  expect comes_to_say(tab, "1 beach ball is still on the ramp.")
   expect tally(tab)[..2] == ["2 / 2", "53 / 54"] and not tab.is_visible("Share")
 
   tab.click("Edit")
@@ -42,6 +48,67 @@ test "a ball behind a drum makes a miss, and without the drum the same roll and 
   expect comes_to_say(tab, "heads link the posts.")
   shoot(tab, -15)
   expect comes_to_say(tab, "is in storage.") and tab.is_visible("Share")
+}
+
+// Tells the two views apart by where the gold foot of After You's left doorpost comes to rest.
+fn view_shown(tab: BrowserTab) -> Text {
+  wait(1s)
+  gold = TestColor { r: 255, g: 200, b: 69, a: 255 }
+  if color(tab, 288.0, 703.0) == gold { return "wide" }
+  if color_close_up(tab, 288.0, 703.0) == gold { "close-up" } else { "neither" }
+}
+
+fn story(tab: BrowserTab) -> Text { tab.texts(css(".story p")).join("") }
+
+const usual_words = "Not everything came through. Try another spot on the same arch."
+
+test "a miss with every head through shows the whole ramp, and one with none keeps the close-up" {
+  set_time_limit(3m)
+  tab = open_workshop("After You")
+  put_drum(tab, 40, 360)
+  tab.click("Try it")
+  jam(tab, [(52, 53), (-45, 29)])
+  shoot(tab, -15)
+  expect comes_to_say(tab, "on the ramp.") and tally(tab)[..2] == ["2 / 2", "53 / 54"]
+  expect story(tab) == "Every head is through, but 1 beach ball is still on the ramp."
+  expect view_shown(tab) == "wide"
+
+  // The ball's hub is bright and undimmed, and the same spot on the other side is bare boards.
+  expect color(tab, 24.0, 332.0).r == 255 and color(tab, 776.0, 332.0).r < 100
+
+  tab.click("Shoot again")
+  expect view_shown(tab) == "close-up" and tally(tab)[..2] == ["0 / 2", "0 / 54"]
+  shoot(tab, 0)
+  expect comes_to_say(tab, usual_words) and tally(tab)[0] == "0 / 2"
+  expect view_shown(tab) == "close-up" and story(tab) == usual_words
+}
+
+test "each beach ball that a drum holds back is counted in the words" {
+  set_time_limit(3m)
+  tab = open_workshop("After You")
+  put_drum(tab, 50, 350)
+  set(tab, "Beach balls", "81")
+  tab.click("Try it")
+  jam(tab, [(52, 53), (-45, 29)])
+  shoot(tab, -15)
+  expect comes_to_say(tab, "on the ramp.") and tally(tab)[..2] == ["2 / 2", "79 / 81"]
+  expect story(tab) == "Every head is through, but 2 beach balls are still on the ramp."
+}
+
+test "a miss that leaves one head behind a drum keeps the close-up and the usual words" {
+  set_time_limit(3m)
+  tab = open_workshop("After You")
+  tab.click("Add a head")
+  for (field, typed) in [("Down", "345"), ("Across", "55"), ("Down", "185")] {
+    set(tab, field, typed)
+  }
+
+  put_drum(tab, 70, 360)
+  tab.click("Try it")
+  jam(tab, [(0, 0), (52, 53), (-45, 29)])
+  shoot(tab, -15)
+  expect comes_to_say(tab, usual_words) and tally(tab)[0] == "2 / 3"
+  expect view_shown(tab) == "close-up"
 }
 
 test "a head keeps its aim when it changes place or character, and after a reload" {
