@@ -5,6 +5,9 @@ import ./aim { Aim }
 import ./puzzle { Character, Head, Puzzle }
 import ./ramp { Bollard, Door }
 import ./vector { Vector }
+import ./world
+
+const picture_width = whole(world.width)
 
 // A head, or a drum if it's nobody.
 pub data Piece { who: Character? = none, x: Int, y: Int, radius: Int }
@@ -26,8 +29,19 @@ pub fn Layout.in_order(self) -> Layout {
   Layout { ..self, pieces: @pieces.sorted_by(piece => (piece.x, piece.y)) }
 }
 
+// The mirror image about the middle of the picture. Each piece keeps its place in the list.
+pub fn Layout.flipped(self) -> Layout {
+  pieces = @pieces.map(piece => Piece { ..piece, x: picture_width - piece.x })
+  Layout { ..self, door: picture_width - @door, pieces }
+}
+
 // No two heads are the same character, so these stay with their heads when the pieces move about.
 pub type Aims = Map<Character, Aim>
+
+pub fn flipped_aims(take aims: Aims) -> Aims {
+  for _, edit aim in aims { aim.lean = -aim.lean }
+  aims
+}
 
 pub data Design { title: Text, layout: Layout }
 pub Design is Json

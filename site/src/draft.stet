@@ -2,7 +2,7 @@
 import json { Json }
 import ./aim { Aim }
 import ./cannon { Swing }
-import ./design { Aims, Design, Layout, Piece }
+import ./design { Aims, Design, Layout, Piece, flipped_aims }
 import ./limits { Limit, broken_limit, is_within_limits }
 import ./link { Link, longest_win }
 import ./puzzle { Character }
@@ -104,6 +104,12 @@ fn changed(take design: Design, change: Change) -> Design {
   }
 
   design
+}
+
+// The limits are the same on both sides, so this is never refused.
+pub fn Draft.flip(edit self) {
+  @design.layout = @design.layout.flipped()
+  @aims = flipped_aims(@aims)
 }
 
 // The first character that isn't on the ramp yet.

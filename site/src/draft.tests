@@ -1,4 +1,4 @@
-import ./helpers { first_link, largest }
+import ./helpers { first_link, largest, largest_aims, largest_flipped, link_to }
 import ./puzzles
 
 fn after_you() -> Draft {
@@ -129,4 +129,15 @@ test "a head that's removed and put back gets Share back, with the aim that won"
   }
 
   expect draft.aim_of(:king) == Aim {} and draft.offer() == :ready(first_link)
+}
+
+test "a flipped draft is the one that would be built by hand, and a second flip undoes it" {
+  var draft = Draft(largest)
+  draft.set_aims(link_to(largest, largest_aims, -15).aims)
+  before = json.encode(draft)
+  draft.flip()
+  expect draft.design == largest_flipped.design
+  for who, aim in largest_flipped.aims { expect draft.aim_of(who) == aim }
+  draft.flip()
+  expect json.encode(draft) == before
 }

@@ -35,6 +35,31 @@ pub const largest = Design {
 
 pub const largest_aims = aims_of([(38, 20), (43, 12), (37, 5), (-40, 12), (-27, 19), (20, 30)])
 
+// Case 5 of Flip's ticket, which gives the flipped places and aims.
+pub const largest_flipped = link_to(
+  Design {
+    title: "The Largest",
+    layout: Layout {
+      door: 520,
+      gap: 340,
+      beach_balls: 135,
+      pieces: [
+        Piece { who: :devil, radius: 50, x: 730, y: 260 },
+        Piece { who: :queen, radius: 45, x: 630, y: 210 },
+        Piece { who: :cat, radius: 35, x: 520, y: 240 },
+        Piece { who: :frog, radius: 45, x: 410, y: 210 },
+        Piece { who: :jester, radius: 50, x: 310, y: 290 },
+        Piece { who: :king, radius: 70, x: 90, y: 220 },
+        Piece { radius: 20, x: 190, y: 170 },
+        Piece { radius: 30, x: 200, y: 310 },
+        Piece { radius: 40, x: 310, y: 190 },
+      ],
+    },
+  },
+  aims_of([(-20, 30), (27, 19), (40, 12), (-37, 5), (-43, 12), (-38, 20)]),
+  15,
+)
+
 pub fn aims_of(pushes: [(Int, Int)]) -> List<Aim> {
   pushes.map(((lean, power)) => Aim.clamped(lean, power))
 }

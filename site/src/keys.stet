@@ -18,7 +18,7 @@ pub const commands: List<Command<Order>> = [
   Command { id: :hint, label: "Take a hint", keys: "h" },
 ]
 
-pub type Job = move(x: Int, y: Int) | grow(units: Int) | next_piece | try_it
+pub type Job = move(x: Int, y: Int) | grow(units: Int) | next_piece | flip | try_it
 
 pub const jobs: List<Command<Job>> = [
   Command { id: :move(-1, 0), label: "Move the piece left", keys: "left" },
@@ -28,6 +28,7 @@ pub const jobs: List<Command<Job>> = [
   Command { id: :grow(1), label: "Make it larger", keys: "l" },
   Command { id: :grow(-1), label: "Make it smaller", keys: "s" },
   Command { id: :next_piece, label: "Choose the next piece", keys: "n" },
+  Command { id: :flip, label: "Flip the draft left to right", keys: "f" },
   Command { id: :try_it, label: "Try it", keys: "g" },
 ]
 
@@ -45,6 +46,7 @@ fn arrange(event: KeyEvent) {
     :move(x, y) => workshop.alter(Piece { ..piece, x: piece.x + x, y: piece.y + y })
     :grow(units) => workshop.alter(Piece { ..piece, radius: piece.radius + units })
     :next_piece => workshop.choose((workshop.chosen + 1) % workshop.pieces.size)
+    :flip => workshop.flip()
     :try_it => game.try_draft()
   }
 }

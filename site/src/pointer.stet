@@ -9,7 +9,10 @@ import ./workshop
 import ./world
 
 // `before` is what to go back to if the browser cancels the drag.
-type Held = head(handle: Handle, before: Aim) | barrel(before: Swing) | piece(Grasp)
+type Held =
+  | head(handle: Handle, before: Aim)
+  | barrel(before: Swing)
+  | piece(grasp: Grasp, flips: Int)
 
 // `tap_at` is where on the screen the press began, for as long as it may be only a tap.
 data Drag { pointer: Int, place: Place, held: Held, tap_at: Vector? }
@@ -26,7 +29,7 @@ fn position(event: PointerEvent) -> Vector {
 
 fn thing_under(event: PointerEvent) -> Held? {
   if game.is_editing {
-    return :piece(try grasp_at(workshop.pieces, workshop.chosen, position(event)))
+    return :piece(try grasp_at(workshop.pieces, workshop.chosen, position(event)), workshop.flips)
   }
 
   if game.session.is_jammed() { return :barrel(game.session.swing) }
@@ -35,12 +38,15 @@ fn thing_under(event: PointerEvent) -> Held? {
   :head(handle, game.session.aims[handle.head])
 }
 
-// A drag is over if the player has since left, or chosen another head or piece by some other means.
+// A drag is over if the player has since left, flipped the draft, or chosen another head or piece
+// by some other means.
 fn held_by(event: PointerEvent) -> Held? {
   current = try @drag
   if current.pointer != event.id or current.place != game.place { return none }
-  if current.held is :piece(grasp) and not workshop.is_chosen(grasp.index, grasp.piece.who) {
-    return none
+  if current.held is :piece(grasp, flips) {
+    if flips != workshop.flips or not workshop.is_chosen(grasp.index, grasp.piece.who) {
+      return none
+    }
   }
 
   if current.held is :head(handle, _) and handle.head != game.session.chosen { return none }
@@ -59,7 +65,7 @@ pub fn press(event: PointerEvent) {
       if handle.grip is :outline(_) { game.hold_outline() }
     }
     :barrel(_) => move(event)
-    :piece(grasp) => workshop.choose(grasp.index)
+    :piece(grasp, _) => workshop.choose(grasp.index)
   }
 }
 
@@ -83,7 +89,7 @@ pub fn move(event: PointerEvent) {
       }
     }
     :barrel(_) => game.swing_to(cannon.degrees_toward(game.session.puzzle.door, position(event)))
-    :piece(grasp) => workshop.alter(grasp.dragged_to(position(event)))
+    :piece(grasp, _) => workshop.alter(grasp.dragged_to(position(event)))
   }
 }
 
@@ -95,7 +101,7 @@ pub fn cancel(event: PointerEvent) {
   match held_by(event) {
     some(:head(_, before)) => game.set_aim(before)
     some(:barrel(before)) => game.swing_to(before)
-    some(:piece(grasp)) => workshop.alter(grasp.piece)
+    some(:piece(grasp, _)) => workshop.alter(grasp.piece)
     none => {}
   }
 

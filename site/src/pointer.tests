@@ -291,3 +291,18 @@ test "a drag ends when its piece is removed, and doesn't take the next one's pla
   tab.pointer_up()
   expect tab.value("Character") == "jester" and piece_shown(tab) == ["360", "260", "54"]
 }
+
+test "a drag ends at a flip, and doesn't take its piece back to the other side" {
+  is_canceled = each(false, true)
+  tab = open_workshop("After You")
+  tab.finger_down(canvas(), 150.0 * scale(tab), 230.0 * scale(tab))
+  tab.finger_move(canvas(), 100.0 * scale(tab), 230.0 * scale(tab))
+  tab.press("f")
+  if is_canceled {
+    tab.cancel_touch()
+  } else {
+    tab.finger_move(canvas(), 90.0 * scale(tab), 230.0 * scale(tab))
+  }
+
+  expect piece_shown(tab) == ["700", "230", "57"]
+}

@@ -18,6 +18,7 @@ pub view Workbench() {
       <button class="primary" on.click={if event.click_count <= 1 { game.try_draft() }}>
         "Try it"
       </button>
+      <button on.click={workshop.flip()}><Icon name={icons.flip_horizontal_2}/>"Flip"</button>
       <Share/>
     </div>
     <div class="controls">

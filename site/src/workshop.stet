@@ -19,6 +19,9 @@ pub live chosen = if @picked < @pieces.size { @picked } else { 0 }
 // It's empty unless the latest change was refused.
 pub var refusal = ""
 
+// How often the draft has been flipped, so that a drag can tell that its piece has gone.
+pub var flips = 0
+
 // The draft begins as a copy of this puzzle, if there's none yet.
 pub fn enter(puzzle: Puzzle) {
   if @draft is none { start_from(puzzle) }
@@ -43,6 +46,12 @@ pub fn is_chosen(index: Int, who: Character?) -> Bool {
 pub fn change(wanted: Change) {
   broken = @saved.change(it => if edit it is some(draft) { draft.change(wanted) } else { none })
   @refusal = broken?.words else ""
+}
+
+pub fn flip() {
+  @saved.change(it => if edit it is some(draft) { draft.flip() })
+  @flips += 1
+  @refusal = ""
 }
 
 pub fn refuse_fraction() { @refusal = "The numbers have to be whole." }
