@@ -6,18 +6,36 @@ import ./design { Aims, Design, Layout, Piece, flipped_aims }
 import ./limits { Limit, broken_limit, is_within_limits }
 import ./link { Link, longest_win }
 import ./puzzle { Character }
+import ./referee { Winnable }
 
 // `ticks` is how long the roll and the winning shot took between them.
 pub data Win { layout: Layout, aims: Aims, shot: Swing, ticks: Int }
 pub Win is Json
 
-pub type Offer = unwon | too_slow | ready(Link)
+fn Win.flipped(self) -> Win {
+  Win { ..self, layout: @layout.flipped(), aims: flipped_aims(@aims), shot: -@shot }
+}
+
+// The beach balls are stacked off center, so a mirror image doesn't play out just the same, and
+// about one win in fifteen is lost in it. A flipped win is unchecked until a referee has played it.
+pub type Offer = unwon | too_slow | unchecked(Link) | lost_in_flip | ready(Link)
 
 // The `where` is tested when a saved draft is read, so even one that was tampered with keeps to it.
-pub type Draft { pub readonly design: Design, aims: Aims = Map(), last_win: Win? = none }
-  where broken_limit(design) is none
-  // Only a win changes which layout has been won, so undoing an edit brings Share back.
+pub type Draft {
+  pub readonly design: Design,
+  aims: Aims = Map(),
+  // It's kept as it was played, so a second flip brings back the very same link.
+  last_win: Win? = none,
+  // Whether there has been an odd number of flips since that win.
+  is_flipped: Bool = false,
+  // Whether that win's mirror image wins too. It's none until that has been checked.
+  wins_flipped: Bool? = none,
+} where broken_limit(design) is none
+  // Only a win or a flip changes which layout has been won, so undoing an edit brings Share back.
   claim every method except [record] { identical(@last_win, old @last_win) }
+  claim every method except [record, flip] { @is_flipped == old @is_flipped }
+  // Only a referee's word lets a flipped win be shared.
+  claim every method except [record, confirm, reject] { @wins_flipped == old @wins_flipped }
 
 pub Draft is Json
 
@@ -45,29 +63,79 @@ pub fn Draft.set_aims(edit self, aims: Aims) {
   for who, aim in aims { @aims[who] = aim }
 }
 
-pub fn Draft.record(edit self, take win: Win) { @last_win = win }
+pub fn Draft.record(edit self, take win: Win) {
+  claim identical(@win(), some(win)) and not @is_flipped and @wins_flipped is none
+
+  @last_win = win
+  @is_flipped = false
+  @wins_flipped = none
+}
+
+// The last win, as it has flipped with the draft.
+fn Draft.win(self) -> Win? {
+  played = try @last_win
+  if @is_flipped { played.flipped() } else { played }
+}
 
 pub fn Draft.offer(self) -> Offer {
-  claim (result is not :unwon) == (@last_win?.layout.in_order() == some(@design.layout.in_order()))
+  claim (result is not :unwon) == (@win()?.layout.in_order() == some(@design.layout.in_order()))
 
   // A link has the draft's title, and everything else from the win, which took at most two minutes.
-  claim if @last_win is some(win) {
+  claim if @win() is some(win) {
     match result {
-      :ready(link) => win.ticks <= 7200
+      :ready(link) | :unchecked(link) => win.ticks <= 7200
         and link.design.title == @design.title
         and link.design.layout == win.layout.in_order()
         and link.aims == win.aims
         and link.shot == win.shot
+      :lost_in_flip => win.ticks <= 7200
       :too_slow => win.ticks > 7200
       :unwon => true
     }
   }
 
-  win = @last_win else return :unwon
+  // No link is given for a win that nobody has seen, and none is held back once somebody has.
+  claim match result {
+    :ready(_) => not @is_flipped or @wins_flipped == some(true)
+    :unchecked(_) => @is_flipped and @wins_flipped is none
+    :lost_in_flip => @is_flipped and @wins_flipped == some(false)
+    :unwon | :too_slow => true
+  }
+
+  win = @win() else return :unwon
   layout = @design.layout.in_order()
   if win.layout.in_order() != layout { return :unwon }
   if win.ticks > longest_win { return :too_slow }
-  :ready(Link { design: Design { title: @design.title, layout }, aims: win.aims, shot: win.shot })
+  link = Link { design: Design { title: @design.title, layout }, aims: win.aims, shot: win.shot }
+  if not @is_flipped { return :ready(link) }
+  wins = @wins_flipped else return :unchecked(link)
+  if wins { :ready(link) } else { :lost_in_flip }
+}
+
+// The flipped win's link, while that's waiting for a referee.
+pub fn Draft.unchecked_link(self) -> Link? {
+  if @offer() is :unchecked(link) { link } else { none }
+}
+
+// A verdict counts only for the link that's waiting, since another tab may have changed the draft.
+pub fn Draft.confirm(edit self, winnable: Winnable) {
+  claim if old @offer() is :unchecked(link) and link == winnable.link {
+    identical(self, Draft { ..old self, wins_flipped: true })
+  } else {
+    identical(self, old self)
+  }
+
+  if @unchecked_link() == winnable.link { @wins_flipped = true }
+}
+
+pub fn Draft.reject(edit self, refused: Link) {
+  claim if old @offer() is :unchecked(link) and link == refused {
+    identical(self, Draft { ..old self, wins_flipped: false })
+  } else {
+    identical(self, old self)
+  }
+
+  if @unchecked_link() == refused { @wins_flipped = false }
 }
 
 // Makes the change, or else returns the limit that it would break.
@@ -110,6 +178,7 @@ fn changed(take design: Design, change: Change) -> Design {
 pub fn Draft.flip(edit self) {
   @design.layout = @design.layout.flipped()
   @aims = flipped_aims(@aims)
+  @is_flipped = not @is_flipped
 }
 
 // The first character that isn't on the ramp yet.

@@ -1,4 +1,4 @@
-import ./helpers { first_link, largest, largest_aims, largest_flipped, link_to }
+import ./helpers { first_link, judged, largest, largest_aims, largest_flipped, link_to }
 import ./puzzles
 
 fn after_you() -> Draft {
@@ -140,4 +140,43 @@ test "a flipped draft is the one that would be built by hand, and a second flip 
   for who, aim in largest_flipped.aims { expect draft.aim_of(who) == aim }
   draft.flip()
   expect json.encode(draft) == before
+}
+
+fn flipped(take draft: Draft) -> Draft {
+  draft.flip()
+  draft
+}
+
+fn waiting(draft: Draft) -> Link { draft.unchecked_link() else panic("no link is waiting") }
+
+expect flipped(won(after_you(), 7201)).offer() is :too_slow
+
+test "a verdict on a flipped win counts for that win alone" {
+  var draft = flipped(won(after_you(), 500))
+  link = waiting(draft)
+  passed = judged(link.fragment())
+  draft.confirm(judged(first_link.fragment()))
+  draft.reject(first_link)
+  expect draft.offer() == :unchecked(link)
+  draft.confirm(passed)
+  expect draft.offer() == :ready(link)
+
+  draft.flip()
+  draft.record(Win { layout: draft.design.layout, aims: draft.aims, shot: 7, ticks: 500 })
+  draft.flip()
+  draft.confirm(passed)
+  expect draft.offer() == :unchecked(Link { ..link, shot: -7 })
+}
+
+test "a draft that's its own mirror image has its win flipped and checked all the same" {
+  pieces = [
+    Piece { who: :king, x: 400, y: 200, radius: 50 },
+    Piece { who: :queen, x: 400, y: 320, radius: 50 },
+  ]
+
+  var draft = after_you()
+  draft.design.layout.pieces = pieces
+  link = waiting(flipped(won(draft, 500)))
+  expect link.design == draft.design and link.shot == 15
+  expect link.aims.get(:king) == Aim { lean: -52, power: 53 }
 }

@@ -1,6 +1,11 @@
 // Flip, as a maker and their friend see it.
-import test_tabs { BrowserTab, TestColor, css, wait }
-import ./pages { aims_on_show, color, open_workshop, piece_shown, refusal, set, settings }
+import test_tabs { BrowserTab, becomes_true, css, wait }
+import ./helpers { largest, largest_flipped }
+import ./link
+import ./pages {
+  aims_on_show, build, color, comes_to_say, follow, friend, listed, open_game, open_workshop,
+  piece_shown, refusal, set, settings, shared_address, shoot, tally, win,
+}
 
 with test_tabs
 
@@ -88,4 +93,160 @@ test "two tabs that are in the workshop keep each other's flips and changes" {
   for tab in [first, second] {
     expect settings(tab)[1] == "520" and piece_shown(tab) == ["100", "230", "52"]
   }
+}
+
+const checking = "Checking the flipped win…"
+const lost = "Your win doesn't work flipped. Win again, or flip back"
+
+// What's said in Share's place, once any check is over.
+fn verdict(tab: BrowserTab) -> Text {
+  expect becomes_true(30s, () => not tab.is_visible(checking))
+  tab.texts(css(".share")).join("")
+}
+
+fn after_you_won(shot: Int) -> BrowserTab {
+  tab = open_workshop("After You")
+  tab.click("Try it")
+  win(tab, [(52, 53), (-45, 29)], shot)
+  tab.click("Edit")
+  tab
+}
+
+fn roll_and_clear(tab: BrowserTab, swing: Int) {
+  tab.click("Roll")
+  expect comes_to_say(tab, "heads link the posts.")
+  shoot(tab, swing)
+  expect comes_to_say(tab, "is in storage.")
+}
+
+test "a win flips with its draft, so a friend can clear that, and it flips back to the same link" {
+  set_time_limit(5m)
+  maker = after_you_won(-15)
+  noted = shared_address(maker)
+  maker.click("Flip")
+  expect pieces_on_show(maker) == ["King 650 230 57", "Queen 240 290 57"]
+  expect verdict(maker) == "Share"
+  maker.reload()
+  maker.click("Make a puzzle")
+  flipped = shared_address(maker)
+
+  tab = friend()
+  follow(tab, flipped)
+  for _ in 0..2 { tab.click("Hint") }
+  expect aims_on_show(tab) == ["Queen 45, 29", "King -52, 53"]
+  roll_and_clear(tab, 15)
+  expect tally(tab)[..2] == ["2 / 2", "54 / 54"]
+
+  maker.press("f")
+  expect piece_shown(maker) == ["150", "230", "57"] and shared_address(maker) == noted
+  maker.click("Try it")
+  expect aims_on_show(maker) == ["King 52, 53", "Queen -45, 29"]
+  maker.click("Edit")
+  follow(tab, noted)
+  expect listed(tab) == ["After You", "After You"]
+  expect tab.texts(css(".shared li:first-child b")) == ["★★"]
+  expect tab.count("After You, shared, 0 stars") == 1
+
+  set(maker, "Beach balls", "55")
+  expect verdict(maker) == "Win it, and you can share it"
+  maker.click("Flip")
+  expect verdict(maker) == "Win it, and you can share it"
+  set(maker, "Beach balls", "54")
+  expect shared_address(maker) == flipped
+}
+
+test "the largest puzzle is flipped and shared on a phone, and a friend clears it" {
+  set_time_limit(5m)
+  maker = open_workshop("After You")
+  build(maker, largest)
+  maker.click("Try it")
+  win(maker, [(38, 20), (43, 12), (37, 5), (-40, 12), (-27, 19), (20, 30)], -15)
+  maker.click("Edit")
+  maker.resize(390, 800)
+  maker.click("Flip")
+  expect settings(maker)[1] == "520" and verdict(maker) == "Share"
+  expect not maker.overflows_horizontally(css("html, .actions button"))
+  address = shared_address(maker)
+  maker.close()
+  sent = link.read(address[2..]) else panic("Share's link is unreadable")
+  expect sent.design.layout == largest_flipped.design.layout.in_order() and sent.shot == 15
+
+  tab = friend()
+  follow(tab, address)
+  for _ in 0..6 { tab.click("Hint") }
+  expect aims_on_show(tab) == [
+    "King -20, 30", "Jester 27, 19", "Frog 40, 12", "Cat -37, 5", "Queen -43, 12", "Devil -38, 20",
+  ]
+  roll_and_clear(tab, 15)
+  expect tally(tab)[..2] == ["6 / 6", "135 / 135"]
+}
+
+test "a win that's lost in a flip gives no link, until it's flipped back or won again" {
+  set_time_limit(5m)
+  tab = after_you_won(7)
+  noted = shared_address(tab)
+  tab.press("f")
+  expect not tab.is_visible("Share") and verdict(tab) == lost
+  tab.press("f")
+  expect shared_address(tab) == noted
+
+  tab.press("f")
+  tab.click("Try it")
+  expect verdict(tab) == lost
+  tab.click("Roll")
+  expect comes_to_say(tab, "heads link the posts.")
+  shoot(tab, -7)
+  expect comes_to_say(tab, "Not everything came through.")
+  tab.click("Rebuild")
+  roll_and_clear(tab, 15)
+  expect tab.is_visible("Share")
+}
+
+test "a flipped win's check outlasts a reload, and another tab's flips and new title" {
+  set_time_limit(5m)
+  (shot, expected) = each((-15, "Share"), (7, lost))
+  first = after_you_won(shot)
+  first.click("Flip")
+  wait(1s)
+  first.reload()
+  first.click("Make a puzzle")
+  second = open_workshop("After You")
+  for _ in 0..2 {
+    expect first.is_visible(checking) and second.is_visible(checking)
+    second.click("Flip")
+    expect first.is_visible("Share")
+    second.click("Flip")
+    second.type("Title", "You After")
+    wait(1s)
+  }
+
+  expect verdict(first) == expected and verdict(second) == expected
+}
+
+// The page saved this before it had Flip.
+const old_draft = `{"design":{"title":"After You","layout":{"door":400,"gap":190,"beach_balls":54,`
+  + `"pieces":[{"who":"king","x":150,"y":230,"radius":57},`
+  + `{"who":"queen","x":560,"y":290,"radius":57}]}},`
+  + `"aims":[["king",{"lean":52,"power":53}],["queen",{"lean":-45,"power":29}]],`
+  + `"last_win":{"layout":{"door":400,"gap":190,"beach_balls":54,`
+  + `"pieces":[{"who":"king","x":150,"y":230,"radius":57},`
+  + `{"who":"queen","x":560,"y":290,"radius":57}]},`
+  + `"aims":[["king",{"lean":52,"power":53}],["queen",{"lean":-45,"power":29}]],`
+  + `"shot":-15,"ticks":500}}`
+
+const old_address =
+  "/#puzzle=eyJkZXNpZ24iOnsidGl0bGUiOiJBZnRlciBZb3UiLCJsYXlvdXQiOnsiZG9vciI6NDAwLCJn"
+    + "YXAiOjE5MCwiYmVhY2hfYmFsbHMiOjU0LCJwaWVjZXMiOlt7IndobyI6ImtpbmciLCJ4IjoxNTAsInkiOjIzMCwicmFk"
+    + "aXVzIjo1N30seyJ3aG8iOiJxdWVlbiIsIngiOjU2MCwieSI6MjkwLCJyYWRpdXMiOjU3fV19fSwiYWltcyI6W1sia2lu"
+    + "ZyIseyJsZWFuIjo1MiwicG93ZXIiOjUzfV0sWyJxdWVlbiIseyJsZWFuIjotNDUsInBvd2VyIjoyOX1dXSwic2hvdCI6"
+    + "LTE1fQ"
+
+test "a draft that was saved before Flip gives the link that it gave then, and can be flipped" {
+  set_time_limit(3m)
+  tab = open_game()
+  tab.store(:local, "draft", old_draft)
+  tab.click("Make a puzzle")
+  expect shared_address(tab) == old_address
+  tab.click("Flip")
+  expect verdict(tab) == "Share"
 }

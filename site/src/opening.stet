@@ -2,10 +2,8 @@
 import router
 import widgets/toasts
 import ./game
-import ./referee { Fault, Referee, Winnable }
-
-// As many as a hint's search plays, which leaves the rest of a frame for the game.
-const ticks_per_frame = 12
+import ./referee { Fault }
+import ./vetting { check }
 
 type Status = idle | checking | refused(Fault)
 
@@ -55,16 +53,6 @@ pub view Opening() {
   }
 
   <toasts.ToastList/>
-}
-
-fn check(fragment: Str) -> Winnable fails Fault {
-  var referee = Referee(fragment)
-  loop {
-    _ = await Window.next_frame()
-    for _ in 0..ticks_per_frame {
-      if referee.work() is some(winnable) { return winnable }
-    }
-  }
 }
 
 fn forget_link() {

@@ -2,30 +2,14 @@ import test_tabs { BrowserTab, becomes_true, css, open_blank_tab, wait }
 import ./helpers { aims_of, first_link, largest, link_to, retitled, with_drum_put_back }
 import ./link { Link }
 import ./pages {
-  aims_on_show, build, comes_to_say, jam, open_workshop, set, settings, shared_address, shoot,
-  tally, win,
+  aims_on_show, build, checking, comes_to_say, follow, friend, jam, listed, open_workshop, set,
+  settings, shared_address, shoot, tally, win,
 }
 
 with test_tabs
 
-const checking = "Checking that this link's puzzle can be won…"
-
 fn address_of(link: Link) -> Text { "/#{link.fragment()}" }
 
-// A browser that has nothing saved.
-fn friend(width: Int = 1280) -> BrowserTab {
-  tab = open_blank_tab(browser: "friend")
-  tab.resize(width, 800)
-  tab.set_frame_rate(10)
-  tab
-}
-
-fn follow(tab: BrowserTab, address: Str) {
-  tab.visit(address)
-  expect becomes_true(30s, () => not tab.is_visible(checking))
-}
-
-fn listed(tab: BrowserTab) -> List<Text> { tab.texts(css(".shared .title")) }
 fn is_on_shared(tab: BrowserTab) -> Bool { tab.count(css(".shared [aria-current=true]")) == 1 }
 
 test "a friend gets the maker's puzzle, title and hints, and stars for that puzzle alone" {

@@ -1,5 +1,5 @@
 // Steps and questions that the page tests share. Points are in a picture that's 800 wide.
-import test_tabs { BrowserTab, TestColor, becomes_true, css, open_tab, wait }
+import test_tabs { BrowserTab, TestColor, becomes_true, css, open_blank_tab, open_tab, wait }
 import ./aim { Aim }
 import ./design { Design }
 import ./helpers { answer }
@@ -150,3 +150,20 @@ pub fn shared_address(tab: BrowserTab) -> Text {
   expect site.starts_with("http") and site.ends_with("/")
   "/#{fragment else panic("the link has no #")}"
 }
+
+pub const checking = "Checking that this link's puzzle can be won…"
+
+// A browser that has nothing saved.
+pub fn friend(width: Int = 1280) -> BrowserTab {
+  tab = open_blank_tab(browser: "friend")
+  tab.resize(width, 800)
+  tab.set_frame_rate(10)
+  tab
+}
+
+pub fn follow(tab: BrowserTab, address: Str) {
+  tab.visit(address)
+  expect becomes_true(30s, () => not tab.is_visible(checking))
+}
+
+pub fn listed(tab: BrowserTab) -> List<Text> { tab.texts(css(".shared .title")) }

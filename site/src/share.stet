@@ -13,6 +13,10 @@ pub view Share() {
       :too_slow => <small role="status">
         "That win took over two minutes, so it can't be shared"
       </small>
+      :unchecked(_) => <small role="status">"Checking the flipped win…"</small>
+      :lost_in_flip => <small role="status">
+        "Your win doesn't work flipped. Win again, or flip back"
+      </small>
       :ready(link) => <ShareButton link={link}/>
     }
   </div>

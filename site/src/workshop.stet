@@ -4,6 +4,7 @@ import ./aim { Aim }
 import ./design { Aims, Design, Piece }
 import ./draft { Change, Draft, Offer, Win }
 import ./puzzle { Character, Puzzle }
+import ./vetting { check }
 
 const no_draft: Draft? = none
 
@@ -52,6 +53,21 @@ pub fn flip() {
   @saved.change(it => if edit it is some(draft) { draft.flip() })
   @flips += 1
   @refusal = ""
+}
+
+live unchecked_link = @draft?.unchecked_link()
+
+// A flipped win gets the very check that a friend's page will give it. This starts with the page,
+// so a reload can't leave one unchecked.
+task check_flipped_win {
+  restart on @unchecked_link
+
+  link = copy @unchecked_link else return
+  winnable = await check(link.fragment()) catch _ {
+    return @saved.change(it => if edit it is some(draft) { draft.reject(link) })
+  }
+
+  @saved.change(it => if edit it is some(draft) { draft.confirm(winnable) })
 }
 
 pub fn refuse_fraction() { @refusal = "The numbers have to be whole." }
