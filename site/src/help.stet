@@ -44,7 +44,13 @@ pub view Help() {
         <li>
           <strong>"Share it. "</strong>
           "Win with a roll and a shot that take two minutes at most, and Share gives you a link. "
-          "After any change but a new title, you have to win again."
+          "After any change but a new title or a flip, you have to win again."
+        </li>
+        <li>
+          <strong>"Flip it. "</strong>
+          "Flip mirrors your draft left to right, with its aims and your last win, so you can share "
+          "it from the other side too. The page checks that win first, since the beach balls fall a "
+          "little differently there. If it no longer works, win again or flip back."
         </li>
         <li>
           <strong>"Open a friend's link. "</strong>

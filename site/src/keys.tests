@@ -42,6 +42,8 @@ test "the help lists the keys, and they do nothing while it's open" {
   tab.click("How to play")
   expect tab.has_text(css("dialog"), "Choose the next head")
   expect tab.has_text(css("dialog"), "Choose the next piece")
+  expect tab.has_text(css("dialog"), "Flip the draft left to right")
+  expect tab.has_text(css("dialog"), "Flip mirrors your draft")
   expect tab.bounding_box(css("dialog h2", text: "The parade is over")).y > 0.0
   tab.press("g")
   tab.press("escape")
