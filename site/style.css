@@ -381,7 +381,7 @@ canvas.sighting {
 
 .tools button,
 .setting button {
-  flex: 1;
+  flex: auto;
   padding-inline: 0;
   border-color: var(--trim);
   background: none;

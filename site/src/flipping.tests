@@ -165,7 +165,7 @@ test "the largest puzzle is flipped and shared on a phone, and a friend clears i
   maker.resize(390, 800)
   maker.click("Flip")
   expect settings(maker)[1] == "520" and verdict(maker) == "Share"
-  expect not maker.overflows_horizontally(css("html, .actions button"))
+  expect not maker.overflows_horizontally(css("html, .tools button"))
   address = shared_address(maker)
   maker.close()
   sent = link.read(address[2..]) else panic("Share's link is unreadable")
@@ -187,6 +187,8 @@ test "a win that's lost in a flip gives no link, until it's flipped back or won 
   noted = shared_address(tab)
   tab.press("f")
   expect not tab.is_visible("Share") and verdict(tab) == lost
+  tab.resize(320, 700)
+  expect tab.bounding_box(css(".share small")).height <= tab.bounding_box(css(".share")).height
   tab.press("f")
   expect shared_address(tab) == noted
 

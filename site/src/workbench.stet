@@ -18,7 +18,6 @@ pub view Workbench() {
       <button class="primary" on.click={if event.click_count <= 1 { game.try_draft() }}>
         "Try it"
       </button>
-      <button on.click={workshop.flip()}><Icon name={icons.flip_horizontal_2}/>"Flip"</button>
       <Share/>
     </div>
     <div class="controls">
@@ -96,6 +95,7 @@ view Pieces() {
     <button aria-label="Remove this piece" on.click={workshop.change(:remove(workshop.chosen))}>
       <Icon name={icons.trash_2}/>"Remove"
     </button>
+    <button on.click={workshop.flip()}><Icon name={icons.arrow_left_right}/>"Flip"</button>
   </div>
   <div class="cast" role="group" aria-label="Piece to change">
     for i, piece in workshop.pieces key i {
