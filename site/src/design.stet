@@ -31,16 +31,64 @@ pub fn Layout.in_order(self) -> Layout {
 
 // The mirror image about the middle of the picture. Each piece keeps its place in the list.
 pub fn Layout.flipped(self) -> Layout {
+  claim is_mirror_of(self, result)
+
   pieces = @pieces.map(piece => Piece { ..piece, x: picture_width - piece.x })
   Layout { ..self, door: picture_width - @door, pieces }
+}
+
+// The owner's words for a flip.
+pub spec fn is_mirror_of(before: Layout, after: Layout) -> Bool {
+  after.door == 800 - before.door
+    and (after.gap, after.beach_balls) == (before.gap, before.beach_balls)
+    and after.pieces.size == before.pieces.size
+    and (every i, piece in before.pieces {
+      Piece { who, x, y, radius } = after.pieces[i]
+      x == 800 - piece.x and (who, y, radius) == (piece.who, piece.y, piece.radius)
+    })
+}
+
+// To match a flipped layout is the same as to match it once flipped, if no two pieces are in one
+// place.
+pub proof fn flip_across(won: Layout, draft: Layout) {
+  require won.in_order() == draft.flipped().in_order()
+  require draft.pieces.all_distinct(piece => (piece.x, piece.y))
+  claim won.flipped().in_order() == draft.in_order()
+
+  proof permutation_transitive(won.pieces, won.in_order().pieces, draft.flipped().pieces)
+  proof permutation_map(won.pieces, draft.flipped().pieces, piece => Piece {
+    ..piece,
+    x: picture_width - piece.x,
+  })
+
+  prove is_permutation(won.flipped().pieces, draft.pieces)
+
+  (left, right) = (won.flipped().in_order().pieces, draft.in_order().pieces)
+  proof permutation_transitive(left, won.flipped().pieces, draft.pieces)
+  proof permutation_transitive(left, draft.pieces, right)
+  proof permutation_distinct(right, draft.pieces, piece => (piece.x, piece.y))
+  proof permutation_sorted(left, right, (p, q) => (p.x, p.y) < (q.x, q.y))
 }
 
 // No two heads are the same character, so these stay with their heads when the pieces move about.
 pub type Aims = Map<Character, Aim>
 
 pub fn flipped_aims(take aims: Aims) -> Aims {
+  claim are_mirrored(old aims, result)
+
   for _, edit aim in aims { aim.lean = -aim.lean }
   aims
+}
+
+// The order counts too, since a link is written in it.
+pub spec fn are_mirrored(before: Aims, after: Aims) -> Bool {
+  after.size == before.size
+    and (every i, was in before.entry_list() {
+      now = after.entry_list()[i]
+      now.key == was.key
+        and now.value.lean == -was.value.lean
+        and now.value.power == was.value.power
+    })
 }
 
 pub data Design { title: Text, layout: Layout }

@@ -2,7 +2,9 @@
 import json { Json }
 import ./aim { Aim }
 import ./cannon { Swing }
-import ./design { Aims, Design, Layout, Piece, flipped_aims }
+import ./design {
+  Aims, Design, Layout, Piece, are_mirrored, flip_across, flipped_aims, is_mirror_of,
+}
 import ./limits { Limit, broken_limit, is_within_limits }
 import ./link { Link, longest_win }
 import ./puzzle { Character }
@@ -77,15 +79,21 @@ fn Draft.win(self) -> Win? {
   if @is_flipped { played.flipped() } else { played }
 }
 
+// The draft's layout, facing the way that it did at the last win.
+fn Draft.unflipped(self) -> Layout {
+  if @is_flipped { @design.layout.flipped() } else { @design.layout }
+}
+
 pub fn Draft.offer(self) -> Offer {
-  claim (result is not :unwon) == (@win()?.layout.in_order() == some(@design.layout.in_order()))
+  claim (result is not :unwon) == (@last_win?.layout.in_order() == some(@unflipped().in_order()))
 
   // A link has the draft's title, and everything else from the win, which took at most two minutes.
-  claim if @win() is some(win) {
+  claim if result is not :unwon and @win() is some(win) {
     match result {
       :ready(link) | :unchecked(link) => win.ticks <= 7200
         and link.design.title == @design.title
         and link.design.layout == win.layout.in_order()
+        and link.design.layout == @design.layout.in_order()
         and link.aims == win.aims
         and link.shot == win.shot
       :lost_in_flip => win.ticks <= 7200
@@ -102,9 +110,16 @@ pub fn Draft.offer(self) -> Offer {
     :unwon | :too_slow => true
   }
 
+  // A saved win could hold any numbers, so it's flipped only once it's known to be the draft's.
+  played = @last_win else return :unwon
+  if played.layout.in_order() != @unflipped().in_order() { return :unwon }
   win = @win() else return :unwon
-  layout = @design.layout.in_order()
-  if win.layout.in_order() != layout { return :unwon }
+  layout = win.layout.in_order()
+  if @is_flipped {
+    prove is_within_limits(@design)
+    proof flip_across(played.layout, @design.layout)
+  }
+
   if win.ticks > longest_win { return :too_slow }
   link = Link { design: Design { title: @design.title, layout }, aims: win.aims, shot: win.shot }
   if not @is_flipped { return :ready(link) }
@@ -176,9 +191,47 @@ fn changed(take design: Design, change: Change) -> Design {
 
 // The limits are the same on both sides, so this is never refused.
 pub fn Draft.flip(edit self) {
+  claim @design.title == old @design.title and is_mirror_of(old @design.layout, @design.layout)
+  claim every who: Character {
+    @aim_of(who).lean == -(old self).aim_of(who).lean
+      and @aim_of(who).power == (old self).aim_of(who).power
+  }
+
+  claim (@win() is none) == (old @win() is none)
+  claim if old @win() is some(before) and @win() is some(after) {
+    is_mirror_of(before.layout, after.layout)
+      and are_mirrored(before.aims, after.aims)
+      and after.shot == -before.shot
+      and after.ticks == before.ticks
+  }
+
   @design.layout = @design.layout.flipped()
   @aims = flipped_aims(@aims)
   @is_flipped = not @is_flipped
+}
+
+// A claim can't make a call that edits, so this flips a copy.
+fn flipped(take draft: Draft) -> Draft {
+  draft.flip()
+  draft
+}
+
+pub proof fn flips_back(draft: Draft) {
+  claim identical(flipped(flipped(draft)), draft)
+
+  proof maps_go_by_entries()
+  prove identical(flipped(flipped(draft)).aims.entry_list(), draft.aims.entry_list())
+}
+
+// Whether a win is of the draft as it stands is the same on both sides, so no flip loses one.
+pub proof fn keeps_its_win(draft: Draft) {
+  claim (flipped(draft).offer() is :unwon) == (draft.offer() is :unwon)
+  claim (flipped(draft).offer() is :too_slow) == (draft.offer() is :too_slow)
+}
+
+pub proof fn flips_within_limits(design: Design) {
+  require is_within_limits(design)
+  claim is_within_limits(Design { ..design, layout: design.layout.flipped() })
 }
 
 // The first character that isn't on the ramp yet.

@@ -142,11 +142,6 @@ test "a flipped draft is the one that would be built by hand, and a second flip 
   expect json.encode(draft) == before
 }
 
-fn flipped(take draft: Draft) -> Draft {
-  draft.flip()
-  draft
-}
-
 fn waiting(draft: Draft) -> Link { draft.unchecked_link() else panic("no link is waiting") }
 
 expect flipped(won(after_you(), 7201)).offer() is :too_slow
@@ -179,4 +174,11 @@ test "a draft that's its own mirror image has its win flipped and checked all th
   link = waiting(flipped(won(draft, 500)))
   expect link.design == draft.design and link.shot == 15
   expect link.aims.get(:king) == Aim { lean: -52, power: 53 }
+}
+
+test "a saved win that was tampered with doesn't stop a flip" {
+  var draft = after_you()
+  layout = Layout { ..draft.design.layout, door: Int.min_value() }
+  draft.record(Win { layout, aims: draft.aims, shot: -15, ticks: 500 })
+  expect flipped(draft).offer() is :unwon
 }
