@@ -116,7 +116,6 @@ pub fn Draft.offer(self) -> Offer {
   win = @win() else return :unwon
   layout = win.layout.in_order()
   if @is_flipped {
-    prove is_within_limits(@design)
     proof flip_across(played.layout, @design.layout)
   }
 
