@@ -51,9 +51,10 @@ and shot together take over two minutes of play can't be shared, and the page sa
 
 **Flipping.** "Flip", or the key F, mirrors the draft about the middle of the picture. Each piece's
 place across, and the door's middle, becomes 800 less what it was, and each head's direction changes
-sides. Nothing else changes, and the chosen piece stays chosen. A flip is never refused, and a second
-one gives back the same draft, aims and link. A flipped draft plays just as if it had been built that
-way by hand.
+sides. Nothing else changes, and the chosen piece stays chosen. A flip is never refused, and a
+second one gives back the same draft, aims and link. A flipped draft plays just as if it had been
+built that way by hand. A flip ends any drag of a piece. A try that's under way in another tab isn't
+flipped, and what's aimed or won there is kept as it was played.
 
 The last win flips too, with its directions and its shot, even while an edit has taken Share away.
 The page plays the flipped win out once, unseen, as a friend's page will, and says that it's
@@ -61,12 +62,12 @@ checking. Then Share is offered with no new win, even after a reload, and its li
 aims as hints.
 
 **For the owner to confirm: a flipped win that no longer wins isn't shared.** The beach balls are
-stacked off center, and a last digit can decide whether an arch falls, so a mirror image doesn't play
-out just the same. Of 613 wins near the eight's answers, 42 didn't win once flipped. In After You,
-King 52, 53 and Queen -45, 29 with a shot at 7 is one. The ticket asks for Share after any flip, but
-a friend's page would refuse that link, and every link that Share gives has to open. Making the ramp
-symmetric would spoil links that have been sent. So the flip is made, and the page says to win it
-again or flip back, which brings the first link back.
+stacked off center, and a last digit can decide whether an arch falls, so a mirror image doesn't
+play out just the same. Of 613 wins near the eight's answers, 42 didn't win once flipped. In After
+You, King 52, 53 and Queen -45, 29 with a shot at 7 is one. The ticket asks for Share after any
+flip, but a friend's page would refuse that link, and every link that Share gives has to open.
+Making the ramp symmetric would spoil links that have been sent. So the flip is made, and the page
+says to win it again or flip back, which brings the first link back.
 
 **Opening.** The page first plays a link's win out, unseen and unheard, and says that it's checking.
 If the link is unreadable, breaks a limit, or doesn't win within those two minutes, the page says so,
@@ -203,12 +204,24 @@ weight up to 200, on random pairs of loads, and by measuring a few lines on the 
 
 **Every link that Share gives opens the very puzzle that its maker won.**
 
-- Proved: a draft offers a link just when its layout is that of its last recorded win, and that took
-  at most two minutes. The link has the draft's title and that win's layout, aims and shot, and reads
-  back just as it was written. No edit alters the recorded win (draft.stet, link.stet, design.stet).
+- Proved: a draft offers a link just when its layout is that of its last recorded win, as that has
+  flipped with it, and the win took at most two minutes and, if it's flipped, has passed the
+  referee. Only a pass for the very link that's waiting counts, and a new win forgets it. The link
+  has the draft's title and layout and that win's aims and shot, and reads back just as it was
+  written. No edit but a flip alters the win (draft.stet, link.stet, design.stet).
 - Only tested: that the page records the win that was played, and that the referee then lets it
-  through. No win of even a minute is known, so the two minutes are tested with a clock that's set
-  forward.
+  through. So is that the page has a flipped win checked, and keeps the verdict. No win of even a
+  minute is known, so the two minutes are tested with a clock that's set forward.
+
+**A flip is never refused, changes nothing but left and right, and is undone by another.**
+
+- Proved: a flip mirrors the door, each piece, each aim and the last win, and keeps the title and
+  every other number. The mirror image of a draft is within the limits. A win that was the draft's
+  before a flip still is after it, and two flips give back the very same draft, with its aims and
+  its link (design.stet, draft.stet).
+- Only tested: the button and the key, that the chosen piece stays chosen, and that a flip ends a
+  drag. So is that a flipped draft plays like one built by hand, though the game is given only its
+  numbers, and never told of a flip.
 
 **Making, trying or opening one puzzle never changes another's stars, aims, shots or hints.**
 
@@ -221,12 +234,15 @@ weight up to 200, on random pairs of loads, and by measuring a few lines on the 
 The proofs are about calls that return, and say nothing of one that panics. They cover the rules'
 files, and not the page's state, input or painting.
 
-It's also proved that recording a result never lowers your stars. Within a visit, each shot and each
-hint is charged and never forgiven, and nothing takes back a win or changes its stars. That every
-puzzle can be solved is tested, and so are the stars that a win earns, what's kept between visits,
-the hints, the gestures and the keys, and a few pixels of the arrows, the glowing lines, the sight,
-the shelves, their empty places and the crate. Which sounds are due is tested, but not how they
-sound.
+It's also proved that the beach balls left on the ramp are counted rightly, just at a miss with
+every head through (session.stet). The words and the wide view that follow from that are only
+tested.
+
+Recording a result is proved never to lower your stars. Within a visit, each shot and each hint is
+charged and never forgiven, and nothing takes back a win or changes its stars. That every puzzle can
+be solved is tested, and so are the stars that a win earns, what's kept between visits, the hints,
+the gestures and the keys, and a few pixels of the arrows, the glowing lines, the sight, the
+shelves, their empty places and the crate. Which sounds are due is tested, but not how they sound.
 
 ## The code
 
@@ -243,7 +259,7 @@ It's all in site/src.
 | link, referee, collection | What a link holds, its check, and the shared puzzles that the browser keeps |
 | forecast, handle, grasp, load_lines, camera, cues | What's to be shown, grabbed or heard |
 | scout | The search for a dragged outline's aim, where there's a drum |
-| game, workshop, opening, pointer, keys, sound | The page's state, input and sound |
+| game, workshop, opening, vetting, pointer, keys, sound | The page's state, input and sound |
 | app, stage, panel, controls, picker, banner, workbench, share, help, paint/ | The views, and the painting |
 
 The page uses Stet's look, icons, dialog, shortcuts and toasts. A broken limit isn't a toast, since
