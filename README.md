@@ -124,32 +124,35 @@ both.
 
 ## The rules that it keeps
 
+The proofs cover the game's rules, and say nothing of a call that panics. They don't cover the page:
+its controls, its clock, its painting and what it saves are only tested. So no proof says that a tap
+or a typed number reaches the piece that was meant. REVIEWS.md has a case where it doesn't.
+
+A *round* is one roll and the shot that follows it. A *tick* is a sixtieth of a second of play.
+
 **A jam is declared only when a resting chain of touching heads links one doorpost to the other.**
 Touching means a real overlap, with no allowance for a near miss. Resting means moving, and turning
 at the rim, at under 2 units a second, where a head is about 100 wide.
 
-- Proved: a round is never in its jammed phase without such a chain. The search finds a chain
-  whenever there is one, so a round is never called stuck while one stands (round.stet, arch.stet).
-  The rule's own words for resting and touching are in arch.stet and terms.stet, and share no code
-  or constant with the search.
-- Only tested: that the two walls marked as doorposts are the ones at the door, and that the formula
-  for a wall's nearest point, which both the rule and the code use, really gives the nearest. So is
-  the giving up of a roll as spilled, once too few heads are left to span the door.
+- Proved: there's never a jam without such a chain, and a roll is never called stuck while one
+  stands (round.stet, arch.stet, terms.stet). A chain isn't enough for a jam, since the world also
+  has to settle, as described below.
+- Only tested: that the doorposts are placed at the door, and the formula for a head's distance from
+  a wall. So is the giving up of a roll once too few heads are left to span the door.
 
 **Heads never stick by any means except contact and friction.** Nothing is glued, snapped into place
 or put to sleep.
 
 - Proved: in every step, each body moves just as its load, its weight and the ramp's slowing
-  dictate, however slow it is (body.stet). Its load is the sum of the contacts in the world's list
-  of pairs, and is nothing if it touches nothing. A contact acts only while its surfaces overlap,
-  and pushes them straight apart. Its grip is at most 0.8 of its push, and its drag on rolling at
-  most a third (contact.stet, pair.stet, laws.stet). A tick of a round that isn't paused is twenty
-  such steps, with the gate opened first when it's due. No other wall ever changes, and firing moves
-  nothing (world.stet, round.stet).
-- Only tested: how hard a contact pushes, that friction acts against the sliding and rolling, that
-  the list of pairs misses no touch within the picture, and that a heap never has more energy than
-  it began with. So is the page's clock, which asks for the ticks. A body that has rolled out of the
-  bottom of the picture may pass through others.
+  dictate, however slow it is (body.stet). Its load is the sum of the contacts that were found for
+  it, and is nothing if it touches nothing. A contact acts only while its surfaces overlap, and
+  pushes them straight apart. Its grip is at most 0.8 of its push, and its drag on rolling at most a
+  third (contact.stet, pair.stet, laws.stet). Unless the world is paused, a tick is twenty such
+  steps. No wall but the gate ever changes, and firing moves nothing (world.stet, round.stet).
+- Only tested: that every touch within the picture is found, how hard a contact pushes, that
+  friction acts against the sliding and rolling, that the gate opens, and that a heap never has more
+  energy than it began with. A body that has rolled out of the bottom of the picture may pass
+  through others.
 
 **The whole world pauses only once it has settled.** It pauses at a jam, at a miss and when the
 heads are stuck, so that a shot can be tried again. Settled means that no head in the picture is
@@ -159,11 +162,12 @@ leeway because they go on jostling behind a sound arch.
 - Proved: the world was settled at the end of each tick for half a second before any pause, and for
   two seconds before a roll is called stuck. A shot starts that count again. Once the wait is over,
   the outcome isn't put off (round.stet).
-- Only tested: that a world which has settled would stay put if time ran on, and that it does settle
-  in the end. No limit on speed can promise the first, since a head could be all but balanced. The
-  tests run five more seconds on each puzzle's known arch, on six others for each, on their misses
-  and on a stuck roll. They also play shots after which an arch gives way very slowly, and roll 24
-  made puzzles at random.
+- Only tested: that a world which has settled would stay put if time ran on. No limit on speed can
+  promise that, since a head could be all but balanced. The tests run five more seconds on each
+  puzzle's known arch, on six others for each, on their misses and on a stuck roll. They also play
+  shots after which an arch gives way very slowly, and roll 24 made puzzles at random.
+- Not always so: that the world settles in the end. In a few made puzzles it never does, even with
+  an arch standing, so the roll or the shot has no outcome (REVIEWS.md).
 
 **Every ball that passes the door is counted exactly once.** A body is marked the first time that
 its center crosses the sill, and a tally is the number of marked bodies. The small ball crosses from
@@ -171,10 +175,10 @@ the storeroom's side. Taking back a shot takes back what it counted.
 
 - Proved: nothing is across the sill without its mark, and a step marks only what it leaves across
   the sill (body.stet, world.stet). A round always has just its puzzle's heads and beach balls, and
-  one small ball once it's fired. Neither a tick nor a shot loses a ball or a mark, and only taking
-  back a shot or rebuilding does so in a session. Taking back a miss restores the very round that
-  was shot at, with its counts. A shot clears the puzzle when the tallies of heads and beach balls
-  reach the puzzle's numbers, and not otherwise (round.stet, session.stet).
+  one small ball once it's fired. Only taking back a shot or rebuilding undoes a count. Taking back
+  a miss restores the very round that was shot at, with its counts. A shot clears the puzzle when
+  every head and beach ball has been counted, and not otherwise. At a miss with every head through,
+  the number of beach balls left on the ramp is right (round.stet, session.stet).
 - Only tested: that nothing reaches the sill except between the posts, and the figures on the page.
 
 **On a puzzle with a drum, a dragged outline never runs away from the pointer.**
@@ -192,55 +196,54 @@ weight up to 200, on random pairs of loads, and by measuring a few lines on the 
 
 **No link opens a puzzle that breaks a limit or can't be won.**
 
-- Proved: a link gets past the referee only if it's within every limit, the cannon can turn to its
-  shot, and its aims and shot clear its puzzle within two minutes, by the game's own rules. The
-  check of the limits refuses just what the list above does, and a replay isn't given up while it's
-  undecided and has time left. Nothing else can add a puzzle to the list (limits.stet, referee.stet,
+- Proved: a link passes its check only if it's within every limit, the cannon can turn to its shot,
+  and its aims and shot clear its puzzle within two minutes, by the game's own rules. The limits are
+  just those under "Making", and the check doesn't give up on a win that's undecided and has time
+  left. Only a link that has passed can bring in a new puzzle (limits.stet, referee.stet,
   collection.stet). No change takes the draft outside the limits, and one that's refused changes
   nothing (draft.stet).
 - Only tested: that the page opens the puzzle that was checked, that it names the right limit, and
-  the turning of a design's numbers into heads and walls, which the check and the game share. What
+  the turning of a maker's numbers into heads and walls, which the check and the game share. What
   the browser has kept is checked against the limits when it's read, but its win isn't played again.
 
-**Every link that Share gives opens the very puzzle that its maker won.**
+**Every link that Share gives opens the very puzzle that its maker won,** or its mirror image after
+a flip.
 
-- Proved: a draft offers a link just when its layout is that of its last recorded win, as that has
-  flipped with it, and the win took at most two minutes and, if it's flipped, has passed the
-  referee. Only a pass for the very link that's waiting counts, and a new win forgets it. The link
-  has the draft's title and layout and that win's aims and shot, and reads back just as it was
+- Proved: Share is offered just when the draft matches its last recorded win, and that win took at
+  most two minutes. After a flip, the flipped win also has to pass the check that a friend's page
+  will give it. The link holds the draft and that win's aims and shot, and reads back just as it was
   written. No edit but a flip alters the win (draft.stet, link.stet, design.stet).
-- Only tested: that the page records the win that was played, and that the referee then lets it
-  through. So is that the page has a flipped win checked, and keeps the verdict. No win of even a
-  minute is known, so the two minutes are tested with a clock that's set forward.
+- Only tested: that the win that's recorded is the one that was played, and so that its link opens.
+  So is that the page starts a flipped win's check, and keeps the verdict. No win of even a minute
+  is known, so the two minutes are tested with a clock that's set forward.
 
 **A flip is never refused, changes nothing but left and right, and is undone by another.**
 
 - Proved: a flip mirrors the door, each piece, each aim and the last win, and keeps the title and
-  every other number. The mirror image of a draft is within the limits. A win that was the draft's
-  before a flip still is after it, and two flips give back the very same draft, with its aims and
-  its link (design.stet, draft.stet).
-- Only tested: the button and the key, that the chosen piece stays chosen, and that a flip ends a
-  drag. So is that a flipped draft plays like one built by hand, though the game is given only its
-  numbers, and never told of a flip.
+  every other number. The mirror image of a draft is within the limits, and two flips give back the
+  very same draft, with its aims and its link (design.stet, draft.stet).
+- Only tested: the button and the key, that the chosen piece stays chosen, that a flip ends a drag,
+  and that a flipped draft plays like one built by hand.
+- Not always so: that a flipped win still wins. The beach balls aren't mirrored, so a flip can take
+  Share away, as "The workshop" explains.
 
 **Making, trying or opening one puzzle never changes another's stars, aims, shots or hints.**
 
 - Proved: keeping one shared puzzle's aims or stars, or removing it, changes no other shared puzzle.
   A link for a known puzzle only puts it back on the list, and no shared puzzle ever loses a star or
   has its hints changed (collection.stet).
-- Only tested: that the page keeps what's done under the puzzle that's open. The eight, the shared
-  puzzles and the draft are saved apart. That a draft's heads keep their aims is only tested too.
+- Only tested: which links count as the same puzzle, that the page saves what's done under the
+  puzzle that's open, and that a draft's heads keep their aims. The eight, the shared puzzles and
+  the draft are saved apart.
 
-The proofs are about calls that return, and say nothing of one that panics. They cover the rules'
-files, and not the page's state, input or painting.
+**Your stars never go down, and every shot and hint counts.**
 
-It's also proved that the beach balls left on the ramp are counted rightly, just at a miss with
-every head through (session.stet). The words and the wide view that follow from that are only
-tested.
+- Proved: recording a result never lowers your stars. For as long as a puzzle stays open, each shot
+  and each hint is charged and never forgiven, and nothing takes back a win or changes its stars
+  (progress.stet, session.stet).
+- Only tested: which stars a win earns, and what's kept between visits.
 
-Recording a result is proved never to lower your stars. Within a visit, each shot and each hint is
-charged and never forgiven, and nothing takes back a win or changes its stars. That every puzzle can
-be solved is tested, and so are the stars that a win earns, what's kept between visits, the hints,
+The rest is only tested: that each of the eight can be solved, the hints, the wide view at a miss,
 the gestures and the keys, and a few pixels of the arrows, the glowing lines, the sight, the
 shelves, their empty places and the crate. Which sounds are due is tested, but not how they sound.
 
