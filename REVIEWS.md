@@ -74,3 +74,67 @@ the eight. The two drafts below keep to the limits, and were put into the page's
   Finale, both the Devil and the Queen go. The list of shared puzzles ignores such a second click.
 - **Where a drum holds a beach ball back, Hint blames the arch.** In Flip's case 6, it searches for
   about 20 seconds and says "Rebuild the arch", though the cure is to move the drum.
+
+## 2027-01-09, a second review, at commit 7a59689
+
+This looked where the first didn't. The code hasn't changed since, so the bugs above are still open.
+
+**Tried on the built page, in Chromium,** with a mouse, keys and an emulated touch screen: taps and
+drags on heads, arrows and outlines; double clicks on Rebuild and Replay; each way of leaving a
+refused number; keys with a slider or a list in focus; Back, Forward and a query string with a link;
+going between a draft and its own shared puzzle; and windows of 320 by 568 and 844 by 390. Notes are
+played during a roll and a shot, and none during a hint's search or with the sound off.
+
+**Tried on the rules' files, built as a command:**
+
+- 1,500 steady drags of an outline in made puzzles with drums. None of their 45,000 moves broke the
+  README's rule, and 1,492 ended within 15 of a spot that some aim reaches.
+- About 2,400 jams, misses and stuck rolls, each run on for a minute. Nothing more came through.
+- Hint's search at about 9,800 jams in the eight. It always found a shot, in under five seconds at
+  60 frames a second. At about 2,400 jams in made puzzles, its longest was 35 seconds.
+
+Nobody listened to the sound, and a real phone and other browsers weren't tried.
+
+### Bugs
+
+**3. A tap or a drag on one head can take another, and overwrite that one's aim.**
+
+- Input: in The Side Door, aim the Devil 90, 52, and choose the Frog. The tip of the Devil's arrow is
+  now hidden behind the Queen. Tap or click the middle of the Queen's face, at (270, 230). Then drag
+  from there to (380, 340).
+- Right: the Queen is chosen and aimed, and the Devil keeps 90, 52. The README says that a tap on a
+  head chooses it, and only the Queen shows at that spot.
+- Seen: **the Devil is chosen, and the drag changes his aim to 68, 100,** which is saved. The Queen
+  stays at 0, 30. It needs no sliders: from the first aims, drag the Devil's outline to (420, 470),
+  and a tap on the Queen chooses him.
+
+**4. A typed number that breaks a limit is dropped without a word, if the maker goes straight on.**
+
+- Input: in a new browser, 390 wide with touch, tap "Make a puzzle". Type 140 in "Door's gap" and,
+  with no Enter, tap "Try it".
+- Right: the page says "The door's gap has to be 150 to 340", as it does after Enter. The README
+  says that such a change isn't made, "and the page says which".
+- Seen: **the try begins with the old gap of 190, and the message never shows.** Nor does it after a
+  tap on "Queen", "Flip" or "+ Drum". With a mouse, it shows only while the button is held down, and
+  not at all after a click on the Queen on the ramp. Across 500 for the King, which would overlap the
+  Queen, goes the same way at "Try it".
+
+**5. Most of a long arrow can't be tapped or dragged.**
+
+- Input: in The Side Door, take three hints, which leaves the Frog chosen. Tap or click the middle of
+  the Devil's arrow, at (220, 279), and press the Up key.
+- Right: the Devil is chosen, and his push goes from 88 to 89. The README says that "a tap on a head,
+  its arrow or its outline chooses it".
+- Seen: the Frog stays chosen, and its push goes from 51 to 52. A drag from that spot does nothing.
+  Only the arrow's tip, and a little way round it, answers.
+
+### For the owner to decide
+
+- **Hint takes Rebuild's place at the moment of a jam.** Roll After You (King 52, 53, Queen -45, 29),
+  and click where Rebuild is just as the jam comes. That takes a hint, and the "No hints" star is
+  gone until the next win.
+- **After a character is picked from its list, F makes the head a Frog,** and doesn't flip. The list
+  keeps the focus, and the browser takes the key as a first letter. Likewise S makes it the Sun.
+- **A beach ball can balance on the very top of a drum, which spoils the win.** In a copy of After
+  You, set 27 beach balls, and add a drum of radius 20 at (393, 170), right under a ball. King 52, 53
+  and Queen -45, 29 with a shot at -15 is a miss at 26 / 27. The wide view does show the ball.
