@@ -6,6 +6,8 @@ import ./helpers { answer }
 import ./puzzle { Puzzle }
 import ./puzzles
 
+pub type Hand = mouse | finger
+
 pub fn open_game() -> BrowserTab {
   tab = open_tab("/")
   tab.set_frame_rate(10)
@@ -26,6 +28,38 @@ pub fn drag(tab: BrowserTab, from: (F64, F64), to: (F64, F64)) {
   point(tab, to.0, to.1)
   tab.pointer_up()
 }
+
+// A browser that has nothing saved, on a phone if it's to be used with a finger.
+pub fn open_for(hand: Hand) -> BrowserTab {
+  tab = open_blank_tab()
+  if hand == :finger {
+    tab.add_touch_screen()
+    tab.resize(390, 800)
+  }
+
+  tab.set_frame_rate(10)
+  tab.visit("/")
+  wait(200ms)
+  tab
+}
+
+pub fn Hand.tap(self, tab: BrowserTab, target: Str) {
+  if self == :finger { tab.tap(target) } else { tab.click(target) }
+}
+
+pub fn Hand.tap_at(self, tab: BrowserTab, spot: (F64, F64)) { @drag(tab, spot, spot) }
+
+pub fn Hand.drag(self, tab: BrowserTab, from: (F64, F64), to: (F64, F64)) {
+  if self == :mouse { return drag(tab, from, to) }
+  tab.finger_down(canvas(), from.0 * scale(tab), from.1 * scale(tab))
+  if to != from {
+    tab.finger_move(canvas(), to.0 * scale(tab), to.1 * scale(tab))
+  }
+
+  tab.finger_up()
+}
+
+pub fn chosen(tab: BrowserTab) -> Text { tab.texts(css(".cast [aria-pressed=true]")).join("") }
 
 pub fn color(tab: BrowserTab, x: F64, y: F64) -> TestColor {
   tab.color_at(canvas(), x * scale(tab), y * scale(tab))

@@ -6,8 +6,8 @@ import ./forecast { Forecast }
 import ./handle { arrow_tip }
 import ./helpers { aims_of, answer }
 import ./pages {
-  canvas, color, comes_to_say, drag, jam_first_puzzle, open_game, open_workshop, piece_shown, point,
-  readings, refusal, scale, tally,
+  Hand, aims_on_show, chosen, open_for, canvas, color, comes_to_say, drag, jam_first_puzzle,
+  open_game, open_workshop, piece_shown, point, readings, refusal, scale, tally,
 }
 import ./puzzle { Puzzle }
 import ./puzzles
@@ -232,6 +232,24 @@ test "of two arrow tips that are close together, the nearer one is taken" {
   drag(tab, (380.0, 290.0), (560.0, 452.0))
   expect tab.attribute("Queen", "aria-pressed") == "true"
   expect readings(tab) == ["straight", "50%"]
+}
+
+test "a face is taken, though another head's arrow ends behind it" {
+  hand = each(Hand.mouse, Hand.finger)
+  tab = open_for(hand)
+  hand.tap(tab, "The Side Door, 0 stars")
+  tab.type("Direction", "90")
+  tab.type("Push", "52")
+  hand.tap(tab, "Frog")
+  hand.tap_at(tab, (270.0, 230.0))
+  expect chosen(tab) == "Queen"
+  expect aims_on_show(tab) == ["Devil 90, 52", "Queen 0, 30", "Frog 0, 30"]
+
+  hand.drag(tab, (270.0, 230.0), (380.0, 340.0))
+  expect aims_on_show(tab) == ["Devil 90, 52", "Queen 45, 49", "Frog 0, 30"]
+  tab.reload()
+  hand.tap(tab, "The Side Door, 0 stars")
+  expect aims_on_show(tab) == ["Devil 90, 52", "Queen 45, 49", "Frog 0, 30"]
 }
 
 test "a touch points the cannon, which swings back if the touch is interrupted" {
