@@ -2,6 +2,7 @@
 import ./aim { Aim, speed_per_power }
 import ./puzzle { Head }
 import ./session { Session }
+import ./terms { lies_on_disk }
 import ./vector { Vector }
 
 // An arrow with no power is this long, so that it still shows a direction.
@@ -19,8 +20,17 @@ pub fn arrow_tip(head: Head, aim: Aim) -> Vector {
   head.mark() + Vector.leaning(F64(aim.lean)) * length
 }
 
+spec fn is_on_face(point: Vector, head: Head) -> Bool {
+  lies_on_disk(point, Vector { x: head.x, y: head.y }, head.radius)
+}
+
 // An arrow's tip is the smallest thing to hit, so it wins where handles overlap.
 pub fn handle_at(session: Session, point: Vector) -> Handle? {
+  // A press on a face takes the head whose face it is, however the others are aimed.
+  claim if any head in session.puzzle.heads { is_on_face(point, head) } {
+    result is some(Handle { head, grip: :arrow }) and is_on_face(point, session.puzzle.heads[head])
+  }
+
   heads = session.puzzle.heads
   reaches = List.filled_by(heads.size, i => point.distance_to(arrow_tip(heads[i], session.aims[i])))
   if reaches.min() is some(nearest) and nearest < tip_reach {

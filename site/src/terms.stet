@@ -14,6 +14,10 @@ pub spec fn moves_under(speed: F64, body: Body) -> Bool {
 // Turning is measured at the rim.
 pub spec fn turns_under(speed: F64, body: Body) -> Bool { (body.spin * body.radius).abs() < speed }
 
+pub spec fn lies_on_disk(point: Vector, center: Vector, radius: F64) -> Bool {
+  hypotenuse(center.x - point.x, center.y - point.y) < radius
+}
+
 // Whether a body overlaps the disk that has this center and radius.
 spec fn overlaps_disk(body: Body, center: Vector, radius: F64) -> Bool {
   hypotenuse(center.x - body.position.x, center.y - body.position.y) < body.radius + radius
