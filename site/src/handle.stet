@@ -24,7 +24,7 @@ spec fn is_on_face(point: Vector, head: Head) -> Bool {
   lies_on_disk(point, Vector { x: head.x, y: head.y }, head.radius)
 }
 
-// An arrow's tip is the smallest thing to hit, so it wins where handles overlap.
+// Where handles overlap, a face comes first, then an arrow's tip, and then an outline.
 pub fn handle_at(session: Session, point: Vector) -> Handle? {
   // A press on a face takes the head whose face it is, however the others are aimed.
   claim if any head in session.puzzle.heads { is_on_face(point, head) } {
@@ -32,13 +32,13 @@ pub fn handle_at(session: Session, point: Vector) -> Handle? {
   }
 
   heads = session.puzzle.heads
+  if heads.find_where(head => point.distance_to(head.mark()) < head.radius) is some(i) {
+    return Handle { head: i, grip: :arrow }
+  }
+
   reaches = List.filled_by(heads.size, i => point.distance_to(arrow_tip(heads[i], session.aims[i])))
   if reaches.min() is some(nearest) and nearest < tip_reach {
     return Handle { head: try reaches.find(nearest), grip: :arrow }
-  }
-
-  if heads.find_where(head => point.distance_to(head.mark()) < head.radius) is some(i) {
-    return Handle { head: i, grip: :arrow }
   }
 
   outlines = session.forecast.outlines

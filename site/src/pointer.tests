@@ -252,6 +252,18 @@ test "a face is taken, though another head's arrow ends behind it" {
   expect aims_on_show(tab) == ["Devil 90, 52", "Queen 45, 49", "Frog 0, 30"]
 }
 
+test "no arrow is painted over a face, from either side" {
+  (name, lean) = each(("Devil", "90"), ("Frog", "-90"))
+  tab = open_puzzle(puzzles.all[3])
+  wait(200ms)
+  face = [258.0, 270.0, 282.0].map(x => color(tab, x, 238.0))
+  tab.click(name)
+  tab.type("Direction", lean)
+  tab.type("Push", "52")
+  wait(200ms)
+  expect [258.0, 270.0, 282.0].map(x => color(tab, x, 238.0)) == face
+}
+
 test "a touch points the cannon, which swings back if the touch is interrupted" {
   set_time_limit(3m)
   tab = open_game()

@@ -21,11 +21,13 @@ pub fn paint_aiming(pen: Pen, session: Session) {
     pen.set_line_dash(List<F64>())
   }
 
-  for i, head in session.puzzle.heads {
-    tip = arrow_tip(head, session.aims[i])
-    if i == session.chosen { ring(pen, head.mark(), head.radius + 6.0, 3, cream) }
-    paint_arrow(pen, head.mark(), tip, color_of(head.who))
-    paint_head(pen, Body(:head, head.radius, head.mark()), head.who, :cheerful, tip)
+  // What a press would take is on top, so no arrow covers a face.
+  heads = session.puzzle.heads
+  tips = List.filled_by(heads.size, i => arrow_tip(heads[i], session.aims[i]))
+  ring(pen, heads[session.chosen].mark(), heads[session.chosen].radius + 6.0, 3, cream)
+  for i, head in heads { paint_arrow(pen, head.mark(), tips[i], color_of(head.who)) }
+  for i, head in heads {
+    paint_head(pen, Body(:head, head.radius, head.mark()), head.who, :cheerful, tips[i])
   }
 }
 
