@@ -250,6 +250,25 @@ test "a face is taken, though another head's arrow ends behind it" {
   tab.reload()
   hand.tap(tab, "The Side Door, 0 stars")
   expect aims_on_show(tab) == ["Devil 90, 52", "Queen 45, 49", "Frog 0, 30"]
+
+  // His arrow shows between the two heads.
+  hand.tap_at(tab, (190.0, 230.0))
+  expect chosen(tab) == "Devil" and readings(tab) == ["90° right", "52%"]
+}
+
+test "the middle of an arrow chooses its head and keeps its aim, and a drag from there aims it" {
+  hand = each(Hand.mouse, Hand.finger)
+  tab = open_for(hand)
+  hand.tap(tab, "The Side Door, 0 stars")
+  for _ in 0..3 { tab.click("Hint") }
+  hand.tap_at(tab, (220.0, 279.0))
+  tab.press("up")
+  expect aims_on_show(tab) == ["Devil 66, 89", "Queen 59, 61", "Frog 44, 51"]
+
+  hand.drag(tab, (220.0, 279.0), (250.0, 370.0))
+  hand.tap_at(tab, (700.0, 300.0))
+  expect chosen(tab) == "Devil"
+  expect aims_on_show(tab) == ["Devil 45, 74", "Queen 59, 61", "Frog 44, 51"]
 }
 
 test "no arrow is painted over a face, from either side" {
