@@ -8,7 +8,12 @@ import ./vector { Vector }
 // An arrow with no power is this long, so that it still shows a direction.
 const shortest_arrow = 20.0
 const length_per_power = 1.7
-const tip_reach = 34.0
+
+pub const tip_radius = 19.0
+pub const shaft_width = 12.0
+
+// A finger is wider than an arrow is on a phone, so a press may miss by this much.
+const slack = 15.0
 
 // `offset` leads from the pointer to the middle of the outline, which can be held at any point.
 pub type Grip = arrow | outline(offset: Vector)
@@ -24,7 +29,8 @@ spec fn is_on_face(point: Vector, head: Head) -> Bool {
   lies_on_disk(point, Vector { x: head.x, y: head.y }, head.radius)
 }
 
-// Where handles overlap, a face comes first, then an arrow's tip, and then an outline.
+// Where they overlap, a face comes first, then an arrow's tip, then its shaft, and then an outline.
+// A press that only comes near an arrow never takes it from a face or an arrow that's right there.
 pub fn handle_at(session: Session, point: Vector) -> Handle? {
   // A press on a face takes the head whose face it is, however the others are aimed.
   claim if any head in session.puzzle.heads { is_on_face(point, head) } {
@@ -32,18 +38,43 @@ pub fn handle_at(session: Session, point: Vector) -> Handle? {
   }
 
   heads = session.puzzle.heads
-  if heads.find_where(head => point.distance_to(head.mark()) < head.radius) is some(i) {
-    return Handle { head: i, grip: :arrow }
-  }
-
-  reaches = List.filled_by(heads.size, i => point.distance_to(arrow_tip(heads[i], session.aims[i])))
-  if reaches.min() is some(nearest) and nearest < tip_reach {
-    return Handle { head: try reaches.find(nearest), grip: :arrow }
-  }
+  tips = List.filled_by(heads.size, i => arrow_tip(heads[i], session.aims[i]))
+  shafts = List.filled_by(heads.size, i => nearest_along(heads[i].mark(), tips[i], point))
+  taken = face_at(heads, point)
+    else nearest_head(tips, point, tip_radius)
+    else nearest_head(shafts, point, shaft_width / 2.0)
+    else nearest_head(tips, point, tip_radius + slack, unless_behind: heads)
+  if taken is some(head) { return Handle { head, grip: :arrow } }
 
   outlines = session.forecast.outlines
-  i = try outlines.find_where(outline => point.distance_to(outline.position) < outline.radius)
-  Handle { head: i, grip: :outline(outlines[i].position - point) }
+  if outlines.find_where(it => point.distance_to(it.position) < it.radius) is some(head) {
+    return Handle { head, grip: :outline(outlines[head].position - point) }
+  }
+
+  head = try nearest_head(shafts, point, shaft_width / 2.0 + slack, unless_behind: heads)
+  Handle { head, grip: :arrow }
+}
+
+fn face_at(heads: [Head], point: Vector) -> Int? {
+  heads.find_where(head => point.distance_to(head.mark()) < head.radius)
+}
+
+// Each head has one of the spots. This is the head whose spot is nearest, if that's within reach.
+fn nearest_head(spots: [Vector], point: Vector, reach: F64, unless_behind: [Head] = []) -> Int? {
+  var found: Int? = none, nearest = reach
+  for head, spot in spots {
+    distance = point.distance_to(spot)
+    if distance < nearest and face_at(unless_behind, spot) is none {
+      (found, nearest) = (some(head), distance)
+    }
+  }
+
+  found
+}
+
+fn nearest_along(from: Vector, to: Vector, point: Vector) -> Vector {
+  along = to - from
+  from + along * ((point - from).dot(along) / along.dot(along)).clamp(0.0, 1.0)
 }
 
 // It's none while the pointer is on the head itself, so a tap chooses a head and keeps its aim.

@@ -65,3 +65,19 @@ test "an outline is taken where no arrow is, and the bare ramp takes nothing" (s
     }
   }
 }
+
+// In The Side Door, the Devil is at (110, 230) and the Queen at (270, 230). Their radius is 52.
+fn taken_at(x: F64, y: F64, devil: Aim) -> Int? {
+  session = Session(puzzles.all[3], Attempt { aims: [devil, Aim {}, Aim {}] })
+  handle_at(session, Vector { x, y })?.head
+}
+
+test "a press may just miss an arrow, but not the part of one that's behind a face" {
+  expect taken_at(110.0 + 20.0, 305.0, Aim {}) == 0
+    and taken_at(110.0 + 22.0, 305.0, Aim {}) is none
+  expect taken_at(110.0, 353.0 + 33.0, Aim {}) == 0
+    and taken_at(110.0, 353.0 + 35.0, Aim {}) is none
+
+  // His arrow ends at 304 across, and the Queen's face at 322.
+  expect taken_at(324.0, 230.0, Aim { lean: 90, power: 72 }) is none
+}

@@ -1,7 +1,7 @@
 // The arrows, paths and outlines that show how the heads are aimed.
 import browser
 import ../body { Body }
-import ../handle { arrow_tip }
+import ../handle { arrow_tip, shaft_width, tip_radius }
 import ../session { Session }
 import ../vector { Vector }
 import ./bodies { paint_head }
@@ -21,22 +21,26 @@ pub fn paint_aiming(pen: Pen, session: Session) {
     pen.set_line_dash(List<F64>())
   }
 
-  // What a press would take is on top, so no arrow covers a face.
+  // What a press would take is on top, so no arrow covers a face, and no shaft a tip.
   heads = session.puzzle.heads
   tips = List.filled_by(heads.size, i => arrow_tip(heads[i], session.aims[i]))
   ring(pen, heads[session.chosen].mark(), heads[session.chosen].radius + 6.0, 3, cream)
-  for i, head in heads { paint_arrow(pen, head.mark(), tips[i], color_of(head.who)) }
+  for i, head in heads { paint_shaft(pen, head.mark(), tips[i], color_of(head.who)) }
+  for i, head in heads { paint_tip(pen, head.mark(), tips[i], color_of(head.who)) }
   for i, head in heads {
     paint_head(pen, Body(:head, head.radius, head.mark()), head.who, :cheerful, tips[i])
   }
 }
 
-fn paint_arrow(pen: Pen, from: Vector, tip: Vector, color: Str) {
-  line(pen, from, tip, 12, ink)
-  line(pen, from, tip, 7, color)
+fn paint_shaft(pen: Pen, from: Vector, tip: Vector, color: Str) {
+  line(pen, from, tip, shaft_width, ink)
+  line(pen, from, tip, shaft_width - 5.0, color)
+}
+
+fn paint_tip(pen: Pen, from: Vector, tip: Vector, color: Str) {
   placed(pen, tip, -(tip - from).lean().to_radians(), () => {
-    disc(pen, 0, 0, 19, ink)
-    disc(pen, 0, 0, 16.5, color)
+    disc(pen, 0, 0, tip_radius, ink)
+    disc(pen, 0, 0, tip_radius - 2.5, color)
     polygon(pen, [(-9, -7), (0, -3), (9, -7), (0, 11)], ink)
   })
 }
