@@ -35,3 +35,71 @@ test "a number goes to the piece that it was typed for, when another is tapped o
   hand.tap(tab, "Make a puzzle")
   expect pieces_shown(tab) == ["King 200 230 45", "Queen 560 290 57"]
 }
+
+// Whatever a maker may go straight on to.
+type Step = tap_on(F64, F64) | drag_by(from: (F64, F64), to: (F64, F64)) | button(Str) | slider(Str)
+
+const steps: List<Step> = [
+  :tap_on(560.0, 290.0),
+  :tap_on(400.0, 550.0),
+  :drag_by((560.0, 290.0), (640.0, 260.0)),
+  :drag_by((160.0, 240.0), (260.0, 270.0)),
+  :button("Queen"),
+  :button("Flip"),
+  :button("Add a drum"),
+  :button("Add a head"),
+  :slider("Across slider"),
+  :slider("Radius slider"),
+]
+
+fn take_step(tab: BrowserTab, hand: Hand, step: Step) {
+  match step {
+    :tap_on(x, y) => hand.tap_at(tab, (x, y))
+    :drag_by(from, to) => hand.drag(tab, from, to)
+    :button(label) => hand.tap(tab, label)
+    :slider(label) if hand == :mouse => tab.click(label)
+    :slider(label) => {
+      tab.finger_down(label, 30.0, 8.0)
+      tab.finger_move(label, 70.0, 8.0)
+      tab.finger_up()
+    }
+  }
+}
+
+// All that's on show of the draft, and then all that's kept once the focus has moved on.
+fn outcome(tab: BrowserTab) -> List<Text> {
+  [chosen(tab)] + piece_shown(tab) + pieces_shown(tab) + settings(tab)
+}
+
+fn start_over(tab: BrowserTab) {
+  tab.click("Copy")
+  tab.click("Replace")
+}
+
+test "whatever is done next, a typed number comes to just what it would after Enter" {
+  set_time_limit(5m)
+  hand = each(Hand.mouse, Hand.finger)
+  (field, typed) = each(("Across", "170"), ("Radius", "45"), ("Door's gap", "200"))
+  tab = workshop_for(hand)
+  for step in steps {
+    [entered, left] = [true, false].map(has_enter => {
+      start_over(tab)
+      tab.type(field, typed)
+      if has_enter { tab.press("enter") }
+      take_step(tab, hand, step)
+      outcome(tab)
+    }) else panic("there are two ways")
+
+    expect left == entered
+  }
+}
+
+test "a number isn't given to the piece that takes its own piece's place, by another tab's change" {
+  (first, second) = (workshop_for(:mouse), workshop_for(:mouse))
+  second.click("Add a head")
+  second.click("King")
+  first.type("Radius", "45")
+  second.click("Remove this piece")
+  first.press("enter")
+  expect pieces_shown(first)[0] == "Queen 560 290 57"
+}
