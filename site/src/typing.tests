@@ -66,9 +66,11 @@ fn take_step(tab: BrowserTab, hand: Hand, step: Step) {
   }
 }
 
-// All that's on show of the draft, and then all that's kept once the focus has moved on.
+// The piece that's on show, and the draft that's kept once the focus has moved on.
 fn outcome(tab: BrowserTab) -> List<Text> {
-  [chosen(tab)] + piece_shown(tab) + pieces_shown(tab) + settings(tab)
+  shown = [chosen(tab)] + piece_shown(tab)
+  tab.focus("Title")
+  shown + [tab.stored(:local, "draft") else panic("no draft is kept")]
 }
 
 fn start_over(tab: BrowserTab) {

@@ -1,4 +1,5 @@
 // The workshop's controls, which go beside the ramp. Each sets the draft to the exact number.
+import browser
 import icons { Icon }
 import widgets/dialog
 import ./design { Piece }
@@ -10,10 +11,20 @@ import ./puzzles
 import ./share { Share }
 import ./workshop
 
+// The ramp and the sliders act on a press before it has moved the focus, and a finger's drag never
+// moves it. So the typing is ended here, before they hear of the press.
+fn end_typing_at_a_press() {
+  window.on_pointerdown(event => {
+    pressed = event.target?.as<Element>() else return
+    field = document.active_element else return
+    if pressed.matches("canvas, [type=range]") and field.matches("[inputmode]") { field.blur() }
+  }, capture: true)
+}
+
 pub view Workbench() {
   design = workshop.draft?.design else return
 
-  <section class="panel workbench" aria-label="Workshop">
+  <section class="panel workbench" aria-label="Workshop" on.mount={end_typing_at_a_press()}>
     <div class="actions">
       <button class="primary" on.click={if event.click_count <= 1 { game.try_draft() }}>
         "Try it"
@@ -110,20 +121,26 @@ view Pieces() {
   </div>
 }
 
+// Each piece gets fields of its own, so what's being typed in one can't be handed on to the next.
 view PieceSettings(piece: Piece) {
+  owner = (workshop.chosen, piece.who)
+
   <Setting
+    key={owner}
     label="Across"
     span={limits.across.inset(piece.radius)}
     number={piece.x}
     on.set={workshop.alter(Piece { ..piece, x: value })}
   />
   <Setting
+    key={owner}
     label="Down"
     span={limits.down.inset(piece.radius)}
     number={piece.y}
     on.set={workshop.alter(Piece { ..piece, y: value })}
   />
   <Setting
+    key={owner}
     label="Radius"
     span={limits.radii(piece)}
     number={piece.radius}
