@@ -105,3 +105,42 @@ test "a number isn't given to the piece that takes its own piece's place, by ano
   first.press("enter")
   expect pieces_shown(first)[0] == "Queen 560 290 57"
 }
+
+const bad_gap = "The door's gap has to be 150 to 340."
+
+test "a refused number is explained even in the try that follows it, until the next tap or key" {
+  hand = each(Hand.mouse, Hand.finger)
+  tab = workshop_for(hand)
+  tab.type("Door's gap", "140")
+  hand.tap(tab, "Try it")
+  wait(5s)
+  expect tab.is_visible("Roll") and refusal(tab) == bad_gap
+
+  if each(true, false) { tab.press("n") } else { hand.tap(tab, "Queen") }
+  expect refusal(tab) == ""
+  hand.tap(tab, "Edit")
+  expect tab.value("Door's gap") == "190" and refusal(tab) == ""
+}
+
+test "a tap that follows a refused number does its usual job, and the number is explained" {
+  hand = each(Hand.mouse, Hand.finger)
+  (button, name, across) = each(("Queen", "Queen", "560"), ("Flip", "King", "650"))
+  tab = workshop_for(hand)
+  tab.type("Door's gap", "140")
+  hand.tap(tab, button)
+  expect chosen(tab) == name and tab.value("Across") == across and refusal(tab) == bad_gap
+
+  tab.type("Door's gap", "140")
+  hand.tap(tab, "Add a drum")
+  expect chosen(tab) == "Drum 1" and tab.value("Door's gap") == "190" and refusal(tab) == bad_gap
+}
+
+test "a number that would make an overlap is explained after a tap on the ramp" {
+  hand = each(Hand.mouse, Hand.finger)
+  tab = workshop_for(hand)
+  tab.type("Across", "500")
+  hand.tap_at(tab, queen)
+  expect chosen(tab) == "Queen" and refusal(tab) == "Two pieces may touch, but not overlap."
+  set(tab, "Beach balls", "55")
+  expect refusal(tab) == "" and pieces_shown(tab) == ["King 150 230 57", "Queen 560 290 57"]
+}
