@@ -144,3 +144,42 @@ test "a number that would make an overlap is explained after a tap on the ramp" 
   set(tab, "Beach balls", "55")
   expect refusal(tab) == "" and pieces_shown(tab) == ["King 150 230 57", "Queen 560 290 57"]
 }
+
+test "whichever button or step follows a refused number, the page says why until the next tap" {
+  set_time_limit(5m)
+  hand = each(Hand.mouse, Hand.finger)
+  (field, typed, words) =
+    each(("Door's gap", "140", bad_gap), ("Radius", "4.5", "The numbers have to be whole."))
+
+  tab = workshop_for(hand)
+  others = [Step.button("Remove this piece"), :button("Make a puzzle"), :button("Sound is on")]
+  for step in steps + others {
+    start_over(tab)
+    tab.type(field, typed)
+    take_step(tab, hand, step)
+    wait(1s)
+    expect tab.has_text(css(".refusal"), words)
+    hand.tap(tab, "King")
+    expect refusal(tab) == ""
+  }
+}
+
+test "if the tap is refused as well as the number, the page gives both reasons" {
+  tab = workshop_for(each(Hand.mouse, Hand.finger))
+  tab.type("Door's gap", "140")
+  tab.click("Remove this piece")
+  expect refusal(tab) == "{bad_gap} There have to be 2 to 6 heads."
+}
+
+test "a finger that only scrolls neither ends the typing nor takes the words away" {
+  tab = workshop_for(:finger)
+  tab.type("Door's gap", "140")
+  for next in ["Try it", "Roll"] {
+    tab.finger_down(next, 20.0, 40.0)
+    tab.finger_move(next, 20.0, 0.0)
+    tab.finger_up()
+    if next == "Try it" { tab.tap(next) }
+  }
+
+  expect tab.is_visible("Roll") and refusal(tab) == bad_gap
+}
