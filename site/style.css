@@ -420,16 +420,21 @@ label.setting > * {
   grid-column: 2 / -1;
 }
 
+.refusal-holder {
+  display: contents;
+}
+
 /* This floats over the window's top, so it's always in sight, and moves no control when it comes. */
 .refusal {
   position: fixed;
   inset: 0.5rem 0.5rem auto;
-  z-index: 1;
   width: fit-content;
   margin: 0 auto;
   padding: 0.5rem 1rem;
+  border: none;
   border-radius: var(--radius);
   background: #b3243c;
+  color: var(--cream);
   box-shadow: 0 0.25rem 1rem #000a;
   font-size: 1rem;
   text-align: center;

@@ -7,6 +7,7 @@ import ./panel { Panel }
 import ./picker { Picker }
 import ./sound { SoundButton }
 import ./stage { Stage }
+import ./typing { Refusal }
 import ./workbench { Workbench }
 
 view Page() {
@@ -16,6 +17,7 @@ view Page() {
     <Stage/>
     if game.is_editing { <Workbench/> } else { <Panel/> }
     <footer><Help/><SoundButton/></footer>
+    <Refusal/>
     <Opening/>
   </main>
 }

@@ -183,3 +183,12 @@ test "a finger that only scrolls neither ends the typing nor takes the words awa
 
   expect tab.is_visible("Roll") and refusal(tab) == bad_gap
 }
+
+test "a dialog that the tap opens leaves the words in sight" {
+  tab = workshop_for(each(Hand.mouse, Hand.finger))
+  tab.type("Door's gap", "140")
+  tab.click("Copy")
+  wait(1s)
+  expect tab.is_visible("Replace") and refusal(tab) == bad_gap
+  expect tab.count(css("dialog .refusal:popover-open")) == 1
+}

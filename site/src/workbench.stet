@@ -1,5 +1,4 @@
 // The workshop's controls, which go beside the ramp. Each sets the draft to the exact number.
-import browser
 import icons { Icon }
 import widgets/dialog
 import ./design { Piece }
@@ -9,22 +8,13 @@ import ./paint/costumes { color_of }
 import ./puzzle { Character }
 import ./puzzles
 import ./share { Share }
+import ./typing
 import ./workshop
-
-// The ramp and the sliders act on a press before it has moved the focus, and a finger's drag never
-// moves it. So the typing is ended here, before they hear of the press.
-fn end_typing_at_a_press() {
-  window.on_pointerdown(event => {
-    pressed = event.target?.as<Element>() else return
-    field = document.active_element else return
-    if pressed.matches("canvas, [type=range]") and field.matches("[inputmode]") { field.blur() }
-  }, capture: true)
-}
 
 pub view Workbench() {
   design = workshop.draft?.design else return
 
-  <section class="panel workbench" aria-label="Workshop" on.mount={end_typing_at_a_press()}>
+  <section class="panel workbench" aria-label="Workshop">
     <div class="actions">
       <button class="primary" on.click={if event.click_count <= 1 { game.try_draft() }}>
         "Try it"
@@ -35,7 +25,6 @@ pub view Workbench() {
       <Pieces/>
       if workshop.pieces.get(workshop.chosen) is some(piece) { <PieceSettings piece={piece}/> }
     </div>
-    <p class="refusal" role="alert">{workshop.refusal}</p>
     <div class="controls">
       <TitleField title={design.title}/>
       <Setting
@@ -180,6 +169,8 @@ view Setting(label: Str, span: Span, number: Int, on.set: Int) {
         } else {
           workshop.refuse_fraction()
         }
+
+        typing.keep_refusal()
       }
     />
   </div>
