@@ -166,3 +166,32 @@ test "a link that's refused is refused aloud again, once its notice has been put
     wait(1s)
   }
 }
+
+// These were made before a trembling arch could settle. A jam that came a tick sooner or later
+// could spoil their wins.
+const old_after_you =
+  "/#puzzle=eyJkZXNpZ24iOnsidGl0bGUiOiJBZnRlciBZb3UiLCJsYXlvdXQiOnsiZG9vciI6NDAwLCJnYXAiOjE5M"
+    + "CwiYmVhY2hfYmFsbHMiOjU0LCJwaWVjZXMiOlt7IndobyI6ImtpbmciLCJ4IjoxNTAsInkiOjIzMCwicmFkaXVzIjo"
+    + "1N30seyJ3aG8iOiJxdWVlbiIsIngiOjU2MCwieSI6MjkwLCJyYWRpdXMiOjU3fV19fSwiYWltcyI6W1sia2luZyIse"
+    + "yJsZWFuIjo1MiwicG93ZXIiOjUzfV0sWyJxdWVlbiIseyJsZWFuIjotNDUsInBvd2VyIjoyOX1dXSwic2hvdCI6N30"
+
+const old_little_and_large =
+  "/#puzzle=eyJkZXNpZ24iOnsidGl0bGUiOiJMaXR0bGUgYW5kIExhcmdlIiwibGF5b3V0Ijp7ImRvb3IiOjQwMCwiZ"
+    + "2FwIjoyNDAsImJlYWNoX2JhbGxzIjo4MSwicGllY2VzIjpbeyJ3aG8iOiJjYXQiLCJ4IjoxMjAsInkiOjIyMCwicmF"
+    + "kaXVzIjozOH0seyJ3aG8iOiJraW5nIiwieCI6MzMwLCJ5IjoyNDAsInJhZGl1cyI6Njh9LHsid2hvIjoiZnJvZyIsI"
+    + "ngiOjY2MCwieSI6MjYwLCJyYWRpdXMiOjUwfV19fSwiYWltcyI6W1siY2F0Iix7ImxlYW4iOjQ4LCJwb3dlciI6NjB"
+    + "9XSxbImtpbmciLHsibGVhbiI6MjUsInBvd2VyIjoxOX1dLFsiZnJvZyIseyJsZWFuIjotNTksInBvd2VyIjo0Mn1dX"
+    + "Swic2hvdCI6LTE4fQ"
+
+test "a link that was sent long ago still opens, and its maker's win still clears it" {
+  set_time_limit(3m)
+  (address, pushes, shot) = each<(Str, List<(Int, Int)>, Int)>(
+    (old_after_you, [(52, 53), (-45, 29)], 7),
+    (old_little_and_large, [(48, 60), (25, 19), (-59, 42)], -18),
+  )
+
+  tab = friend()
+  follow(tab, address)
+  expect is_on_shared(tab)
+  win(tab, pushes, shot)
+}

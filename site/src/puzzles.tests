@@ -65,6 +65,15 @@ test "each answer makes an arch, which would go on standing if time ran on" {
   expect later.tally(:beach_ball) == 0
 }
 
+test "each answer jams, and a straight shot ends, at the very tick that it always has" {
+  number = each(0..all.size)
+  var round = rolled(all[number], answer(all[number]))
+  expect round.ticks == [380, 309, 298, 388, 344, 361, 329, 305][number]
+  round.fire(0)
+  play_out(edit round)
+  expect round.ticks == [516, 594, 544, 731, 526, 676, 676, 599][number]
+}
+
 // The puzzle's answer, with each lean and each power off by as much as `spread`.
 fn stray_aims(puzzle: Puzzle, spread: Int, edit rng: random.Rng) -> List<Aim> {
   var aims = answer(puzzle)
