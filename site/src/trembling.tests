@@ -1,12 +1,16 @@
 // Made puzzles in which a wedged head goes on trembling, too finely to see, under an arch that
 // stands still.
 import json
+import random
 import test_tabs { BrowserTab, becomes_true }
+import ./cannon
 import ./design { Design, Layout, Piece }
 import ./draft { Draft }
-import ./helpers { aims_of, expect_to_stay_put, play_out, rolled }
+import ./helpers { aims_of, expect_to_stay_put, judged, link_to, play_out, rolled }
 import ./body { Kind }
 import ./pages { comes_to_say, jam, open_game, shoot, tally }
+import ./round { Round }
+import ./world { is_stored, ticks_per_second }
 
 const trembles_at_roll = Layout {
   door: 286,
@@ -81,4 +85,86 @@ test "each shot that leaves that arch trembling is a miss, and holds nothing up"
   expect round.phase is :missed
   expect Kind.all.map(kind => round.world.tally(kind)) == [0, 0, 1]
   expect_to_stay_put(round, 10)
+}
+
+// Here a head not only trembles, but turns on the spot for ever, at 0.4 units a second.
+const turns_on_the_spot = Layout {
+  door: 451,
+  gap: 168,
+  beach_balls: 58,
+  pieces: [
+    Piece { who: :sun, radius: 43, x: 89, y: 302 },
+    Piece { who: :moon, radius: 46, x: 194, y: 199 },
+    Piece { who: :devil, radius: 45, x: 200, y: 316 },
+    Piece { who: :queen, radius: 64, x: 337, y: 256 },
+    Piece { who: :jester, radius: 63, x: 493, y: 253 },
+    Piece { who: :king, radius: 70, x: 627, y: 295 },
+    Piece { radius: 23, x: 95, y: 204 },
+    Piece { radius: 27, x: 427, y: 315 },
+    Piece { radius: 29, x: 729, y: 333 },
+  ],
+}
+
+const turning_pushes = [(-25, 19), (-42, 34), (82, 34), (-87, 26), (51, 68), (-47, 32)]
+
+// Plays on to the outcome. It goes by what a player would see, and never by a speed.
+fn watch(edit round: Round) {
+  while round.is_undecided() {
+    before = copy round.world.bodies
+    for _ in 0..15 * ticks_per_second { round.tick() }
+    var has_moved = false
+    for id, body in before {
+      moved = round.world.bodies[id].position.distance_to(body.position)
+      if moved > 0.05 and not is_stored(body) { has_moved = true }
+    }
+
+    expect has_moved or not round.is_undecided()
+    expect round.ticks < 120 * ticks_per_second
+  }
+
+  if round.phase is :stuck | :jammed(_) | :missed { expect_to_stay_put(round, 10) }
+}
+
+// Few puzzles tremble, so these are drawn from near ones that do.
+test "whatever comes to a standstill gets its outcome, and would have stayed put" {
+  set_time_limit(5m)
+  (layout, pushes) = each(
+    (trembles_at_roll, roll_pushes),
+    (trembles_at_shot, shot_pushes),
+    (turns_on_the_spot, turning_pushes),
+  )
+
+  var rng = random.new(each(0..6))
+  puzzle = design_of(Layout { ..layout, beach_balls: rng.between(27, 135) }).puzzle(Map())
+  var round = Round(puzzle, aims_of(pushes))
+  watch(edit round)
+  round.fire(cannon.nearest_swing(puzzle.door, rng.between(-25, 25)))
+  watch(edit round)
+}
+
+test "a standstill is a jam only if there's an arch, even where a head trembles" {
+  turning = rolled(design_of(turns_on_the_spot).puzzle(Map()), aims_of(turning_pushes))
+  expect turning.phase is :jammed(_)
+
+  // With this aim for the Queen, no chain links the posts.
+  aims = aims_of([(-26, 13)]) + aims_of(roll_pushes[1..])
+  expect rolled(design_of(trembles_at_roll).puzzle(Map()), aims).phase is :stuck
+}
+
+// This arch stands still from about five seconds on, but its trembling takes 20 more to die away.
+// Each shot wins only if the jam waits for that.
+test "a link whose arch stops trembling by itself still opens" {
+  (beach_balls, shot) = each((94, -14), (51, -12))
+  pieces: List<Piece> = [
+    Piece { who: :king, radius: 55, x: 152, y: 321 },
+    Piece { who: :jester, radius: 46, x: 169, y: 214 },
+    Piece { who: :queen, radius: 68, x: 331, y: 242 },
+    Piece { who: :moon, radius: 35, x: 460, y: 219 },
+    Piece { who: :sun, radius: 49, x: 564, y: 251 },
+    Piece { who: :devil, radius: 43, x: 659, y: 264 },
+  ]
+
+  design = design_of(Layout { door: 416, gap: 158, beach_balls, pieces })
+  aims = aims_of([(24, 51), (-37, 38), (78, 59), (-64, 50), (-79, 62), (-5, 13)])
+  expect judged(link_to(design, aims, shot).fragment()) succeeds
 }
