@@ -5,20 +5,12 @@ import ./body { Body }
 import ./cannon { Swing }
 import ./puzzle { Puzzle }
 import ./ramp { Door }
-import ./terms { moves_under, turns_under }
+import ./standstill { Standstill, is_at_rest, is_calm, is_on_marks, settling_ticks }
 import ./wall { Wall }
-import ./world { World, ticks_per_second }
+import ./world { World, ticked, ticks_per_second }
 
 // The gate opens at about the time that well aimed heads reach the door.
 pub const gate_ticks = 75
-const settling_ticks = ticks_per_second / 2
-
-// Nothing is judged while anything on the ramp is moving faster than this.
-const calm_speed = 25.0
-
-// Nor while a head is moving or turning faster than this. Balls may go on jostling behind a sound
-// arch, but one that's giving way can slip at about 1 unit a second before it falls.
-const still_speed = 0.2
 
 pub type Phase =
   | rolling
@@ -37,6 +29,7 @@ pub type Round {
   // The beach balls that are still behind the gate.
   pub readonly penned: List<Body>,
   calm_ticks: Int = 0,
+  standstill: Standstill = Standstill(),
 }
   // A jam is declared only for an arch, and only for as long as it stands.
   claim if @phase is :jammed(chain) { is_arch(chain, @world.bodies, @world.walls) }
@@ -48,7 +41,7 @@ pub type Round {
   claim if @phase is :stuck {
     @calm_ticks >= 120 and has_no_arch(@world.bodies, @world.walls)
   }
-  claim if @calm_ticks > 0 { @penned.is_empty() and is_settled(@world) }
+  claim if @calm_ticks > 0 { @penned.is_empty() and is_settled(@world, @standstill) }
   // Calm is counted a tick at a time, and starts again whenever something stirs.
   claim every method except [tick] { @calm_ticks == 0 or identical(self, old self) }
   // A shot that has brought everything through is never called a miss.
@@ -80,16 +73,12 @@ pub spec fn Round.beach_balls(self) -> Int { @world.count(:beach_ball) + @penned
 
 spec fn is_paused(phase: Phase) -> Bool { phase is :stuck | :jammed(_) | :missed }
 
-// Of the bodies that are still in the picture, no head is stirring and no ball is moving fast.
-spec fn is_settled(scene: World) -> Bool {
-  every body in scene.bodies {
-    body.position.y - body.radius > 900.0
-      or if body.kind == :head {
-        moves_under(0.2, body) and turns_under(0.2, body)
-      } else {
-        moves_under(25.0, body)
-      }
-  }
+// Either nothing is stirring, or the heads have stayed on their marks for twelve seconds.
+spec fn is_settled(scene: World, standstill: Standstill) -> Bool {
+  is_at_rest(scene)
+    or (standstill.is_lasting()
+      and standstill.ticks >= 720
+      and is_on_marks(scene, standstill.marks))
 }
 
 fn is_all_through(scene: World) -> Bool {
@@ -124,7 +113,12 @@ pub fn Round.tick(edit self) {
   }
 
   claim if not is_paused(old @phase) {
-    @calm_ticks == if @penned.is_empty() and is_settled(@world) { old @calm_ticks + 1 } else { 0 }
+    @calm_ticks
+      == if @penned.is_empty() and is_settled(@world, @standstill) {
+        old @calm_ticks + 1
+      } else {
+        0
+      }
   }
 
   // A roll ends in one of its own outcomes, and a shot in one of its own.
@@ -145,18 +139,14 @@ pub fn Round.tick(edit self) {
   if @ticks == gate_ticks { @world = flooded(@world, replace(edit @penned, [])) }
   @world.tick()
   @ticks += 1
-  @calm_ticks = if is_calm(@world, @penned) { @calm_ticks + 1 } else { 0 }
+  @standstill.watch(@world)
+  has_settled = @penned.is_empty() and (is_calm(@world) or @standstill.is_lasting())
+  @calm_ticks = if has_settled { @calm_ticks + 1 } else { 0 }
   match @phase {
     :rolling => @phase = @judge_roll()
     :shooting => @phase = @judge_shot()
     else => {}
   }
-}
-
-// This lets a claim say what the physics alone would make of a world.
-fn ticked(take scene: World) -> World {
-  scene.tick()
-  scene
 }
 
 // The world once the gate has opened on these balls.
@@ -167,15 +157,6 @@ fn flooded(take scene: World, penned: [Body]) -> World {
   scene.open_gate()
   for ball in penned { scene.add(ball) }
   scene
-}
-
-fn is_calm(scene: World, penned: [Body]) -> Bool {
-  penned.is_empty() and scene.bodies.all(body => world.is_stored(body) or has_settled(body))
-}
-
-fn has_settled(body: Body) -> Bool {
-  if body.kind != :head { return body.velocity.length() < calm_speed }
-  body.velocity.length() < still_speed and (body.spin * body.radius).abs() < still_speed
 }
 
 fn Round.judge_roll(self) -> Phase {

@@ -71,6 +71,12 @@ pub fn World.tick(edit self) {
   }
 }
 
+// This lets a claim say what the physics alone would make of a world.
+pub fn ticked(take scene: World) -> World {
+  scene.tick()
+  scene
+}
+
 spec fn stepped(scene: World, steps: Int) -> World {
   decreases steps
 
