@@ -5,7 +5,7 @@ import ./body { Body }
 import ./cannon { Swing }
 import ./puzzle { Puzzle }
 import ./ramp { Door }
-import ./standstill { Standstill, is_at_rest, is_calm, is_on_marks, settling_ticks }
+import ./standstill { Standstill, is_quiet, is_calm, is_in_place, settling_ticks }
 import ./wall { Wall }
 import ./world { World, ticked, ticks_per_second }
 
@@ -73,12 +73,12 @@ pub spec fn Round.beach_balls(self) -> Int { @world.count(:beach_ball) + @penned
 
 spec fn is_paused(phase: Phase) -> Bool { phase is :stuck | :jammed(_) | :missed }
 
-// Either nothing is stirring, or the heads have stayed on their marks for twelve seconds.
+// Either nothing is stirring, or the heads have kept their places for twelve seconds.
 spec fn is_settled(scene: World, standstill: Standstill) -> Bool {
-  is_at_rest(scene)
+  is_quiet(scene)
     or (standstill.is_lasting()
       and standstill.ticks >= 720
-      and is_on_marks(scene, standstill.marks))
+      and is_in_place(scene, standstill.places))
 }
 
 fn is_all_through(scene: World) -> Bool {

@@ -26,7 +26,7 @@ const ticks_before_lookahead = 2 * ticks_per_second
 const lookahead_pace = 12
 
 // Of the bodies that are still in the picture, no head is stirring and no ball is moving fast.
-pub spec fn is_at_rest(scene: World) -> Bool {
+pub spec fn is_quiet(scene: World) -> Bool {
   every body in scene.bodies {
     body.position.y - body.radius > 900.0
       or if body.kind == :head {
@@ -38,7 +38,7 @@ pub spec fn is_at_rest(scene: World) -> Bool {
 }
 
 pub fn is_calm(scene: World) -> Bool {
-  claim result == is_at_rest(scene)
+  claim result == is_quiet(scene)
 
   scene.bodies.all(body => is_stored(body) or has_settled(body))
 }
@@ -48,14 +48,14 @@ fn has_settled(body: Body) -> Bool {
   body.velocity.length() < still_speed and (body.spin * body.radius).abs() < still_speed
 }
 
-// Of the bodies that are still in the picture, each head is on its mark, and no ball is moving
+// Of the bodies that are still in the picture, each head is in its place, and no ball is moving
 // fast.
-pub spec fn is_on_marks(scene: World, marks: [Vector]) -> Bool {
-  scene.bodies.size == marks.size
+pub spec fn is_in_place(scene: World, places: [Vector]) -> Bool {
+  scene.bodies.size == places.size
     and (every id, body in scene.bodies {
       body.position.y - body.radius > 900.0
         or if body.kind == :head {
-          lies_on_disk(body.position, marks[id], 0.1)
+          lies_on_disk(body.position, places[id], 0.1)
         } else {
           moves_under(25.0, body)
         }
@@ -64,7 +64,7 @@ pub spec fn is_on_marks(scene: World, marks: [Vector]) -> Bool {
 
 // How long the heads have stayed where they are, and what would come of leaving them there.
 pub type Standstill {
-  pub readonly marks: List<Vector> = [],
+  pub readonly places: List<Vector> = [],
   pub readonly ticks: Int = 0,
   lookahead: Lookahead? = none,
 }
@@ -75,19 +75,21 @@ pub fn Standstill.new() -> Standstill { Standstill {} }
 
 // Call this after each tick.
 pub fn Standstill.watch(edit self, scene: World) {
-  // The count goes on only while the heads keep to the very marks that it began with.
+  // The count goes on only while the heads keep to the very places that it began with.
   claim @ticks == 0
-    or (@ticks == old @ticks + 1 and identical(@marks, old @marks) and is_on_marks(scene, @marks))
+    or (@ticks == old @ticks + 1
+      and identical(@places, old @places)
+      and is_in_place(scene, @places))
 
   // The copy is of the very world that had stood still for two seconds.
   claim if @lookahead is some(it) {
     identical(some(it.start), if @ticks == 120 { some(scene) } else { old @lookahead?.start })
   }
 
-  var goes_on = keeps_to(@marks, scene)
+  var goes_on = keeps_to(@places, scene)
   if goes_on and edit @lookahead is some(lookahead) { goes_on = lookahead.work() }
   if not goes_on {
-    self = Standstill { marks: scene.bodies.map(body => body.position) }
+    self = Standstill { places: scene.bodies.map(body => body.position) }
     return
   }
 
@@ -105,13 +107,13 @@ pub fn Standstill.is_lasting(self) -> Bool {
   @lookahead is some(it) and it.ticks == longest_win
 }
 
-fn keeps_to(marks: [Vector], scene: World) -> Bool {
-  claim result == is_on_marks(scene, marks)
+fn keeps_to(places: [Vector], scene: World) -> Bool {
+  claim result == is_in_place(scene, places)
 
-  if marks.size != scene.bodies.size { return false }
+  if places.size != scene.bodies.size { return false }
   for id, body in scene.bodies {
     is_still = if body.kind == :head {
-      body.position.distance_to(marks[id]) < leeway
+      body.position.distance_to(places[id]) < leeway
     } else {
       has_settled(body)
     }
