@@ -12,7 +12,13 @@ physics game of eight puzzles, with a workshop for making more. Each has two hal
 A puzzle gives one star for clearing it, one for needing only one shot, and one for taking no hints.
 Before the roll, a hint aims one head. At a jam, it plays shots out on a copy of your own arch until
 one works, or tells you that none does. A mouse, a finger or the keyboard will do, and "How to play"
-lists the keys. A tap on a head, its arrow or its outline chooses it, and keeps its aim.
+lists the keys.
+
+A tap on a head's face, on any part of its arrow that shows, or on its outline chooses it, and keeps
+its aim. A drag from the arrow aims it as one from the face does. Where they overlap, a face comes
+first, then an arrow's tip, then the rest of an arrow, and then an outline, which is how they're
+stacked in the picture. Between two tips, or two arrows, the nearer wins. A press may miss a tip by
+15 units where there's no face or arrow, and the rest of an arrow by as much on the bare ramp.
 
 The browser keeps your stars, and your aims for each puzzle that you've begun. The shots and hints
 that you've used stay on the count through a rebuild, a reload or a visit to another puzzle. If two
@@ -27,10 +33,10 @@ It's written in Stet, whose pages are experimental. It has been tried only in Ch
 
 ## The workshop
 
-**Making.** "Make a puzzle" opens the workshop. There's one draft, which the browser keeps. It begins
-as a copy of the open puzzle, and can be replaced by a copy of any other, after a question. A copy
-brings no answer. A change that would break one of these limits isn't made, and the page says which.
-They're inclusive, and the numbers are whole, in a picture that's 800 across and 900 down.
+**Making.** "Make a puzzle" opens the workshop. There's one draft, which the browser keeps. It
+begins as a copy of the open puzzle, and can be replaced by a copy of any other, after a question. A
+copy brings no answer. A change that would break one of these limits isn't made, and the page says
+which. They're inclusive, and the numbers are whole, in a picture that's 800 across and 900 down.
 
 - The title has 1 to 30 characters, isn't blank, and is shown just as typed.
 - The door's middle is at 280 to 520, and its gap is 150 to 340.
@@ -39,6 +45,12 @@ They're inclusive, and the numbers are whole, in a picture that's 800 across and
 - There are up to 3 drums of radius 20 to 40.
 - Each head and drum lies wholly within 20 to 780 across and 150 to 380 down. Two may touch, but not
   overlap.
+
+**Typing.** A number is taken at Enter or when its field is left. It goes to the piece that it was
+typed for, before the next tap or drag does anything. If it's refused, that tap still does its job,
+and the page says why at least until the next tap or key, even in a try or over a dialog. If the tap
+is refused too, the page gives both reasons. A number that's still being typed is dropped if another
+tab removes its head.
 
 **Trying.** "Try it" plays the draft like any puzzle, and "Edit" goes back at any time. Each head
 keeps its aim through edits, and one that's new or copied starts at 0, 30, which is straight down
@@ -61,21 +73,13 @@ The page plays the flipped win out once, unseen, as a friend's page will, and sa
 checking. Then Share is offered with no new win, even after a reload, and its link gives the flipped
 aims as hints.
 
-**For the owner to confirm: a flipped win that no longer wins isn't shared.** The beach balls are
-stacked off center, and a last digit can decide whether an arch falls, so a mirror image doesn't
-play out just the same. Of 613 wins near the eight's answers, 42 didn't win once flipped. In After
-You, King 52, 53 and Queen -45, 29 with a shot at 7 is one. The ticket asks for Share after any
-flip, but a friend's page would refuse that link, and every link that Share gives has to open.
-Making the ramp symmetric would spoil links that have been sent. So the flip is made, and the page
-says to win it again or flip back, which brings the first link back.
-
 **Opening.** The page first plays a link's win out, unseen and unheard, and says that it's checking.
-If the link is unreadable, breaks a limit, or doesn't win within those two minutes, the page says so,
-keeps nothing of it, and opens as it would with no link. Otherwise the puzzle opens, and is listed by
-title after the eight, with its own stars, aims, shots and hints. Hints before the roll give the
-maker's winning aims. Links that differ only in the maker's win are the same puzzle, and the first
-one's hints stay. "Remove" takes a shared puzzle off the list, and opening its link brings it back
-just as it was. Opening a link never changes the draft.
+If the link is unreadable, breaks a limit, or doesn't win within those two minutes, the page says
+so, keeps nothing of it, and opens as it would with no link. Otherwise the puzzle opens, and is
+listed by title after the eight, with its own stars, aims, shots and hints. Hints before the roll
+give the maker's winning aims. Links that differ only in the maker's win are the same puzzle, and
+the first one's hints stay. "Remove" takes a shared puzzle off the list, and opening its link brings
+it back just as it was. Opening a link never changes the draft.
 
 The rules further down hold for made puzzles too. The owner has also settled these:
 
@@ -90,6 +94,11 @@ The rules further down hold for made puzzles too. The owner has also settled the
 - **Only the last win counts,** so one that's too slow takes Share away. Replacing the draft forgets
   its win, even if the copy is the same puzzle. The two minutes leave out misses and the wait at a
   jam.
+- **A flipped win that no longer wins isn't shared,** since a friend's page would refuse its link.
+  The beach balls are stacked off center, and a last digit can decide whether an arch falls, so a
+  mirror image doesn't play out just the same. In After You, King 52, 53 and Queen -45, 29 with a
+  shot at 7 is one such win. The flip is made, and the page says to win it again or flip back, which
+  brings the first link back.
 - **A link stays in the address while its puzzle is open,** so a reload checks it and comes back to
   it. Any other reload opens the first of the eight that has no stars, even from the workshop. The
   game can be played during a check, and the check can be canceled.
@@ -122,11 +131,30 @@ In every puzzle, the storeroom's shelves and crate are whole, in the wide view a
 and clear of the cannon and its line of fire. The empty places on the shelves are easy to see in
 both.
 
+## Known limits
+
+The owner has left these as they are. REVIEWS.md has the steps for each.
+
+- A flip loses about one win in fifteen near the eight's answers, and one in eight in random
+  puzzles.
+- A try that's left open in another tab can undo a flip's aims, and cost the win, with no warning.
+- A double click on the workshop's "Remove" takes two pieces, and there's no undo.
+- Where a drum holds a beach ball back, Hint says to rebuild the arch, and not to move the drum.
+- Hint takes Rebuild's place at the moment of a jam, so a late click can cost a star.
+- After a character is picked from its list, F makes the head a Frog, and S the Sun.
+- A beach ball can balance on the very top of a drum, which spoils the win.
+
+**A roll or a shot has no time limit.** It goes on for as long as a ball is moving at 25 units a
+second, or a trembling head is creeping by a tenth of a unit in twelve seconds. None is known that
+never ends. Of about 900 trembling ones that a search found, all but five ended within 30 seconds,
+and the slowest in about a minute. An arch that trembled at 2 units a second wouldn't be resting,
+and so would be called stuck, but the most that's been seen is 1.8. A hint's search is slow and
+jerky on an arch that trembles after its shots.
+
 ## The rules that it keeps
 
 The proofs cover the game's rules, and say nothing of a call that panics. They don't cover the page:
-its controls, its clock, its painting and what it saves are only tested. So no proof says that a tap
-or a typed number reaches the piece that was meant. REVIEWS.md has a case where it doesn't.
+its controls, its clock, its painting and what it saves are only tested.
 
 A *round* is one roll and the shot that follows it. A *tick* is a sixtieth of a second of play.
 
@@ -154,20 +182,38 @@ or put to sleep.
   energy than it began with. A body that has rolled out of the bottom of the picture may pass
   through others.
 
-**The whole world pauses only once it has settled.** It pauses at a jam, at a miss and when the
-heads are stuck, so that a shot can be tried again. Settled means that no head in the picture is
-moving or turning at 0.2 units a second or more, and no ball is moving at 25 or more. Balls get more
-leeway because they go on jostling behind a sound arch.
+**The whole world pauses only once it has settled, and a standstill gets its outcome.** It pauses at
+a jam, at a miss and when the heads are stuck, so that a shot can be tried again. Settled means that
+no ball in the picture is moving at 25 units a second or more, and that the heads are either calm or
+at a lasting standstill. Balls get more leeway because they go on jostling behind a sound arch.
+
+*Calm* means that no head is moving or turning at 0.2 units a second or more. But a head that's
+wedged hard can tremble faster than that for ever, too finely to see. So it's a *lasting standstill*
+if for twelve seconds no head strays by a tenth of a unit and no ball reaches 25. After the first
+two of those, a copy of the world is played two minutes ahead. If the copy turns calm for half a
+second, or anything in it passes the door, the wait starts again. So trembling that dies away is
+waited for, and a link whose win came after such a wait still opens.
 
 - Proved: the world was settled at the end of each tick for half a second before any pause, and for
   two seconds before a roll is called stuck. A shot starts that count again. Once the wait is over,
-  the outcome isn't put off (round.stet).
-- Only tested: that a world which has settled would stay put if time ran on. No limit on speed can
-  promise that, since a head could be all but balanced. The tests run five more seconds on each
-  puzzle's known arch, on six others for each, on their misses and on a stuck roll. They also play
-  shots after which an arch gives way very slowly, and roll 24 made puzzles at random.
-- Not always so: that the world settles in the end. In a few made puzzles it never does, even with
-  an arch standing, so the roll or the shot has no outcome (REVIEWS.md).
+  the outcome isn't put off (round.stet). A standstill lasts only if the heads have kept their
+  places for twelve seconds, and nothing passes the door in the copy's two minutes
+  (standstill.stet).
+- Only tested: that a standstill does come to count as lasting, on arches that are known to tremble,
+  and that trembling which dies away is waited for. So is that a world which is calm would stay put
+  if time ran on. No limit on speed can promise that, since a head could be all but balanced. The
+  tests run five more seconds on each puzzle's known arch, on six others for each, on their misses
+  and on a stuck roll. They also play shots after which an arch gives way very slowly, and roll 24
+  made puzzles at random.
+- Not promised: that everything comes to a standstill in the end, as "Known limits" explains.
+
+**A tap, a drag or a typed number changes only the head or piece that it was meant for.**
+
+- Proved: while the heads are being aimed, a spot that's on a face gives that head, however the
+  others are aimed (handle.stet).
+- Only tested: the turning of a pointer's place into a spot, what's done with the head, and which
+  arrow or outline a spot gives. So is all of the workshop: its typed numbers, their refusals, and
+  its presses, where the chosen piece's knob comes before a piece that it covers.
 
 **Every ball that passes the door is counted exactly once.** A body is marked the first time that
 its center crosses the sill, and a tally is the number of marked bodies. The small ball crosses from
@@ -255,14 +301,14 @@ It's all in site/src.
 |-|-|
 | body, wall, contact, pair, world | The physics, in fixed steps, so the same aims always play out alike |
 | terms, laws | What the claims mean by touching, resting and a contact's load. None of it runs |
-| arch, round, session, spotter | The rules of a jam, a round, a visit and a hint |
+| arch, standstill, round, session, spotter | The rules of a jam, settling, a round, a visit and a hint |
 | progress, attempt | What the browser keeps: the stars, and the puzzles that have been begun |
 | ramp, puzzle, puzzles, aim, cannon | The pieces, and the eight puzzles |
 | design, limits, draft | A made puzzle, its limits, and the one that's being made |
 | link, referee, collection | What a link holds, its check, and the shared puzzles that the browser keeps |
 | forecast, handle, grasp, load_lines, camera, cues | What's to be shown, grabbed or heard |
 | scout | The search for a dragged outline's aim, where there's a drum |
-| game, workshop, opening, vetting, pointer, keys, sound | The page's state, input and sound |
+| game, workshop, opening, vetting, pointer, keys, typing, sound | The page's state, input and sound |
 | app, stage, panel, controls, picker, banner, workbench, share, help, paint/ | The views, and the painting |
 
 The page uses Stet's look, icons, dialog, shortcuts and toasts. A broken limit isn't a toast, since

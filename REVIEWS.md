@@ -1,5 +1,7 @@
 # Reviews
 
+Bugs 1 to 5 below have since been fixed. The points for the owner are now README.md's known limits.
+
 ## 2027-01-09, at commit 1367f95
 
 **Tried on the built page, in Chromium,** with a mouse, keys and an emulated touch screen: making,
