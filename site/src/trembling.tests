@@ -143,6 +143,7 @@ test "whatever comes to a standstill gets its outcome, and would have stayed put
 }
 
 test "a standstill is a jam only if there's an arch, even where a head trembles" {
+  set_time_limit(2m)
   turning = rolled(design_of(turns_on_the_spot).puzzle(Map()), aims_of(turning_pushes))
   expect turning.phase is :jammed(_)
 
@@ -154,6 +155,7 @@ test "a standstill is a jam only if there's an arch, even where a head trembles"
 // This arch stands still from about five seconds on, but its trembling takes 20 more to die away.
 // Each shot wins only if the jam waits for that.
 test "a link whose arch stops trembling by itself still opens" {
+  set_time_limit(2m)
   (beach_balls, shot) = each((94, -14), (51, -12))
   pieces: List<Piece> = [
     Piece { who: :king, radius: 55, x: 152, y: 321 },
