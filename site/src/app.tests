@@ -86,8 +86,7 @@ fn load_and_stripe(tab: BrowserTab, aims: [Aim]) -> (F64, F64) {
 
 test "the stripe for fifty heads' weight is much wider than the one for seven" {
   set_time_limit(3m)
-  tab = open_game()
-  tab.click("The Keystone, 0 stars")
+  tab = open_game(puzzle: "The Keystone")
   (light, narrow) = load_and_stripe(tab, aims_of([(62, 40), (17, 22), (-52, 50)]))
   tab.click("Rebuild")
   (heavy, wide) = load_and_stripe(tab, aims_of([(58, 40), (16, 23), (-49, 37)]))
@@ -122,8 +121,7 @@ test "a miss can be taken back, and the right spot then brings everything throug
 
 test "a player's own arch and one good shot earn three stars" {
   set_time_limit(3m)
-  tab = open_game()
-  tab.click("Little and Large, 0 stars")
+  tab = open_game(puzzle: "Little and Large")
   enter_aims(tab, puzzles.all[2], aims_of([(48, 60), (25, 19), (-59, 42)]))
   tab.click("Roll")
   expect comes_to_say(tab, "heads link the posts.")

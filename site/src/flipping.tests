@@ -3,8 +3,8 @@ import test_tabs { BrowserTab, becomes_true, css, wait }
 import ./helpers { largest, largest_flipped }
 import ./link
 import ./pages {
-  aims_on_show, build, color, comes_to_say, follow, friend, listed, open_game, open_workshop,
-  piece_shown, refusal, set, settings, shared_address, shoot, tally, win,
+  aims_on_show, build, color, comes_to_say, follow, listed, new_tab, open_game, open_workshop,
+  piece_shown, refusal, set, settings, shared_address, shoot, take_hints, tally, win,
 }
 
 with test_tabs
@@ -25,7 +25,7 @@ fn aim(tab: BrowserTab, name: Str, lean: Int, power: Int) {
 
 test "a flip mirrors the door, the pieces and the aims, and keeps the chosen piece" {
   set_time_limit(3m)
-  tab = open_workshop("The Side Door")
+  tab = open_workshop(puzzle: "The Side Door")
   tab.click("Add a drum")
   for (field, typed) in [("Down", "350"), ("Across", "750"), ("Radius", "30")] {
     set(tab, field, typed)
@@ -49,7 +49,7 @@ test "a flip mirrors the door, the pieces and the aims, and keeps the chosen pie
 }
 
 test "F flips the draft once, but not in a field, in a dialog, or while it's being tried" {
-  tab = open_workshop("The Side Door")
+  tab = open_workshop(puzzle: "The Side Door")
   tab.key_down("f")
   tab.key_repeat("f")
   tab.key_up("f")
@@ -76,7 +76,7 @@ test "F flips the draft once, but not in a field, in a dialog, or while it's bei
 }
 
 test "a flip takes a number that's still being typed, and clears a refusal" {
-  tab = open_workshop("After You")
+  tab = open_workshop()
   tab.type("Across", "160")
   tab.click("Flip")
   expect piece_shown(tab) == ["640", "230", "57"]
@@ -86,7 +86,7 @@ test "a flip takes a number that's still being typed, and clears a refusal" {
 }
 
 test "two tabs that are in the workshop keep each other's flips and changes" {
-  (first, second) = (open_workshop("The Side Door"), open_workshop("The Side Door"))
+  (first, second) = (open_workshop(puzzle: "The Side Door"), open_workshop(puzzle: "The Side Door"))
   first.click("Flip")
   set(second, "Across", "700")
   first.click("Flip")
@@ -105,7 +105,7 @@ fn verdict(tab: BrowserTab) -> Text {
 }
 
 fn after_you_won(shot: Int) -> BrowserTab {
-  tab = open_workshop("After You")
+  tab = open_workshop()
   tab.click("Try it")
   win(tab, [(52, 53), (-45, 29)], shot)
   tab.click("Edit")
@@ -130,9 +130,9 @@ test "a win flips with its draft, so a friend can clear that, and it flips back 
   maker.click("Make a puzzle")
   flipped = shared_address(maker)
 
-  tab = friend()
+  tab = new_tab(browser: "friend")
   follow(tab, flipped)
-  for _ in 0..2 { tab.click("Hint") }
+  take_hints(tab, 2)
   expect aims_on_show(tab) == ["Queen 45, 29", "King -52, 53"]
   roll_and_clear(tab, 15)
   expect tally(tab)[..2] == ["2 / 2", "54 / 54"]
@@ -157,7 +157,7 @@ test "a win flips with its draft, so a friend can clear that, and it flips back 
 
 test "the largest puzzle is flipped and shared on a phone, and a friend clears it" {
   set_time_limit(5m)
-  maker = open_workshop("After You")
+  maker = open_workshop()
   build(maker, largest)
   maker.click("Try it")
   win(maker, [(38, 20), (43, 12), (37, 5), (-40, 12), (-27, 19), (20, 30)], -15)
@@ -171,9 +171,9 @@ test "the largest puzzle is flipped and shared on a phone, and a friend clears i
   sent = link.read(address[2..]) else panic("Share's link is unreadable")
   expect sent.design.layout == largest_flipped.design.layout.in_order() and sent.shot == 15
 
-  tab = friend()
+  tab = new_tab(browser: "friend")
   follow(tab, address)
-  for _ in 0..6 { tab.click("Hint") }
+  take_hints(tab, 6)
   expect aims_on_show(tab) == [
     "King -20, 30", "Jester 27, 19", "Frog 40, 12", "Cat -37, 5", "Queen -43, 12", "Devil -38, 20",
   ]
@@ -212,7 +212,7 @@ test "a flipped win's check outlasts a reload, and another tab's flips and new t
   wait(1s)
   first.reload()
   first.click("Make a puzzle")
-  second = open_workshop("After You")
+  second = open_workshop()
   for _ in 0..2 {
     expect first.is_visible(checking) and second.is_visible(checking)
     second.click("Flip")

@@ -61,7 +61,7 @@ test "the key that rebuilds an arch doesn't take back a win" {
 }
 
 test "in the workshop, the keys move and resize a piece by one unit, and aim nothing" {
-  tab = open_workshop("After You")
+  tab = open_workshop()
   for key in ["left", "left", "down", "l"] { tab.press(key) }
   expect piece_shown(tab) == ["148", "231", "58"]
   for key in ["n", "right", "up", "s", "h"] { tab.press(key) }

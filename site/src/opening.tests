@@ -2,8 +2,8 @@ import test_tabs { BrowserTab, becomes_true, css, open_blank_tab, wait }
 import ./helpers { aims_of, first_link, largest, link_to, retitled, with_drum_put_back }
 import ./link { Link }
 import ./pages {
-  aims_on_show, build, checking, comes_to_say, follow, friend, jam, listed, open_workshop, set,
-  settings, shared_address, shoot, tally, win,
+  aims_on_show, build, checking, comes_to_say, follow, jam, listed, new_tab, open_workshop, set,
+  settings, shared_address, shoot, take_hints, tally, win,
 }
 
 with test_tabs
@@ -14,7 +14,7 @@ fn is_on_shared(tab: BrowserTab) -> Bool { tab.count(css(".shared [aria-current=
 
 test "a friend gets the maker's puzzle, title and hints, and stars for that puzzle alone" {
   set_time_limit(5m)
-  maker = open_workshop("Little and Large")
+  maker = open_workshop(puzzle: "Little and Large")
   maker.click("Try it")
   win(maker, [(48, 60), (25, 19), (-59, 42)], -18)
   maker.click("Edit")
@@ -23,11 +23,11 @@ test "a friend gets the maker's puzzle, title and hints, and stars for that puzz
   address = shared_address(maker)
   maker.close()
 
-  tab = friend()
+  tab = new_tab(browser: "friend")
   follow(tab, address)
   expect listed(tab) == [title] and tab.texts(css(".story h2")) == [title]
   expect aims_on_show(tab) == ["Cat 0, 30", "King 0, 30", "Frog 0, 30"]
-  for _ in 0..3 { tab.click("Hint") }
+  take_hints(tab, 3)
   expect aims_on_show(tab) == ["Cat 48, 60", "King 25, 19", "Frog -59, 42"]
   tab.click("Roll")
   expect comes_to_say(tab, "heads link the posts.")
@@ -40,7 +40,7 @@ test "a friend gets the maker's puzzle, title and hints, and stars for that puzz
 
 test "the largest puzzle is won and shared, and opens on a desktop and on a phone" {
   set_time_limit(5m)
-  maker = open_workshop("After You")
+  maker = open_workshop()
   build(maker, largest)
   maker.click("Try it")
   win(maker, [(38, 20), (43, 12), (37, 5), (-40, 12), (-27, 19), (20, 30)], -15)
@@ -49,9 +49,7 @@ test "the largest puzzle is won and shared, and opens on a desktop and on a phon
   maker.close()
 
   for width in [1280, 390] {
-    tab = open_blank_tab(browser: "{width}")
-    tab.resize(width, 800)
-    tab.set_frame_rate(10)
+    tab = new_tab(browser: "{width}", width: width)
     follow(tab, address)
     expect is_on_shared(tab) and tally(tab) == ["0 / 6", "0 / 135", "0 / 1"]
     expect not tab.overflows_horizontally(css("html, .cast button"))
@@ -62,7 +60,7 @@ test "the largest puzzle is won and shared, and opens on a desktop and on a phon
 test "a link that's cut off, breaks a limit or doesn't win is refused, and nothing of it is kept" {
   set_time_limit(5m)
   whole = address_of(first_link)
-  tab = friend()
+  tab = new_tab(browser: "friend")
   for (address, said) in [
     (Text(whole.first_bytes(whole.size / 2)), "can't be read"),
     (address_of(Link { ..first_link, shot: 0 }), "don't win"),
@@ -82,7 +80,7 @@ test "a link that's cut off, breaks a limit or doesn't win is refused, and nothi
 
 test "the game goes on while a link is checked, shows nothing of its win, and can cancel it" {
   set_time_limit(3m)
-  tab = friend()
+  tab = new_tab(browser: "friend")
   tab.visit(address_of(first_link))
   wait(2s)
   tab.type("Push", "77")
@@ -100,7 +98,7 @@ test "the game goes on while a link is checked, shows nothing of its win, and ca
 
 test "a removed puzzle comes back as it was, and a second win's link is the same puzzle" {
   set_time_limit(5m)
-  tab = friend()
+  tab = new_tab(browser: "friend")
   follow(tab, address_of(first_link))
   jam(tab, [(52, 53), (-45, 29)])
   shoot(tab, 0)
@@ -121,7 +119,7 @@ test "a removed puzzle comes back as it was, and a second win's link is the same
   draft = tab.stored(:local, "draft")
   follow(tab, address_of(link_to(first_link.design, aims_of([(50, 53), (-46, 39)]), 2)))
   expect listed(tab) == ["After You"] and tab.is_visible("After You, shared, 2 stars")
-  for _ in 0..2 { tab.click("Hint") }
+  take_hints(tab, 2)
   expect aims_on_show(tab) == ["King 52, 53", "Queen -45, 29"]
   tab.click("Make a puzzle")
   expect settings(tab) == ["After You", "400", "190", "99"] and tab.stored(:local, "draft") == draft
@@ -129,7 +127,7 @@ test "a removed puzzle comes back as it was, and a second win's link is the same
 
 test "two tabs that check links at the same time keep both puzzles, and each other's aims" {
   set_time_limit(3m)
-  (first, second) = (friend(), friend())
+  (first, second) = (new_tab(), new_tab())
   first.visit(address_of(retitled(first_link, "One")))
   wait(100ms)
   second.visit(address_of(retitled(first_link, "Two")))
@@ -148,7 +146,7 @@ test "two tabs that check links at the same time keep both puzzles, and each oth
 
 test "a link opens, and the workshop works, in a browser that can't keep anything" {
   set_time_limit(3m)
-  tab = friend()
+  tab = new_tab(browser: "friend")
   tab.set_storage_full(true)
   follow(tab, address_of(retitled(first_link, "Kept or not")))
   expect tab.texts(css(".story h2")) == ["Kept or not"]
@@ -158,7 +156,7 @@ test "a link opens, and the workshop works, in a browser that can't keep anythin
 }
 
 test "a link that's refused is refused aloud again, once its notice has been put away" {
-  tab = friend()
+  tab = new_tab(browser: "friend")
   for _ in 0..2 {
     follow(tab, "/#puzzle=eyJ")
     expect tab.has_text(css(".toast"), "can't be read")
@@ -190,7 +188,7 @@ test "a link that was sent long ago still opens, and its maker's win still clear
     (old_little_and_large, [(48, 60), (25, 19), (-59, 42)], -18),
   )
 
-  tab = friend()
+  tab = new_tab(browser: "friend")
   follow(tab, address)
   expect is_on_shared(tab)
   win(tab, pushes, shot)

@@ -1,16 +1,49 @@
 // Steps and questions that the page tests share. Points are in a picture that's 800 wide.
-import test_tabs { BrowserTab, TestColor, becomes_true, css, open_blank_tab, open_tab, wait }
+import json
+import test_tabs { BrowserTab, TestColor, becomes_true, css, open_blank_tab, wait }
 import ./aim { Aim }
 import ./design { Design }
+import ./draft { Draft }
 import ./helpers { answer }
 import ./puzzle { Puzzle }
 import ./puzzles
 
 pub type Hand = mouse | finger
 
-pub fn open_game() -> BrowserTab {
-  tab = open_tab("/")
+// A tab with no page yet, on a phone if it's for a finger. Tabs of one browser share what it keeps.
+pub fn new_tab(hand: Hand = :mouse, browser: Str = "tab", width: Int? = none) -> BrowserTab {
+  tab = open_blank_tab(browser: browser)
+  if hand == :finger {
+    tab.add_touch_screen()
+    tab.resize(390, 800)
+  }
+
+  if width is some(pixels) { tab.resize(pixels, 800) }
   tab.set_frame_rate(10)
+  tab
+}
+
+// `puzzle` is the title of one of the eight that has no stars.
+pub fn open_game(puzzle: Str? = none, hand: Hand = :mouse) -> BrowserTab {
+  tab = new_tab(hand: hand)
+  tab.visit("/")
+  wait(200ms)
+  if puzzle is some(title) { hand.tap(tab, "{title}, 0 stars") }
+  tab
+}
+
+pub fn open_workshop(puzzle: Str? = none, hand: Hand = :mouse) -> BrowserTab {
+  tab = open_game(puzzle: puzzle, hand: hand)
+  hand.tap(tab, "Make a puzzle")
+  tab
+}
+
+// Begins a try of a draft that's put straight into the browser's storage.
+pub fn try_out(design: Design) -> BrowserTab {
+  tab = open_game()
+  tab.store(:local, "draft", json.encode(Draft(design)))
+  tab.click("Make a puzzle")
+  tab.click("Try it")
   wait(200ms)
   tab
 }
@@ -27,20 +60,6 @@ pub fn drag(tab: BrowserTab, from: (F64, F64), to: (F64, F64)) {
   tab.pointer_down()
   point(tab, to.0, to.1)
   tab.pointer_up()
-}
-
-// A browser that has nothing saved, on a phone if it's to be used with a finger.
-pub fn open_for(hand: Hand) -> BrowserTab {
-  tab = open_blank_tab()
-  if hand == :finger {
-    tab.add_touch_screen()
-    tab.resize(390, 800)
-  }
-
-  tab.set_frame_rate(10)
-  tab.visit("/")
-  wait(200ms)
-  tab
 }
 
 pub fn Hand.tap(self, tab: BrowserTab, target: Str) {
@@ -89,6 +108,10 @@ pub fn enter_aims(tab: BrowserTab, puzzle: Puzzle, aims: [Aim]) {
   }
 }
 
+pub fn take_hints(tab: BrowserTab, count: Int) {
+  for _ in 0..count { tab.click("Hint") }
+}
+
 pub fn jam_first_puzzle(tab: BrowserTab) {
   enter_aims(tab, puzzles.all[0], answer(puzzles.all[0]))
   tab.click("Roll")
@@ -99,13 +122,6 @@ pub fn jam_first_puzzle(tab: BrowserTab) {
 pub fn shoot(tab: BrowserTab, swing: Int) {
   tab.type("Cannon", "{swing}")
   tab.click("Fire")
-}
-
-pub fn open_workshop(from: Str) -> BrowserTab {
-  tab = open_game()
-  tab.click("{from}, 0 stars")
-  tab.click("Make a puzzle")
-  tab
 }
 
 pub fn set(tab: BrowserTab, field: Str, typed: Str) {
@@ -186,14 +202,6 @@ pub fn shared_address(tab: BrowserTab) -> Text {
 }
 
 pub const checking = "Checking that this link's puzzle can be won…"
-
-// A browser that has nothing saved.
-pub fn friend(width: Int = 1280) -> BrowserTab {
-  tab = open_blank_tab(browser: "friend")
-  tab.resize(width, 800)
-  tab.set_frame_rate(10)
-  tab
-}
 
 pub fn follow(tab: BrowserTab, address: Str) {
   tab.visit(address)

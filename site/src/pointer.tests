@@ -6,8 +6,8 @@ import ./forecast { Forecast }
 import ./handle { arrow_tip }
 import ./helpers { aims_of, answer }
 import ./pages {
-  Hand, aims_on_show, chosen, open_for, canvas, color, comes_to_say, drag, jam_first_puzzle,
-  open_game, open_workshop, piece_shown, point, readings, refusal, scale, tally,
+  Hand, aims_on_show, canvas, chosen, color, comes_to_say, drag, jam_first_puzzle, open_game,
+  open_workshop, piece_shown, point, readings, refusal, scale, take_hints, tally,
 }
 import ./puzzle { Puzzle }
 import ./puzzles
@@ -69,7 +69,7 @@ test "no shaky tap or click changes an aim, whatever it lands on" {
   var rng = random.new(1)
   for puzzle in [puzzles.all[0], puzzles.all[6]] {
     tab.click("{puzzle.title}, 0 stars")
-    for _ in puzzle.heads { tab.click("Hint") }
+    take_hints(tab, puzzle.heads.size)
     outlines = Forecast(puzzle, answer(puzzle)).outlines
     for i, head in puzzle.heads {
       slip = Vector.leaning(360.0 * rng.float())
@@ -115,14 +115,6 @@ test "dragging the outlines side by side over the door makes a jam" {
   expect tally(tab) == ["0 / 2", "0 / 54", "0 / 1"]
 }
 
-// Opens a puzzle, and takes some hints.
-fn open_puzzle(puzzle: Puzzle, hints: Int = 0) -> BrowserTab {
-  tab = open_game()
-  tab.click("{puzzle.title}, 0 stars")
-  for _ in 0..hints { tab.click("Hint") }
-  tab
-}
-
 // Reads every head's aim from the sliders.
 fn aims_set(tab: BrowserTab, puzzle: Puzzle) -> List<Aim> {
   aims_of(puzzle.heads.map(head => {
@@ -163,28 +155,31 @@ fn miss_after_drag(
 }
 
 test "an outline can be dragged to a spot that's behind a drum" {
-  tab = open_puzzle(band)
+  tab = open_game(puzzle: band.title)
   expect miss_after_drag(tab, band, 0, (160.0, 483.0), (260.0, 580.0), moves: each(1, 12)) <= 15.0
 }
 
 test "an outline that a hint has sent past a drum can be nudged" {
   (head, from, to) = each((0, (259.0, 578.0), (259.0, 588.0)), (3, (537.0, 545.0), (530.0, 570.0)))
-  tab = open_puzzle(band, hints: 4)
+  tab = open_game(puzzle: band.title)
+  take_hints(tab, 4)
   expect miss_after_drag(tab, band, head, from, to, moves: each(1, 5)) <= 15.0
 }
 
 test "an outline that's dragged below a drum doesn't go back up the ramp" {
-  tab = open_puzzle(drum, hints: 3)
+  tab = open_game(puzzle: drum.title)
+  take_hints(tab, 3)
   expect miss_after_drag(tab, drum, 1, (510.0, 430.0), (400.0, 480.0)) <= 122.0
 }
 
 test "an outline that's dragged to a spot that no aim reaches doesn't run away" {
-  tab = open_puzzle(band, hints: 4)
+  tab = open_game(puzzle: band.title)
+  take_hints(tab, 4)
   expect miss_after_drag(tab, band, 0, (259.0, 578.0), (239.0, 578.0)) <= 21.0
 }
 
 test "an outline's drag past a drum is undone if it's interrupted" {
-  tab = open_puzzle(band)
+  tab = open_game(puzzle: band.title)
   tab.finger_down(canvas(), 160.0 * scale(tab), 483.0 * scale(tab))
   tab.finger_move(canvas(), 260.0 * scale(tab), 580.0 * scale(tab))
   expect readings(tab) != ["straight", "30%"]
@@ -236,8 +231,7 @@ test "of two arrow tips that are close together, the nearer one is taken" {
 
 test "a face is taken, though another head's arrow ends behind it" {
   hand = each(Hand.mouse, Hand.finger)
-  tab = open_for(hand)
-  hand.tap(tab, "The Side Door, 0 stars")
+  tab = open_game(puzzle: "The Side Door", hand: hand)
   tab.type("Direction", "90")
   tab.type("Push", "52")
   hand.tap(tab, "Frog")
@@ -258,9 +252,8 @@ test "a face is taken, though another head's arrow ends behind it" {
 
 test "the middle of an arrow chooses its head and keeps its aim, and a drag from there aims it" {
   hand = each(Hand.mouse, Hand.finger)
-  tab = open_for(hand)
-  hand.tap(tab, "The Side Door, 0 stars")
-  for _ in 0..3 { tab.click("Hint") }
+  tab = open_game(puzzle: "The Side Door", hand: hand)
+  take_hints(tab, 3)
   hand.tap_at(tab, (220.0, 279.0))
   tab.press("up")
   expect aims_on_show(tab) == ["Devil 66, 89", "Queen 59, 61", "Frog 44, 51"]
@@ -273,7 +266,7 @@ test "the middle of an arrow chooses its head and keeps its aim, and a drag from
 
 test "no arrow is painted over a face, from either side" {
   (name, lean) = each(("Devil", "90"), ("Frog", "-90"))
-  tab = open_puzzle(puzzles.all[3])
+  tab = open_game(puzzle: "The Side Door")
   wait(200ms)
   face = [258.0, 270.0, 282.0].map(x => color(tab, x, 238.0))
   tab.click(name)
@@ -294,7 +287,7 @@ test "a touch points the cannon, which swings back if the touch is interrupted" 
 }
 
 test "in the workshop, a piece follows the pointer from where it's held, as far as the limits" {
-  tab = open_workshop("After You")
+  tab = open_workshop()
   drag(tab, (540.0, 300.0), (600.0, 250.0))
   expect piece_shown(tab) == ["620", "240", "57"]
 
@@ -310,7 +303,7 @@ test "in the workshop, a piece follows the pointer from where it's held, as far 
 }
 
 test "the knob on a piece's rim resizes it" {
-  tab = open_workshop("After You")
+  tab = open_workshop()
   wait(200ms)
   expect color(tab, 194.0, 286.0) == TestColor { r: 255, g: 244, b: 220, a: 255 }
   drag(tab, (200.0, 280.0), (186.0, 266.0))
@@ -318,7 +311,7 @@ test "the knob on a piece's rim resizes it" {
 }
 
 test "on a phone, a shaky tap chooses a drum, a finger drags it, and a canceled drag puts it back" {
-  tab = open_workshop("Mind the Drum")
+  tab = open_workshop(puzzle: "Mind the Drum")
   tab.resize(390, 800)
   tab.scroll_by(canvas(), 0.0, -1000.0)
   tap_shakily(tab, Vector { x: 400.0, y: 345.0 }, Vector { x: -1.0 })
@@ -332,7 +325,7 @@ test "on a phone, a shaky tap chooses a drum, a finger drags it, and a canceled 
 }
 
 test "a drag ends when its piece is removed, and doesn't take the next one's place" {
-  tab = open_workshop("The Keystone")
+  tab = open_workshop(puzzle: "The Keystone")
   point(tab, 130.0, 230.0)
   tab.pointer_down()
   tab.press_in("Remove this piece", "enter")
@@ -343,7 +336,7 @@ test "a drag ends when its piece is removed, and doesn't take the next one's pla
 
 test "a drag ends at a flip, and doesn't take its piece back to the other side" {
   is_canceled = each(false, true)
-  tab = open_workshop("After You")
+  tab = open_workshop()
   tab.finger_down(canvas(), 150.0 * scale(tab), 230.0 * scale(tab))
   tab.finger_move(canvas(), 100.0 * scale(tab), 230.0 * scale(tab))
   tab.press("f")

@@ -13,7 +13,7 @@ fn shared_link(tab: BrowserTab) -> Link {
 
 test "Share comes with a win, outlasts a reload and a new title, and goes with any other edit" {
   set_time_limit(3m)
-  tab = open_workshop("Little and Large")
+  tab = open_workshop(puzzle: "Little and Large")
   expect not tab.is_visible("Share")
   tab.click("Try it")
   expect not tab.is_visible("Share")
@@ -34,7 +34,7 @@ test "Share comes with a win, outlasts a reload and a new title, and goes with a
 
 test "the link holds the roll and the shot that won, and not a miss before or an aim since" {
   set_time_limit(3m)
-  tab = open_workshop("After You")
+  tab = open_workshop()
   tab.click("Try it")
   jam(tab, [(52, 53), (-45, 29)])
   shoot(tab, 0)
@@ -53,7 +53,7 @@ test "the link holds the roll and the shot that won, and not a miss before or an
 
 test "time spent over the cannon, or on the applause, isn't part of a win's two minutes" {
   set_time_limit(5m)
-  tab = open_workshop("After You")
+  tab = open_workshop()
   tab.click("Try it")
   jam(tab, [(52, 53), (-45, 29)])
   wait(10s)

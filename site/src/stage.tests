@@ -1,5 +1,5 @@
 import test_tabs { BrowserTab, TestColor, css, open_blank_tab, wait }
-import ./pages { canvas, color, comes_to_say, open_game, open_workshop }
+import ./pages { canvas, color, comes_to_say, new_tab, open_game, open_workshop, take_hints }
 import ./puzzles
 
 with test_tabs
@@ -9,15 +9,14 @@ test "each puzzle's hints make a jam in the browser too" {
   tab = open_game()
   for puzzle in puzzles.all[1..] {
     tab.click("{puzzle.title}, 0 stars")
-    for _ in puzzle.heads { tab.click("Hint") }
+    take_hints(tab, puzzle.heads.size)
     tab.click("Roll")
     expect comes_to_say(tab, "{puzzle.heads.size} heads link the posts.")
   }
 }
 
 test "on a phone, the whole ramp and the main button are on the first screen" {
-  tab = open_game()
-  tab.click("The Grand Finale, 0 stars")
+  tab = open_game(puzzle: "The Grand Finale")
   tab.resize(360, 640)
   wait(200ms)
   expect not tab.overflows_horizontally(css("html"))
@@ -53,8 +52,7 @@ test "the door shows on a canvas that's 300 pixels wide, as a new one is already
 
 test "whatever window and screen the page opens in, the door is where it should be" {
   set_time_limit(5m)
-  tab = open_blank_tab()
-  tab.set_frame_rate(10)
+  tab = new_tab()
   for width in [216, 280, 316, 360, 416, 768, 1280, 2560] {
     for pixel_ratio in [0.75, 1.0, 1.5, 3.0] {
       tab.resize(width, 800, pixel_ratio: pixel_ratio)
@@ -72,5 +70,5 @@ test "the page survives someone who presses everything" {
 
 test "the workshop survives someone who presses everything" {
   set_time_limit(5m)
-  open_workshop("The Marching Band").run_random_steps(60)
+  open_workshop(puzzle: "The Marching Band").run_random_steps(60)
 }

@@ -8,7 +8,7 @@ import ./design { Design, Layout, Piece }
 import ./draft { Draft }
 import ./helpers { aims_of, expect_to_stay_put, judged, link_to, play_out, rolled }
 import ./body { Kind }
-import ./pages { comes_to_say, jam, open_game, shoot, tally }
+import ./pages { comes_to_say, jam, shoot, tally, try_out }
 import ./round { Round }
 import ./world { is_stored, ticks_per_second }
 
@@ -47,17 +47,9 @@ const shot_pushes = [(60, 63), (82, 41), (56, 24), (12, 21), (-53, 23), (-64, 39
 
 fn design_of(layout: Layout) -> Design { Design { title: "Trembling", layout } }
 
-fn try_out(layout: Layout) -> BrowserTab {
-  tab = open_game()
-  tab.store(:local, "draft", json.encode(Draft(design_of(layout))))
-  tab.click("Make a puzzle")
-  tab.click("Try it")
-  tab
-}
-
 test "a roll that ends in a trembling arch is a jam, which can be shot at" with test_tabs {
   set_time_limit(3m)
-  tab = try_out(trembles_at_roll)
+  tab = try_out(design_of(trembles_at_roll))
   jam(tab, roll_pushes)
   expect comes_to_say(tab, "4 heads link the posts.")
   expect tally(tab) == ["1 / 6", "0 / 112", "0 / 1"]
@@ -67,7 +59,7 @@ test "a roll that ends in a trembling arch is a jam, which can be shot at" with 
 
 test "a shot that leaves an arch trembling is a miss, and the arch comes back" with test_tabs {
   set_time_limit(3m)
-  tab = try_out(trembles_at_shot)
+  tab = try_out(design_of(trembles_at_shot))
   jam(tab, shot_pushes)
   shoot(tab, 17)
   expect becomes_true(30s, () => tab.is_visible("Shoot again"))

@@ -1,16 +1,10 @@
 // Numbers that are typed in the workshop, and left with no Enter. The draft is a copy of After You.
 import test_tabs { BrowserTab, css, wait }
-import ./pages { Hand, chosen, open_for, piece_shown, refusal, set, settings }
+import ./pages { Hand, chosen, open_workshop, piece_shown, refusal, set }
 
 with test_tabs
 
 const queen = (560.0, 290.0)
-
-fn workshop_for(hand: Hand) -> BrowserTab {
-  tab = open_for(hand)
-  hand.tap(tab, "Make a puzzle")
-  tab
-}
 
 fn pieces_shown(tab: BrowserTab) -> List<Text> {
   tab.texts(css(".cast button")).map(name => {
@@ -21,7 +15,7 @@ fn pieces_shown(tab: BrowserTab) -> List<Text> {
 
 test "a number goes to the piece that it was typed for, when another is tapped on the ramp" {
   hand = each(Hand.mouse, Hand.finger)
-  tab = workshop_for(hand)
+  tab = open_workshop(hand: hand)
   tab.type("Radius", "45")
   hand.tap_at(tab, queen)
   expect chosen(tab) == "Queen" and tab.value("Radius") == "57"
@@ -82,7 +76,7 @@ test "whatever is done next, a typed number comes to just what it would after En
   set_time_limit(5m)
   hand = each(Hand.mouse, Hand.finger)
   (field, typed) = each(("Across", "170"), ("Radius", "45"), ("Door's gap", "200"))
-  tab = workshop_for(hand)
+  tab = open_workshop(hand: hand)
   for step in steps {
     [entered, left] = [true, false].map(has_enter => {
       start_over(tab)
@@ -97,7 +91,7 @@ test "whatever is done next, a typed number comes to just what it would after En
 }
 
 test "a number isn't given to the piece that takes its own piece's place, by another tab's change" {
-  (first, second) = (workshop_for(:mouse), workshop_for(:mouse))
+  (first, second) = (open_workshop(), open_workshop())
   second.click("Add a head")
   second.click("King")
   first.type("Radius", "45")
@@ -110,7 +104,7 @@ const bad_gap = "The door's gap has to be 150 to 340."
 
 test "a refused number is explained even in the try that follows it, until the next tap or key" {
   hand = each(Hand.mouse, Hand.finger)
-  tab = workshop_for(hand)
+  tab = open_workshop(hand: hand)
   tab.type("Door's gap", "140")
   hand.tap(tab, "Try it")
   wait(5s)
@@ -125,7 +119,7 @@ test "a refused number is explained even in the try that follows it, until the n
 test "a tap that follows a refused number does its usual job, and the number is explained" {
   hand = each(Hand.mouse, Hand.finger)
   (button, name, across) = each(("Queen", "Queen", "560"), ("Flip", "King", "650"))
-  tab = workshop_for(hand)
+  tab = open_workshop(hand: hand)
   tab.type("Door's gap", "140")
   hand.tap(tab, button)
   expect chosen(tab) == name and tab.value("Across") == across and refusal(tab) == bad_gap
@@ -137,7 +131,7 @@ test "a tap that follows a refused number does its usual job, and the number is 
 
 test "a number that would make an overlap is explained after a tap on the ramp" {
   hand = each(Hand.mouse, Hand.finger)
-  tab = workshop_for(hand)
+  tab = open_workshop(hand: hand)
   tab.type("Across", "500")
   hand.tap_at(tab, queen)
   expect chosen(tab) == "Queen" and refusal(tab) == "Two pieces may touch, but not overlap."
@@ -151,7 +145,7 @@ test "whichever button or step follows a refused number, the page says why until
   (field, typed, words) =
     each(("Door's gap", "140", bad_gap), ("Radius", "4.5", "The numbers have to be whole."))
 
-  tab = workshop_for(hand)
+  tab = open_workshop(hand: hand)
   others = [Step.button("Remove this piece"), :button("Make a puzzle"), :button("Sound is on")]
   for step in steps + others {
     start_over(tab)
@@ -165,14 +159,14 @@ test "whichever button or step follows a refused number, the page says why until
 }
 
 test "if the tap is refused as well as the number, the page gives both reasons" {
-  tab = workshop_for(each(Hand.mouse, Hand.finger))
+  tab = open_workshop(hand: each(Hand.mouse, Hand.finger))
   tab.type("Door's gap", "140")
   tab.click("Remove this piece")
   expect refusal(tab) == "{bad_gap} There have to be 2 to 6 heads."
 }
 
 test "a finger that only scrolls neither ends the typing nor takes the words away" {
-  tab = workshop_for(:finger)
+  tab = open_workshop(hand: :finger)
   tab.type("Door's gap", "140")
   for next in ["Try it", "Roll"] {
     tab.finger_down(next, 20.0, 40.0)
@@ -185,7 +179,7 @@ test "a finger that only scrolls neither ends the typing nor takes the words awa
 }
 
 test "a dialog that the tap opens leaves the words in sight" {
-  tab = workshop_for(each(Hand.mouse, Hand.finger))
+  tab = open_workshop(hand: each(Hand.mouse, Hand.finger))
   tab.type("Door's gap", "140")
   tab.click("Copy")
   wait(1s)

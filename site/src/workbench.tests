@@ -7,7 +7,7 @@ import ./pages {
 with test_tabs
 
 test "the draft begins as a copy of the open puzzle, and the browser keeps it" {
-  tab = open_workshop("Mind the Drum")
+  tab = open_workshop(puzzle: "Mind the Drum")
   expect settings(tab) == ["Mind the Drum", "400", "225", "108"]
   expect tab.texts(css(".cast button")) == ["Moon", "Devil", "Cat", "Drum 1"]
   tab.click("Drum 1")
@@ -21,7 +21,7 @@ test "the draft begins as a copy of the open puzzle, and the browser keeps it" {
 }
 
 test "the King goes up to each limit, and the page says which one stops him" {
-  tab = open_workshop("After You")
+  tab = open_workshop()
   across = "A piece has to lie wholly within 20 to 780 across."
   down = "A piece has to lie wholly within 150 to 380 down."
   overlap = "Two pieces may touch, but not overlap."
@@ -47,7 +47,7 @@ test "the King goes up to each limit, and the page says which one stops him" {
 }
 
 test "neither of two heads can be removed, and the Queen can't become a second King" {
-  tab = open_workshop("After You")
+  tab = open_workshop()
   for name in ["King", "Queen"] {
     tab.click(css(".cast button", text: name))
     tab.click("Remove this piece")
@@ -62,7 +62,7 @@ test "neither of two heads can be removed, and the Queen can't become a second K
 }
 
 test "a title that's too long or blank isn't taken, and the one before stays" {
-  tab = open_workshop("After You")
+  tab = open_workshop()
   for title in ["x".repeat(31), "   "] {
     set(tab, "Title", title)
     expect refusal(tab) == "A title has 1 to 30 characters, and can't be blank."
@@ -77,7 +77,7 @@ test "a title that's too long or blank isn't taken, and the one before stays" {
 
 test "the largest puzzle can be made, and takes no seventh head or fourth drum" {
   set_time_limit(3m)
-  tab = open_workshop("After You")
+  tab = open_workshop()
   tab.resize(each(1280, 320), 800)
   build(tab, largest)
   tab.click("Add a head")
@@ -94,7 +94,7 @@ fn shows_drum_at(tab: BrowserTab, x: F64, y: F64) -> Bool {
 }
 
 test "a drum shows on the ramp where it's put, until it's removed" {
-  tab = open_workshop("After You")
+  tab = open_workshop()
   tab.click("Add a drum")
   set(tab, "Across", "40")
   set(tab, "Down", "360")
@@ -104,7 +104,7 @@ test "a drum shows on the ramp where it's put, until it's removed" {
 }
 
 test "two tabs that are in the workshop keep each other's changes" {
-  (first, second) = (open_workshop("Mind the Drum"), open_workshop("After You"))
+  (first, second) = (open_workshop(puzzle: "Mind the Drum"), open_workshop())
   first.click("Drum 1")
   second.click("Drum 1")
   set(first, "Door's gap", "300")
@@ -124,7 +124,7 @@ fn copy_into_draft(tab: BrowserTab, original: Str, answer: Str) {
 
 test "the draft is replaced only after a yes, and the copy brings no aims and no win" {
   set_time_limit(3m)
-  tab = open_workshop("After You")
+  tab = open_workshop()
   tab.click("Try it")
   win(tab, [(52, 53), (-45, 29)], -15)
   tab.click("Edit")
@@ -139,7 +139,7 @@ test "the draft is replaced only after a yes, and the copy brings no aims and no
 
 test "a shared puzzle can be copied, without its maker's answer" {
   set_time_limit(3m)
-  tab = open_workshop("Four Abreast")
+  tab = open_workshop(puzzle: "Four Abreast")
   tab.visit("/#{retitled(first_link, "A gift").fragment()}")
   expect comes_to_say(tab, "A gift")
   tab.click("Hint")

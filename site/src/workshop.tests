@@ -7,7 +7,7 @@ with test_tabs
 
 test "a draft has no hint until the jam, earns no stars, and leaves its original alone" {
   set_time_limit(3m)
-  tab = open_workshop("Little and Large")
+  tab = open_workshop(puzzle: "Little and Large")
   tab.click("Try it")
   tab.press("h")
   expect not tab.is_visible("Hint")
@@ -32,7 +32,7 @@ fn put_drum(tab: BrowserTab, x: Int, y: Int) {
 
 test "a ball behind a drum makes a miss, and without the drum the same roll and shot win" {
   set_time_limit(3m)
-  tab = open_workshop("After You")
+  tab = open_workshop()
   put_drum(tab, 40, 360)
   tab.click("Try it")
   jam(tab, [(52, 53), (-45, 29)])
@@ -64,7 +64,7 @@ const usual_words = "Not everything came through. Try another spot on the same a
 
 test "a miss with every head through shows the whole ramp, and one with none keeps the close-up" {
   set_time_limit(3m)
-  tab = open_workshop("After You")
+  tab = open_workshop()
   put_drum(tab, 40, 360)
   tab.click("Try it")
   jam(tab, [(52, 53), (-45, 29)])
@@ -85,7 +85,7 @@ test "a miss with every head through shows the whole ramp, and one with none kee
 
 test "each beach ball that a drum holds back is counted in the words" {
   set_time_limit(3m)
-  tab = open_workshop("After You")
+  tab = open_workshop()
   put_drum(tab, 50, 350)
   set(tab, "Beach balls", "81")
   tab.click("Try it")
@@ -97,7 +97,7 @@ test "each beach ball that a drum holds back is counted in the words" {
 
 test "a miss that leaves one head behind a drum keeps the close-up and the usual words" {
   set_time_limit(3m)
-  tab = open_workshop("After You")
+  tab = open_workshop()
   tab.click("Add a head")
   for (field, typed) in [("Down", "345"), ("Across", "55"), ("Down", "185")] {
     set(tab, field, typed)
@@ -112,7 +112,7 @@ test "a miss that leaves one head behind a drum keeps the close-up and the usual
 }
 
 test "a head keeps its aim when it changes place or character, and after a reload" {
-  tab = open_workshop("After You")
+  tab = open_workshop()
   tab.press("g")
   tab.type("Direction", "40")
   tab.click("Roll")
@@ -128,7 +128,7 @@ test "a head keeps its aim when it changes place or character, and after a reloa
 
 test "the winning aims are there for the next edit, and Replay starts afresh" {
   set_time_limit(3m)
-  tab = open_workshop("After You")
+  tab = open_workshop()
   tab.click("Try it")
   win(tab, [(52, 53), (-45, 29)], -15)
   tab.click("Back to the workshop")
@@ -140,7 +140,7 @@ test "the winning aims are there for the next edit, and Replay starts afresh" {
 }
 
 test "heads that could never span the door aren't said to have got through it" {
-  tab = open_workshop("After You")
+  tab = open_workshop()
   set(tab, "Door's gap", "229")
   tab.click("Try it")
   tab.click("Roll")

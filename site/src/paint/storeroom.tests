@@ -1,10 +1,8 @@
-import json
 import test_tabs { BrowserTab, TestColor, wait }
 import ../cannon
 import ../design { Design, Layout }
-import ../draft { Draft }
 import ../helpers { largest, largest_aims }
-import ../pages { canvas, comes_to_say, jam, open_game, scale, shoot }
+import ../pages { canvas, comes_to_say, jam, open_game, scale, shoot, take_hints, try_out }
 import ../puzzle { Puzzle }
 import ../puzzles
 
@@ -59,7 +57,7 @@ fn expect_whole_storeroom(tab: BrowserTab, puzzle: Puzzle, zoom: F64) {
 }
 
 fn jam_by_hints(tab: BrowserTab, puzzle: Puzzle) {
-  for _ in puzzle.heads { tab.click("Hint") }
+  take_hints(tab, puzzle.heads.size)
   tab.click("Roll")
   expect comes_to_say(tab, "heads link the posts.")
   wait(1s)
@@ -93,8 +91,7 @@ fn expect_clear_of_cannon(tab: BrowserTab, door: Door) {
 test "in every puzzle and both views, the shelves and the crate are whole, and clear of the cannon" {
   set_time_limit(5m)
   puzzle = puzzles.all[each(0..puzzles.all.size)]
-  tab = open_game()
-  tab.click("{puzzle.title}, 0 stars")
+  tab = open_game(puzzle: puzzle.title)
   wait(200ms)
   expect_whole_storeroom(tab, puzzle, 1.0)
   expect_clear_of_cannon(tab, puzzle.door)
@@ -134,15 +131,6 @@ test "each empty place on the shelves stands out, wide and close up" {
   expect rims(tab, 862.0, 1.0, 260) == 6 and rims(tab, 812.0, 1.0, 260) == 4
   jam_by_hints(tab, finale)
   expect rims(tab, 862.0, 1.4, 200) == 6 and rims(tab, 812.0, 1.4, 200) == 4
-}
-
-fn try_out(design: Design) -> BrowserTab {
-  tab = open_game()
-  tab.store(:local, "draft", json.encode(Draft(design)))
-  tab.click("Make a puzzle")
-  tab.click("Try it")
-  wait(200ms)
-  tab
 }
 
 test "the largest puzzle has its crate and all six places in the close-up" {
