@@ -2,7 +2,7 @@ import random
 import ./attempt { Attempt }
 import ./body { Kind, sill_y }
 import ./cannon { Swing }
-import ./helpers { aims_of, answer, expect_to_stay_put, largest, largest_aims, play_out, rolled }
+import ./helpers { answer, expect_to_stay_put, largest, largest_aims, play_out, rolled }
 import ./limits { broken_limit }
 import ./pair { wall_overlap }
 import ./puzzles

@@ -3,19 +3,11 @@ import test_tabs { BrowserTab, becomes_true, css, wait }
 import ./helpers { largest, largest_flipped }
 import ./link
 import ./pages {
-  aims_on_show, build, color, comes_to_say, follow, listed, new_tab, open_game, open_workshop,
-  piece_shown, refusal, set, settings, shared_address, shoot, take_hints, tally, win,
+  aims_shown, build, chosen, color, comes_to_say, follow, listed, new_tab, open_game, open_workshop,
+  piece_shown, pieces_shown, refusal, set, settings, shared_address, shoot, take_hints, tally, win,
 }
 
 with test_tabs
-
-// Each piece's place and radius. This leaves the last one chosen.
-fn pieces_on_show(tab: BrowserTab) -> List<Text> {
-  tab.texts(css(".cast button")).map(name => {
-    tab.click(css(".cast button", text: name))
-    "{name} {piece_shown(tab).join(" ")}"
-  })
-}
 
 fn aim(tab: BrowserTab, name: Str, lean: Int, power: Int) {
   tab.click(name)
@@ -38,14 +30,14 @@ test "a flip mirrors the door, the pieces and the aims, and keeps the chosen pie
   tab.click(css(".cast button", text: "Queen"))
   tab.click("Flip")
   expect settings(tab) == ["The Side Door", "280", "235", "108"] and not tab.is_visible("Share")
-  expect tab.texts(css(".cast [aria-pressed=true]")) == ["Queen"]
-  expect pieces_on_show(tab)
+  expect chosen(tab) == "Queen"
+  expect pieces_shown(tab)
     == ["Devil 690 230 52", "Queen 530 230 52", "Frog 370 230 52", "Drum 1 50 350 30"]
   wait(200ms)
   expect color(tab, 50.0, 360.0).g > 200 and color(tab, 750.0, 360.0).g < 100
 
   tab.click("Try it")
-  expect aims_on_show(tab) == ["Frog 0, 30", "Queen 90, 0", "Devil -66, 88"]
+  expect aims_shown(tab) == ["Frog 0, 30", "Queen 90, 0", "Devil -66, 88"]
 }
 
 test "F flips the draft once, but not in a field, in a dialog, or while it's being tried" {
@@ -124,7 +116,7 @@ test "a win flips with its draft, so a friend can clear that, and it flips back 
   maker = after_you_won(-15)
   noted = shared_address(maker)
   maker.click("Flip")
-  expect pieces_on_show(maker) == ["King 650 230 57", "Queen 240 290 57"]
+  expect pieces_shown(maker) == ["King 650 230 57", "Queen 240 290 57"]
   expect verdict(maker) == "Share"
   maker.reload()
   maker.click("Make a puzzle")
@@ -133,14 +125,14 @@ test "a win flips with its draft, so a friend can clear that, and it flips back 
   tab = new_tab(browser: "friend")
   follow(tab, flipped)
   take_hints(tab, 2)
-  expect aims_on_show(tab) == ["Queen 45, 29", "King -52, 53"]
+  expect aims_shown(tab) == ["Queen 45, 29", "King -52, 53"]
   roll_and_clear(tab, 15)
   expect tally(tab)[..2] == ["2 / 2", "54 / 54"]
 
   maker.press("f")
   expect piece_shown(maker) == ["150", "230", "57"] and shared_address(maker) == noted
   maker.click("Try it")
-  expect aims_on_show(maker) == ["King 52, 53", "Queen -45, 29"]
+  expect aims_shown(maker) == ["King 52, 53", "Queen -45, 29"]
   maker.click("Edit")
   follow(tab, noted)
   expect listed(tab) == ["After You", "After You"]
@@ -174,7 +166,7 @@ test "the largest puzzle is flipped and shared on a phone, and a friend clears i
   tab = new_tab(browser: "friend")
   follow(tab, address)
   take_hints(tab, 6)
-  expect aims_on_show(tab) == [
+  expect aims_shown(tab) == [
     "King -20, 30", "Jester 27, 19", "Frog 40, 12", "Cat -37, 5", "Queen -43, 12", "Devil -38, 20",
   ]
   roll_and_clear(tab, 15)

@@ -2,7 +2,7 @@ import test_tabs { BrowserTab, becomes_true, css, open_blank_tab, wait }
 import ./helpers { aims_of, first_link, largest, link_to, retitled, with_drum_put_back }
 import ./link { Link }
 import ./pages {
-  aims_on_show, build, checking, comes_to_say, follow, jam, listed, new_tab, open_workshop, set,
+  aims_shown, build, checking, comes_to_say, follow, jam, listed, new_tab, open_workshop, set,
   settings, shared_address, shoot, take_hints, tally, win,
 }
 
@@ -26,9 +26,9 @@ test "a friend gets the maker's puzzle, title and hints, and stars for that puzz
   tab = new_tab(browser: "friend")
   follow(tab, address)
   expect listed(tab) == [title] and tab.texts(css(".story h2")) == [title]
-  expect aims_on_show(tab) == ["Cat 0, 30", "King 0, 30", "Frog 0, 30"]
+  expect aims_shown(tab) == ["Cat 0, 30", "King 0, 30", "Frog 0, 30"]
   take_hints(tab, 3)
-  expect aims_on_show(tab) == ["Cat 48, 60", "King 25, 19", "Frog -59, 42"]
+  expect aims_shown(tab) == ["Cat 48, 60", "King 25, 19", "Frog -59, 42"]
   tab.click("Roll")
   expect comes_to_say(tab, "heads link the posts.")
   shoot(tab, -18)
@@ -86,9 +86,9 @@ test "the game goes on while a link is checked, shows nothing of its win, and ca
   tab.type("Push", "77")
   expect tab.is_visible(checking) and tally(tab) == ["0 / 2", "0 / 54", "0 / 1"]
   expect becomes_true(30s, () => is_on_shared(tab))
-  expect aims_on_show(tab) == ["King 0, 30", "Queen 0, 30"]
+  expect aims_shown(tab) == ["King 0, 30", "Queen 0, 30"]
   tab.click("After You, 0 stars")
-  expect aims_on_show(tab) == ["King 0, 77", "Queen 0, 30"]
+  expect aims_shown(tab) == ["King 0, 77", "Queen 0, 30"]
 
   tab.visit(address_of(retitled(first_link, "Another")))
   tab.click("Cancel")
@@ -108,11 +108,11 @@ test "a removed puzzle comes back as it was, and a second win's link is the same
   expect listed(tab).is_empty() and not tab.is_visible(checking)
 
   follow(tab, address_of(first_link))
-  expect listed(tab) == ["After You"] and aims_on_show(tab) == ["King 52, 53", "Queen -45, 29"]
+  expect listed(tab) == ["After You"] and aims_shown(tab) == ["King 52, 53", "Queen -45, 29"]
   win(tab, [(52, 53), (-45, 29)], -15)
   expect tab.texts(css(".earned")) == ["★ Cleared", "★ No hints"]
   tab.click("After You, 0 stars")
-  expect aims_on_show(tab) == ["King 0, 30", "Queen 0, 30"]
+  expect aims_shown(tab) == ["King 0, 30", "Queen 0, 30"]
 
   tab.click("Make a puzzle")
   set(tab, "Beach balls", "99")
@@ -120,7 +120,7 @@ test "a removed puzzle comes back as it was, and a second win's link is the same
   follow(tab, address_of(link_to(first_link.design, aims_of([(50, 53), (-46, 39)]), 2)))
   expect listed(tab) == ["After You"] and tab.is_visible("After You, shared, 2 stars")
   take_hints(tab, 2)
-  expect aims_on_show(tab) == ["King 52, 53", "Queen -45, 29"]
+  expect aims_shown(tab) == ["King 52, 53", "Queen -45, 29"]
   tab.click("Make a puzzle")
   expect settings(tab) == ["After You", "400", "190", "99"] and tab.stored(:local, "draft") == draft
 }
@@ -136,9 +136,9 @@ test "two tabs that check links at the same time keep both puzzles, and each oth
   second.type("Push", "42")
   second.reload()
   expect becomes_true(30s, () => is_on_shared(second))
-  expect listed(second) == ["One", "Two"] and aims_on_show(second)[0] == "King 0, 42"
+  expect listed(second) == ["One", "Two"] and aims_shown(second)[0] == "King 0, 42"
   second.click("One, shared, 0 stars")
-  expect aims_on_show(second)[0] == "King 0, 41"
+  expect aims_shown(second)[0] == "King 0, 41"
   win(second, [(52, 53), (-45, 29)], -15)
   second.click("Next puzzle")
   expect second.texts(css(".story h2")) == ["Two"]

@@ -139,6 +139,36 @@ pub fn piece_shown(tab: BrowserTab) -> List<Text> {
   ["Across", "Down", "Radius"].map(field => tab.value(field))
 }
 
+// The chosen head's aim, on which the sliders and the words beside them have to agree.
+pub fn aim_shown(tab: BrowserTab) -> Aim {
+  [lean, power] = ["Direction", "Push"].filter_map(slider => tab.value(slider).to_int())
+    else panic("a slider isn't set to a number")
+  side = if lean < 0 { "left" } else { "right" }
+  expect readings(tab) == [if lean == 0 { "straight" } else { "{lean.abs()}° {side}" }, "{power}%"]
+  Aim { lean, power }
+}
+
+// Chooses each head or piece in turn, and reads something of it. This leaves the last one chosen.
+pub fn read_each<T: Owned>(tab: BrowserTab, read_one: fn(Str) -> T) -> List<T> {
+  tab.texts(css(".cast button")).map(name => {
+    tab.click(css(".cast button", text: name))
+    read_one(name)
+  })
+}
+
+// As in "King 150 230 57", in the order that the pieces were added.
+pub fn pieces_shown(tab: BrowserTab) -> List<Text> {
+  read_each(tab, name => "{name} {piece_shown(tab).join(" ")}")
+}
+
+// As in "King 52, 53", from left to right.
+pub fn aims_shown(tab: BrowserTab) -> List<Text> {
+  read_each(tab, name => {
+    Aim { lean, power } = aim_shown(tab)
+    "{name} {lean}, {power}"
+  })
+}
+
 // Turns a draft of two heads into `design`, whose heads come first. Each piece travels along the
 // bottom of the ramp while it's small, and the first two wait there.
 pub fn build(tab: BrowserTab, design: Design) {
@@ -164,14 +194,6 @@ pub fn build(tab: BrowserTab, design: Design) {
     set(tab, "Radius", "{piece.radius}")
     expect piece_shown(tab) == ["{piece.x}", "{piece.y}", "{piece.radius}"]
   }
-}
-
-// Each head's aim, from left to right.
-pub fn aims_on_show(tab: BrowserTab) -> List<Text> {
-  tab.texts(css(".cast button")).map(name => {
-    tab.click(name)
-    "{name} {tab.value("Direction")}, {tab.value("Push")}"
-  })
 }
 
 // Aims the heads from left to right, rolls them, and waits for the jam.

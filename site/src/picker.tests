@@ -1,7 +1,9 @@
 import random
 import test_tabs { BrowserTab, css, wait }
 import ./helpers { first_link, retitled }
-import ./pages { comes_to_say, drag, jam_first_puzzle, open_game, readings, shoot, tally }
+import ./pages {
+  aims_shown, comes_to_say, drag, jam_first_puzzle, open_game, readings, shoot, tally,
+}
 import ./puzzles
 
 with test_tabs
@@ -70,13 +72,6 @@ test "a puzzle's aims are still there after a look at another puzzle, and after 
   expect readings(tab) == ["40° right", "55%"]
 }
 
-fn aims_shown(tab: BrowserTab, number: Int) -> List<Text> {
-  puzzles.all[number].heads.map(head => {
-    tab.click(head.who.title)
-    readings(tab).join(", ")
-  })
-}
-
 fn change_an_aim(tab: BrowserTab, number: Int, edit rng: random.Rng) {
   heads = puzzles.all[number].heads
   head = heads[rng.below(heads.size)]
@@ -93,10 +88,10 @@ test "however its aims were set, and however it was left, an unfinished puzzle i
   set_time_limit(5m)
   tab = open_game()
   var rng = random.new(each(0..2)), number = 0
-  var left = List.filled_by(3, i => puzzles.all[i].heads.map(_ => Text("straight, 30%")))
+  var left = List.filled_by(3, i => puzzles.all[i].heads.map(head => "{head.who.title} 0, 30"))
   for _ in 0..12 {
     change_an_aim(tab, number, edit rng)
-    left[number] = aims_shown(tab, number)
+    left[number] = aims_shown(tab)
     if rng.below(3) == 0 { tab.click("Roll") }
     if rng.below(2) == 0 {
       tab.reload()
@@ -106,7 +101,7 @@ test "however its aims were set, and however it was left, an unfinished puzzle i
       tab.click("{puzzles.all[number].title}, 0 stars")
     }
 
-    expect aims_shown(tab, number) == left[number]
+    expect aims_shown(tab) == left[number]
   }
 }
 

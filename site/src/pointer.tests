@@ -4,10 +4,11 @@ import random
 import test_tabs { BrowserTab, TestColor, wait }
 import ./forecast { Forecast }
 import ./handle { arrow_tip }
-import ./helpers { aims_of, answer }
+import ./helpers { answer }
 import ./pages {
-  Hand, aims_on_show, canvas, chosen, color, comes_to_say, drag, jam_first_puzzle, open_game,
-  open_workshop, piece_shown, point, readings, refusal, scale, take_hints, tally,
+  Hand, aim_shown, aims_shown, canvas, chosen, color, comes_to_say, drag, jam_first_puzzle,
+  open_game, open_workshop, piece_shown, point, read_each, readings, refusal, scale, take_hints,
+  tally,
 }
 import ./puzzle { Puzzle }
 import ./puzzles
@@ -115,18 +116,6 @@ test "dragging the outlines side by side over the door makes a jam" {
   expect tally(tab) == ["0 / 2", "0 / 54", "0 / 1"]
 }
 
-// Reads every head's aim from the sliders.
-fn aims_set(tab: BrowserTab, puzzle: Puzzle) -> List<Aim> {
-  aims_of(puzzle.heads.map(head => {
-    tab.click(head.who.title)
-    (setting(tab, "Direction"), setting(tab, "Push"))
-  }))
-}
-
-fn setting(tab: BrowserTab, slider: Str) -> Int {
-  tab.value(slider).to_int() else panic("{slider} isn't set to a number")
-}
-
 // Drags a head's outline, expects the other heads to keep their aims, and returns how far from
 // `to` it ends.
 fn miss_after_drag(
@@ -138,7 +127,7 @@ fn miss_after_drag(
   moves: Int = 1,
 ) -> F64 {
   (start, goal) = (Vector { x: from.0, y: from.1 }, Vector { x: to.0, y: to.1 })
-  before = aims_set(tab, puzzle)
+  before = read_each(tab, _ => aim_shown(tab))
   expect Forecast(puzzle, before).outlines[head].position.distance_to(start) < 1.0
 
   point(tab, start.x, start.y)
@@ -149,7 +138,7 @@ fn miss_after_drag(
   }
 
   tab.pointer_up()
-  after = aims_set(tab, puzzle)
+  after = read_each(tab, _ => aim_shown(tab))
   expect after[..head] == before[..head] and after[head + 1..] == before[head + 1..]
   Forecast(puzzle, after).outlines[head].position.distance_to(goal)
 }
@@ -237,13 +226,13 @@ test "a face is taken, though another head's arrow ends behind it" {
   hand.tap(tab, "Frog")
   hand.tap_at(tab, (270.0, 230.0))
   expect chosen(tab) == "Queen"
-  expect aims_on_show(tab) == ["Devil 90, 52", "Queen 0, 30", "Frog 0, 30"]
+  expect aims_shown(tab) == ["Devil 90, 52", "Queen 0, 30", "Frog 0, 30"]
 
   hand.drag(tab, (270.0, 230.0), (380.0, 340.0))
-  expect aims_on_show(tab) == ["Devil 90, 52", "Queen 45, 49", "Frog 0, 30"]
+  expect aims_shown(tab) == ["Devil 90, 52", "Queen 45, 49", "Frog 0, 30"]
   tab.reload()
   hand.tap(tab, "The Side Door, 0 stars")
-  expect aims_on_show(tab) == ["Devil 90, 52", "Queen 45, 49", "Frog 0, 30"]
+  expect aims_shown(tab) == ["Devil 90, 52", "Queen 45, 49", "Frog 0, 30"]
 
   // His arrow shows between the two heads.
   hand.tap_at(tab, (190.0, 230.0))
@@ -256,12 +245,12 @@ test "the middle of an arrow chooses its head and keeps its aim, and a drag from
   take_hints(tab, 3)
   hand.tap_at(tab, (220.0, 279.0))
   tab.press("up")
-  expect aims_on_show(tab) == ["Devil 66, 89", "Queen 59, 61", "Frog 44, 51"]
+  expect aims_shown(tab) == ["Devil 66, 89", "Queen 59, 61", "Frog 44, 51"]
 
   hand.drag(tab, (220.0, 279.0), (250.0, 370.0))
   hand.tap_at(tab, (700.0, 300.0))
   expect chosen(tab) == "Devil"
-  expect aims_on_show(tab) == ["Devil 45, 74", "Queen 59, 61", "Frog 44, 51"]
+  expect aims_shown(tab) == ["Devil 45, 74", "Queen 59, 61", "Frog 44, 51"]
 }
 
 test "no arrow is painted over a face, from either side" {

@@ -1,17 +1,10 @@
 // Numbers that are typed in the workshop, and left with no Enter. The draft is a copy of After You.
 import test_tabs { BrowserTab, css, wait }
-import ./pages { Hand, chosen, open_workshop, piece_shown, refusal, set }
+import ./pages { Hand, chosen, open_workshop, piece_shown, pieces_shown, refusal, set }
 
 with test_tabs
 
 const queen = (560.0, 290.0)
-
-fn pieces_shown(tab: BrowserTab) -> List<Text> {
-  tab.texts(css(".cast button")).map(name => {
-    tab.click(name)
-    "{name} {piece_shown(tab).join(" ")}"
-  })
-}
 
 test "a number goes to the piece that it was typed for, when another is tapped on the ramp" {
   hand = each(Hand.mouse, Hand.finger)

@@ -1,7 +1,7 @@
 import test_tabs { BrowserTab, css, wait }
 import ./helpers { first_link, largest, retitled }
 import ./pages {
-  aims_on_show, build, color, comes_to_say, open_workshop, piece_shown, refusal, set, settings, win,
+  aims_shown, build, color, comes_to_say, open_workshop, piece_shown, refusal, set, settings, win,
 }
 
 with test_tabs
@@ -134,7 +134,7 @@ test "the draft is replaced only after a yes, and the copy brings no aims and no
   copy_into_draft(tab, "After You", "Replace")
   expect not tab.is_visible("Share")
   tab.click("Try it")
-  expect aims_on_show(tab) == ["King 0, 30", "Queen 0, 30"]
+  expect aims_shown(tab) == ["King 0, 30", "Queen 0, 30"]
 }
 
 test "a shared puzzle can be copied, without its maker's answer" {
@@ -148,5 +148,5 @@ test "a shared puzzle can be copied, without its maker's answer" {
   expect settings(tab) == ["A gift", "400", "190", "54"] and not tab.is_visible("Share")
   tab.click("Try it")
   tab.press("h")
-  expect aims_on_show(tab) == ["King 0, 30", "Queen 0, 30"]
+  expect aims_shown(tab) == ["King 0, 30", "Queen 0, 30"]
 }

@@ -1,6 +1,6 @@
 import test_tabs { BrowserTab, TestColor, css, wait }
 import ./pages {
-  aims_on_show, color, color_close_up, comes_to_say, jam, open_workshop, set, shoot, tally, win,
+  aims_shown, color, color_close_up, comes_to_say, jam, open_workshop, set, shoot, tally, win,
 }
 
 with test_tabs
@@ -11,7 +11,7 @@ test "a draft has no hint until the jam, earns no stars, and leaves its original
   tab.click("Try it")
   tab.press("h")
   expect not tab.is_visible("Hint")
-  expect aims_on_show(tab) == ["Cat 0, 30", "King 0, 30", "Frog 0, 30"]
+  expect aims_shown(tab) == ["Cat 0, 30", "King 0, 30", "Frog 0, 30"]
 
   jam(tab, [(48, 60), (25, 19), (-59, 42)])
   tab.click("Hint")
@@ -21,7 +21,7 @@ test "a draft has no hint until the jam, earns no stars, and leaves its original
   expect tally(tab)[..2] == ["3 / 3", "81 / 81"] and tab.count(css(".earned")) == 0
   expect tab.stored_keys(:local) == ["draft"]
   tab.click("Little and Large, 0 stars")
-  expect aims_on_show(tab) == ["Cat 0, 30", "King 0, 30", "Frog 0, 30"]
+  expect aims_shown(tab) == ["Cat 0, 30", "King 0, 30", "Frog 0, 30"]
 }
 
 fn put_drum(tab: BrowserTab, x: Int, y: Int) {
@@ -43,7 +43,7 @@ test "a ball behind a drum makes a miss, and without the drum the same roll and 
   tab.click("Edit")
   tab.click("Remove this piece")
   tab.click("Try it")
-  expect aims_on_show(tab) == ["King 52, 53", "Queen -45, 29"]
+  expect aims_shown(tab) == ["King 52, 53", "Queen -45, 29"]
   tab.click("Roll")
   expect comes_to_say(tab, "heads link the posts.")
   shoot(tab, -15)
@@ -123,7 +123,7 @@ test "a head keeps its aim when it changes place or character, and after a reloa
   tab.reload()
   tab.click("Make a puzzle")
   tab.click("Try it")
-  expect aims_on_show(tab) == ["King 0, 30", "Queen 0, 30", "Frog 40, 30"]
+  expect aims_shown(tab) == ["King 0, 30", "Queen 0, 30", "Frog 40, 30"]
 }
 
 test "the winning aims are there for the next edit, and Replay starts afresh" {
@@ -133,10 +133,10 @@ test "the winning aims are there for the next edit, and Replay starts afresh" {
   win(tab, [(52, 53), (-45, 29)], -15)
   tab.click("Back to the workshop")
   tab.click("Try it")
-  expect aims_on_show(tab) == ["King 52, 53", "Queen -45, 29"]
+  expect aims_shown(tab) == ["King 52, 53", "Queen -45, 29"]
   win(tab, [(52, 53), (-45, 29)], -15)
   tab.click("Replay")
-  expect aims_on_show(tab) == ["King 0, 30", "Queen 0, 30"]
+  expect aims_shown(tab) == ["King 0, 30", "Queen 0, 30"]
 }
 
 test "heads that could never span the door aren't said to have got through it" {
