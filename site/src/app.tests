@@ -1,11 +1,11 @@
 import test_tabs { BrowserTab, TestColor, css, wait }
 import ./aim { Aim }
 import ./cannon
-import ./helpers { aims_of, answer, rolled }
+import ./helpers { aims_of, answer, little_and_large_aims, rolled }
 import ./load_lines { LoadLine, load_lines }
 import ./pages {
-  close_up, color, color_close_up, comes_to_say, drag, enter_aims, jam_first_puzzle, open_game,
-  readings, shoot, tally,
+  close_up, color, color_close_up, comes_to_say, drag, jam, jam_after_you, open_game, readings,
+  shoot, tally, win,
 }
 import ./puzzles
 import ./world { World }
@@ -55,7 +55,7 @@ test "heads that aren't aimed spill, and each ball is counted on its way through
 test "a glowing line joins the heads of an arch, and is as wide as its load" {
   set_time_limit(3m)
   tab = open_game()
-  jam_first_puzzle(tab)
+  jam_after_you(tab)
 
   arch = first_arch().bodies
   joint = (arch[0].position + arch[1].position) / 2.0
@@ -72,8 +72,7 @@ test "a glowing line joins the heads of an arch, and is as wide as its load" {
 // Jams The Keystone, and returns the load between the Jester and the Moon with its stripe's width.
 // That's measured through their joint, where the boards behind it are dark.
 fn load_and_stripe(tab: BrowserTab, aims: [Aim]) -> (F64, F64) {
-  enter_aims(tab, puzzles.all[1], aims)
-  tab.click("Roll")
+  jam(tab, aims: aims)
   expect comes_to_say(tab, "3 heads link the posts.")
   wait(1s)
   arch = rolled(puzzles.all[1], aims).world
@@ -98,7 +97,7 @@ test "the stripe for fifty heads' weight is much wider than the one for seven" {
 test "a miss can be taken back, and the right spot then brings everything through" {
   set_time_limit(3m)
   tab = open_game()
-  jam_first_puzzle(tab)
+  jam_after_you(tab)
   expect readings(tab) == ["29° left"] and banner(tab) == ["Jammed!"]
   shoot(tab, 0)
   expect comes_to_say(tab, "Not everything came through.")
@@ -122,11 +121,7 @@ test "a miss can be taken back, and the right spot then brings everything throug
 test "a player's own arch and one good shot earn three stars" {
   set_time_limit(3m)
   tab = open_game(puzzle: "Little and Large")
-  enter_aims(tab, puzzles.all[2], aims_of([(48, 60), (25, 19), (-59, 42)]))
-  tab.click("Roll")
-  expect comes_to_say(tab, "heads link the posts.")
-  shoot(tab, -18)
-  expect comes_to_say(tab, "is in storage.")
+  win(tab, -18, aims: little_and_large_aims)
   expect tally(tab) == ["3 / 3", "81 / 81", "1 / 1"]
   expect tab.is_visible("Little and Large, 3 stars")
 }

@@ -1,7 +1,7 @@
 import ./aim { Aim }
-import ./helpers { aims_of, answer, first_link, judged, link_to, retitled }
+import ./helpers { after_you_aims, answer, first_link, judged, link_to, low_arch_aims, retitled }
 
-const second_win = link_to(first_link.design, aims_of([(50, 53), (-46, 39)]), 2)
+const second_win = link_to(first_link.design, low_arch_aims, 2)
 
 fn receive(edit collection: Collection, link: Link) -> Design {
   collection.add(judged(link.fragment()))
@@ -14,7 +14,7 @@ test "links that differ only in the win or the pieces' order are one puzzle, wit
     expect receive(edit collection, link) == first_link.design
   }
 
-  expect collection.listed().map(it => answer(it.puzzle())) == [aims_of([(52, 53), (-45, 29)])]
+  expect collection.listed().map(it => answer(it.puzzle())) == [after_you_aims]
 }
 
 test "a puzzle that's removed comes back just as it was, and one with another title is left alone" {

@@ -2,20 +2,13 @@ import random
 import ./attempt { Attempt }
 import ./body { Kind, sill_y }
 import ./cannon { Swing }
-import ./helpers { answer, expect_to_stay_put, largest, largest_aims, play_out, rolled }
+import ./helpers { answer, expect_to_stay_put, largest, largest_aims, shot_at }
 import ./limits { broken_limit }
 import ./pair { wall_overlap }
 import ./puzzles
 import ./round { Round }
 import ./session { Session }
 import ./world { ticks_per_second }
-
-fn shot_at(design: Design, aims: [Aim], swing: Swing) -> Round {
-  var round = rolled(design.puzzle(Map()), aims)
-  round.fire(swing)
-  play_out(edit round)
-  round
-}
 
 fn tallies(round: Round) -> (Int, Int) {
   (round.world.tally(:head), round.world.tally(:beach_ball))
@@ -36,7 +29,7 @@ test "a layout is the same puzzle whatever order its pieces were added in" (seed
 }
 
 test "the largest puzzle jams, and a shot clears it" {
-  round = shot_at(largest, largest_aims, -15)
+  round = shot_at(largest.puzzle(Map()), largest_aims, -15)
   expect broken_limit(largest) is none
   expect round.phase is :cleared and tallies(round) == (6, 135)
 }
@@ -44,7 +37,7 @@ test "the largest puzzle jams, and a shot clears it" {
 test "a beach ball that stays behind a drum makes a miss" {
   var design = Design.copy_of(puzzles.all[0])
   design.layout.pieces.push(Piece { x: 40, y: 360, radius: 20 })
-  round = shot_at(design, answer(puzzles.all[0]), -15)
+  round = shot_at(design.puzzle(Map()), answer(puzzles.all[0]), -15)
   expect round.phase is :missed and tallies(round) == (2, 53)
 }
 

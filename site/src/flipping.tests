@@ -1,19 +1,14 @@
 // Flip, as a maker and their friend see it.
 import test_tabs { BrowserTab, becomes_true, css, wait }
-import ./helpers { largest, largest_flipped }
+import ./helpers { after_you_aims, aims_of, largest, largest_aims, largest_flipped }
 import ./link
 import ./pages {
-  aims_shown, build, chosen, color, comes_to_say, follow, listed, new_tab, open_game, open_workshop,
-  piece_shown, pieces_shown, refusal, set, settings, shared_address, shoot, take_hints, tally, win,
+  aims_shown, build, chosen, color, comes_to_say, follow, jam, listed, new_tab, open_game,
+  open_workshop, piece_shown, pieces_shown, refusal, set, set_aims, settings, shared_address, shoot,
+  take_hints, tally, win,
 }
 
 with test_tabs
-
-fn aim(tab: BrowserTab, name: Str, lean: Int, power: Int) {
-  tab.click(name)
-  tab.type("Direction", "{lean}")
-  tab.type("Push", "{power}")
-}
 
 test "a flip mirrors the door, the pieces and the aims, and keeps the chosen piece" {
   set_time_limit(3m)
@@ -24,8 +19,7 @@ test "a flip mirrors the door, the pieces and the aims, and keeps the chosen pie
   }
 
   tab.click("Try it")
-  aim(tab, "Devil", 66, 88)
-  aim(tab, "Queen", -90, 0)
+  set_aims(tab, aims_of([(66, 88), (-90, 0)]))
   tab.click("Edit")
   tab.click(css(".cast button", text: "Queen"))
   tab.click("Flip")
@@ -99,16 +93,9 @@ fn verdict(tab: BrowserTab) -> Text {
 fn after_you_won(shot: Int) -> BrowserTab {
   tab = open_workshop()
   tab.click("Try it")
-  win(tab, [(52, 53), (-45, 29)], shot)
+  win(tab, shot, aims: after_you_aims)
   tab.click("Edit")
   tab
-}
-
-fn roll_and_clear(tab: BrowserTab, swing: Int) {
-  tab.click("Roll")
-  expect comes_to_say(tab, "heads link the posts.")
-  shoot(tab, swing)
-  expect comes_to_say(tab, "is in storage.")
 }
 
 test "a win flips with its draft, so a friend can clear that, and it flips back to the same link" {
@@ -126,7 +113,7 @@ test "a win flips with its draft, so a friend can clear that, and it flips back 
   follow(tab, flipped)
   take_hints(tab, 2)
   expect aims_shown(tab) == ["Queen 45, 29", "King -52, 53"]
-  roll_and_clear(tab, 15)
+  win(tab, 15)
   expect tally(tab)[..2] == ["2 / 2", "54 / 54"]
 
   maker.press("f")
@@ -152,7 +139,7 @@ test "the largest puzzle is flipped and shared on a phone, and a friend clears i
   maker = open_workshop()
   build(maker, largest)
   maker.click("Try it")
-  win(maker, [(38, 20), (43, 12), (37, 5), (-40, 12), (-27, 19), (20, 30)], -15)
+  win(maker, -15, aims: largest_aims)
   maker.click("Edit")
   maker.resize(390, 800)
   maker.click("Flip")
@@ -169,7 +156,7 @@ test "the largest puzzle is flipped and shared on a phone, and a friend clears i
   expect aims_shown(tab) == [
     "King -20, 30", "Jester 27, 19", "Frog 40, 12", "Cat -37, 5", "Queen -43, 12", "Devil -38, 20",
   ]
-  roll_and_clear(tab, 15)
+  win(tab, 15)
   expect tally(tab)[..2] == ["6 / 6", "135 / 135"]
 }
 
@@ -187,12 +174,11 @@ test "a win that's lost in a flip gives no link, until it's flipped back or won 
   tab.press("f")
   tab.click("Try it")
   expect verdict(tab) == lost
-  tab.click("Roll")
-  expect comes_to_say(tab, "heads link the posts.")
+  jam(tab)
   shoot(tab, -7)
   expect comes_to_say(tab, "Not everything came through.")
   tab.click("Rebuild")
-  roll_and_clear(tab, 15)
+  win(tab, 15)
   expect tab.is_visible("Share")
 }
 

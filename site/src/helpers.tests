@@ -8,11 +8,25 @@ import ./referee { Fault, Referee, Winnable }
 import ./round { Round }
 import ./world { ticks_per_second }
 
+// The tests deal in Aims. This is only a short way to write some, each as a direction and a push.
+pub fn aims_of(pairs: [(Int, Int)]) -> List<Aim> {
+  pairs.map(((lean, power)) => Aim { lean, power })
+}
+
 pub fn answer(puzzle: Puzzle) -> List<Aim> {
   puzzle.heads.map(head => head.answer else panic("{puzzle.title} has no answer"))
 }
 
-// Case 4 of the workshop's ticket, which is as large as the limits allow.
+// These jam After You, and a shot at -15 then clears it.
+pub const after_you_aims = aims_of([(52, 53), (-45, 29)])
+
+// These make a lower arch in After You, which a shot at 2 clears.
+pub const low_arch_aims = aims_of([(50, 53), (-46, 39)])
+
+// These aren't the aims that Little and Large's hints give. A shot at -18 clears their arch.
+pub const little_and_large_aims = aims_of([(48, 60), (25, 19), (-59, 42)])
+
+// It has as many heads, drums and beach balls as the limits allow, and the widest door.
 pub const largest = Design {
   title: "The Largest",
   layout: Layout {
@@ -33,9 +47,10 @@ pub const largest = Design {
   },
 }
 
+// These jam it, and a shot at -15 then clears it.
 pub const largest_aims = aims_of([(38, 20), (43, 12), (37, 5), (-40, 12), (-27, 19), (20, 30)])
 
-// Case 5 of Flip's ticket, which gives the flipped places and aims.
+// The mirror image of that puzzle and that win, worked out by hand.
 pub const largest_flipped = link_to(
   Design {
     title: "The Largest",
@@ -60,10 +75,6 @@ pub const largest_flipped = link_to(
   15,
 )
 
-pub fn aims_of(pushes: [(Int, Int)]) -> List<Aim> {
-  pushes.map(((lean, power)) => Aim.clamped(lean, power))
-}
-
 pub fn play_out(edit round: Round) {
   for _ in 0..30 * ticks_per_second {
     if not round.is_undecided() { return }
@@ -76,6 +87,14 @@ pub fn play_out(edit round: Round) {
 // The round once its heads have been rolled with these aims, and there's an outcome.
 pub fn rolled(puzzle: Puzzle, aims: [Aim]) -> Round {
   var round = Round(puzzle, aims)
+  play_out(edit round)
+  round
+}
+
+// The same round once its jam has been shot at, and there's an outcome again.
+pub fn shot_at(puzzle: Puzzle, aims: [Aim], swing: Swing) -> Round {
+  var round = rolled(puzzle, aims)
+  round.fire(swing)
   play_out(edit round)
   round
 }
@@ -99,10 +118,11 @@ pub fn link_to(design: Design, aims: [Aim], shot: Swing) -> Link {
   Link { design, aims: by_character, shot }
 }
 
-// The win of the workshop's case 5, in a copy of After You.
-pub const first_link = link_to(Design.copy_of(puzzles.all[0]), aims_of([(52, 53), (-45, 29)]), -15)
+// A copy of After You, and a win of it.
+pub const first_link = link_to(Design.copy_of(puzzles.all[0]), after_you_aims, -15)
 
-pub fn with_drum_put_back(take link: Link) -> Link {
+// This drum holds one beach ball back, which spoils the win of After You.
+pub fn with_corner_drum(take link: Link) -> Link {
   link.design.layout.pieces.push(Piece { x: 40, y: 360, radius: 20 })
   link
 }

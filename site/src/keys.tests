@@ -1,6 +1,6 @@
 import test_tabs { css }
 import ./pages {
-  comes_to_say, jam_first_puzzle, open_game, open_workshop, piece_shown, readings, shoot,
+  comes_to_say, jam_after_you, open_game, open_workshop, piece_shown, readings, shoot,
 }
 
 with test_tabs
@@ -53,7 +53,7 @@ test "the help lists the keys, and they do nothing while it's open" {
 test "the key that rebuilds an arch doesn't take back a win" {
   set_time_limit(3m)
   tab = open_game()
-  jam_first_puzzle(tab)
+  jam_after_you(tab)
   shoot(tab, -15)
   expect comes_to_say(tab, "is in storage.")
   tab.press("r")

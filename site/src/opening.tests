@@ -1,5 +1,9 @@
 import test_tabs { BrowserTab, becomes_true, css, open_blank_tab, wait }
-import ./helpers { aims_of, first_link, largest, link_to, retitled, with_drum_put_back }
+import ./aim { Aim }
+import ./helpers {
+  after_you_aims, first_link, largest, largest_aims, link_to, little_and_large_aims, low_arch_aims,
+  retitled, with_corner_drum,
+}
 import ./link { Link }
 import ./pages {
   aims_shown, build, checking, comes_to_say, follow, jam, listed, new_tab, open_workshop, set,
@@ -16,7 +20,7 @@ test "a friend gets the maker's puzzle, title and hints, and stars for that puzz
   set_time_limit(5m)
   maker = open_workshop(puzzle: "Little and Large")
   maker.click("Try it")
-  win(maker, [(48, 60), (25, 19), (-59, 42)], -18)
+  win(maker, -18, aims: little_and_large_aims)
   maker.click("Edit")
   title = `Grr, <b>"né"</b> & 50% #1?`
   maker.type("Title", title)
@@ -29,10 +33,7 @@ test "a friend gets the maker's puzzle, title and hints, and stars for that puzz
   expect aims_shown(tab) == ["Cat 0, 30", "King 0, 30", "Frog 0, 30"]
   take_hints(tab, 3)
   expect aims_shown(tab) == ["Cat 48, 60", "King 25, 19", "Frog -59, 42"]
-  tab.click("Roll")
-  expect comes_to_say(tab, "heads link the posts.")
-  shoot(tab, -18)
-  expect comes_to_say(tab, "is in storage.")
+  win(tab, -18)
   expect tab.is_visible("{title}, shared, 2 stars") and tab.stored_keys(:local) == ["shared"]
   tab.click("Back to the first")
   expect tab.texts(css(".story h2")) == ["After You"]
@@ -43,7 +44,7 @@ test "the largest puzzle is won and shared, and opens on a desktop and on a phon
   maker = open_workshop()
   build(maker, largest)
   maker.click("Try it")
-  win(maker, [(38, 20), (43, 12), (37, 5), (-40, 12), (-27, 19), (20, 30)], -15)
+  win(maker, -15, aims: largest_aims)
   expect tally(maker)[..2] == ["6 / 6", "135 / 135"]
   address = shared_address(maker)
   maker.close()
@@ -65,7 +66,7 @@ test "a link that's cut off, breaks a limit or doesn't win is refused, and nothi
     (Text(whole.first_bytes(whole.size / 2)), "can't be read"),
     (address_of(Link { ..first_link, shot: 0 }), "don't win"),
     (address_of(retitled(first_link, "x".repeat(31))), "A title has 1 to 30 characters"),
-    (address_of(with_drum_put_back(first_link)), "don't win"),
+    (address_of(with_corner_drum(first_link)), "don't win"),
     (Text("/#puzzle=%E0%A4%A"), "can't be read"),
   ] {
     follow(tab, address)
@@ -100,7 +101,7 @@ test "a removed puzzle comes back as it was, and a second win's link is the same
   set_time_limit(5m)
   tab = new_tab(browser: "friend")
   follow(tab, address_of(first_link))
-  jam(tab, [(52, 53), (-45, 29)])
+  jam(tab, aims: after_you_aims)
   shoot(tab, 0)
   expect comes_to_say(tab, "Not everything came through.")
   tab.click("Remove After You")
@@ -109,7 +110,7 @@ test "a removed puzzle comes back as it was, and a second win's link is the same
 
   follow(tab, address_of(first_link))
   expect listed(tab) == ["After You"] and aims_shown(tab) == ["King 52, 53", "Queen -45, 29"]
-  win(tab, [(52, 53), (-45, 29)], -15)
+  win(tab, -15, aims: after_you_aims)
   expect tab.texts(css(".earned")) == ["★ Cleared", "★ No hints"]
   tab.click("After You, 0 stars")
   expect aims_shown(tab) == ["King 0, 30", "Queen 0, 30"]
@@ -117,7 +118,7 @@ test "a removed puzzle comes back as it was, and a second win's link is the same
   tab.click("Make a puzzle")
   set(tab, "Beach balls", "99")
   draft = tab.stored(:local, "draft")
-  follow(tab, address_of(link_to(first_link.design, aims_of([(50, 53), (-46, 39)]), 2)))
+  follow(tab, address_of(link_to(first_link.design, low_arch_aims, 2)))
   expect listed(tab) == ["After You"] and tab.is_visible("After You, shared, 2 stars")
   take_hints(tab, 2)
   expect aims_shown(tab) == ["King 52, 53", "Queen -45, 29"]
@@ -139,7 +140,7 @@ test "two tabs that check links at the same time keep both puzzles, and each oth
   expect listed(second) == ["One", "Two"] and aims_shown(second)[0] == "King 0, 42"
   second.click("One, shared, 0 stars")
   expect aims_shown(second)[0] == "King 0, 41"
-  win(second, [(52, 53), (-45, 29)], -15)
+  win(second, -15, aims: after_you_aims)
   second.click("Next puzzle")
   expect second.texts(css(".story h2")) == ["Two"]
 }
@@ -183,13 +184,13 @@ const old_little_and_large =
 
 test "a link that was sent long ago still opens, and its maker's win still clears it" {
   set_time_limit(3m)
-  (address, pushes, shot) = each<(Str, List<(Int, Int)>, Int)>(
-    (old_after_you, [(52, 53), (-45, 29)], 7),
-    (old_little_and_large, [(48, 60), (25, 19), (-59, 42)], -18),
+  (address, aims, shot) = each<(Str, List<Aim>, Int)>(
+    (old_after_you, after_you_aims, 7),
+    (old_little_and_large, little_and_large_aims, -18),
   )
 
   tab = new_tab(browser: "friend")
   follow(tab, address)
   expect is_on_shared(tab)
-  win(tab, pushes, shot)
+  win(tab, shot, aims: aims)
 }

@@ -4,9 +4,7 @@ import test_tabs { BrowserTab, TestColor, becomes_true, css, open_blank_tab, wai
 import ./aim { Aim }
 import ./design { Design }
 import ./draft { Draft }
-import ./helpers { answer }
-import ./puzzle { Puzzle }
-import ./puzzles
+import ./helpers { after_you_aims }
 
 pub type Hand = mouse | finger
 
@@ -100,11 +98,13 @@ pub fn comes_to_say(tab: BrowserTab, words: Str) -> Bool {
   becomes_true(20s, () => tab.has_text(css(".story"), words))
 }
 
-pub fn enter_aims(tab: BrowserTab, puzzle: Puzzle, aims: [Aim]) {
-  for i, head in puzzle.heads {
-    tab.click(head.who.title)
-    tab.type("Direction", "{aims[i].lean}")
-    tab.type("Push", "{aims[i].power}")
+// Aims as many heads as there are aims, from left to right.
+pub fn set_aims(tab: BrowserTab, aims: [Aim]) {
+  names = tab.texts(css(".cast button"))
+  for i, aim in aims {
+    tab.click(names[i])
+    tab.type("Direction", "{aim.lean}")
+    tab.type("Push", "{aim.power}")
   }
 }
 
@@ -112,9 +112,16 @@ pub fn take_hints(tab: BrowserTab, count: Int) {
   for _ in 0..count { tab.click("Hint") }
 }
 
-pub fn jam_first_puzzle(tab: BrowserTab) {
-  enter_aims(tab, puzzles.all[0], answer(puzzles.all[0]))
+// Rolls the heads and waits for the jam. Any head that's given no aim keeps its own.
+pub fn jam(tab: BrowserTab, aims: [Aim] = []) {
+  set_aims(tab, aims)
   tab.click("Roll")
+  expect comes_to_say(tab, "heads link the posts.")
+}
+
+// This waits for the close-up too.
+pub fn jam_after_you(tab: BrowserTab) {
+  jam(tab, aims: after_you_aims)
   expect comes_to_say(tab, "2 heads link the posts.")
   wait(1s)
 }
@@ -122,6 +129,12 @@ pub fn jam_first_puzzle(tab: BrowserTab) {
 pub fn shoot(tab: BrowserTab, swing: Int) {
   tab.type("Cannon", "{swing}")
   tab.click("Fire")
+}
+
+pub fn win(tab: BrowserTab, swing: Int, aims: [Aim] = []) {
+  jam(tab, aims: aims)
+  shoot(tab, swing)
+  expect comes_to_say(tab, "is in storage.")
 }
 
 pub fn set(tab: BrowserTab, field: Str, typed: Str) {
@@ -194,24 +207,6 @@ pub fn build(tab: BrowserTab, design: Design) {
     set(tab, "Radius", "{piece.radius}")
     expect piece_shown(tab) == ["{piece.x}", "{piece.y}", "{piece.radius}"]
   }
-}
-
-// Aims the heads from left to right, rolls them, and waits for the jam.
-pub fn jam(tab: BrowserTab, pushes: [(Int, Int)]) {
-  for i, name in tab.texts(css(".cast button")) {
-    tab.click(name)
-    tab.type("Direction", "{pushes[i].0}")
-    tab.type("Push", "{pushes[i].1}")
-  }
-
-  tab.click("Roll")
-  expect comes_to_say(tab, "heads link the posts.")
-}
-
-pub fn win(tab: BrowserTab, pushes: [(Int, Int)], swing: Int) {
-  jam(tab, pushes)
-  shoot(tab, swing)
-  expect comes_to_say(tab, "is in storage.")
 }
 
 // The link that Share shows, without the site's name, which is how a tab is told to visit it.

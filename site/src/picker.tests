@@ -1,9 +1,7 @@
 import random
 import test_tabs { BrowserTab, css, wait }
 import ./helpers { first_link, retitled }
-import ./pages {
-  aims_shown, comes_to_say, drag, jam_first_puzzle, open_game, readings, shoot, tally,
-}
+import ./pages { aims_shown, comes_to_say, drag, jam_after_you, open_game, readings, shoot, tally }
 import ./puzzles
 
 with test_tabs
@@ -13,7 +11,7 @@ fn title(tab: BrowserTab) -> List<Text> { tab.texts(css(".story h2")) }
 test "stars are earned, kept after a reload, and not lost by a worse replay" {
   set_time_limit(3m)
   tab = open_game()
-  jam_first_puzzle(tab)
+  jam_after_you(tab)
   expect not tab.is_visible("Replay") and tab.is_visible("After You, 0 stars")
   shoot(tab, -15)
   expect comes_to_say(tab, "is in storage.")
@@ -22,7 +20,7 @@ test "stars are earned, kept after a reload, and not lost by a worse replay" {
   expect tab.is_visible("After You, 3 stars")
 
   tab.click("Replay")
-  jam_first_puzzle(tab)
+  jam_after_you(tab)
   shoot(tab, 0)
   expect comes_to_say(tab, "Not everything came through.")
   tab.click("Shoot again")
@@ -120,7 +118,7 @@ test "a reload doesn't forgive a hint or a miss, and a win wipes the slate" {
 
   tab.click("Replay")
   expect readings(tab) == ["straight", "30%"]
-  jam_first_puzzle(tab)
+  jam_after_you(tab)
   shoot(tab, -15)
   expect comes_to_say(tab, "is in storage.")
   expect tab.is_visible("After You, 3 stars")

@@ -6,9 +6,8 @@ import ./forecast { Forecast }
 import ./handle { arrow_tip }
 import ./helpers { answer }
 import ./pages {
-  Hand, aim_shown, aims_shown, canvas, chosen, color, comes_to_say, drag, jam_first_puzzle,
-  open_game, open_workshop, piece_shown, point, read_each, readings, refusal, scale, take_hints,
-  tally,
+  Hand, aim_shown, aims_shown, canvas, chosen, color, comes_to_say, drag, jam_after_you, open_game,
+  open_workshop, piece_shown, point, read_each, readings, refusal, scale, take_hints, tally,
 }
 import ./puzzle { Puzzle }
 import ./puzzles
@@ -268,7 +267,7 @@ test "no arrow is painted over a face, from either side" {
 test "a touch points the cannon, which swings back if the touch is interrupted" {
   set_time_limit(3m)
   tab = open_game()
-  jam_first_puzzle(tab)
+  jam_after_you(tab)
   tab.finger_down(canvas(), 400.0 * scale(tab), 500.0 * scale(tab))
   expect readings(tab) == ["straight"]
   tab.cancel_touch()

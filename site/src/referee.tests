@@ -1,8 +1,6 @@
 import codec
 import json
-import ./helpers {
-  first_link, judged, largest, largest_aims, link_to, retitled, with_drum_put_back,
-}
+import ./helpers { first_link, judged, largest, largest_aims, link_to, retitled, with_corner_drum }
 
 test "a link that wins is let through just as it was written" {
   sent = each(
@@ -24,7 +22,7 @@ test "a link that's cut off anywhere is unreadable" {
 test "a link that doesn't win is refused" {
   sent = each(
     Link { ..first_link, shot: 0 },
-    with_drum_put_back(first_link),
+    with_corner_drum(first_link),
     link_to(first_link.design, [Aim {}, Aim {}], -15),
   )
 

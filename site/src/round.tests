@@ -1,17 +1,10 @@
 import ./body { Kind }
-import ./helpers { aims_of, answer, expect_to_stay_put, play_out, rolled }
+import ./helpers { aims_of, answer, expect_to_stay_put, low_arch_aims, rolled, shot_at }
 import ./puzzle { Head }
 import ./puzzles
 import ./ramp { Bollard }
 
 const first = puzzles.all[0]
-
-fn shot_at_first_arch(swing: Swing) -> Round {
-  var round = rolled(first, answer(first))
-  round.fire(swing)
-  play_out(edit round)
-  round
-}
 
 test "two heads that arrive together jam, and hold back every beach ball" {
   round = rolled(first, answer(first))
@@ -36,8 +29,7 @@ test "a roll is given up just when the heads that are left are too narrow for th
 }
 
 test "a roll can lose a head and still jam" {
-  pushes = [(38, 38), (41, 35), (-76, 24), (-44, 43)]
-  round = rolled(puzzles.all[6], aims_of(pushes))
+  round = rolled(puzzles.all[6], aims_of([(38, 38), (41, 35), (-76, 24), (-44, 43)]))
   expect round.phase is :jammed(_) and round.world.tally(:head) == 1
 }
 
@@ -58,26 +50,19 @@ test "heads that stop on anything but the doorposts are stuck, and not jammed" {
 }
 
 test "a shot at the right spot brings everything through" {
-  round = shot_at_first_arch(-15)
+  round = shot_at(first, answer(first), -15)
   expect round.phase == :cleared
   expect Kind.all.map(kind => round.world.tally(kind)) == [2, 54, 1]
 }
 
 test "a shot straight into the joint leaves the arch standing" {
-  round = shot_at_first_arch(0)
+  round = shot_at(first, answer(first), 0)
   expect round.phase == :missed and round.world.tally(:head) == 0
   expect_to_stay_put(round, 5)
 }
 
-fn shot_with(puzzle: Puzzle, pushes: [(Int, Int)], swing: Swing) -> Round {
-  var round = rolled(puzzle, aims_of(pushes))
-  round.fire(swing)
-  play_out(edit round)
-  round
-}
-
 test "a small ball that a low arch turns back before the sill isn't counted, though it wins" {
-  round = shot_with(first, [(50, 53), (-46, 39)], 2)
+  round = shot_at(first, low_arch_aims, 2)
   expect round.phase == :cleared
   expect Kind.all.map(kind => round.world.tally(kind)) == [2, 54, 0]
 }
@@ -86,16 +71,16 @@ test "a small ball that a low arch turns back before the sill isn't counted, tho
 test "a shot isn't a miss if the arch is slowly giving way" {
   (band, finale) = (puzzles.all[6], puzzles.all[7])
   shots = [
-    shot_with(band, [(23, 55), (61, 15), (-67, 14), (-35, 46)], 1),
-    shot_with(finale, [(60, 34), (71, 24), (-90, 5), (-60, 20), (-61, 30)], 33),
-    shot_with(finale, [(66, 38), (74, 26), (-90, 0), (-62, 28), (-68, 32)], -29),
+    shot_at(band, aims_of([(23, 55), (61, 15), (-67, 14), (-35, 46)]), 1),
+    shot_at(finale, aims_of([(60, 34), (71, 24), (-90, 5), (-60, 20), (-61, 30)]), 33),
+    shot_at(finale, aims_of([(66, 38), (74, 26), (-90, 0), (-62, 28), (-68, 32)]), -29),
   ]
 
   expect shots.map(round => round.phase) == [:cleared, :cleared, :cleared]
 }
 
 test "an arch that slips and catches again is a miss only once it has caught" {
-  round = shot_with(puzzles.all[6], [(17, 49), (64, 7), (-67, 7), (-29, 52)], 1)
+  round = shot_at(puzzles.all[6], aims_of([(17, 49), (64, 7), (-67, 7), (-29, 52)]), 1)
   expect round.phase is :missed
   expect_to_stay_put(round, 5)
 }

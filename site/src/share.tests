@@ -1,7 +1,7 @@
 import json
 import test_tabs { BrowserTab, css, wait }
 import ./draft { Draft, Win }
-import ./helpers { first_link }
+import ./helpers { after_you_aims, first_link, little_and_large_aims }
 import ./referee { Referee }
 import ./pages { comes_to_say, jam, open_game, open_workshop, set, shared_address, shoot, win }
 
@@ -17,7 +17,7 @@ test "Share comes with a win, outlasts a reload and a new title, and goes with a
   expect not tab.is_visible("Share")
   tab.click("Try it")
   expect not tab.is_visible("Share")
-  win(tab, [(48, 60), (25, 19), (-59, 42)], -18)
+  win(tab, -18, aims: little_and_large_aims)
   expect tab.is_visible("Share")
   tab.reload()
   tab.click("Make a puzzle")
@@ -36,7 +36,7 @@ test "the link holds the roll and the shot that won, and not a miss before or an
   set_time_limit(3m)
   tab = open_workshop()
   tab.click("Try it")
-  jam(tab, [(52, 53), (-45, 29)])
+  jam(tab, aims: after_you_aims)
   shoot(tab, 0)
   expect comes_to_say(tab, "Not everything came through.")
   tab.click("Shoot again")
@@ -55,7 +55,7 @@ test "time spent over the cannon, or on the applause, isn't part of a win's two 
   set_time_limit(5m)
   tab = open_workshop()
   tab.click("Try it")
-  jam(tab, [(52, 53), (-45, 29)])
+  jam(tab, aims: after_you_aims)
   wait(10s)
   shoot(tab, -15)
   expect comes_to_say(tab, "is in storage.")

@@ -3,10 +3,10 @@
 import json
 import random
 import test_tabs { BrowserTab, becomes_true }
-import ./cannon
+import ./cannon { Swing }
 import ./design { Design, Layout, Piece }
 import ./draft { Draft }
-import ./helpers { aims_of, expect_to_stay_put, judged, link_to, play_out, rolled }
+import ./helpers { aims_of, expect_to_stay_put, judged, link_to, rolled, shot_at }
 import ./body { Kind }
 import ./pages { comes_to_say, jam, shoot, tally, try_out }
 import ./round { Round }
@@ -26,7 +26,7 @@ const trembles_at_roll = Layout {
   ],
 }
 
-const roll_pushes = [(-24, 12), (-18, 29), (-54, 34), (-89, 44), (-65, 68), (-80, 66)]
+const roll_aims = aims_of([(-24, 12), (-18, 29), (-54, 34), (-89, 44), (-65, 68), (-80, 66)])
 
 const trembles_at_shot = Layout {
   door: 461,
@@ -43,14 +43,14 @@ const trembles_at_shot = Layout {
   ],
 }
 
-const shot_pushes = [(60, 63), (82, 41), (56, 24), (12, 21), (-53, 23), (-64, 39)]
+const shot_aims = aims_of([(60, 63), (82, 41), (56, 24), (12, 21), (-53, 23), (-64, 39)])
 
 fn design_of(layout: Layout) -> Design { Design { title: "Trembling", layout } }
 
 test "a roll that ends in a trembling arch is a jam, which can be shot at" with test_tabs {
   set_time_limit(3m)
   tab = try_out(design_of(trembles_at_roll))
-  jam(tab, roll_pushes)
+  jam(tab, aims: roll_aims)
   expect comes_to_say(tab, "4 heads link the posts.")
   expect tally(tab) == ["1 / 6", "0 / 112", "0 / 1"]
   tab.click("Fire")
@@ -60,7 +60,7 @@ test "a roll that ends in a trembling arch is a jam, which can be shot at" with 
 test "a shot that leaves an arch trembling is a miss, and the arch comes back" with test_tabs {
   set_time_limit(3m)
   tab = try_out(design_of(trembles_at_shot))
-  jam(tab, shot_pushes)
+  jam(tab, aims: shot_aims)
   shoot(tab, 17)
   expect becomes_true(30s, () => tab.is_visible("Shoot again"))
   expect tally(tab) == ["0 / 6", "0 / 111", "1 / 1"]
@@ -70,10 +70,8 @@ test "a shot that leaves an arch trembling is a miss, and the arch comes back" w
 
 test "each shot that leaves that arch trembling is a miss, and holds nothing up" {
   set_time_limit(3m)
-  arch = rolled(design_of(trembles_at_shot).puzzle(Map()), aims_of(shot_pushes))
-  var round = copy arch
-  round.fire(each(6, 7, 8, 15, 16, 17, 19, 20, 21, 22, 24))
-  play_out(edit round)
+  swing: Swing = each(6, 7, 8, 15, 16, 17, 19, 20, 21, 22, 24)
+  round = shot_at(design_of(trembles_at_shot).puzzle(Map()), shot_aims, swing)
   expect round.phase is :missed
   expect Kind.all.map(kind => round.world.tally(kind)) == [0, 0, 1]
   expect_to_stay_put(round, 10)
@@ -97,7 +95,7 @@ const turns_on_the_spot = Layout {
   ],
 }
 
-const turning_pushes = [(-25, 19), (-42, 34), (82, 34), (-87, 26), (51, 68), (-47, 32)]
+const turning_aims = aims_of([(-25, 19), (-42, 34), (82, 34), (-87, 26), (51, 68), (-47, 32)])
 
 // Plays on to the outcome. It goes by what a player would see, and never by a speed.
 fn watch(edit round: Round) {
@@ -120,15 +118,15 @@ fn watch(edit round: Round) {
 // Few puzzles tremble, so these are drawn from near ones that do.
 test "whatever comes to a standstill gets its outcome, and would have stayed put" {
   set_time_limit(5m)
-  (layout, pushes) = each(
-    (trembles_at_roll, roll_pushes),
-    (trembles_at_shot, shot_pushes),
-    (turns_on_the_spot, turning_pushes),
+  (layout, aims) = each(
+    (trembles_at_roll, roll_aims),
+    (trembles_at_shot, shot_aims),
+    (turns_on_the_spot, turning_aims),
   )
 
   var rng = random.new(each(0..6))
   puzzle = design_of(Layout { ..layout, beach_balls: rng.between(27, 135) }).puzzle(Map())
-  var round = Round(puzzle, aims_of(pushes))
+  var round = Round(puzzle, aims)
   watch(edit round)
   round.fire(cannon.nearest_swing(puzzle.door, rng.between(-25, 25)))
   watch(edit round)
@@ -136,11 +134,11 @@ test "whatever comes to a standstill gets its outcome, and would have stayed put
 
 test "a standstill is a jam only if there's an arch, even where a head trembles" {
   set_time_limit(2m)
-  turning = rolled(design_of(turns_on_the_spot).puzzle(Map()), aims_of(turning_pushes))
+  turning = rolled(design_of(turns_on_the_spot).puzzle(Map()), turning_aims)
   expect turning.phase is :jammed(_)
 
   // With this aim for the Queen, no chain links the posts.
-  aims = aims_of([(-26, 13)]) + aims_of(roll_pushes[1..])
+  aims = aims_of([(-26, 13)]) + roll_aims[1..]
   expect rolled(design_of(trembles_at_roll).puzzle(Map()), aims).phase is :stuck
 }
 

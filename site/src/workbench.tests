@@ -1,5 +1,5 @@
 import test_tabs { BrowserTab, css, wait }
-import ./helpers { first_link, largest, retitled }
+import ./helpers { after_you_aims, first_link, largest, retitled }
 import ./pages {
   aims_shown, build, color, comes_to_say, open_workshop, piece_shown, refusal, set, settings, win,
 }
@@ -126,7 +126,7 @@ test "the draft is replaced only after a yes, and the copy brings no aims and no
   set_time_limit(3m)
   tab = open_workshop()
   tab.click("Try it")
-  win(tab, [(52, 53), (-45, 29)], -15)
+  win(tab, -15, aims: after_you_aims)
   tab.click("Edit")
   copy_into_draft(tab, "Four Abreast", "Cancel")
   expect settings(tab) == ["After You", "400", "190", "54"] and tab.is_visible("Share")

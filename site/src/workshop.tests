@@ -1,4 +1,5 @@
 import test_tabs { BrowserTab, TestColor, css, wait }
+import ./helpers { after_you_aims, aims_of, little_and_large_aims }
 import ./pages {
   aims_shown, color, color_close_up, comes_to_say, jam, open_workshop, set, shoot, tally, win,
 }
@@ -13,7 +14,7 @@ test "a draft has no hint until the jam, earns no stars, and leaves its original
   expect not tab.is_visible("Hint")
   expect aims_shown(tab) == ["Cat 0, 30", "King 0, 30", "Frog 0, 30"]
 
-  jam(tab, [(48, 60), (25, 19), (-59, 42)])
+  jam(tab, aims: little_and_large_aims)
   tab.click("Hint")
   expect comes_to_say(tab, "That's the spot.")
   shoot(tab, -18)
@@ -35,7 +36,7 @@ test "a ball behind a drum makes a miss, and without the drum the same roll and 
   tab = open_workshop()
   put_drum(tab, 40, 360)
   tab.click("Try it")
-  jam(tab, [(52, 53), (-45, 29)])
+  jam(tab, aims: after_you_aims)
   shoot(tab, -15)
   expect comes_to_say(tab, "1 beach ball is still on the ramp.")
   expect tally(tab)[..2] == ["2 / 2", "53 / 54"] and not tab.is_visible("Share")
@@ -44,8 +45,7 @@ test "a ball behind a drum makes a miss, and without the drum the same roll and 
   tab.click("Remove this piece")
   tab.click("Try it")
   expect aims_shown(tab) == ["King 52, 53", "Queen -45, 29"]
-  tab.click("Roll")
-  expect comes_to_say(tab, "heads link the posts.")
+  jam(tab)
   shoot(tab, -15)
   expect comes_to_say(tab, "is in storage.") and tab.is_visible("Share")
 }
@@ -67,7 +67,7 @@ test "a miss with every head through shows the whole ramp, and one with none kee
   tab = open_workshop()
   put_drum(tab, 40, 360)
   tab.click("Try it")
-  jam(tab, [(52, 53), (-45, 29)])
+  jam(tab, aims: after_you_aims)
   shoot(tab, -15)
   expect comes_to_say(tab, "on the ramp.") and tally(tab)[..2] == ["2 / 2", "53 / 54"]
   expect story(tab) == "Every head is through, but 1 beach ball is still on the ramp."
@@ -89,7 +89,7 @@ test "each beach ball that a drum holds back is counted in the words" {
   put_drum(tab, 50, 350)
   set(tab, "Beach balls", "81")
   tab.click("Try it")
-  jam(tab, [(52, 53), (-45, 29)])
+  jam(tab, aims: after_you_aims)
   shoot(tab, -15)
   expect comes_to_say(tab, "on the ramp.") and tally(tab)[..2] == ["2 / 2", "79 / 81"]
   expect story(tab) == "Every head is through, but 2 beach balls are still on the ramp."
@@ -105,7 +105,7 @@ test "a miss that leaves one head behind a drum keeps the close-up and the usual
 
   put_drum(tab, 70, 360)
   tab.click("Try it")
-  jam(tab, [(0, 0), (52, 53), (-45, 29)])
+  jam(tab, aims: aims_of([(0, 0), (52, 53), (-45, 29)]))
   shoot(tab, -15)
   expect comes_to_say(tab, usual_words) and tally(tab)[0] == "2 / 3"
   expect view_shown(tab) == "close-up"
@@ -130,11 +130,11 @@ test "the winning aims are there for the next edit, and Replay starts afresh" {
   set_time_limit(3m)
   tab = open_workshop()
   tab.click("Try it")
-  win(tab, [(52, 53), (-45, 29)], -15)
+  win(tab, -15, aims: after_you_aims)
   tab.click("Back to the workshop")
   tab.click("Try it")
   expect aims_shown(tab) == ["King 52, 53", "Queen -45, 29"]
-  win(tab, [(52, 53), (-45, 29)], -15)
+  win(tab, -15, aims: after_you_aims)
   tab.click("Replay")
   expect aims_shown(tab) == ["King 0, 30", "Queen 0, 30"]
 }

@@ -58,8 +58,7 @@ fn expect_whole_storeroom(tab: BrowserTab, puzzle: Puzzle, zoom: F64) {
 
 fn jam_by_hints(tab: BrowserTab, puzzle: Puzzle) {
   take_hints(tab, puzzle.heads.size)
-  tab.click("Roll")
-  expect comes_to_say(tab, "heads link the posts.")
+  jam(tab)
   wait(1s)
 }
 
@@ -136,7 +135,7 @@ test "each empty place on the shelves stands out, wide and close up" {
 test "the largest puzzle has its crate and all six places in the close-up" {
   set_time_limit(5m)
   tab = try_out(largest)
-  jam(tab, largest_aims.map(aim => (Int(aim.lean), Int(aim.power))))
+  jam(tab, aims: largest_aims)
   wait(1s)
   expect_whole_storeroom(tab, largest.puzzle(Map()), 1.4)
   expect rims(tab, 862.0, 1.4, 200) == 6 and rims(tab, 812.0, 1.4, 200) == 6
