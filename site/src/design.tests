@@ -1,8 +1,8 @@
 import random
 import ./attempt { Attempt }
-import ./body { Kind, sill_y }
-import ./cannon { Swing }
-import ./helpers { answer, expect_to_stay_put, largest, largest_aims, shot_at }
+import ./body
+import ./cannon
+import ./helpers { Doorkeeper, answer, expect_to_stay_put, largest, largest_aims, shot_at }
 import ./limits { broken_limit }
 import ./pair { wall_overlap }
 import ./puzzles
@@ -78,20 +78,14 @@ test "a made puzzle settles, stays put, and lets nothing by except between the p
   var rng = random.new(each(0..24))
   puzzle = any_design(edit rng).puzzle(Map())
   aims = puzzle.heads.map(_ => Aim.clamped(rng.between(-90, 90), rng.between(0, 100)))
-  var round = Round(puzzle, aims), seen = Set<Int>()
+  var round = Round(puzzle, aims), doorkeeper = Doorkeeper { door: puzzle.door }
   for _ in 0..30 * ticks_per_second {
     round.tick()
     if round.phase is :stuck | :jammed(_) { expect_to_stay_put(round, 5) }
     round.fire(cannon.nearest_swing(puzzle.door, rng.between(-30, 30)))
-    for id, body in round.world.bodies {
-      if body.kind == :small_ball or body.position.y <= sill_y or seen.has(id) { continue }
-      expect (body.position.x - puzzle.door.x).abs() < puzzle.door.gap / 2.0 + 20.0
-      seen.add(id)
-    }
-
+    doorkeeper.watch(round)
     if round.phase is :stuck | :missed | :cleared { break }
   }
 
   expect not round.is_undecided()
-  expect tallies(round).0 + tallies(round).1 == seen.size
 }

@@ -4,6 +4,7 @@ import ./design { Aims, Design, Layout, Piece }
 import ./link { Link }
 import ./puzzle { Puzzle }
 import ./puzzles
+import ./ramp { Door }
 import ./referee { Fault, Referee, Winnable }
 import ./round { Round }
 import ./world { ticks_per_second }
@@ -97,6 +98,20 @@ pub fn shot_at(puzzle: Puzzle, aims: [Aim], swing: Swing) -> Round {
   round.fire(swing)
   play_out(edit round)
   round
+}
+
+// Keeps its own count of the heads and beach balls that cross the sill, going by their places alone.
+pub data Doorkeeper { door: Door, seen: Set<Int> = Set() }
+
+// Call this after each tick. Whatever crosses has to be between the posts, and on the tally.
+pub fn Doorkeeper.watch(edit self, round: Round) {
+  for id, body in round.world.bodies {
+    if body.kind == :small_ball or body.position.y <= 745.0 or @seen.has(id) { continue }
+    expect (body.position.x - @door.x).abs() < @door.gap / 2.0 + 20.0
+    @seen.add(id)
+  }
+
+  expect round.world.tally(:head) + round.world.tally(:beach_ball) == @seen.size
 }
 
 // Lets time run on in a copy of a paused round, to show that the pause holds nothing up.

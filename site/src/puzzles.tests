@@ -2,7 +2,7 @@ import random
 import ./arch
 import ./body { sill_y }
 import ./cannon
-import ./helpers { answer, expect_to_stay_put, play_out, rolled }
+import ./helpers { Doorkeeper, answer, expect_to_stay_put, play_out, rolled }
 import ./pair { overlap, wall_overlap }
 import ./round { Round }
 import ./world { World, ticks_per_second }
@@ -123,18 +123,13 @@ test "however a puzzle is played, nothing gets past the sill except between the 
   var rng = random.new(each(0..5))
   var round = Round(puzzle, stray_aims(puzzle, 15, edit rng))
   swing = cannon.nearest_swing(puzzle.door, rng.between(-30, 30))
-  var seen = Set<Int>()
+  var doorkeeper = Doorkeeper { door: puzzle.door }
   for _ in 0..25 * ticks_per_second {
     round.tick()
     round.fire(swing)
-    for id, body in round.world.bodies {
-      if body.kind == :small_ball or body.position.y <= sill_y or seen.has(id) { continue }
-      expect (body.position.x - puzzle.door.x).abs() < puzzle.door.gap / 2.0 + 20.0
-      seen.add(id)
-    }
+    doorkeeper.watch(round)
   }
 
   expect not round.is_undecided()
-  expect round.world.tally(:head) + round.world.tally(:beach_ball) == seen.size
   if round.phase is :spilled { expect round.world.tally(:beach_ball) == puzzle.beach_balls }
 }

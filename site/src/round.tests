@@ -1,5 +1,5 @@
 import ./body { Kind }
-import ./helpers { aims_of, answer, expect_to_stay_put, low_arch_aims, rolled, shot_at }
+import ./helpers { Doorkeeper, aims_of, answer, expect_to_stay_put, low_arch_aims, rolled, shot_at }
 import ./puzzle { Head }
 import ./puzzles
 import ./ramp { Bollard }
@@ -103,17 +103,11 @@ test "with any aims, the tally is the number that have gone between the posts" (
 ) {
   set_time_limit(2m)
   var round = Round(Puzzle { ..first, beach_balls: 6 }, [left, right])
-  var seen = Set<Int>()
+  var doorkeeper = Doorkeeper { door: first.door }
   for _ in 0..30 * ticks_per_second {
     round.tick()
     round.fire(swing)
-    for id, body in round.world.bodies {
-      if body.kind == :small_ball or body.position.y <= 745.0 or seen.has(id) { continue }
-      expect (body.position.x - 400.0).abs() < 115.0
-      seen.add(id)
-    }
-
-    expect round.world.tally(:head) + round.world.tally(:beach_ball) == seen.size
+    doorkeeper.watch(round)
     if not round.is_undecided() { break }
   }
 
