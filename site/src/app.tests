@@ -4,8 +4,8 @@ import ./cannon
 import ./helpers { aims_of, answer, little_and_large_aims, rolled }
 import ./load_lines { LoadLine, load_lines }
 import ./pages {
-  close_up, color, color_close_up, comes_to_say, drag, jam, jam_after_you, open_game, readings,
-  shoot, tally, win,
+  banner, close_up, color, color_close_up, comes_to_say, drag, jam, jam_after_you, open_game,
+  readings, shoot, tally, win,
 }
 import ./puzzles
 import ./world { World }
@@ -22,7 +22,6 @@ fn filled_rows(tab: BrowserTab) -> Int {
 }
 
 fn is_king_on_shelf(tab: BrowserTab) -> Bool { color(tab, 147.0, 865.0).r > 150 }
-fn banner(tab: BrowserTab) -> List<Text> { tab.texts(css(".banner strong")) }
 
 // Four pixels to a unit, across the middle of a glowing line, as far as `reach` on each side.
 fn pixels_across(tab: BrowserTab, line: LoadLine, reach: Size) -> List<TestColor> {

@@ -100,7 +100,8 @@ pub fn shot_at(puzzle: Puzzle, aims: [Aim], swing: Swing) -> Round {
   round
 }
 
-// Keeps its own count of the heads and beach balls that cross the sill, going by their places alone.
+// Keeps its own count of the heads and beach balls that cross the sill, going by their places
+// alone.
 pub data Doorkeeper { door: Door, seen: Set<Int> = Set() }
 
 // Call this after each tick. Whatever crosses has to be between the posts, and on the tally.

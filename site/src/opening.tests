@@ -6,8 +6,8 @@ import ./helpers {
 }
 import ./link { Link }
 import ./pages {
-  aims_shown, build, checking, comes_to_say, follow, jam, listed, new_tab, open_workshop, set,
-  settings, shared_address, shoot, take_hints, tally, win,
+  aims_shown, build, checking, comes_to_say, follow, jam, listed, new_tab, open_title,
+  open_workshop, set, settings, shared_address, shoot, take_hints, tally, win,
 }
 
 with test_tabs
@@ -29,14 +29,14 @@ test "a friend gets the maker's puzzle, title and hints, and stars for that puzz
 
   tab = new_tab(browser: "friend")
   follow(tab, address)
-  expect listed(tab) == [title] and tab.texts(css(".story h2")) == [title]
+  expect listed(tab) == [title] and open_title(tab) == [title]
   expect aims_shown(tab) == ["Cat 0, 30", "King 0, 30", "Frog 0, 30"]
   take_hints(tab, 3)
   expect aims_shown(tab) == ["Cat 48, 60", "King 25, 19", "Frog -59, 42"]
   win(tab, -18)
   expect tab.is_visible("{title}, shared, 2 stars") and tab.stored_keys(:local) == ["shared"]
   tab.click("Back to the first")
-  expect tab.texts(css(".story h2")) == ["After You"]
+  expect open_title(tab) == ["After You"]
 }
 
 test "the largest puzzle is won and shared, and opens on a desktop and on a phone" {
@@ -142,7 +142,7 @@ test "two tabs that check links at the same time keep both puzzles, and each oth
   expect aims_shown(second)[0] == "King 0, 41"
   win(second, -15, aims: after_you_aims)
   second.click("Next puzzle")
-  expect second.texts(css(".story h2")) == ["Two"]
+  expect open_title(second) == ["Two"]
 }
 
 test "a link opens, and the workshop works, in a browser that can't keep anything" {
@@ -150,7 +150,7 @@ test "a link opens, and the workshop works, in a browser that can't keep anythin
   tab = new_tab(browser: "friend")
   tab.set_storage_full(true)
   follow(tab, address_of(retitled(first_link, "Kept or not")))
-  expect tab.texts(css(".story h2")) == ["Kept or not"]
+  expect open_title(tab) == ["Kept or not"]
   tab.click("Make a puzzle")
   set(tab, "Beach balls", "99")
   expect settings(tab) == ["Kept or not", "400", "190", "99"]

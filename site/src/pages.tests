@@ -93,6 +93,9 @@ pub fn color_close_up(tab: BrowserTab, x: F64, y: F64) -> TestColor {
 
 pub fn readings(tab: BrowserTab) -> List<Text> { tab.texts(css(".reading")) }
 pub fn tally(tab: BrowserTab) -> List<Text> { tab.texts(css(".tally dd")) }
+pub fn banner(tab: BrowserTab) -> List<Text> { tab.texts(css(".banner strong")) }
+pub fn open_title(tab: BrowserTab) -> List<Text> { tab.texts(css(".story h2")) }
+pub fn story(tab: BrowserTab) -> Text { tab.texts(css(".story p")).join("") }
 
 pub fn comes_to_say(tab: BrowserTab, words: Str) -> Bool {
   becomes_true(20s, () => tab.has_text(css(".story"), words))

@@ -1,12 +1,13 @@
 import random
 import test_tabs { BrowserTab, css, wait }
-import ./helpers { first_link, retitled }
-import ./pages { aims_shown, comes_to_say, drag, jam_after_you, open_game, readings, shoot, tally }
+import ./helpers { after_you_aims, first_link, retitled }
+import ./pages {
+  aims_shown, comes_to_say, drag, follow, jam_after_you, listed, open_game, open_title, readings,
+  shoot, take_hints, tally, win,
+}
 import ./puzzles
 
 with test_tabs
-
-fn title(tab: BrowserTab) -> List<Text> { tab.texts(css(".story h2")) }
 
 test "stars are earned, kept after a reload, and not lost by a worse replay" {
   set_time_limit(3m)
@@ -28,10 +29,10 @@ test "stars are earned, kept after a reload, and not lost by a worse replay" {
   expect comes_to_say(tab, "is in storage.")
   expect tab.texts(css(".earned")) == ["★ Cleared", "★ No hints"]
   tab.click("Next puzzle")
-  expect title(tab) == ["The Keystone"]
+  expect open_title(tab) == ["The Keystone"]
 
   tab.reload()
-  expect title(tab) == ["The Keystone"]
+  expect open_title(tab) == ["The Keystone"]
   expect tab.is_visible("After You, 3 stars") and tab.is_visible("The Keystone, 0 stars")
   expect tab.texts(css(".picker button:first-child b")) == ["★★★"]
 }
@@ -42,7 +43,7 @@ test "another puzzle can be picked in the middle of a roll, and it starts afresh
   wait(3s)
   tab.click("The Grand Finale, 0 stars")
   wait(1s)
-  expect title(tab) == ["The Grand Finale"] and tab.is_visible("Roll")
+  expect open_title(tab) == ["The Grand Finale"] and tab.is_visible("Roll")
   expect tally(tab) == ["0 / 5", "0 / 135", "0 / 1"]
 }
 
@@ -50,11 +51,11 @@ test "saved progress that makes no sense is ignored" {
   tab = open_game()
   tab.store(:local, "progress", `{"best":[[0,7]]}`)
   tab.reload()
-  expect title(tab) == ["After You"] and tab.is_visible("After You, 0 stars")
+  expect open_title(tab) == ["After You"] and tab.is_visible("After You, 0 stars")
 
   tab.store(:local, "progress", `{"best":[[0,2]]}`)
   tab.reload()
-  expect title(tab) == ["The Keystone"] and tab.is_visible("After You, 2 stars")
+  expect open_title(tab) == ["The Keystone"] and tab.is_visible("After You, 2 stars")
 }
 
 test "a puzzle's aims are still there after a look at another puzzle, and after a reload" {
@@ -200,4 +201,25 @@ test "each kind of place leads to each other, and keeps its own aims" {
       }
     }
   }
+}
+
+test "a double click removes only the open shared puzzle, and the first with no stars opens" {
+  set_time_limit(3m)
+  tab = open_game()
+  win(tab, -15, aims: after_you_aims)
+  for title in ["Ann", "Bob"] { follow(tab, "/#{retitled(first_link, title).fragment()}") }
+  tab.click("Ann, shared, 0 stars")
+  tab.double_click("Remove Ann")
+  expect listed(tab) == ["Bob"] and open_title(tab) == ["The Keystone"]
+}
+
+test "the last puzzle leads back to the first" {
+  set_time_limit(3m)
+  tab = open_game(puzzle: "The Grand Finale")
+  take_hints(tab, 5)
+  win(tab, 0)
+  expect tab.is_visible("The Grand Finale, 2 stars")
+  expect tally(tab) == ["5 / 5", "135 / 135", "1 / 1"]
+  tab.click("Back to the first")
+  expect open_title(tab) == ["After You"]
 }

@@ -6,8 +6,9 @@ import ./forecast { Forecast }
 import ./handle { arrow_tip }
 import ./helpers { answer }
 import ./pages {
-  Hand, aim_shown, aims_shown, canvas, chosen, color, comes_to_say, drag, jam_after_you, open_game,
-  open_workshop, piece_shown, point, read_each, readings, refusal, scale, take_hints, tally,
+  Hand, aim_shown, aims_shown, canvas, chosen, color, comes_to_say, drag, jam, jam_after_you,
+  open_game, open_workshop, piece_shown, pieces_shown, point, read_each, readings, refusal, scale,
+  take_hints, tally,
 }
 import ./puzzle { Puzzle }
 import ./puzzles
@@ -335,4 +336,47 @@ test "a drag ends at a flip, and doesn't take its piece back to the other side" 
   }
 
   expect piece_shown(tab) == ["700", "230", "57"]
+}
+
+test "a canceled drag of the knob gives the piece its size back, and takes the refusal away" {
+  tab = open_workshop(hand: :finger)
+  unit = scale(tab)
+  tab.finger_down(canvas(), 200.0 * unit, 280.0 * unit)
+  tab.finger_move(canvas(), 186.0 * unit, 266.0 * unit)
+  expect tab.value("Radius") == "37"
+  tab.finger_move(canvas(), 230.0 * unit, 310.0 * unit)
+  expect refusal(tab) == "A head's radius has to be 35 to 70."
+  tab.cancel_touch()
+  expect piece_shown(tab) == ["150", "230", "57"] and refusal(tab) == ""
+}
+
+test "a drag in the workshop owes nothing to the close-up that was left, and changes no aim" {
+  set_time_limit(3m)
+  tab = open_game()
+  take_hints(tab, 2)
+  jam(tab)
+  wait(1s)
+  tab.click("Make a puzzle")
+  drag(tab, (560.0, 290.0), (600.0, 250.0))
+  expect chosen(tab) == "Queen" and piece_shown(tab) == ["600", "250", "57"]
+  tab.click("After You, 0 stars")
+  expect tab.is_visible("Roll") and aims_shown(tab) == ["King 52, 53", "Queen -45, 29"]
+}
+
+test "a drag does nothing once a key has chosen another head, or has begun a try" {
+  tab = open_workshop()
+  point(tab, 150.0, 230.0)
+  tab.pointer_down()
+  tab.press("g")
+  point(tab, 312.0, 230.0)
+  tab.pointer_up()
+
+  point(tab, 150.0, 230.0)
+  tab.pointer_down()
+  tab.press("n")
+  point(tab, 312.0, 230.0)
+  tab.pointer_up()
+  expect aims_shown(tab) == ["King 0, 30", "Queen 0, 30"]
+  tab.click("Edit")
+  expect pieces_shown(tab) == ["King 150 230 57", "Queen 560 290 57"]
 }

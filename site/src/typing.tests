@@ -1,6 +1,8 @@
 // Numbers that are typed in the workshop, and left with no Enter. The draft is a copy of After You.
 import test_tabs { BrowserTab, css, wait }
-import ./pages { Hand, chosen, open_workshop, piece_shown, pieces_shown, refusal, set }
+import ./pages {
+  Hand, chosen, drag, open_title, open_workshop, piece_shown, pieces_shown, refusal, set,
+}
 
 with test_tabs
 
@@ -178,4 +180,40 @@ test "a dialog that the tap opens leaves the words in sight" {
   wait(1s)
   expect tab.is_visible("Replace") and refusal(tab) == bad_gap
   expect tab.count(css("dialog .refusal:popover-open")) == 1
+}
+
+test "spaces around a number don't matter, and a refusal outlasts only the tap that ended it" {
+  tab = open_workshop()
+  set(tab, "Radius", " 45 ")
+  expect piece_shown(tab) == ["150", "230", "45"] and refusal(tab) == ""
+  set(tab, "Radius", "")
+  expect tab.value("Radius") == "45" and refusal(tab) == "The numbers have to be whole."
+  tab.click("The Keystone, 0 stars")
+  expect refusal(tab) == ""
+
+  tab.click("Make a puzzle")
+  tab.type("Door's gap", "140")
+  tab.click("The Keystone, 0 stars")
+  expect open_title(tab) == ["The Keystone"] and refusal(tab) == bad_gap
+  tab.click("Make a puzzle")
+  expect refusal(tab) == "" and tab.value("Door's gap") == "190"
+}
+
+test "in the workshop, a refused number is explained until something else is done there" {
+  tab = open_workshop()
+  set(tab, "Door's gap", "140")
+  tab.click("Sound is on")
+  tab.press("x")
+  expect refusal(tab) == bad_gap
+  tab.click("Remove this piece")
+  expect refusal(tab) == "There have to be 2 to 6 heads."
+  tab.click("Queen")
+  expect refusal(tab) == ""
+}
+
+test "if a drag is refused for the same reason as the number before it, that's said once" {
+  tab = open_workshop()
+  tab.type("Across", "500")
+  drag(tab, queen, (160.0, 240.0))
+  expect chosen(tab) == "Queen" and refusal(tab) == "Two pieces may touch, but not overlap."
 }

@@ -1,7 +1,8 @@
-import test_tabs { BrowserTab, TestColor, css, wait }
+import test_tabs { BrowserTab, TestColor, becomes_true, css, wait }
 import ./helpers { after_you_aims, aims_of, little_and_large_aims }
 import ./pages {
-  aims_shown, color, color_close_up, comes_to_say, jam, open_workshop, set, shoot, tally, win,
+  aims_shown, banner, color, color_close_up, comes_to_say, jam, open_workshop, pieces_shown, set,
+  shoot, story, tally, win,
 }
 
 with test_tabs
@@ -57,8 +58,6 @@ fn view_shown(tab: BrowserTab) -> Text {
   if color(tab, 288.0, 703.0) == gold { return "wide" }
   if color_close_up(tab, 288.0, 703.0) == gold { "close-up" } else { "neither" }
 }
-
-fn story(tab: BrowserTab) -> Text { tab.texts(css(".story p")).join("") }
 
 const usual_words = "Not everything came through. Try another spot on the same arch."
 
@@ -145,4 +144,48 @@ test "heads that could never span the door aren't said to have got through it" {
   tab.click("Try it")
   tab.click("Roll")
   expect comes_to_say(tab, "these heads are too narrow for this door.")
+}
+
+test "heads that drums hold up are stuck, though most of the beach balls get through" {
+  set_time_limit(3m)
+  tab = open_workshop()
+  set(tab, "Across", "77")
+  tab.click("Queen")
+  set(tab, "Across", "723")
+  put_drum(tab, 120, 360)
+  put_drum(tab, 660, 360)
+  expect pieces_shown(tab)
+    == ["King 77 230 57", "Queen 723 290 57", "Drum 1 120 360 20", "Drum 2 660 360 20"]
+
+  tab.click("Try it")
+  tab.click("Roll")
+  expect comes_to_say(tab, "They've stopped") and banner(tab) == ["Stuck, but no arch"]
+  expect story(tab)
+    == "They've stopped, but no chain of touching heads links the two striped posts."
+  expect tally(tab)[..2] == ["0 / 2", "50 / 54"]
+  tab.click("Aim again")
+  expect tab.is_visible("Roll") and tally(tab)[1] == "0 / 54"
+}
+
+test "where no shot wins, a hint says so in the end, and leaves the cannon to the player" {
+  set_time_limit(5m)
+  tab = open_workshop()
+  put_drum(tab, 40, 360)
+  tab.click("Try it")
+  jam(tab, aims: after_you_aims)
+  tab.click("Hint")
+  expect story(tab) == "2 heads link the posts. The stagehand is sizing up your arch…"
+  expect becomes_true(5m, () => not story(tab).contains("sizing up"))
+  expect story(tab)
+    == "2 heads link the posts. The stagehand tried every shot, and none frees them. Rebuild the arch."
+  expect tab.attribute("Hint", "aria-disabled") == "true"
+  expect tab.value("Cannon") == "-29" and tab.attribute("Fire", "aria-disabled") != "true"
+}
+
+test "a double click on Try it or on Edit takes only the one step" {
+  tab = open_workshop()
+  tab.double_click("Try it")
+  expect tab.is_visible("Edit") and tab.is_visible("Roll")
+  tab.double_click("Edit")
+  expect pieces_shown(tab) == ["King 150 230 57", "Queen 560 290 57"]
 }
