@@ -5,9 +5,9 @@ import ./keys
 import ./opening { Opening }
 import ./panel { Panel }
 import ./picker { Picker }
+import ./refusal { Refusal }
 import ./sound { SoundButton }
 import ./stage { Stage }
-import ./typing { Refusal }
 import ./workbench { Workbench }
 
 view Page() {

@@ -8,8 +8,7 @@ import ./paint/costumes { color_of }
 import ./puzzle { Character }
 import ./puzzles
 import ./share { Share }
-import ./typing
-import ./workshop
+import ./workshop { Field }
 
 pub view Workbench() {
   design = workshop.draft?.design else return
@@ -27,24 +26,9 @@ pub view Workbench() {
     </div>
     <div class="controls">
       <TitleField title={design.title}/>
-      <Setting
-        label="Door's middle"
-        span={limits.doors}
-        number={design.layout.door}
-        on.set={workshop.change(:door(value))}
-      />
-      <Setting
-        label="Door's gap"
-        span={limits.gaps}
-        number={design.layout.gap}
-        on.set={workshop.change(:gap(value))}
-      />
-      <Setting
-        label="Beach balls"
-        span={limits.floods}
-        number={design.layout.beach_balls}
-        on.set={workshop.change(:beach_balls(value))}
-      />
+      <Setting field={:door} span={limits.doors} number={design.layout.door}/>
+      <Setting field={:gap} span={limits.gaps} number={design.layout.gap}/>
+      <Setting field={:beach_balls} span={limits.floods} number={design.layout.beach_balls}/>
     </div>
     <Copier/>
   </section>
@@ -114,27 +98,9 @@ view Pieces() {
 view PieceSettings(piece: Piece) {
   owner = (workshop.chosen, piece.who)
 
-  <Setting
-    key={owner}
-    label="Across"
-    span={limits.across.inset(piece.radius)}
-    number={piece.x}
-    on.set={workshop.alter(Piece { ..piece, x: value })}
-  />
-  <Setting
-    key={owner}
-    label="Down"
-    span={limits.down.inset(piece.radius)}
-    number={piece.y}
-    on.set={workshop.alter(Piece { ..piece, y: value })}
-  />
-  <Setting
-    key={owner}
-    label="Radius"
-    span={limits.radii(piece)}
-    number={piece.radius}
-    on.set={workshop.alter(Piece { ..piece, radius: value })}
-  />
+  <Setting key={owner} field={:across} span={limits.across.inset(piece.radius)} number={piece.x}/>
+  <Setting key={owner} field={:down} span={limits.down.inset(piece.radius)} number={piece.y}/>
+  <Setting key={owner} field={:radius} span={limits.radii(piece)} number={piece.radius}/>
   if piece.who is some(who) {
     <label class="setting">
       "Character"
@@ -146,32 +112,24 @@ view PieceSettings(piece: Piece) {
 }
 
 // A number is taken once it has been typed in full, since its first digits may break a limit.
-view Setting(label: Str, span: Span, number: Int, on.set: Int) {
+view Setting(field: Field, span: Span, number: Int) {
   <div class="setting">
-    <span aria-hidden="true">{label}</span>
+    <span aria-hidden="true">{field.label}</span>
     <input
       type="range"
-      aria-label="{label} slider"
+      aria-label="{field.label} slider"
       min={span.low}
       max={span.high}
       value={number}
       on.keydown={if event.key.starts_with("Arrow") { event.stop_propagation() }}
-      on.input={on.set(value)}
+      on.input={workshop.slide(field, value)}
     />
     <input
       inputmode="numeric"
       autocomplete="off"
-      aria-label={label}
+      aria-label={field.label}
       value="{number}"
-      on.change={
-        if value.trim().to_int() is some(typed) {
-          on.set(typed)
-        } else {
-          workshop.refuse_fraction()
-        }
-
-        typing.keep_refusal()
-      }
+      on.change={workshop.type_in(field, value)}
     />
   </div>
 }

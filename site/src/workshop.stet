@@ -1,10 +1,22 @@
-// The workshop's state: the draft, the piece that's chosen, and the last change that was refused.
+// The workshop's state: the draft, and the piece that's chosen.
 import storage
 import ./aim { Aim }
 import ./design { Aims, Design, Piece }
 import ./draft { Change, Draft, Offer, Win }
+import ./limits { Limit }
 import ./puzzle { Character, Puzzle }
+import ./refusal { Reason }
 import ./vetting { check }
+
+// The numbers that a maker sets. The last three are the chosen piece's.
+pub table Field | label: Str {
+  door          | "Door's middle"
+  gap           | "Door's gap"
+  beach_balls   | "Beach balls"
+  across        | "Across"
+  down          | "Down"
+  radius        | "Radius"
+}
 
 const no_draft: Draft? = none
 
@@ -17,16 +29,13 @@ pub live offer: Offer = @draft?.offer() else :unwon
 var picked = 0
 pub live chosen = if @picked < @pieces.size { @picked } else { 0 }
 
-// It's empty unless the latest change was refused.
-pub var refusal = ""
-
 // How often the draft has been flipped, so that a drag can tell that its piece has gone.
 pub var flips = 0
 
 // The draft begins as a copy of this puzzle, if there's none yet.
 pub fn enter(puzzle: Puzzle) {
   if @draft is none { start_from(puzzle) }
-  @refusal = ""
+  refusal.clear()
 }
 
 pub fn start_from(puzzle: Puzzle) {
@@ -36,7 +45,7 @@ pub fn start_from(puzzle: Puzzle) {
 
 pub fn choose(index: Int) {
   @picked = index
-  @refusal = ""
+  refusal.clear()
 }
 
 // Removing a piece gives its index to the next, so that alone doesn't say which piece is meant.
@@ -44,15 +53,39 @@ pub fn is_chosen(index: Int, who: Character?) -> Bool {
   index == @chosen and @pieces.get(index) is some(piece) and piece.who == who
 }
 
-pub fn change(wanted: Change) {
-  broken = @saved.change(it => if edit it is some(draft) { draft.change(wanted) } else { none })
-  @refusal = broken?.words else ""
+// Makes the change, or else returns the limit that it would break.
+fn apply(wanted: Change) -> Limit? {
+  @saved.change(it => if edit it is some(draft) { draft.change(wanted) } else { none })
+}
+
+pub fn change(wanted: Change) { refusal.report_change(apply(wanted)) }
+
+pub fn alter(piece: Piece) { change(:alter(@chosen, piece)) }
+
+pub fn slide(field: Field, number: Int) { change(setting(field, number) else return) }
+
+pub fn type_in(field: Field, typed: Str) {
+  number = typed.trim().to_int() else return refusal.report_typed(:not_whole)
+  broken = apply(setting(field, number) else return)
+  refusal.report_typed(broken.map(limit => Reason.breaks(limit)))
+}
+
+fn setting(field: Field, number: Int) -> Change? {
+  piece = try @pieces.get(@chosen)
+  match field {
+    :door => :door(number)
+    :gap => :gap(number)
+    :beach_balls => :beach_balls(number)
+    :across => :alter(@chosen, Piece { ..piece, x: number })
+    :down => :alter(@chosen, Piece { ..piece, y: number })
+    :radius => :alter(@chosen, Piece { ..piece, radius: number })
+  }
 }
 
 pub fn flip() {
   @saved.change(it => if edit it is some(draft) { draft.flip() })
   @flips += 1
-  @refusal = ""
+  refusal.clear()
 }
 
 live unchecked_link = @draft?.unchecked_link()
@@ -70,10 +103,6 @@ task check_flipped_win {
   @saved.change(it => if edit it is some(draft) { draft.confirm(winnable) })
 }
 
-pub fn refuse_fraction() { @refusal = "The numbers have to be whole." }
-
-pub fn alter(piece: Piece) { change(:alter(@chosen, piece)) }
-
 pub fn add_head() {
   if @draft is some(draft) { add(draft.new_head()) }
 }
@@ -83,8 +112,9 @@ pub fn add_drum() {
 }
 
 fn add(piece: Piece) {
-  change(:add(piece))
-  if @refusal.is_empty() { @picked = @pieces.size - 1 }
+  broken = apply(:add(piece))
+  refusal.report_change(broken)
+  if broken is none { @picked = @pieces.size - 1 }
 }
 
 pub fn aim_of(who: Character) -> Aim { @draft?.aim_of(who) else Aim {} }
