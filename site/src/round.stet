@@ -5,7 +5,7 @@ import ./body { Body }
 import ./cannon { Swing }
 import ./puzzle { Puzzle }
 import ./ramp { Door }
-import ./standstill { Standstill, is_quiet, is_calm, is_in_place, settling_ticks }
+import ./standstill { Standstill, has_calmed, is_calm, is_in_place, settling_ticks }
 import ./wall { Wall }
 import ./world { World, ticked, ticks_per_second }
 
@@ -28,7 +28,8 @@ pub type Round {
   pub readonly ticks: Int = 0,
   // The beach balls that are still behind the gate.
   pub readonly penned: List<Body>,
-  calm_ticks: Int = 0,
+  // For how many ticks in a row the ramp has been calm, or at a lasting standstill.
+  settled_ticks: Int = 0,
   standstill: Standstill = Standstill(),
 }
   // A jam is declared only for an arch, and only for as long as it stands.
@@ -36,14 +37,14 @@ pub type Round {
   // A puzzle is won only when every head and every beach ball has passed the door.
   claim if @phase is :cleared { is_all_through(@world) }
   claim if @phase is :jammed(_) | :shooting | :missed | :cleared { @penned.is_empty() }
-  // Time stands still only after half a second of calm, and a roll is given up only after two.
-  claim if is_paused(@phase) { @calm_ticks >= 30 }
+  // A pause needs the ramp to have been settled for half a second, and a stuck roll for two.
+  claim if is_paused(@phase) { @settled_ticks >= 30 }
   claim if @phase is :stuck {
-    @calm_ticks >= 120 and has_no_arch(@world.bodies, @world.walls)
+    @settled_ticks >= 120 and has_no_arch(@world.bodies, @world.walls)
   }
-  claim if @calm_ticks > 0 { @penned.is_empty() and is_settled(@world, @standstill) }
-  // Calm is counted a tick at a time, and starts again whenever something stirs.
-  claim every method except [tick] { @calm_ticks == 0 or identical(self, old self) }
+  claim if @settled_ticks > 0 { @penned.is_empty() and is_settled(@world, @standstill) }
+  // Settled ticks are counted one at a time, and any other change starts the count again.
+  claim every method except [tick] { @settled_ticks == 0 or identical(self, old self) }
   // A shot that has brought everything through is never called a miss.
   claim if @phase is :missed { not is_all_through(@world) }
   // No method loses a ball or makes one up, or takes back a mark.
@@ -73,9 +74,9 @@ pub spec fn Round.beach_balls(self) -> Int { @world.count(:beach_ball) + @penned
 
 spec fn is_paused(phase: Phase) -> Bool { phase is :stuck | :jammed(_) | :missed }
 
-// Either nothing is stirring, or the heads have kept their places for twelve seconds.
+// Either it's calm, or the heads have kept their places for twelve seconds.
 spec fn is_settled(scene: World, standstill: Standstill) -> Bool {
-  is_quiet(scene)
+  is_calm(scene)
     or (standstill.is_lasting()
       and standstill.ticks >= 720
       and is_in_place(scene, standstill.places))
@@ -97,7 +98,7 @@ pub fn Round.new(puzzle: Puzzle, aims: [Aim]) -> Round {
   Round { world: puzzle.launch(aims), door: puzzle.door, penned: ramp.flood(puzzle.beach_balls) }
 }
 
-// Time stands still once everything is at rest, so a shot can be tried again on the same arch.
+// Time stands still once the ramp has settled, so a shot can be tried again on the same arch.
 pub fn Round.tick(edit self) {
   // No ball is lost or made up on the way out of the pen, and none is ever uncounted.
   claim @world.bodies.size + @penned.size == old (@world.bodies.size + @penned.size)
@@ -113,9 +114,9 @@ pub fn Round.tick(edit self) {
   }
 
   claim if not is_paused(old @phase) {
-    @calm_ticks
+    @settled_ticks
       == if @penned.is_empty() and is_settled(@world, @standstill) {
-        old @calm_ticks + 1
+        old @settled_ticks + 1
       } else {
         0
       }
@@ -129,19 +130,19 @@ pub fn Round.tick(edit self) {
   }
 
   // An outcome isn't put off once it's due.
-  claim if @phase is :rolling and @calm_ticks >= 30 {
-    @calm_ticks < 120 and has_no_arch(@world.bodies, @world.walls)
+  claim if @phase is :rolling and @settled_ticks >= 30 {
+    @settled_ticks < 120 and has_no_arch(@world.bodies, @world.walls)
   }
 
-  claim if @phase is :shooting { @calm_ticks < 30 and not is_all_through(@world) }
+  claim if @phase is :shooting { @settled_ticks < 30 and not is_all_through(@world) }
 
   if @phase is :stuck | :jammed(_) | :missed { return }
   if @ticks == gate_ticks { @world = flooded(@world, replace(edit @penned, [])) }
   @world.tick()
   @ticks += 1
   @standstill.watch(@world)
-  has_settled = @penned.is_empty() and (is_calm(@world) or @standstill.is_lasting())
-  @calm_ticks = if has_settled { @calm_ticks + 1 } else { 0 }
+  has_settled = @penned.is_empty() and (has_calmed(@world) or @standstill.is_lasting())
+  @settled_ticks = if has_settled { @settled_ticks + 1 } else { 0 }
   match @phase {
     :rolling => @phase = @judge_roll()
     :shooting => @phase = @judge_shot()
@@ -162,16 +163,16 @@ fn flooded(take scene: World, penned: [Body]) -> World {
 fn Round.judge_roll(self) -> Phase {
   left = @world.bodies.filter(body => body.kind == :head and not body.has_passed)
   if left.sum(head => 2.0 * head.radius) < @door.gap { return :spilled }
-  if @calm_ticks < settling_ticks { return :rolling }
+  if @settled_ticks < settling_ticks { return :rolling }
   if find_arch(@world.bodies, @world.walls) is some(chain) { return :jammed(chain) }
 
   // Heads that are barely creeping may yet close a chain, so they get a while longer.
-  if @calm_ticks < 4 * settling_ticks { :rolling } else { :stuck }
+  if @settled_ticks < 4 * settling_ticks { :rolling } else { :stuck }
 }
 
 fn Round.judge_shot(self) -> Phase {
   if is_all_through(@world) { return :cleared }
-  if @calm_ticks < settling_ticks { :shooting } else { :missed }
+  if @settled_ticks < settling_ticks { :shooting } else { :missed }
 }
 
 // Whether there's an outcome still to come, without the player doing anything.
@@ -194,6 +195,6 @@ pub fn Round.fire(edit self, swing: Swing) {
 
   if @phase is not :jammed(_) { return }
   @phase = :shooting
-  @calm_ticks = 0
+  @settled_ticks = 0
   @world.add(cannon.small_ball(@door, swing))
 }

@@ -1,20 +1,21 @@
-// Whether the ramp has settled. That's nearly always plain from how fast things are going. But a
-// head that's wedged hard can tremble for ever without going anywhere, and so never be calm.
+// The two ways for the ramp to have *settled*. Nearly always it turns *calm*, which is plain from how
+// fast things are going. But a head that's wedged hard can tremble for ever without going anywhere,
+// and so never be calm. That's a *standstill*, which counts once it has lasted.
 import ./body { Body }
 import ./link { longest_win }
 import ./terms { lies_on_disk, moves_under, turns_under }
 import ./vector { Vector }
 import ./world { World, is_stored, ticked, ticks_per_second }
 
-// An outcome needs at least this many ticks of calm in a row.
+// An outcome needs the ramp to have been settled for at least this many ticks in a row.
 pub const settling_ticks = ticks_per_second / 2
 
-// Nothing is judged while anything on the ramp is moving faster than this.
-const calm_speed = 25.0
+// It's neither calm nor a standstill while a ball on the ramp is moving this fast.
+const calm_ball_speed = 25.0
 
-// Nor is it calm while a head is moving or turning faster than this. Balls may go on jostling
-// behind a sound arch, but one that's giving way can slip at about 1 unit a second before it falls.
-const still_speed = 0.2
+// Nor is it calm while a head is moving or turning this fast. Balls may go on jostling behind a
+// sound arch, but one that's giving way can slip at about 1 unit a second before it falls.
+const calm_head_speed = 0.2
 
 // A head that stays this near to one place is standing still, however it trembles.
 const leeway = 0.1
@@ -25,8 +26,9 @@ const ticks_before_lookahead = 2 * ticks_per_second
 // As many as a hint's search plays in a frame.
 const lookahead_pace = 12
 
-// Of the bodies that are still in the picture, no head is stirring and no ball is moving fast.
-pub spec fn is_quiet(scene: World) -> Bool {
+// The rule for calm. Of the bodies that are still in the picture, no head is stirring and no ball is
+// moving fast.
+pub spec fn is_calm(scene: World) -> Bool {
   every body in scene.bodies {
     body.position.y - body.radius > 900.0
       or if body.kind == :head {
@@ -37,15 +39,15 @@ pub spec fn is_quiet(scene: World) -> Bool {
   }
 }
 
-pub fn is_calm(scene: World) -> Bool {
-  claim result == is_quiet(scene)
+pub fn has_calmed(scene: World) -> Bool {
+  claim result == is_calm(scene)
 
-  scene.bodies.all(body => is_stored(body) or has_settled(body))
+  scene.bodies.all(body => is_stored(body) or is_slow_enough(body))
 }
 
-fn has_settled(body: Body) -> Bool {
-  if body.kind != :head { return body.velocity.length() < calm_speed }
-  body.velocity.length() < still_speed and (body.spin * body.radius).abs() < still_speed
+fn is_slow_enough(body: Body) -> Bool {
+  if body.kind != :head { return body.velocity.length() < calm_ball_speed }
+  body.velocity.length() < calm_head_speed and (body.spin * body.radius).abs() < calm_head_speed
 }
 
 // Of the bodies that are still in the picture, each head is in its place, and no ball is moving
@@ -115,7 +117,7 @@ fn keeps_to(places: [Vector], scene: World) -> Bool {
     is_still = if body.kind == :head {
       body.position.distance_to(places[id]) < leeway
     } else {
-      has_settled(body)
+      is_slow_enough(body)
     }
 
     if not is_still and not is_stored(body) { return false }
@@ -145,7 +147,7 @@ fn Lookahead.work(edit self) -> Bool {
     if @ticks == longest_win { break }
     @later.tick()
     @ticks += 1
-    @calm_ticks = if is_calm(@later) { @calm_ticks + 1 } else { 0 }
+    @calm_ticks = if has_calmed(@later) { @calm_ticks + 1 } else { 0 }
     if @calm_ticks == settling_ticks or passed(@later) != passed(@start) { return false }
   }
 
