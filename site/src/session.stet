@@ -10,9 +10,7 @@ import ./round { Phase, Round, keeps_count }
 import ./scout { Scout }
 import ./spotter { Finding, Spotter }
 import ./vector { Vector }
-
-// How many ticks of the search for a shot fit in a frame.
-const spotter_ticks = 12
+import ./world { unseen_ticks_per_frame }
 
 pub type Session {
   pub readonly puzzle: Puzzle,
@@ -249,7 +247,7 @@ pub fn Session.hint(edit self) {
 pub fn Session.work_on_hint(edit self) {
   if @finding() is not some(:searching) { return }
   if edit @spotter is some(spotter) {
-    for _ in 0..spotter_ticks { spotter.work() }
+    for _ in 0..unseen_ticks_per_frame { spotter.work() }
   }
 
   if @finding() is some(:found(swing)) { @swing = swing }

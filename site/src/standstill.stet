@@ -5,7 +5,7 @@ import ./body { Body }
 import ./link { longest_win }
 import ./terms { lies_on_disk, moves_under, turns_under }
 import ./vector { Vector }
-import ./world { World, is_stored, ticked, ticks_per_second }
+import ./world { World, is_stored, ticked, ticks_per_second, unseen_ticks_per_frame }
 
 // An outcome needs the ramp to have been settled for at least this many ticks in a row.
 pub const settling_ticks = ticks_per_second / 2
@@ -20,11 +20,11 @@ const calm_head_speed = 0.2
 // A head that stays this near to one place is standing still, however it trembles.
 const leeway = 0.1
 
-// Most standstills turn calm sooner than this, and cost no lookahead.
-const ticks_before_lookahead = 2 * ticks_per_second
+// A standstill is lasting once it has gone on for this long.
+const lasting_ticks = 12 * ticks_per_second
 
-// As many as a hint's search plays in a frame.
-const lookahead_pace = 12
+// The lookahead begins just in time to end then. Most standstills turn calm first, and cost none.
+const ticks_before_lookahead = lasting_ticks - longest_win / unseen_ticks_per_frame
 
 // The rule for calm. Of the bodies that are still in the picture, no head is stirring and no ball is
 // moving fast.
@@ -143,7 +143,7 @@ fn Lookahead.work(edit self) -> Bool {
   claim @ticks <= old @ticks + 12
   claim if result and old (passed(@later) == passed(@start)) { passed(@later) == passed(@start) }
 
-  for _ in 0..lookahead_pace {
+  for _ in 0..unseen_ticks_per_frame {
     if @ticks == longest_win { break }
     @later.tick()
     @ticks += 1

@@ -12,6 +12,10 @@ pub const height = 900.0
 pub const ticks_per_second = 60
 const steps_per_tick = steps_per_second / ticks_per_second
 
+// A copy that nobody sees is played this much faster than the game, which still leaves a frame time
+// for the rest. That's the pace of a hint's search, a link's check and a standstill's lookahead.
+pub const unseen_ticks_per_frame = 12
+
 // Things with a smaller gap than this are paired. Two bodies can't close a wider gap until one of
 // them has moved half as far, so the pairs are good until then.
 const reach = 12.0
