@@ -32,7 +32,7 @@ pub type Body {
   pub readonly velocity: Vector,
   pub readonly angle: F64 = 0.0,
   pub readonly spin: F64 = 0.0,
-  // There's no counter to add to twice. A tally is the number of bodies that have this mark.
+  // There's no counter to add to twice. A tally is the number of bodies that have passed.
   pub readonly has_passed: Bool = false,
 }
   // Nothing is ever on the far side of the door without having been counted.

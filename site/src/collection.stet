@@ -18,7 +18,7 @@ pub Shared is Json
 
 pub fn Shared.puzzle(self) -> Puzzle { @link.design.puzzle(@link.aims) }
 
-// A puzzle is named by the design in its first link.
+// A puzzle is known by the design in its first link.
 pub type Collection { pub readonly all: List<Shared> = [] }
   // No puzzle is ever dropped, or given other hints, or loses a star.
   claim every method {
@@ -37,11 +37,11 @@ pub fn Collection.new() -> Collection { Collection {} }
 
 pub fn Collection.listed(self) -> List<Shared> { @all.filter(it => it.is_listed) }
 
-pub fn Collection.get(self, name: Design) -> Shared? {
-  @all.first_where(it => it.link.design == name)
+pub fn Collection.get(self, design: Design) -> Shared? {
+  @all.first_where(it => it.link.design == design)
 }
 
-// Lists the link's puzzle, and returns its name.
+// Lists the link's puzzle, and returns the design that it's known by.
 pub fn Collection.add(edit self, winnable: Winnable) -> Design {
   spec sent = winnable.link
   claim is_same_puzzle(result, sent.design)
@@ -70,31 +70,31 @@ fn is_same_puzzle(a: Design, b: Design) -> Bool {
   a.title == b.title and a.layout.in_order() == b.layout.in_order()
 }
 
-spec fn spares_others(before: [Shared], after: [Shared], name: Design) -> Bool {
+spec fn spares_others(before: [Shared], after: [Shared], design: Design) -> Bool {
   every i, shared in before {
-    shared.link.design == name or identical(after.get(i), some(shared))
+    shared.link.design == design or identical(after.get(i), some(shared))
   }
 }
 
-pub fn Collection.keep_attempt(edit self, name: Design, attempt: Attempt) {
-  claim spares_others(old @all, @all, name)
+pub fn Collection.keep_attempt(edit self, design: Design, attempt: Attempt) {
+  claim spares_others(old @all, @all, design)
 
-  if @find(name) is some(i) { @all[i].attempt = attempt }
+  if @find(design) is some(i) { @all[i].attempt = attempt }
 }
 
-pub fn Collection.record(edit self, name: Design, stars: Stars) {
-  claim spares_others(old @all, @all, name)
+pub fn Collection.record(edit self, design: Design, stars: Stars) {
+  claim spares_others(old @all, @all, design)
 
-  if @find(name) is some(i) { @all[i].stars = max(stars, @all[i].stars) }
+  if @find(design) is some(i) { @all[i].stars = max(stars, @all[i].stars) }
 }
 
-pub fn Collection.remove(edit self, name: Design) {
-  claim spares_others(old @all, @all, name)
+pub fn Collection.remove(edit self, design: Design) {
+  claim spares_others(old @all, @all, design)
   claim every i, before in old @all {
     identical(@all[i], Shared { ..before, is_listed: @all[i].is_listed })
   }
 
-  if @find(name) is some(i) { @all[i].is_listed = false }
+  if @find(design) is some(i) { @all[i].is_listed = false }
 }
 
-fn Collection.find(self, name: Design) -> Int? { @all.find_where(it => it.link.design == name) }
+fn Collection.find(self, design: Design) -> Int? { @all.find_where(it => it.link.design == design) }

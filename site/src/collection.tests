@@ -19,15 +19,15 @@ test "links that differ only in the win or the pieces' order are one puzzle, wit
 
 test "a puzzle that's removed comes back just as it was, and one with another title is left alone" {
   var collection = Collection()
-  name = receive(edit collection, first_link)
+  design = receive(edit collection, first_link)
   other = receive(edit collection, retitled(first_link, "After you"))
   attempt = Attempt { aims: [Aim { lean: 5 }, Aim {}], shots: 3, was_hinted: true }
-  collection.keep_attempt(name, attempt)
-  for stars in [Stars(2), 1] { collection.record(name, stars) }
+  collection.keep_attempt(design, attempt)
+  for stars in [Stars(2), 1] { collection.record(design, stars) }
   before = copy collection
   expect before.listed().map(it => (it.stars, it.attempt)) == [(2, some(attempt)), (0, none)]
 
-  collection.remove(name)
+  collection.remove(design)
   expect collection.listed().map(it => it.link.design) == [other]
   _ = receive(edit collection, second_win)
   expect collection == before

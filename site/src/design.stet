@@ -3,7 +3,7 @@
 import json { Json }
 import ./aim { Aim }
 import ./puzzle { Character, Head, Puzzle }
-import ./ramp { Bollard, Door }
+import ./ramp { Door, Drum }
 import ./vector { Vector }
 import ./world
 
@@ -99,8 +99,7 @@ pub fn Design.copy_of(puzzle: Puzzle) -> Design {
     Piece { who: it.who, x: whole(it.x), y: whole(it.y), radius: whole(it.radius) }
   })
 
-  drums =
-    puzzle.bollards.map(it => Piece { x: whole(it.x), y: whole(it.y), radius: whole(it.radius) })
+  drums = puzzle.drums.map(it => Piece { x: whole(it.x), y: whole(it.y), radius: whole(it.radius) })
   (door, gap) = (whole(puzzle.door.x), whole(puzzle.door.gap))
   layout = Layout { door, gap, beach_balls: puzzle.beach_balls, pieces: heads + drums }
   Design { title: puzzle.title, layout }
@@ -108,12 +107,12 @@ pub fn Design.copy_of(puzzle: Puzzle) -> Design {
 
 // Hints before the roll give `answers`.
 pub fn Design.puzzle(self, answers: Aims) -> Puzzle {
-  var heads = List<Head>(), bollards = List<Bollard>()
+  var heads = List<Head>(), drums = List<Drum>()
   for piece in @layout.in_order().pieces {
     (x, y, radius) = (F64(piece.x), F64(piece.y), F64(piece.radius))
     match piece.who {
       some(who) => heads.push(Head { who, radius, x, y, answer: answers.get(who) })
-      none => bollards.push(Bollard { x, y, radius })
+      none => drums.push(Drum { x, y, radius })
     }
   }
 
@@ -122,7 +121,7 @@ pub fn Design.puzzle(self, answers: Aims) -> Puzzle {
     advice: "Wedge the heads into an arch across the door, and then free them all with one shot.",
     door: Door { x: F64(@layout.door), gap: F64(@layout.gap) },
     heads,
-    bollards,
+    drums,
     beach_balls: @layout.beach_balls,
   }
 }

@@ -32,11 +32,11 @@ pub fn Forecast.miss(self, head: Int, goal: Vector) -> F64 {
 }
 
 // The aim that gets a head nearest to `goal` as the gate opens, if nothing is in its way.
-pub fn aim_to_reach(mark: Vector, goal: Vector) -> Aim {
+pub fn aim_to_reach(start: Vector, goal: Vector) -> Aim {
   seconds = F64(gate_ticks) / F64(ticks_per_second)
 
   // A push fades as the ramp slows the head, so it carries only as far as it would in this time.
   carry = (1.0 - (-slowing * seconds).exp()) / slowing
   fall = Vector { y: gravity / slowing * (seconds - carry) }
-  Aim.nearest((goal - mark - fall) / carry)
+  Aim.nearest((goal - start - fall) / carry)
 }

@@ -17,6 +17,6 @@ test "the outlines are just where the heads really go, even if they collide" (
 test "a head that's aimed to reach a point gets within a few units of it" {
   puzzle = puzzles.all[0]
   goal = Vector { x: each(330.0, 400.0, 460.0), y: each(500.0, 560.0) }
-  aims = [aim_to_reach(puzzle.heads[0].mark(), goal), Aim { lean: 90, power: 100 }]
+  aims = [aim_to_reach(puzzle.heads[0].start(), goal), Aim { lean: 90, power: 100 }]
   expect Forecast(puzzle, aims).outlines[0].position.distance_to(goal) < 4.0
 }

@@ -65,8 +65,9 @@ task keep_attempt {
     :numbered(number) => {
       if latest != kept_attempt(number) { @attempts.change(it => it[number] = copy latest) }
     }
-    :shared(name) => if latest != usable(@session.puzzle, @collection.value.get(name)?.attempt) {
-      @collection.change(it => it.keep_attempt(name, latest))
+    :shared(design) => if latest
+        != usable(@session.puzzle, @collection.value.get(design)?.attempt) {
+      @collection.change(it => it.keep_attempt(design, latest))
     }
     :workshop | :trial(_) => {}
   }
@@ -82,8 +83,8 @@ task keep_draft_aims {
 pub fn open(next: Place) {
   match next {
     :numbered(number) => @session = Session(puzzles.all[number], kept_attempt(number))
-    :shared(name) => {
-      kept = @collection.value.get(name) else return
+    :shared(design) => {
+      kept = @collection.value.get(design) else return
       @session = Session(kept.puzzle(), usable(kept.puzzle(), kept.attempt))
     }
     :workshop => workshop.enter(@session.puzzle)
@@ -101,9 +102,9 @@ pub fn open(next: Place) {
 
 pub fn receive(winnable: Winnable) { open(:shared(@collection.change(it => it.add(winnable)))) }
 
-pub fn remove(name: Design) {
-  @collection.change(it => it.remove(name))
-  if @place == :shared(name) { open(:numbered(@first_unsolved)) }
+pub fn remove(design: Design) {
+  @collection.change(it => it.remove(design))
+  if @place == :shared(design) { open(:numbered(@first_unsolved)) }
 }
 
 pub fn try_draft() {
@@ -122,8 +123,8 @@ pub fn replay() {
 fn next_place() -> Place {
   match @place {
     :numbered(number) => :numbered((number + 1) % puzzles.all.size)
-    :shared(name) => {
-      at = @shared.find_where(it => it.link.design == name) else return :numbered(0)
+    :shared(design) => {
+      at = @shared.find_where(it => it.link.design == design) else return :numbered(0)
       if @shared.get(at + 1) is some(next) { :shared(next.link.design) } else { :numbered(0) }
     }
     :workshop | :trial(_) => :workshop
@@ -186,7 +187,7 @@ fn record_win(ticks: Int) {
   stars = @session.stars()
   match @place {
     :numbered(number) => @saved.change(it => it.record(number, stars))
-    :shared(name) => @collection.change(it => it.record(name, stars))
+    :shared(design) => @collection.change(it => it.record(design, stars))
     :trial(design) => {
       aims = @session.aims_by_character()
       workshop.record(Win { layout: design.layout, aims, shot: @session.swing, ticks })

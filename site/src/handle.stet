@@ -22,7 +22,7 @@ pub data Handle { head: Int, grip: Grip }
 
 pub fn arrow_tip(head: Head, aim: Aim) -> Vector {
   length = head.radius + shortest_arrow + length_per_power * F64(aim.power)
-  head.mark() + Vector.leaning(F64(aim.lean)) * length
+  head.start() + Vector.leaning(F64(aim.lean)) * length
 }
 
 spec fn is_on_face(point: Vector, head: Head) -> Bool {
@@ -39,7 +39,7 @@ pub fn handle_at(session: Session, point: Vector) -> Handle? {
 
   heads = session.puzzle.heads
   tips = List.filled_by(heads.size, i => arrow_tip(heads[i], session.aims[i]))
-  shafts = List.filled_by(heads.size, i => nearest_along(heads[i].mark(), tips[i], point))
+  shafts = List.filled_by(heads.size, i => nearest_along(heads[i].start(), tips[i], point))
   taken = face_at(heads, point)
     else nearest_head(tips, point, tip_radius)
     else nearest_head(shafts, point, shaft_width / 2.0)
@@ -56,7 +56,7 @@ pub fn handle_at(session: Session, point: Vector) -> Handle? {
 }
 
 fn face_at(heads: [Head], point: Vector) -> Int? {
-  heads.find_where(head => point.distance_to(head.mark()) < head.radius)
+  heads.find_where(head => point.distance_to(head.start()) < head.radius)
 }
 
 // Each head has one of the spots. This is the head whose spot is nearest, if that's within reach.
@@ -79,7 +79,7 @@ fn nearest_along(from: Vector, to: Vector, point: Vector) -> Vector {
 
 // It's none while the pointer is on the head itself, so a tap chooses a head and keeps its aim.
 pub fn arrow_aim(head: Head, point: Vector) -> Aim? {
-  pull = point - head.mark()
+  pull = point - head.start()
   if pull.length() < head.radius { return none }
   power = max(pull.length() - head.radius - shortest_arrow, 0.01) / length_per_power
   Aim.nearest(pull * (power * speed_per_power / pull.length()))

@@ -20,11 +20,11 @@ fn owner(distances: [F64], reach: F64) -> Int? {
 fn painted_at(session: Session, point: Vector, slack: F64 = 0.0) -> Int? {
   var faces = List<F64>(), tips = List<F64>(), shafts = List<F64>()
   for i, head in session.puzzle.heads {
-    faces.push(point.distance_to(head.mark()) - head.radius)
+    faces.push(point.distance_to(head.start()) - head.radius)
     tip = arrow_tip(head, session.aims[i])
     tips.push(point.distance_to(tip))
-    (along, offset) = (Vector.leaning(F64(session.aims[i].lean)), point - head.mark())
-    is_beside = 0.0 <= offset.dot(along) <= tip.distance_to(head.mark())
+    (along, offset) = (Vector.leaning(F64(session.aims[i].lean)), point - head.start())
+    is_beside = 0.0 <= offset.dot(along) <= tip.distance_to(head.start())
     shafts.push(if is_beside { offset.dot(along.turned()).abs() } else { F64.infinity() })
   }
 
@@ -35,10 +35,10 @@ test "a press on any part of any arrow takes the head that shows there" (seed: u
   var rng = random.new(seed)
   session = aimed_at_random(edit rng)
   for i, head in session.puzzle.heads {
-    arrow = arrow_tip(head, session.aims[i]) - head.mark()
+    arrow = arrow_tip(head, session.aims[i]) - head.start()
     for _ in 0..100 {
       aside = Vector.leaning(360.0 * rng.float()) * (20.0 * rng.float())
-      point = head.mark() + arrow * rng.float() + aside
+      point = head.start() + arrow * rng.float() + aside
       if painted_at(session, point) is some(shown) {
         expect handle_at(session, point) == Handle { head: shown, grip: :arrow }
       }

@@ -29,20 +29,20 @@ pub view Picker() {
 view SharedList() {
   <ul class="shared" aria-label="Shared puzzles">
     for shared in game.shared key shared.link.design {
-      name = shared.link.design
+      design = shared.link.design
       <li>
         <button
-          aria-label="{name.title}, shared, {shared.stars.with_noun("star", "stars")}"
-          aria-current={game.place == :shared(name)}
-          on.click={go_to(:shared(name))}
+          aria-label="{design.title}, shared, {shared.stars.with_noun("star", "stars")}"
+          aria-current={game.place == :shared(design)}
+          on.click={go_to(:shared(design))}
         >
-          <span class="title">{name.title}</span>
+          <span class="title">{design.title}</span>
           <StarRow stars={shared.stars}/>
         </button>
         // The second half of a double click would land on the next row's button.
         <button
-          aria-label="Remove {name.title}"
-          on.click={if event.click_count <= 1 { game.remove(name) }}
+          aria-label="Remove {design.title}"
+          on.click={if event.click_count <= 1 { game.remove(design) }}
         >
           "Remove"
         </button>

@@ -164,10 +164,10 @@ test "a tab that's left open doesn't overwrite the aims that another tab sets" {
   expect readings(busy) == ["straight", "77%"]
 }
 
-// The place that's marked as open, and what the panel shows.
+// The place whose button is lit, and what the panel shows.
 fn whereabouts(tab: BrowserTab) -> Text {
-  marked = tab.name_of(css(".places [aria-current=true]"))
-  if tab.is_visible("Try it") { "{marked}: editing" } else { "{marked}: {readings(tab)[1]}" }
+  lit = tab.name_of(css(".places [aria-current=true]"))
+  if tab.is_visible("Try it") { "{lit}: editing" } else { "{lit}: {readings(tab)[1]}" }
 }
 
 test "each kind of place leads to each other, and keeps its own aims" {

@@ -74,7 +74,7 @@ test "no shaky tap or click changes an aim, whatever it lands on" {
     outlines = Forecast(puzzle, answer(puzzle)).outlines
     for i, head in puzzle.heads {
       slip = Vector.leaning(360.0 * rng.float())
-      rim = head.mark() + slip * (head.radius - 1.0)
+      rim = head.start() + slip * (head.radius - 1.0)
       for point in [rim, arrow_tip(head, answer(puzzle)[i]) + slip * 15.0, outlines[i].position] {
         tap_shakily(tab, point, slip)
 

@@ -2,7 +2,7 @@
 import json { Json }
 import ./aim { Aim }
 import ./body { Body }
-import ./ramp { Bollard, Door }
+import ./ramp { Door, Drum }
 import ./vector { Vector }
 import ./world { World }
 
@@ -19,17 +19,17 @@ pub table Character | title: Str {
 
 pub Character is Json
 
-// A head on its starting mark. `answer` is its part in one known way to make an arch, if any is.
+// A head, where it starts. `answer` is its part in one known way to make an arch, if any is.
 pub data Head { who: Character, radius: F64, x: F64, y: F64, answer: Aim? }
 
-pub fn Head.mark(self) -> Vector { Vector { x: @x, y: @y } }
+pub fn Head.start(self) -> Vector { Vector { x: @x, y: @y } }
 
 pub data Puzzle {
   title: Text,
   advice: Text,
   door: Door,
   heads: List<Head>,
-  bollards: List<Bollard> = [],
+  drums: List<Drum> = [],
   beach_balls: Size,
 }
 
@@ -39,8 +39,8 @@ pub fn Puzzle.launch(self, aims: [Aim]) -> World {
 
   var bodies = List<Body>()
   for i, head in @heads {
-    bodies.push(Body(:head, head.radius, head.mark(), velocity: aims[i].velocity()))
+    bodies.push(Body(:head, head.radius, head.start(), velocity: aims[i].velocity()))
   }
 
-  World(ramp.walls(@door, @bollards), bodies)
+  World(ramp.walls(@door, @drums), bodies)
 }

@@ -1,7 +1,7 @@
 // The puzzles, in order.
 import ./aim { Aim }
 import ./puzzle { Head, Puzzle }
-import ./ramp { Bollard, Door }
+import ./ramp { Door, Drum }
 
 pub const all: List<Puzzle> = [
   Puzzle {
@@ -68,7 +68,7 @@ pub const all: List<Puzzle> = [
       Head { who: :devil, radius: 56.0, x: 470.0, y: 215.0, answer: Aim { lean: -26, power: 0 } },
       Head { who: :cat, radius: 46.0, x: 660.0, y: 270.0, answer: Aim { lean: -90, power: 25 } },
     ],
-    bollards: [Bollard { x: 400.0, y: 345.0, radius: 30.0 }],
+    drums: [Drum { x: 400.0, y: 345.0, radius: 30.0 }],
     beach_balls: 108,
   },
   Puzzle {
@@ -81,10 +81,7 @@ pub const all: List<Puzzle> = [
       Head { who: :devil, radius: 44.0, x: 480.0, y: 220.0, answer: Aim { lean: -66, power: 12 } },
       Head { who: :moon, radius: 52.0, x: 690.0, y: 220.0, answer: Aim { lean: -34, power: 45 } },
     ],
-    bollards: [
-      Bollard { x: 260.0, y: 320.0, radius: 26.0 },
-      Bollard { x: 530.0, y: 330.0, radius: 26.0 },
-    ],
+    drums: [Drum { x: 260.0, y: 320.0, radius: 26.0 }, Drum { x: 530.0, y: 330.0, radius: 26.0 }],
     beach_balls: 135,
   },
   Puzzle {

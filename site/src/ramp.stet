@@ -14,14 +14,14 @@ const balls_in_a_row = 27
 // `x` is the door's middle, and `gap` is the clear width between its posts.
 pub data Door { x: F64, gap: F64 }
 
-pub data Bollard { x: F64, y: F64, radius: F64 }
+pub data Drum { x: F64, y: F64, radius: F64 }
 
 // Every wall of the ramp, ending with the gate.
-pub fn walls(door: Door, bollards: [Bollard]) -> List<Wall> {
+pub fn walls(door: Door, drums: [Drum]) -> List<Wall> {
   var all = side(door, :left_post, -1.0) + side(door, :right_post, 1.0)
-  for bollard in bollards {
-    center = Vector { x: bollard.x, y: bollard.y }
-    all.push(Wall { part: :bollard, from: center, to: center, radius: bollard.radius })
+  for drum in drums {
+    center = Vector { x: drum.x, y: drum.y }
+    all.push(Wall { part: :drum, from: center, to: center, radius: drum.radius })
   }
 
   all.push(across(:fence, -60.0))

@@ -47,7 +47,7 @@ pub type Round {
   claim every method except [tick] { @settled_ticks == 0 or identical(self, old self) }
   // A shot that has brought everything through is never called a miss.
   claim if @phase is :missed { not is_all_through(@world) }
-  // No method loses a ball or makes one up, or takes back a mark.
+  // No method loses a ball or makes one up, or takes back a count.
   claim every method { keeps_count(old self, self) }
   // No wall is moved or put up to hold the heads, and only the gate is ever taken away.
   claim every method { keeps_walls(old @world.walls, @world.walls) }

@@ -2,7 +2,7 @@ import ./body { Kind }
 import ./helpers { Doorkeeper, aims_of, answer, expect_to_stay_put, low_arch_aims, rolled, shot_at }
 import ./puzzle { Head }
 import ./puzzles
-import ./ramp { Bollard }
+import ./ramp { Drum }
 
 const first = puzzles.all[0]
 
@@ -43,8 +43,8 @@ test "it's a jam even if beach balls got through first, and they're counted" {
 }
 
 test "heads that stop on anything but the doorposts are stuck, and not jammed" {
-  shelf = List.filled_by(20, i => Bollard { x: 20.0 + 40.0 * F64(i), y: 400.0, radius: 20.0 })
-  round = rolled(Puzzle { ..first, bollards: shelf }, [Aim {}, Aim {}])
+  shelf = List.filled_by(20, i => Drum { x: 20.0 + 40.0 * F64(i), y: 400.0, radius: 20.0 })
+  round = rolled(Puzzle { ..first, drums: shelf }, [Aim {}, Aim {}])
   expect round.phase == :stuck
   expect_to_stay_put(round, 5)
 }

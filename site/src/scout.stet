@@ -40,7 +40,7 @@ pub fn Scout.new(take puzzle: Puzzle, take aims: List<Aim>, head: Int) -> Scout 
 
 // `current` is the head's aim, which is the one that it began with or that this last returned.
 pub fn Scout.aim_for(edit self, goal: Vector, current: Aim) -> Aim {
-  @try_out(aim_to_reach(@puzzle.heads[@head].mark(), goal), short_stride)
+  @try_out(aim_to_reach(@puzzle.heads[@head].start(), goal), short_stride)
   for _ in 0..rounds_per_move {
     if @best(goal, current).spot.distance_to(goal) < near_enough { break }
     @look_further(goal, current)

@@ -102,7 +102,7 @@ pub fn Session.set_aim(edit self, aim: Aim) {
 
 // A scout takes a few frames to get ready, which doesn't show if the outline has yet to move.
 pub fn Session.hold_outline(edit self) {
-  if not @puzzle.bollards.is_empty() { @scout = Scout(@puzzle, @aims, @chosen) }
+  if not @puzzle.drums.is_empty() { @scout = Scout(@puzzle, @aims, @chosen) }
 }
 
 // Aims the chosen head so as to bring the middle of its outline to `goal`.
@@ -112,15 +112,15 @@ pub fn Session.drag_outline(edit self, goal: Vector) {
   claim every head, aim in old @aims { head == @chosen or @aims[head] == aim }
 
   // Where there's a drum, the outline either stays put or ends no farther from the goal.
-  claim if not @puzzle.bollards.is_empty() {
+  claim if not @puzzle.drums.is_empty() {
     before = old @forecast.outlines[@chosen].position
     after = @forecast.outlines[@chosen].position
     identical(after, before) or after.distance_to(goal) <= before.distance_to(goal)
   }
 
   if @round is not none { return }
-  if @puzzle.bollards.is_empty() {
-    return @set_aim(aim_to_reach(@puzzle.heads[@chosen].mark(), goal))
+  if @puzzle.drums.is_empty() {
+    return @set_aim(aim_to_reach(@puzzle.heads[@chosen].start(), goal))
   }
 
   var scout = @scout.take() else Scout(@puzzle, @aims, @chosen)

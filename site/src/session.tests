@@ -128,7 +128,7 @@ test "with no drum, a dragged outline is aimed as if the ramp were clear" (pick:
   session.choose_head(head)
   session.hold_outline()
   session.drag_outline(goal)
-  expect session.aims[head] == aim_to_reach(puzzle.heads[head].mark(), goal)
+  expect session.aims[head] == aim_to_reach(puzzle.heads[head].start(), goal)
 }
 
 test "a drag goes on afresh after a key or a hint, and stops once the heads have gone" {

@@ -1,6 +1,6 @@
-// The two ways for the ramp to have *settled*. Nearly always it turns *calm*, which is plain from how
-// fast things are going. But a head that's wedged hard can tremble for ever without going anywhere,
-// and so never be calm. That's a *standstill*, which counts once it has lasted.
+// The two ways for the ramp to have *settled*. Nearly always it turns *calm*, which is plain from
+// how fast things are going. But a head that's wedged hard can tremble for ever without going
+// anywhere, and so never be calm. That's a *standstill*, which counts once it has lasted.
 import ./body { Body }
 import ./link { longest_win }
 import ./terms { lies_on_disk, moves_under, turns_under }
@@ -26,8 +26,8 @@ const lasting_ticks = 12 * ticks_per_second
 // The lookahead begins just in time to end then. Most standstills turn calm first, and cost none.
 const ticks_before_lookahead = lasting_ticks - longest_win / unseen_ticks_per_frame
 
-// The rule for calm. Of the bodies that are still in the picture, no head is stirring and no ball is
-// moving fast.
+// The rule for calm. Of the bodies that are still in the picture, no head is stirring and no ball
+// is moving fast.
 pub spec fn is_calm(scene: World) -> Bool {
   every body in scene.bodies {
     body.position.y - body.radius > 900.0

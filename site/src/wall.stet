@@ -4,12 +4,12 @@ import ./vector { Vector }
 pub table Part | grip: F64 {
   fence        | 0.05
   gate         | 0.05
-  bollard      | 0.1
+  drum         | 0.1
   left_post    | 0.8
   right_post   | 0.8
 }
 
-// Every point within `radius` of a line. A bollard's line has no length.
+// Every point within `radius` of a line. A drum's line has no length.
 pub data Wall { part: Part, from: Vector, to: Vector, radius: F64 }
 
 // The point on the wall's center line that's nearest to `point`.

@@ -24,11 +24,11 @@ pub fn paint_aiming(pen: Pen, session: Session) {
   // What a press would take is on top, so no arrow covers a face, and no shaft a tip.
   heads = session.puzzle.heads
   tips = List.filled_by(heads.size, i => arrow_tip(heads[i], session.aims[i]))
-  ring(pen, heads[session.chosen].mark(), heads[session.chosen].radius + 6.0, 3, cream)
-  for i, head in heads { paint_shaft(pen, head.mark(), tips[i], color_of(head.who)) }
-  for i, head in heads { paint_tip(pen, head.mark(), tips[i], color_of(head.who)) }
+  ring(pen, heads[session.chosen].start(), heads[session.chosen].radius + 6.0, 3, cream)
+  for i, head in heads { paint_shaft(pen, head.start(), tips[i], color_of(head.who)) }
+  for i, head in heads { paint_tip(pen, head.start(), tips[i], color_of(head.who)) }
   for i, head in heads {
-    paint_head(pen, Body(:head, head.radius, head.mark()), head.who, :cheerful, tips[i])
+    paint_head(pen, Body(:head, head.radius, head.start()), head.who, :cheerful, tips[i])
   }
 }
 

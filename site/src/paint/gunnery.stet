@@ -1,4 +1,4 @@
-// The cannon, its sight, and the marks of the shots that missed.
+// The cannon, its sight, and the crosses for the shots that missed.
 import browser
 import ../cannon { Swing }
 import ../ramp { Door }

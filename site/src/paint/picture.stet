@@ -53,7 +53,7 @@ pub fn paint_workshop(pen: Pen, design: Design, chosen: Int) {
 }
 
 fn paint_start(pen: Pen, puzzle: Puzzle) {
-  walls = ramp.walls(puzzle.door, puzzle.bollards)
+  walls = ramp.walls(puzzle.door, puzzle.drums)
   paint_set(pen, puzzle, none, walls)
   paint_walls(pen, walls)
   paint_penned(pen, puzzle, ramp.flood(puzzle.beach_balls))

@@ -47,7 +47,7 @@ fn paint_banks(pen: Pen, walls: [Wall]) {
   pen.save()
   pen.begin_path()
   for wall in walls {
-    if wall.part is :bollard | :gate or wall.from.y < 0.0 { continue }
+    if wall.part is :drum | :gate or wall.from.y < 0.0 { continue }
     (left, right) = if wall.from.x < wall.to.x {
       (wall.from, wall.to)
     } else {
@@ -108,7 +108,7 @@ pub fn paint_walls(pen: Pen, walls: [Wall]) {
     match wall.part {
       :fence => paint_fence(pen, wall)
       :gate => paint_striped(pen, wall, "#1b8a94", cream)
-      :bollard => paint_drum(pen, wall)
+      :drum => paint_drum(pen, wall)
       :left_post | :right_post => paint_post(pen, wall)
     }
   }
