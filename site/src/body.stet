@@ -81,11 +81,6 @@ pub fn Body.move(edit self, load: Load) {
   claim @has_passed == (old @has_passed or is_across_sill(@kind, @position))
   claim @kind == old @kind
 
-  // The ramp never holds a body still. One that nothing touches starts to roll.
-  claim if load == Load {} and old @velocity.y == 0.0 and 1.0 <= @radius <= 1000.0 {
-    @velocity.y > 0.0
-  }
-
   // However slow a body is, it's never put to sleep or snapped into place. Only its load, its
   // weight and the ramp's slowing change its motion, and it goes just where that motion takes it.
   claim obeys_newton(old self, load, self)

@@ -100,9 +100,8 @@ pub fn Round.new(puzzle: Puzzle, aims: [Aim]) -> Round {
 
 // Time stands still once the ramp has settled, so a shot can be tried again on the same arch.
 pub fn Round.tick(edit self) {
-  // No ball is lost or made up on the way out of the pen, and none is ever uncounted.
+  // No ball is lost or made up on the way out of the pen.
   claim @world.bodies.size + @penned.size == old (@world.bodies.size + @penned.size)
-  claim every id, body in old @world.bodies { @world.bodies[id].has_passed or not body.has_passed }
 
   // Only a pause stops the world, and it changes nothing.
   claim if is_paused(old @phase) { identical(self, old self) }

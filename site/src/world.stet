@@ -52,7 +52,7 @@ pub fn World.tally(self, kind: Kind) -> Int {
 }
 
 // The same bodies are there, and every one that had been counted still is.
-spec fn keeps_count(before: [Body], after: [Body]) -> Bool {
+spec fn keeps_bodies(before: [Body], after: [Body]) -> Bool {
   after.size == before.size
     and (every id, body in before {
       after[id].kind == body.kind and (after[id].has_passed or not body.has_passed)
@@ -60,7 +60,7 @@ spec fn keeps_count(before: [Body], after: [Body]) -> Bool {
 }
 
 pub fn World.tick(edit self) {
-  claim keeps_count(old @bodies, @bodies)
+  claim keeps_bodies(old @bodies, @bodies)
   claim every kind: Kind { @count(kind) == (old self).count(kind) }
   claim identical(@walls, old @walls)
 
@@ -95,7 +95,7 @@ fn stepped_once(take scene: World) -> World {
 
 fn World.step(edit self) {
   // A step counts just the bodies that it leaves across the sill.
-  claim keeps_count(old @bodies, @bodies)
+  claim keeps_bodies(old @bodies, @bodies)
   claim every id, body in @bodies {
     body.has_passed == ((old @bodies)[id].has_passed or is_across_sill(body.kind, body.position))
   }
