@@ -27,7 +27,7 @@ pub view Help() {
           "a head out of the widest line. If you miss, you can shoot at the same arch again."
         </li>
       </ol>
-      <shortcuts.Sheet commands={keys.commands}/>
+      <shortcuts.Sheet commands={keys.play_commands}/>
       <h2>"The workshop"</h2>
       <ol>
         <li>
@@ -58,7 +58,7 @@ pub view Help() {
           "Its hints are its maker's aims. If you remove it, its link brings it back as it was."
         </li>
       </ol>
-      <shortcuts.Sheet commands={keys.jobs}/>
+      <shortcuts.Sheet commands={keys.workshop_commands}/>
       <button class="primary" on.click={@is_open = false}>"Back to the ramp"</button>
     </dialog.Dialog>
   }

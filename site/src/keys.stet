@@ -5,9 +5,9 @@ import ./design { Piece }
 import ./game
 import ./workshop
 
-pub type Order = turn(degrees: Int) | push(percent: Int) | next_head | go_on | rebuild | hint
+pub type PlayCommand = turn(degrees: Int) | push(percent: Int) | next_head | go_on | rebuild | hint
 
-pub const commands: List<Command<Order>> = [
+pub const play_commands: List<Command<PlayCommand>> = [
   Command { id: :turn(-1), label: "Turn the head or the cannon left", keys: "left" },
   Command { id: :turn(1), label: "Turn it right", keys: "right" },
   Command { id: :push(1), label: "Push harder", keys: "up" },
@@ -18,9 +18,9 @@ pub const commands: List<Command<Order>> = [
   Command { id: :hint, label: "Take a hint", keys: "h" },
 ]
 
-pub type Job = move(x: Int, y: Int) | grow(units: Int) | next_piece | flip | try_it
+pub type WorkshopCommand = move(x: Int, y: Int) | grow(units: Int) | next_piece | flip | try_it
 
-pub const jobs: List<Command<Job>> = [
+pub const workshop_commands: List<Command<WorkshopCommand>> = [
   Command { id: :move(-1, 0), label: "Move the piece left", keys: "left" },
   Command { id: :move(1, 0), label: "Move it right", keys: "right" },
   Command { id: :move(0, -1), label: "Move it up", keys: "up" },
@@ -35,14 +35,14 @@ pub const jobs: List<Command<Job>> = [
 var listener = shortcuts.Listener()
 
 pub fn press(event: KeyEvent) {
-  if game.is_editing { arrange(event) } else { play(event) }
+  if game.is_editing { press_in_workshop(event) } else { press_in_play(event) }
 }
 
-fn arrange(event: KeyEvent) {
-  job = @listener.press(event, jobs) else return
-  if event.repeat and job is not :move(_, _) | :grow(_) { return }
+fn press_in_workshop(event: KeyEvent) {
+  command = @listener.press(event, workshop_commands) else return
+  if event.repeat and command is not :move(_, _) | :grow(_) { return }
   piece = workshop.pieces.get(workshop.chosen) else return
-  match job {
+  match command {
     :move(x, y) => workshop.alter(Piece { ..piece, x: piece.x + x, y: piece.y + y })
     :grow(units) => workshop.alter(Piece { ..piece, radius: piece.radius + units })
     :next_piece => workshop.choose((workshop.chosen + 1) % workshop.pieces.size)
@@ -51,13 +51,13 @@ fn arrange(event: KeyEvent) {
   }
 }
 
-fn play(event: KeyEvent) {
-  order = @listener.press(event, commands) else return
+fn press_in_play(event: KeyEvent) {
+  command = @listener.press(event, play_commands) else return
 
   // Holding an arrow keeps nudging, but holding G mustn't go on from one step to the next.
-  if event.repeat and order is not :turn(_) | :push(_) { return }
+  if event.repeat and command is not :turn(_) | :push(_) { return }
   aim = game.session.aims[game.session.chosen]
-  match order {
+  match command {
     :turn(degrees) if game.session.is_jammed() => game.swing_to(game.session.swing + degrees)
     :turn(degrees) => game.set_aim(Aim.clamped(aim.lean + degrees, aim.power))
     :push(percent) => game.set_aim(Aim.clamped(aim.lean, aim.power + percent))

@@ -2,17 +2,17 @@
 import ./aim { Aim }
 import ./cannon { Swing }
 import ./game { Place }
-import ./grasp { Grasp, grasp_at }
-import ./handle { Handle, arrow_aim, handle_at }
+import ./head_handle { HeadHandle, arrow_aim, head_handle_at }
+import ./piece_handle { PieceHandle, piece_handle_at }
 import ./vector { Vector }
 import ./workshop
 import ./world
 
 // `before` is what to go back to if the browser cancels the drag.
 type Held =
-  | head(handle: Handle, before: Aim)
+  | head(handle: HeadHandle, before: Aim)
   | barrel(before: Swing)
-  | piece(grasp: Grasp, flips: Int)
+  | piece(handle: PieceHandle, flips: Int)
 
 // `tap_at` is where on the screen the press began, for as long as it may be only a tap.
 data Drag { pointer: Int, place: Place, held: Held, tap_at: Vector? }
@@ -29,12 +29,15 @@ fn position(event: PointerEvent) -> Vector {
 
 fn thing_under(event: PointerEvent) -> Held? {
   if game.is_editing {
-    return :piece(try grasp_at(workshop.pieces, workshop.chosen, position(event)), workshop.flips)
+    return :piece(
+      try piece_handle_at(workshop.pieces, workshop.chosen, position(event)),
+      workshop.flips,
+    )
   }
 
   if game.session.is_jammed() { return :barrel(game.session.swing) }
   if game.session.round is not none { return none }
-  handle = try handle_at(game.session, position(event))
+  handle = try head_handle_at(game.session, position(event))
   :head(handle, game.session.aims[handle.head])
 }
 
@@ -43,8 +46,8 @@ fn thing_under(event: PointerEvent) -> Held? {
 fn held_by(event: PointerEvent) -> Held? {
   current = try @drag
   if current.pointer != event.id or current.place != game.place { return none }
-  if current.held is :piece(grasp, flips) {
-    if flips != workshop.flips or not workshop.is_chosen(grasp.index, grasp.piece.who) {
+  if current.held is :piece(handle, flips) {
+    if flips != workshop.flips or not workshop.is_chosen(handle.index, handle.piece.who) {
       return none
     }
   }
@@ -65,7 +68,7 @@ pub fn press(event: PointerEvent) {
       if handle.grip is :outline(_) { game.hold_outline() }
     }
     :barrel(_) => move(event)
-    :piece(grasp, _) => workshop.choose(grasp.index)
+    :piece(handle, _) => workshop.choose(handle.index)
   }
 }
 
@@ -89,7 +92,7 @@ pub fn move(event: PointerEvent) {
       }
     }
     :barrel(_) => game.swing_to(cannon.degrees_toward(game.session.puzzle.door, position(event)))
-    :piece(grasp, _) => workshop.alter(grasp.dragged_to(position(event)))
+    :piece(handle, _) => workshop.alter(handle.dragged_to(position(event)))
   }
 }
 
@@ -101,7 +104,7 @@ pub fn cancel(event: PointerEvent) {
   match held_by(event) {
     some(:head(_, before)) => game.set_aim(before)
     some(:barrel(before)) => game.swing_to(before)
-    some(:piece(grasp, _)) => workshop.alter(grasp.piece)
+    some(:piece(handle, _)) => workshop.alter(handle.piece)
     none => {}
   }
 

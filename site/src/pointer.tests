@@ -3,7 +3,7 @@
 import random
 import test_tabs { BrowserTab, TestColor, wait }
 import ./forecast { Forecast }
-import ./handle { arrow_tip }
+import ./head_handle { arrow_tip }
 import ./helpers { answer }
 import ./pages {
   Hand, aim_shown, aims_shown, canvas, chosen, color, comes_to_say, drag, jam, jam_after_you,

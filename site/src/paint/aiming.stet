@@ -1,7 +1,7 @@
 // The arrows, paths and outlines that show how the heads are aimed.
 import browser
 import ../body { Body }
-import ../handle { arrow_tip, shaft_width, tip_radius }
+import ../head_handle { arrow_tip, shaft_width, tip_radius }
 import ../session { Session }
 import ../vector { Vector }
 import ./bodies { paint_head }

@@ -2,8 +2,8 @@
 import browser
 import ../body { Body }
 import ../design { Piece }
-import ../grasp { knob, knob_radius }
 import ../limits { across, down }
+import ../piece_handle { knob, knob_radius }
 import ../vector { Vector }
 import ./bodies { paint_head }
 import ./brush { Pen, both_sides, cream, disc, ink, placed, polygon, ring }

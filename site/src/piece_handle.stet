@@ -8,7 +8,7 @@ pub const knob_radius = 14.0
 const slack = 18.0
 
 // `piece` is as it was when it was pressed, at the point `from`.
-pub data Grasp { index: Int, piece: Piece, from: Vector, is_resizing: Bool }
+pub data PieceHandle { index: Int, piece: Piece, from: Vector, is_resizing: Bool }
 
 // The piece that's chosen has a knob on its rim, which resizes it.
 pub fn knob(piece: Piece) -> Vector {
@@ -16,18 +16,18 @@ pub fn knob(piece: Piece) -> Vector {
 }
 
 // The knob is painted on top, so it wins where it covers a piece.
-pub fn grasp_at(pieces: [Piece], chosen: Int, point: Vector) -> Grasp? {
+pub fn piece_handle_at(pieces: [Piece], chosen: Int, point: Vector) -> PieceHandle? {
   misses = pieces.map(piece => point.distance_to(piece.place()) - F64(piece.radius))
   nearest = try misses.min()
   knob_miss = point.distance_to(knob(pieces[chosen])) - knob_radius
   if min(nearest, knob_miss) > slack { return none }
   is_resizing = knob_miss < max(nearest, 0.0)
   index = if is_resizing { chosen } else { try misses.find(nearest) }
-  Grasp { index, piece: pieces[index], from: point, is_resizing }
+  PieceHandle { index, piece: pieces[index], from: point, is_resizing }
 }
 
 // What the piece would be with the pointer at `point`, which may break a limit.
-pub fn Grasp.dragged_to(self, point: Vector) -> Piece {
+pub fn PieceHandle.dragged_to(self, point: Vector) -> Piece {
   if @is_resizing {
     growth = point.distance_to(@piece.place()) - @from.distance_to(@piece.place())
     return Piece { ..@piece, radius: @piece.radius + growth.round().to_int_clamped() }
@@ -39,8 +39,8 @@ pub fn Grasp.dragged_to(self, point: Vector) -> Piece {
 
 test "a knob that covers a drum can be held, and so can the rest of that drum" {
   pieces = [Piece { who: :cat, x: 100, y: 200, radius: 40 }, Piece { x: 143, y: 243, radius: 20 }]
-  expect grasp_at(pieces, 0, Vector { x: 138.0, y: 238.0 })
-    is some(Grasp { index: 0, is_resizing: true, .. })
-  expect grasp_at(pieces, 0, Vector { x: 153.0, y: 253.0 })
-    is some(Grasp { index: 1, is_resizing: false, .. })
+  expect piece_handle_at(pieces, 0, Vector { x: 138.0, y: 238.0 })
+    is some(PieceHandle { index: 0, is_resizing: true, .. })
+  expect piece_handle_at(pieces, 0, Vector { x: 153.0, y: 253.0 })
+    is some(PieceHandle { index: 1, is_resizing: false, .. })
 }

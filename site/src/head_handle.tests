@@ -40,7 +40,7 @@ test "a press on any part of any arrow takes the head that shows there" (seed: u
       aside = Vector.leaning(360.0 * rng.float()) * (20.0 * rng.float())
       point = head.start() + arrow * rng.float() + aside
       if painted_at(session, point) is some(shown) {
-        expect handle_at(session, point) == Handle { head: shown, grip: :arrow }
+        expect head_handle_at(session, point) == HeadHandle { head: shown, grip: :arrow }
       }
     }
   }
@@ -58,10 +58,10 @@ test "an outline is taken where no arrow is, and the bare ramp takes nothing" (s
     }
 
     if outlines.find_where(it => point.distance_to(it.position) < it.radius) is some(head) {
-      expect handle_at(session, point)
-        == Handle { head, grip: :outline(outlines[head].position - point) }
+      expect head_handle_at(session, point)
+        == HeadHandle { head, grip: :outline(outlines[head].position - point) }
     } else if painted_at(session, point, slack: 15.0) is none {
-      expect handle_at(session, point) is none
+      expect head_handle_at(session, point) is none
     }
   }
 }
@@ -69,7 +69,7 @@ test "an outline is taken where no arrow is, and the bare ramp takes nothing" (s
 // In The Side Door, the Devil is at (110, 230) and the Queen at (270, 230). Their radius is 52.
 fn taken_at(x: F64, y: F64, devil: Aim) -> Int? {
   session = Session(puzzles.all[3], Attempt { aims: [devil, Aim {}, Aim {}] })
-  handle_at(session, Vector { x, y })?.head
+  head_handle_at(session, Vector { x, y })?.head
 }
 
 test "a press may just miss an arrow, but not the part of one that's behind a face" {

@@ -1,4 +1,4 @@
-// What a pointer can take hold of on the ramp, and what dragging an arrow does.
+// What a pointer can take hold of while the heads are being aimed, and what dragging an arrow does.
 import ./aim { Aim, speed_per_power }
 import ./puzzle { Head }
 import ./session { Session }
@@ -16,9 +16,9 @@ pub const shaft_width = 12.0
 const slack = 15.0
 
 // `offset` leads from the pointer to the middle of the outline, which can be held at any point.
-pub type Grip = arrow | outline(offset: Vector)
+pub type HeadGrip = arrow | outline(offset: Vector)
 
-pub data Handle { head: Int, grip: Grip }
+pub data HeadHandle { head: Int, grip: HeadGrip }
 
 pub fn arrow_tip(head: Head, aim: Aim) -> Vector {
   length = head.radius + shortest_arrow + length_per_power * F64(aim.power)
@@ -31,10 +31,11 @@ spec fn is_on_face(point: Vector, head: Head) -> Bool {
 
 // Where they overlap, a face comes first, then an arrow's tip, then its shaft, and then an outline.
 // A press that only comes near an arrow never takes it from a face or an arrow that's right there.
-pub fn handle_at(session: Session, point: Vector) -> Handle? {
+pub fn head_handle_at(session: Session, point: Vector) -> HeadHandle? {
   // A press on a face takes the head whose face it is, however the others are aimed.
   claim if any head in session.puzzle.heads { is_on_face(point, head) } {
-    result is some(Handle { head, grip: :arrow }) and is_on_face(point, session.puzzle.heads[head])
+    result is some(HeadHandle { head, grip: :arrow })
+      and is_on_face(point, session.puzzle.heads[head])
   }
 
   heads = session.puzzle.heads
@@ -44,15 +45,15 @@ pub fn handle_at(session: Session, point: Vector) -> Handle? {
     else nearest_head(tips, point, tip_radius)
     else nearest_head(shafts, point, shaft_width / 2.0)
     else nearest_head(tips, point, tip_radius + slack, unless_behind: heads)
-  if taken is some(head) { return Handle { head, grip: :arrow } }
+  if taken is some(head) { return HeadHandle { head, grip: :arrow } }
 
   outlines = session.forecast.outlines
   if outlines.find_where(it => point.distance_to(it.position) < it.radius) is some(head) {
-    return Handle { head, grip: :outline(outlines[head].position - point) }
+    return HeadHandle { head, grip: :outline(outlines[head].position - point) }
   }
 
   head = try nearest_head(shafts, point, shaft_width / 2.0 + slack, unless_behind: heads)
-  Handle { head, grip: :arrow }
+  HeadHandle { head, grip: :arrow }
 }
 
 fn face_at(heads: [Head], point: Vector) -> Int? {
