@@ -1,17 +1,11 @@
 // The page's state, and the clock that moves it on.
-import storage
 import ./aim { Aim }
-import ./attempt { Attempt }
 import ./camera { Camera }
-import ./collection { Collection }
 import ./cues { Glimpse, cues_since }
 import ./design { Design }
-import ./draft { Win }
-import ./progress { Progress }
-import ./puzzle { Puzzle }
 import ./puzzles
 import ./referee { Winnable }
-import ./session { Session }
+import ./saves
 import ./sound
 import ./vector { Vector }
 import ./workshop
@@ -20,27 +14,17 @@ import ./world { ticks_per_second }
 // A hidden tab gets no frames, so a longer gap than this counts as this.
 const longest_frame_seconds = 0.1
 
-live saved = storage.slot("progress", Progress {})
-pub live progress = @saved.value
-
-// The keys are the puzzles' numbers.
-live attempts = storage.slot("attempts", Map<Int, Attempt>())
-
-live collection = storage.slot("shared", Collection())
-pub live shared = @collection.value.listed()
-
-// Where the player is. Whatever they do is kept for that place, and for no other.
+// Where the player is.
 // A trial has the draft as it was when the trial began, since another tab may go on editing it.
 pub type Place = numbered(Int) | shared(Design) | workshop | trial(Design)
 
-live first_unsolved = @progress.first_unsolved(puzzles.all.size)
-pub var place = Place.numbered(@first_unsolved)
+pub var place = Place.numbered(saves.first_unsolved)
 pub live is_editing = @place is :workshop
 pub live is_trying = @place is :trial(_)
 pub live is_last_puzzle = next_place() == :numbered(0)
 
 // In the workshop, this is left over from the last puzzle, and nothing shows it or moves it on.
-pub var session = Session(puzzles.all[@first_unsolved], kept_attempt(@first_unsolved))
+pub var session = saves.session_at(@place) else panic("the page opens at one of the eight")
 
 pub var camera = Camera()
 pub var seconds_since_cleared = 0.0
@@ -48,51 +32,11 @@ pub var seconds_since_cleared = 0.0
 // Time that has passed, but isn't yet a whole tick.
 var ticks_owed = 0.0
 
-// Saved aims are no use if the puzzle has since been given more heads, or fewer.
-fn usable(puzzle: Puzzle, kept: Attempt?) -> Attempt {
-  if kept is some(it) and it.aims.size == puzzle.heads.size { it } else { Attempt(puzzle) }
-}
-
-fn kept_attempt(number: Int) -> Attempt { usable(puzzles.all[number], @attempts.value.get(number)) }
-
-live attempt = @session.attempt()
-
-task keep_attempt {
-  restart on @place, @attempt
-
-  latest = @attempt
-  match @place {
-    :numbered(number) => {
-      if latest != kept_attempt(number) { @attempts.change(it => it[number] = copy latest) }
-    }
-    :shared(design) => if latest
-        != usable(@session.puzzle, @collection.value.get(design)?.attempt) {
-      @collection.change(it => it.keep_attempt(design, latest))
-    }
-    :workshop | :trial(_) => {}
-  }
-}
-
-// A draft keeps its aims even after a win, since its maker has no hints to find them again by.
-task keep_draft_aims {
-  restart on @session.aims
-
-  if @is_trying { workshop.keep_aims(@session.aims_by_character()) }
-}
-
 pub fn open(next: Place) {
-  match next {
-    :numbered(number) => @session = Session(puzzles.all[number], kept_attempt(number))
-    :shared(design) => {
-      kept = @collection.value.get(design) else return
-      @session = Session(kept.puzzle(), usable(kept.puzzle(), kept.attempt))
-    }
-    :workshop => workshop.enter(@session.puzzle)
-    :trial(design) => {
-      puzzle = design.puzzle(Map())
-      @session =
-        Session(puzzle, Attempt { aims: puzzle.heads.map(head => workshop.aim_of(head.who)) })
-    }
+  if next is :workshop {
+    workshop.enter(@session.puzzle)
+  } else {
+    @session = saves.session_at(next) else return
   }
 
   @place = next
@@ -100,11 +44,11 @@ pub fn open(next: Place) {
   @seconds_since_cleared = 0.0
 }
 
-pub fn receive(winnable: Winnable) { open(:shared(@collection.change(it => it.add(winnable)))) }
+pub fn receive(winnable: Winnable) { open(:shared(saves.add_shared(winnable))) }
 
 pub fn remove(design: Design) {
-  @collection.change(it => it.remove(design))
-  if @place == :shared(design) { open(:numbered(@first_unsolved)) }
+  saves.remove_shared(design)
+  if @place == :shared(design) { open(:numbered(saves.first_unsolved)) }
 }
 
 pub fn try_draft() {
@@ -124,8 +68,8 @@ fn next_place() -> Place {
   match @place {
     :numbered(number) => :numbered((number + 1) % puzzles.all.size)
     :shared(design) => {
-      at = @shared.find_where(it => it.link.design == design) else return :numbered(0)
-      if @shared.get(at + 1) is some(next) { :shared(next.link.design) } else { :numbered(0) }
+      at = saves.shared.find_where(it => it.link.design == design) else return :numbered(0)
+      if saves.shared.get(at + 1) is some(next) { :shared(next.link.design) } else { :numbered(0) }
     }
     :workshop | :trial(_) => :workshop
   }
@@ -179,19 +123,7 @@ fn tick() {
   @session.tick()
   round = @session.round else return
   for cue in cues_since(before, round) { sound.play(cue) }
-  if before.phase is :shooting and round.phase is :cleared { record_win(round.ticks) }
-}
-
-// A round's ticks leave out the wait at its jam, and any misses that were taken back.
-fn record_win(ticks: Int) {
-  stars = @session.stars()
-  match @place {
-    :numbered(number) => @saved.change(it => it.record(number, stars))
-    :shared(design) => @collection.change(it => it.record(design, stars))
-    :trial(design) => {
-      aims = @session.aims_by_character()
-      workshop.record(Win { layout: design.layout, aims, shot: @session.swing, ticks })
-    }
-    :workshop => {}
+  if before.phase is :shooting and round.phase is :cleared {
+    saves.record_win(@session, round.ticks)
   }
 }

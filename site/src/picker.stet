@@ -3,12 +3,13 @@ import icons { Icon }
 import ./game { Place }
 import ./progress { Stars }
 import ./puzzles
+import ./saves
 
 pub view Picker() {
   <nav class="places" aria-label="Puzzles">
     <div class="picker">
       for number, puzzle in puzzles.all key number {
-        stars = game.progress.stars(number)
+        stars = saves.progress.stars(number)
         <button
           aria-label="{puzzle.title}, {stars.with_noun("star", "stars")}"
           aria-current={game.place == :numbered(number)}
@@ -19,7 +20,7 @@ pub view Picker() {
         </button>
       }
     </div>
-    if not game.shared.is_empty() { <SharedList/> }
+    if not saves.shared.is_empty() { <SharedList/> }
     <button aria-current={game.is_editing or game.is_trying} on.click={go_to(:workshop)}>
       <Icon name={icons.hammer}/>"Make a puzzle"
     </button>
@@ -28,7 +29,7 @@ pub view Picker() {
 
 view SharedList() {
   <ul class="shared" aria-label="Shared puzzles">
-    for shared in game.shared key shared.link.design {
+    for shared in saves.shared key shared.link.design {
       design = shared.link.design
       <li>
         <button

@@ -7,6 +7,7 @@ import ./limits { Span }
 import ./paint/costumes { color_of }
 import ./puzzle { Character }
 import ./puzzles
+import ./saves
 import ./share { Share }
 import ./workshop { Field }
 
@@ -36,7 +37,7 @@ pub view Workbench() {
 
 view Copier() {
   var picked = 0
-  live originals = puzzles.all + game.shared.map(it => it.puzzle())
+  live originals = puzzles.all + saves.shared.map(it => it.puzzle())
   live number = if @picked < @originals.size { @picked } else { 0 }
 
   fn ask() {
