@@ -17,7 +17,7 @@ view Page() {
     <Stage/>
     if game.is_editing { <Workbench/> } else { <Panel/> }
     <footer><Help/><SoundButton/></footer>
-    <Refusal/>
+    <Refusal is_editing={game.is_editing}/>
     <Opening/>
   </main>
 }

@@ -1,26 +1,27 @@
 // The announcements that appear over the top of the ramp.
 import ./game
+import ./session { Session }
 
-pub view Banner() {
-  match game.session.phase() {
+pub view Banner(session: Session) {
+  match session.phase() {
     none => <p class="caption">"Drag the dashed outlines into an arch across the door"</p>
     some(:jammed(_)) => <div class="banner"><strong>"Jammed!"</strong></div>
     some(:spilled) => <div class="banner sorry"><strong>"No arch"</strong></div>
     some(:stuck) => <div class="banner sorry"><strong>"Stuck, but no arch"</strong></div>
     some(:missed) => <div class="banner sorry"><strong>"Not the spot"</strong></div>
-    some(:cleared) => <Applause/>
+    some(:cleared) => <Applause session={session}/>
     some(:rolling | :shooting) => {}
   }
 }
 
-view Applause() {
+view Applause(session: Session) {
   <div class="banner applause">
     <strong>"All through!"</strong>
     if not game.is_trying {
       <ul>
         <Award is_earned={true} label="Cleared"/>
-        <Award is_earned={game.session.shots == 1} label="First shot"/>
-        <Award is_earned={not game.session.was_hinted} label="No hints"/>
+        <Award is_earned={session.shots == 1} label="First shot"/>
+        <Award is_earned={not session.was_hinted} label="No hints"/>
       </ul>
     }
   </div>

@@ -1,19 +1,20 @@
 // Sliders that do what dragging on the ramp does, a notch at a time.
 import ./aim { Aim, full_power, widest_lean }
 import ./cannon
-import ./game
 import ./paint/costumes { color_of }
+import ./play
+import ./session { Session }
 
-pub view AimControls() {
-  live aim = game.session.aims[game.session.chosen]
+pub view AimControls(session: Session) {
+  aim = session.aims[session.chosen]
 
   <div class="controls">
     <div class="cast" role="group" aria-label="Head to aim">
-      for i, head in game.session.puzzle.heads key i {
+      for i, head in session.puzzle.heads key i {
         <button
-          aria-pressed={i == game.session.chosen}
+          aria-pressed={i == session.chosen}
           style.color={color_of(head.who)}
-          on.click={game.choose_head(i)}
+          on.click={play.change(it => it.choose_head(i))}
         >
           {head.who.title}
         </button>
@@ -21,34 +22,34 @@ pub view AimControls() {
     </div>
     <Slider
       label="Direction"
-      reading={describe_angle(@aim.lean)}
+      reading={describe_angle(aim.lean)}
       low={-widest_lean}
       high={widest_lean}
-      setting={@aim.lean}
-      on.slide={game.set_aim(Aim.clamped(value, @aim.power))}
+      setting={aim.lean}
+      on.slide={play.change(it => it.set_aim(Aim.clamped(value, aim.power)))}
     />
     <Slider
       label="Push"
-      reading="{@aim.power}%"
+      reading="{aim.power}%"
       low={0}
       high={full_power}
-      setting={@aim.power}
-      on.slide={game.set_aim(Aim.clamped(@aim.lean, value))}
+      setting={aim.power}
+      on.slide={play.change(it => it.set_aim(Aim.clamped(aim.lean, value)))}
     />
   </div>
 }
 
-pub view CannonControls() {
-  live widest = cannon.widest_swing(game.session.puzzle.door)
+pub view CannonControls(session: Session) {
+  widest = cannon.widest_swing(session.puzzle.door)
 
   <div class="controls">
     <Slider
       label="Cannon"
-      reading={describe_angle(game.session.swing)}
-      low={-@widest}
-      high={@widest}
-      setting={game.session.swing}
-      on.slide={game.swing_to(value)}
+      reading={describe_angle(session.swing)}
+      low={-widest}
+      high={widest}
+      setting={session.swing}
+      on.slide={play.change(it => it.swing_to(value))}
     />
   </div>
 }

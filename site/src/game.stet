@@ -1,47 +1,45 @@
-// The page's state, and the clock that moves it on.
+// Where the player is, and the ways on from there. What they do is kept for that place alone.
 import ./aim { Aim }
-import ./camera { Camera }
-import ./cues { Glimpse, cues_since }
 import ./design { Design }
+import ./place { Place }
+import ./play
 import ./puzzles
 import ./referee { Winnable }
 import ./saves
 import ./sound
-import ./vector { Vector }
 import ./workshop
-import ./world { ticks_per_second }
-
-// A hidden tab gets no frames, so a longer gap than this counts as this.
-const longest_frame_seconds = 0.1
-
-// Where the player is.
-// A trial has the draft as it was when the trial began, since another tab may go on editing it.
-pub type Place = numbered(Int) | shared(Design) | workshop | trial(Design)
 
 pub var place = Place.numbered(saves.first_unsolved)
 pub live is_editing = @place is :workshop
 pub live is_trying = @place is :trial(_)
 pub live is_last_puzzle = next_place() == :numbered(0)
 
-// In the workshop, this is left over from the last puzzle, and nothing shows it or moves it on.
-pub var session = saves.session_at(@place) else panic("the page opens at one of the eight")
+live attempt = play.session?.attempt()
 
-pub var camera = Camera()
-pub var seconds_since_cleared = 0.0
+task keep_attempt {
+  restart on @place, @attempt
 
-// Time that has passed, but isn't yet a whole tick.
-var ticks_owed = 0.0
+  if play.session is some(session) { saves.keep_attempt(@place, session) }
+}
+
+// A draft keeps its aims even after a win, since its maker has no hints to find them again by.
+task keep_draft_aims {
+  restart on play.session?.aims
+
+  if @is_trying and play.session is some(session) {
+    workshop.keep_aims(session.aims_by_character())
+  }
+}
 
 pub fn open(next: Place) {
   if next is :workshop {
-    workshop.enter(@session.puzzle)
+    if play.session is some(left) { workshop.enter(left.puzzle) }
+    play.start(none)
   } else {
-    @session = saves.session_at(next) else return
+    play.start(saves.session_at(next) else return)
   }
 
   @place = next
-  @camera = Camera()
-  @seconds_since_cleared = 0.0
 }
 
 pub fn receive(winnable: Winnable) { open(:shared(saves.add_shared(winnable))) }
@@ -57,13 +55,30 @@ pub fn try_draft() {
 
 // After a win, this starts the puzzle afresh.
 pub fn replay() {
-  if @is_trying {
-    workshop.keep_aims(Map.of(@session.puzzle.heads, head => (head.who, Aim {})))
+  if @is_trying and play.session is some(won) {
+    workshop.keep_aims(Map.of(won.puzzle.heads, head => (head.who, Aim {})))
   }
 
   open(copy @place)
 }
 
+// Does the one thing that comes next, which is what the main button offers.
+pub fn go_on() {
+  sound.wake()
+  match play.session?.phase() {
+    none => play.change(it => it.roll())
+    some(:spilled | :stuck) => play.change(it => it.aim_again())
+    some(:jammed(_)) => {
+      play.change(it => it.fire())
+      sound.play(:bang)
+    }
+    some(:missed) => play.change(it => it.rewind())
+    some(:cleared) => open(next_place())
+    some(:rolling | :shooting) => {}
+  }
+}
+
+// Where a win leads.
 fn next_place() -> Place {
   match @place {
     :numbered(number) => :numbered((number + 1) % puzzles.all.size)
@@ -72,58 +87,5 @@ fn next_place() -> Place {
       if saves.shared.get(at + 1) is some(next) { :shared(next.link.design) } else { :numbered(0) }
     }
     :workshop | :trial(_) => :workshop
-  }
-}
-
-pub fn choose_head(head: Int) { @session.choose_head(head) }
-pub fn set_aim(aim: Aim) { @session.set_aim(aim) }
-pub fn hold_outline() { @session.hold_outline() }
-pub fn drag_outline(goal: Vector) { @session.drag_outline(goal) }
-pub fn aim_again() { @session.aim_again() }
-pub fn hint() { @session.hint() }
-pub fn swing_to(degrees: Int) { @session.swing_to(degrees) }
-
-// Does the one thing that comes next, which is what the main button offers.
-pub fn go_on() {
-  sound.wake()
-  match @session.phase() {
-    none => @session.roll()
-    some(:spilled | :stuck) => aim_again()
-    some(:jammed(_)) => fire()
-    some(:missed) => @session.rewind()
-    some(:cleared) => open(next_place())
-    some(:rolling | :shooting) => {}
-  }
-}
-
-fn fire() {
-  @session.fire()
-  sound.play(:bang)
-}
-
-pub fn pass_time(frame_seconds: F64, is_motion_reduced: Bool) {
-  if @is_editing { return }
-  seconds = min(frame_seconds, longest_frame_seconds)
-  wants_close =
-    @session.phase() is some(:jammed(_) | :shooting | :missed) and @session.stragglers() is none
-  @camera.follow(wants_close, if is_motion_reduced { F64.infinity() } else { seconds })
-  @seconds_since_cleared = if @session.stars() > 0 { @seconds_since_cleared + seconds } else { 0.0 }
-  @session.work_on_hint()
-  @ticks_owed += seconds * F64(ticks_per_second)
-
-  // Rounding, where flooring would do, keeps a 60 Hz screen's jitter from dropping a tick.
-  while @ticks_owed >= 0.5 {
-    @ticks_owed -= 1.0
-    tick()
-  }
-}
-
-fn tick() {
-  before = @session.round.map(round => Glimpse(round)) else return
-  @session.tick()
-  round = @session.round else return
-  for cue in cues_since(before, round) { sound.play(cue) }
-  if before.phase is :shooting and round.phase is :cleared {
-    saves.record_win(@session, round.ticks)
   }
 }

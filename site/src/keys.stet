@@ -3,6 +3,8 @@ import widgets/shortcuts { Command }
 import ./aim { Aim }
 import ./design { Piece }
 import ./game
+import ./play
+import ./session { Session }
 import ./workshop
 
 pub type PlayCommand = turn(degrees: Int) | push(percent: Int) | next_head | go_on | rebuild | hint
@@ -35,7 +37,11 @@ pub const workshop_commands: List<Command<WorkshopCommand>> = [
 var listener = shortcuts.Listener()
 
 pub fn press(event: KeyEvent) {
-  if game.is_editing { press_in_workshop(event) } else { press_in_play(event) }
+  if play.session is some(session) {
+    press_in_play(event, session)
+  } else {
+    press_in_workshop(event)
+  }
 }
 
 fn press_in_workshop(event: KeyEvent) {
@@ -51,19 +57,19 @@ fn press_in_workshop(event: KeyEvent) {
   }
 }
 
-fn press_in_play(event: KeyEvent) {
+fn press_in_play(event: KeyEvent, session: Session) {
   command = @listener.press(event, play_commands) else return
 
   // Holding an arrow keeps nudging, but holding G mustn't go on from one step to the next.
   if event.repeat and command is not :turn(_) | :push(_) { return }
-  aim = game.session.aims[game.session.chosen]
+  aim = session.aims[session.chosen]
   match command {
-    :turn(degrees) if game.session.is_jammed() => game.swing_to(game.session.swing + degrees)
-    :turn(degrees) => game.set_aim(Aim.clamped(aim.lean + degrees, aim.power))
-    :push(percent) => game.set_aim(Aim.clamped(aim.lean, aim.power + percent))
-    :next_head => game.choose_head((game.session.chosen + 1) % game.session.aims.size)
+    :turn(degrees) if session.is_jammed() => play.change(it => it.swing_to(session.swing + degrees))
+    :turn(degrees) => play.change(it => it.set_aim(Aim.clamped(aim.lean + degrees, aim.power)))
+    :push(percent) => play.change(it => it.set_aim(Aim.clamped(aim.lean, aim.power + percent)))
+    :next_head => play.change(it => it.choose_head((session.chosen + 1) % session.aims.size))
     :go_on => game.go_on()
-    :rebuild => game.aim_again()
-    :hint => game.hint()
+    :rebuild => play.change(it => it.aim_again())
+    :hint => play.change(it => it.hint())
   }
 }

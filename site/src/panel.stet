@@ -3,15 +3,19 @@ import icons { Icon }
 import ./body { Kind }
 import ./controls { AimControls, CannonControls }
 import ./game
+import ./play
 import ./puzzle { Puzzle }
 import ./round { Phase }
+import ./session { Session }
 import ./share { Share }
 
-live phase = game.session.phase()
+live phase = play.session?.phase()
 
 pub view Panel() {
+  session = play.session else return
+
   <section class="panel">
-    <Actions/>
+    <Actions session={session}/>
     if game.is_trying {
       <div class="actions trial">
         <button class="wide" on.click={if event.click_count <= 1 { game.open(:workshop) }}>
@@ -21,16 +25,16 @@ pub view Panel() {
       </div>
     }
     <div class="story" role="status">
-      <h2 class="title">{game.session.puzzle.title}</h2>
+      <h2 class="title">{session.puzzle.title}</h2>
       <p>
-        {if @phase is some(phase) { report(phase) } else { game.session.puzzle.advice }}
+        {if @phase is some(phase) { report(session, phase) } else { session.puzzle.advice }}
       </p>
     </div>
-    if @phase is none { <AimControls/> }
-    if game.session.is_jammed() { <CannonControls/> }
+    if @phase is none { <AimControls session={session}/> }
+    if session.is_jammed() { <CannonControls session={session}/> }
     <dl class="tally" aria-label="Through the door">
-      <Count label="Heads through" kind={:head} total={game.session.puzzle.heads.size}/>
-      <Count label="Beach balls" kind={:beach_ball} total={game.session.puzzle.beach_balls}/>
+      <Count label="Heads through" kind={:head} total={session.puzzle.heads.size}/>
+      <Count label="Beach balls" kind={:beach_ball} total={session.puzzle.beach_balls}/>
       <Count label="Small ball" kind={:small_ball} total={1}/>
     </dl>
   </section>
@@ -38,7 +42,7 @@ pub view Panel() {
 
 // The main button stays in place from phase to phase, and so it keeps the focus. The second half of
 // a double click would land on its next meaning, so that's ignored.
-view Actions() {
+view Actions(session: Session) {
   <div class="actions">
     <button
       class="primary"
@@ -48,10 +52,12 @@ view Actions() {
       {if @phase is some(phase) { next_step(phase) } else { "Roll" }}
     </button>
     if @phase is some(:rolling | :jammed(_) | :shooting | :missed) {
-      <button on.click={game.aim_again()}><Icon name={icons.undo_2}/>"Rebuild"</button>
+      <button on.click={play.change(it => it.aim_again())}>
+        <Icon name={icons.undo_2}/>"Rebuild"
+      </button>
     }
-    if game.session.is_jammed() or (@phase is none and not game.is_trying) {
-      <button aria-disabled={not game.session.can_hint()} on.click={game.hint()}>
+    if session.is_jammed() or (@phase is none and not game.is_trying) {
+      <button aria-disabled={not session.can_hint()} on.click={play.change(it => it.hint())}>
         <Icon name={icons.lightbulb}/>"Hint"
       </button>
     }
@@ -75,16 +81,16 @@ fn next_step(now: Phase) -> Text {
   }
 }
 
-fn report(now: Phase) -> Text {
+fn report(session: Session, now: Phase) -> Text {
   match now {
     :rolling => "Here they come, with the beach balls right behind…"
-    :spilled if not can_span(game.session.puzzle) =>
+    :spilled if not can_span(session.puzzle) =>
       "Even side by side, these heads are too narrow for this door."
     :spilled => "Too many heads got through. Line their outlines up across the door."
     :stuck => "They've stopped, but no chain of touching heads links the two striped posts."
-    :jammed(chain) => "{chain.size} heads link the posts. {advise_on_shot()}"
+    :jammed(chain) => "{chain.size} heads link the posts. {advise_on_shot(session)}"
     :shooting => "One small ball…"
-    :missed => explain_miss()
+    :missed => explain_miss(session)
     :cleared => "Every head and every beach ball is in storage."
   }
 }
@@ -93,24 +99,24 @@ fn can_span(puzzle: Puzzle) -> Bool {
   puzzle.heads.sum(head => 2.0 * head.radius) >= puzzle.door.gap
 }
 
-fn explain_miss() -> Text {
-  count = game.session.stragglers()
+fn explain_miss(session: Session) -> Text {
+  count = session.stragglers()
     else return "Not everything came through. Try another spot on the same arch."
   balls = count.with_noun("beach ball is", "beach balls are")
   "Every head is through, but {balls} still on the ramp."
 }
 
-fn advise_on_shot() -> Text {
-  match game.session.finding() {
+fn advise_on_shot(session: Session) -> Text {
+  match session.finding() {
     some(:searching) => "The stagehand is sizing up your arch…"
     some(:hopeless) => "The stagehand tried every shot, and none frees them. Rebuild the arch."
-    some(:found(swing)) if swing == game.session.swing => "That's the spot. Fire!"
+    some(:found(swing)) if swing == session.swing => "That's the spot. Fire!"
     else => "Now point the cannon, and knock one of them out of line."
   }
 }
 
 view Count(label: Str, kind: Kind, total: Int) {
-  live passed = game.session.round?.world.tally(kind) else 0
+  live passed = play.session?.round?.world.tally(kind) else 0
 
   <div><dt>{label}</dt><dd>"{@passed}"<small>" / {total}"</small></dd></div>
 }

@@ -1,6 +1,7 @@
 // The puzzles, with the stars that each has earned, and the way in to the workshop.
 import icons { Icon }
-import ./game { Place }
+import ./game
+import ./place { Place }
 import ./progress { Stars }
 import ./puzzles
 import ./saves

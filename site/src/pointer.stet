@@ -1,9 +1,11 @@
 // Dragging on the ramp, with a mouse or a finger.
 import ./aim { Aim }
 import ./cannon { Swing }
-import ./game { Place }
+import ./game
 import ./head_handle { HeadHandle, arrow_aim, head_handle_at }
 import ./piece_handle { PieceHandle, piece_handle_at }
+import ./place { Place }
+import ./play
 import ./vector { Vector }
 import ./workshop
 import ./world
@@ -24,21 +26,19 @@ fn on_screen(event: PointerEvent) -> Vector { Vector { x: event.x, y: event.y } 
 
 fn position(event: PointerEvent) -> Vector {
   in_picture = on_screen(event) * (world.width / event.width)
-  game.camera.to_world(game.session.puzzle.door, in_picture)
+  play.camera.to_world(play.session?.puzzle.door else return in_picture, in_picture)
 }
 
 fn thing_under(event: PointerEvent) -> Held? {
-  if game.is_editing {
-    return :piece(
-      try piece_handle_at(workshop.pieces, workshop.chosen, position(event)),
-      workshop.flips,
-    )
-  }
+  session = play.session else return :piece(
+    try piece_handle_at(workshop.pieces, workshop.chosen, position(event)),
+    workshop.flips,
+  )
 
-  if game.session.is_jammed() { return :barrel(game.session.swing) }
-  if game.session.round is not none { return none }
-  handle = try head_handle_at(game.session, position(event))
-  :head(handle, game.session.aims[handle.head])
+  if session.is_jammed() { return :barrel(session.swing) }
+  if session.round is not none { return none }
+  handle = try head_handle_at(session, position(event))
+  :head(handle, session.aims[handle.head])
 }
 
 // A drag is over if the player has since left, flipped the draft, or chosen another head or piece
@@ -52,7 +52,7 @@ fn held_by(event: PointerEvent) -> Held? {
     }
   }
 
-  if current.held is :head(handle, _) and handle.head != game.session.chosen { return none }
+  if current.held is :head(handle, _) and handle.head != play.session?.chosen { return none }
   current.held
 }
 
@@ -64,8 +64,8 @@ pub fn press(event: PointerEvent) {
   @drag = Drag { pointer: event.id, place: game.place, held, tap_at: on_screen(event) }
   match held {
     :head(handle, _) => {
-      game.choose_head(handle.head)
-      if handle.grip is :outline(_) { game.hold_outline() }
+      play.change(it => it.choose_head(handle.head))
+      if handle.grip is :outline(_) { play.change(it => it.hold_outline()) }
     }
     :barrel(_) => move(event)
     :piece(handle, _) => workshop.choose(handle.index)
@@ -83,16 +83,17 @@ pub fn move(event: PointerEvent) {
   held = held_by(event) else return
   if held is not :barrel(_) and is_only_a_tap(event) { return }
   if edit @drag is some(drag) { drag.tap_at = none }
+  spot = position(event)
   match held {
     :head(handle, _) => {
-      head = game.session.puzzle.heads[handle.head]
+      head = play.session?.puzzle.heads[handle.head] else return
       match handle.grip {
-        :arrow => if arrow_aim(head, position(event)) is some(aim) { game.set_aim(aim) }
-        :outline(offset) => game.drag_outline(position(event) + offset)
+        :arrow => if arrow_aim(head, spot) is some(aim) { play.change(it => it.set_aim(aim)) }
+        :outline(offset) => play.change(it => it.drag_outline(spot + offset))
       }
     }
-    :barrel(_) => game.swing_to(cannon.degrees_toward(game.session.puzzle.door, position(event)))
-    :piece(handle, _) => workshop.alter(handle.dragged_to(position(event)))
+    :barrel(_) => play.change(it => it.swing_to(cannon.degrees_toward(it.puzzle.door, spot)))
+    :piece(handle, _) => workshop.alter(handle.dragged_to(spot))
   }
 }
 
@@ -102,8 +103,8 @@ pub fn release(event: PointerEvent) {
 
 pub fn cancel(event: PointerEvent) {
   match held_by(event) {
-    some(:head(_, before)) => game.set_aim(before)
-    some(:barrel(before)) => game.swing_to(before)
+    some(:head(_, before)) => play.change(it => it.set_aim(before))
+    some(:barrel(before)) => play.change(it => it.swing_to(before))
     some(:piece(handle, _)) => workshop.alter(handle.piece)
     none => {}
   }

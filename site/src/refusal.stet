@@ -4,7 +4,6 @@
 // - anywhere, if it was for a typed number, until the next tap or key. The tap that ends the typing
 //   goes on to do its own job, and the words have to outlast that.
 import browser
-import ./game
 import ./limits { Limit }
 
 pub type Reason = breaks(Limit) | not_whole
@@ -71,9 +70,8 @@ fn words(reason: Reason) -> Str {
   }
 }
 
-pub view Refusal() {
-  shown =
-    @reasons.filter((_, stay) => stay.wait is not none or (stay.is_latest and game.is_editing))
+pub view Refusal(is_editing: Bool) {
+  shown = @reasons.filter((_, stay) => stay.wait is not none or (stay.is_latest and is_editing))
 
   // A tap on "Share" or "Copy" opens a dialog, which mustn't cover the words.
   <div class="refusal-holder">

@@ -135,7 +135,7 @@ pub fn Round.tick(edit self) {
 
   claim if @phase is :shooting { @settled_ticks < 30 and not is_all_through(@world) }
 
-  if @phase is :stuck | :jammed(_) | :missed { return }
+  if @has_paused() { return }
   if @ticks == gate_ticks { @world = flooded(@world, replace(edit @penned, [])) }
   @world.tick()
   @ticks += 1
@@ -173,6 +173,9 @@ fn Round.judge_shot(self) -> Phase {
   if is_all_through(@world) { return :cleared }
   if @settled_ticks < settling_ticks { :shooting } else { :missed }
 }
+
+// Whether time is standing still, so that a tick would change nothing.
+pub fn Round.has_paused(self) -> Bool { @phase is :stuck | :jammed(_) | :missed }
 
 // Whether there's an outcome still to come, without the player doing anything.
 pub fn Round.is_undecided(self) -> Bool { @phase is :rolling | :shooting }

@@ -1,11 +1,10 @@
-// What the browser keeps of the player's visits. Whatever they do is kept for the place that
-// they're in, and for no other. The draft keeps itself, in workshop.stet.
+// What the browser keeps of the visits to each place. The draft is kept by workshop.stet.
 import storage
 import ./attempt { Attempt }
 import ./collection { Collection }
 import ./design { Design }
 import ./draft { Win }
-import ./game { Place }
+import ./place { Place }
 import ./progress { Progress }
 import ./puzzle { Puzzle }
 import ./puzzles
@@ -51,18 +50,14 @@ pub fn session_at(place: Place) -> Session? {
   }
 }
 
-live attempt = game.session.attempt()
-
-task keep_attempt {
-  restart on game.place, @attempt
-
-  latest = @attempt
-  match game.place {
+pub fn keep_attempt(place: Place, session: Session) {
+  latest = session.attempt()
+  match place {
     :numbered(number) => {
       if latest != kept_attempt(number) { @attempts.change(it => it[number] = copy latest) }
     }
     :shared(design) => {
-      if latest != usable(game.session.puzzle, @collection.value.get(design)?.attempt) {
+      if latest != usable(session.puzzle, @collection.value.get(design)?.attempt) {
         @collection.change(it => it.keep_attempt(design, latest))
       }
     }
@@ -70,17 +65,10 @@ task keep_attempt {
   }
 }
 
-// A draft keeps its aims even after a win, since its maker has no hints to find them again by.
-task keep_draft_aims {
-  restart on game.session.aims
-
-  if game.is_trying { workshop.keep_aims(game.session.aims_by_character()) }
-}
-
 // A round's ticks leave out the wait at its jam, and any misses that were taken back.
-pub fn record_win(session: Session, ticks: Int) {
+pub fn record_win(place: Place, session: Session, ticks: Int) {
   earned = session.stars()
-  match game.place {
+  match place {
     :numbered(number) => @stars.change(it => it.record(number, earned))
     :shared(design) => @collection.change(it => it.record(design, earned))
     :trial(design) => {

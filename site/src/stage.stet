@@ -1,9 +1,10 @@
 // The canvas.
 import browser
 import ./banner { Banner }
-import ./game
+import ./clock
 import ./paint/confetti { paint_confetti }
 import ./paint/picture
+import ./play
 import ./pointer
 import ./workshop
 import ./world
@@ -14,17 +15,17 @@ pub view Stage() {
       role="img"
       aria-label="The ramp"
       class.grabbable={pointer.can_grab}
-      class.sighting={not game.is_editing and game.session.is_jammed()}
+      class.sighting={play.session?.phase() is some(:jammed(_))}
       on.pointerdown={pointer.press(event)}
       on.pointermove={pointer.move(event)}
       on.pointerup={pointer.release(event)}
       on.pointercancel={pointer.cancel(event)}
       on.mount={await animate(element)}
     ></canvas>
-    if game.is_editing {
-      <p class="caption">"Drag a piece to move it, or its knob to resize it"</p>
+    if play.session is some(session) {
+      <Banner session={session}/>
     } else {
-      <Banner/>
+      <p class="caption">"Drag a piece to move it, or its knob to resize it"</p>
     }
   </div>
 }
@@ -35,17 +36,17 @@ fn animate(canvas: HTMLCanvasElement) {
   loop {
     now = await Window.next_frame()
     is_motion_reduced = Window.matches_media("(prefers-reduced-motion: reduce)")
-    game.pass_time((now - last_frame) / 1000.0, is_motion_reduced)
+    clock.pass_time((now - last_frame) / 1000.0, is_motion_reduced)
     last_frame = now
     fit_to_screen(canvas, pen)
-    if not game.is_editing {
-      picture.paint(pen, game.session, game.camera)
+    if play.session is some(session) {
+      picture.paint(pen, session, play.camera)
     } else if workshop.draft is some(draft) {
       picture.paint_workshop(pen, draft.design, workshop.chosen)
     }
 
-    if game.seconds_since_cleared > 0.0 and not is_motion_reduced {
-      paint_confetti(pen, game.seconds_since_cleared)
+    if play.seconds_since_cleared > 0.0 and not is_motion_reduced {
+      paint_confetti(pen, play.seconds_since_cleared)
     }
   }
 }
