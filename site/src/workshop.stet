@@ -1,9 +1,10 @@
-// The workshop's state: the draft, and the piece that's chosen.
+// The workshop's state: the draft, and the piece that's chosen or held.
 import storage
 import ./aim { Aim }
 import ./design { Aims, Design, Piece }
 import ./draft { Change, Draft, Offer, Win }
 import ./limits { Limit }
+import ./piece_handle { PieceHandle }
 import ./puzzle { Character, Puzzle }
 import ./refusal { Reason }
 import ./vetting { check }
@@ -29,8 +30,8 @@ pub live offer: Offer = @draft?.offer() else :unwon
 var picked = 0
 pub live chosen = if @picked < @pieces.size { @picked } else { 0 }
 
-// How often the draft has been flipped, so that a drag can tell that its piece has gone.
-pub var flips = 0
+// What the latest press on the ramp took hold of.
+pub var held: PieceHandle? = none
 
 // The draft begins as a copy of this puzzle, if there's none yet.
 pub fn enter(puzzle: Puzzle) {
@@ -48,9 +49,9 @@ pub fn choose(index: Int) {
   refusal.clear()
 }
 
-// Removing a piece gives its index to the next, so that alone doesn't say which piece is meant.
-pub fn is_chosen(index: Int, who: Character?) -> Bool {
-  index == @chosen and @pieces.get(index) is some(piece) and piece.who == who
+pub fn hold(take handle: PieceHandle) {
+  choose(handle.index)
+  @held = handle
 }
 
 // Makes the change, or else returns the limit that it would break.
@@ -82,9 +83,10 @@ fn setting(field: Field, number: Int) -> Change? {
   }
 }
 
+// This lets go of any piece that's held, or its drag would take it back to the other side.
 pub fn flip() {
   @saved.change(it => if edit it is some(draft) { draft.flip() })
-  @flips += 1
+  @held = none
   refusal.clear()
 }
 
