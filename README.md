@@ -1,44 +1,154 @@
 # Heads in the Doorway
 
-The parade is over, and its huge round heads are being rolled down a ramp into storage. This is a
-physics game of eight puzzles, with a workshop for making more. Each has two halves.
+This is a physics puzzle for a web browser. The parade is over, and its huge round heads are being
+rolled down a ramp into storage. First you aim them so that they wedge into an arch across the door
+and hold back a flood of beach balls, while glowing lines show the load on each contact. Then you
+fire one small ball at the spot that brings everything through. There are eight puzzles, and a
+workshop in which to make more and share them as links.
 
-1. **Jam the door.** Drag each head's arrow, or the dashed outline that shows where it will be when
-   the gate opens. Then roll them all at once, so that they wedge into an arch and hold back the
-   beach balls. Glowing lines show the load on each contact.
-2. **Free them all.** Point the cannon, and fire one small ball at the spot that brings everything
-   through. After a miss, the arch is put back just as it was.
-
-A puzzle gives one star for clearing it, one for needing only one shot, and one for taking no hints.
-Before the roll, a hint aims one head. At a jam, it plays shots out on a copy of your own arch until
-one works, or tells you that none does. A mouse, a finger or the keyboard will do, and "How to play"
-lists the keys.
-
-A tap on a head's face, on any part of its arrow that shows, or on its outline chooses it, and keeps
-its aim. A drag from the arrow aims it as one from the face does. Where they overlap, a face comes
-first, then an arrow's tip, then the rest of an arrow, and then an outline, which is how they're
-stacked in the picture. Between two tips, or two arrows, the nearer wins. A press may miss a tip by
-15 units where there's no face or arrow, and the rest of an arrow by as much on the bare ramp.
-
-The browser keeps your stars, and your aims for each puzzle that you've begun. The shots and hints
-that you've used stay on the count through a rebuild, a reload or a visit to another puzzle. If two
-tabs have the same puzzle, the later change is kept.
-
-It's written in Stet, whose pages are experimental. It has been tried only in Chromium.
+It's written in Stet, whose pages are experimental, and it needs no server of its own.
 
     stet run --watch    # serves it at http://127.0.0.1:8080, and needs Node 22.15 or later
-    stet test           # the page tests need Chromium
-    stet prove
+    stet test           # runs the tests, which need Chromium
+    stet prove          # proves the claims
     stet release        # writes the site to site/dist
 
-## The workshop
+## An example
 
-**Making.** "Make a puzzle" opens the workshop. There's one draft, which the browser keeps. It
-begins as a copy of the open puzzle, and can be replaced by a copy of any other, after a question. A
-copy brings no answer. A change that would break one of these limits isn't made, and the page says
-which. They're inclusive, and the numbers are whole, in a picture that's 800 across and 900 down.
+In a new browser, the page opens at the first puzzle, After You.
 
-- The title has 1 to 30 characters, isn't blank, and is shown just as typed.
+1. Click "King". Slide Direction to 52° right, and Push to 53%.
+2. Click "Queen". Slide Direction to 45° left, and Push to 29%.
+3. Click "Roll". After about six seconds the banner says "Jammed!", and the page says "2 heads link
+   the posts. Now point the cannon, and knock one of them out of line."
+4. Slide Cannon to 15° left, and click "Fire". The banner says "All through!", and the page says
+   "Every head and every beach ball is in storage." The tally is 2 / 2 heads, 54 / 54 beach balls
+   and 1 / 1 small ball, and you have three stars.
+
+From here on, left is negative, so those aims are 52, 53 and -45, 29, and the shot is at -15.
+Lengths are in the units of a picture that's 800 across and 900 down, where a head is about 100
+wide. A *round* is one roll and the shot that follows it, and a *tick* is a sixtieth of a second.
+The *sill* is the line across the doorway, and a *drum* is a fixed obstacle on the ramp.
+
+## What's proved
+
+The proofs cover the game's rules and not the page, and they say nothing of a call that panics.
+
+- **There's never a jam without a resting chain of touching heads from one doorpost to the other,**
+  and a roll is never called stuck while one stands (arch.stet, round.stet).
+- **Heads never stick except by contact and friction.** In each of a tick's twenty steps, a body
+  moves just as its contacts, its weight and the ramp's slowing dictate, however slow it is. A
+  contact acts only while its surfaces overlap, and pushes them straight apart. Its grip is at most
+  0.8 of its push, and its drag on rolling at most a third. No wall but the gate ever changes, and
+  firing moves nothing (body.stet, contact.stet, pair.stet, world.stet, round.stet).
+- **Every ball that crosses the sill is counted exactly once,** and none is lost or made up. Only
+  rebuilding or taking back a miss undoes a count, and taking it back restores the very round that
+  was shot at. A shot wins just when every head and beach ball has been counted, and at a miss with
+  every head through, the number of balls left is right (world.stet, round.stet, session.stet).
+- **The world pauses only once it has [settled](#settling),** and once the wait is over, the outcome
+  isn't put off (round.stet, standstill.stet).
+- **A spot on a face gives that head,** however the others are aimed (head_handle.stet).
+- **Where there's a drum, no move of a drag sends an outline farther from its spot.** That's checked
+  on every move, and an aim that fails isn't taken. The drag changes no other head's aim, and the
+  outlines are always the forecast for the aims that are set (session.stet).
+- **No link passes its check if it breaks a limit or doesn't win in time,** with a shot that the
+  cannon can turn to. The check gives up on no win that's undecided and has time left, and only a
+  link that has passed brings in a new puzzle (limits.stet, referee.stet, collection.stet).
+- **No change takes the draft outside the limits,** and a refused one changes nothing (draft.stet).
+- **Share is offered just when [its rules](#sharing) allow.** Its link holds the draft and the last
+  recorded win, which no edit but a flip alters, and it reads back as it was written (draft.stet).
+- **A flip is never refused and changes only left and right,** and a second one gives back the very
+  same draft, aims and link (design.stet, draft.stet).
+- **Nothing that's done to one shared puzzle changes another.** A link for a known puzzle only puts
+  it back on the list, and never changes its hints (collection.stet).
+- **Your stars never go down.** While a puzzle stays open, each shot and hint is charged and never
+  forgiven, and nothing takes back a win (progress.stet, collection.stet, session.stet).
+
+## What's only tested
+
+- **The page** is only tested: its controls, keys, clock, camera and figures, a few pixels of its
+  painting, and what it saves. Which sounds are due is tested, but not how they sound.
+- **The physics** finds every touch in the picture, measures distances to walls, and pushes and rubs
+  as it should. The posts are at the door, the gate opens, nothing reaches the sill except between
+  the posts, and a heap never has more energy than it began with.
+- **A paused world would have stayed put.** No limit on speed can promise that, since a head could
+  be all but balanced, so the tests run on past many jams, misses and stuck rolls. Arches that are
+  known to tremble get their outcome, and trembling that dies away is waited for.
+- **A tap, a drag or a typed number changes only the head or piece that it was meant for.**
+- **A dragged outline follows the pointer.** A steady drag gets within 15 of at least nine in ten of
+  the spots that random aims reach, a move tries at most 25 aims, and the forecast matches the roll.
+- **Every link that Share gives opens the very puzzle that was won,** or its mirror image. That
+  rests on the page recording the win that was played and opening the puzzle that was checked, and
+  on a maker's numbers becoming the right heads and walls. No win of even a minute is known, so the
+  time limit is tested with a clock that's set forward.
+- **Making, trying or opening one puzzle never changes another's stars, aims, shots or hints.**
+- **Each of the eight can be solved,** and a roll is given up once too few heads are left to span
+  the door. The hints, the stars that a win earns and all other rules below are only tested too.
+
+## The rules
+
+### Playing
+
+These hold for made puzzles too. A mouse, a finger or the keyboard will do, and "How to play" lists
+the keys.
+
+- **Aiming.** Drag a head's face, any part of its arrow that shows, or the dashed outline that shows
+  where it will be when the gate opens. A tap on any of those chooses the head, and keeps its aim.
+- **What a press takes.** A face comes first, then an arrow's tip, then the rest of an arrow, and
+  then an outline, which is how they're painted. Of two tips or two arrows, the nearer wins. A press
+  may miss a tip by 15 units where there's no face or arrow, and the rest of an arrow by as much on
+  the bare ramp. In the workshop, the chosen piece's knob comes before a piece that it covers.
+- **Outlines.** With no drum, a dragged outline is aimed as if the ramp were clear. With one, it
+  allows for what it bounces off. After each move, its middle is within 15 units of the spot that
+  it's being dragged to, or else no farther from it than if its aim had been left alone, since the
+  last move or since the drag began.
+- **A jam.** Touching means a real overlap, with no allowance for a near miss. Resting means moving,
+  and turning at the rim, at under 2 units a second. It's a jam even if beach balls got through
+  first, and they're counted like the rest.
+- **Counting.** A body is counted the first time that its center crosses the sill. The small ball
+  crosses from the storeroom's side, and a low arch can turn it back just short, so a win may show
+  "Small ball 0 / 1".
+- **A miss.** "Shoot again" takes the miss back. One with every head through shows the wide view,
+  and says how many beach balls are still on the ramp, since a drum may hold them out of sight of
+  the door. Any other miss keeps the close-up.
+- **Hints.** Before the roll, a hint replaces one head's aim. At a jam, it plays shots out on a copy
+  of your own arch until one works, or tells you that none does.
+- **Stars.** A puzzle gives one star for clearing it, one for needing only one shot, and one for
+  taking no hints. Shots and hints stay on the count through a rebuild, a reload or a visit to
+  another puzzle, until a win starts the puzzle afresh.
+- **Saving.** The browser keeps your stars, and your aims for each puzzle that you've begun. If two
+  tabs have the same puzzle, the later change is kept. Unless the address holds a link, a reload
+  opens the first of the eight that has no stars, even from the workshop.
+- **Glowing lines.** A heavier load has a wider line, up to 60 heads' weight, and past that never a
+  narrower one. The solid orange stripe is 14 units wide for five heads' weight, and never over 32,
+  before the close-up enlarges it.
+- **The storeroom.** In the wide view and the close-up alike, the shelves and the crate are whole
+  and clear of the cannon and its line of fire, and the shelves' empty places are easy to see.
+
+### Settling
+
+The whole world pauses at a jam, at a miss and when the heads are stuck, so that a shot can be tried
+again. It has to have been *settled* for half a second first, or for two seconds to be called stuck,
+and a shot starts that count again. It's settled if no ball in the picture is moving at 25 units a
+second or more, and the heads are calm or at a lasting standstill. Balls get that leeway because
+they jostle behind a sound arch.
+
+The heads are *calm* if none is moving or turning at 0.2 units a second or more. But one that's
+wedged hard can tremble faster than that for ever, too finely to see. So it's a *lasting standstill*
+if for twelve seconds no head strays by a tenth of a unit and no ball reaches 25. After the first
+two of those, a copy of the world is played two minutes ahead. If the copy turns calm for half a
+second, or anything in it passes the door, the wait starts again. So trembling that dies away is
+waited for, and a link whose win came after such a wait opens.
+
+### Making a puzzle
+
+"Make a puzzle" opens the workshop. There's one draft, which the browser keeps. It begins as a copy
+of the open puzzle, and after a question it can be replaced by a copy of any other. A copy brings no
+answer and no win, even if it's of the same puzzle. A change that would break one of these limits
+isn't made, and the page says which. They're inclusive, and the numbers are whole.
+
+- The title has 1 to 30 characters, isn't blank, and is shown just as typed. A character is a
+  Unicode code point, so 🎪 is one and a flag is two.
 - The door's middle is at 280 to 520, and its gap is 150 to 340.
 - There are 27 to 135 beach balls.
 - There are 2 to 6 heads of radius 35 to 70, each a different one of the eight characters.
@@ -46,275 +156,115 @@ which. They're inclusive, and the numbers are whole, in a picture that's 800 acr
 - Each head and drum lies wholly within 20 to 780 across and 150 to 380 down. Two may touch, but not
   overlap.
 
+**Pieces.** A new piece is as small as it may be, and goes where there's most room. Pieces are
+played and compared from left to right, so the order in which they were added doesn't matter.
+
 **Typing.** A number is taken at Enter or when its field is left. It goes to the piece that it was
-typed for, before the next tap or drag does anything. If it's refused, that tap still does its job,
-and the page says why at least until the next tap or key, even in a try or over a dialog. If the tap
-is refused too, the page gives both reasons. A number that's still being typed is dropped if another
-tab removes its head.
+typed for, before the next tap or drag does anything, and is dropped if another tab has removed that
+head. If a title or a number is refused, the draft keeps the one that it had before the typing
+began. The tap that ends the typing still does its job, and the page explains a refused number at
+least until the next tap or key, even in a try or over a dialog. If that tap is refused too, the
+page gives both reasons.
 
-**Trying.** "Try it" plays the draft like any puzzle, and "Edit" goes back at any time. Each head
-keeps its aim through edits, and one that's new or copied starts at 0, 30, which is straight down
-with a push of 30%. A draft earns no stars, and Hint works there only at a jam.
+**Trying.** "Try it" plays the draft like any puzzle, and "Edit" goes back at any time. A draft
+earns no stars, and Hint works there only at a jam. A head that's new or copied starts at 0, 30. It
+keeps its aim through edits, a change of character and even a win, since its maker has no hints to
+find the aim again by. "Replay" starts the aims afresh.
 
-**Sharing.** "Share" is offered only while the draft, apart from its title and any flips, is just as
-it was when its maker last won it, even after a reload. It shows a link, and can copy it. There's no
-server, so the link itself holds the puzzle, the winning aims and the winning shot. A win whose roll
-and shot together take over two minutes of play can't be shared, and the page says so.
+**Flipping.** "Flip", or the key F, mirrors the draft. Each piece's place across, and the door's
+middle, becomes 800 less what it was, and each head's direction changes sides. The chosen piece
+stays chosen, and any drag of a piece ends. The last win flips too, with its directions and its
+shot, even while an edit has taken Share away. A flipped draft plays just as if it had been built
+that way by hand.
 
-**Flipping.** "Flip", or the key F, mirrors the draft about the middle of the picture. Each piece's
-place across, and the door's middle, becomes 800 less what it was, and each head's direction changes
-sides. Nothing else changes, and the chosen piece stays chosen. A flip is never refused, and a
-second one gives back the same draft, aims and link. A flipped draft plays just as if it had been
-built that way by hand. A flip ends any drag of a piece. A try that's under way in another tab isn't
-flipped, and what's aimed or won there is kept as it was played.
+### Sharing
 
-The last win flips too, with its directions and its shot, even while an edit has taken Share away.
-The page plays the flipped win out once, unseen, as a friend's page will, and says that it's
-checking. Then Share is offered with no new win, even after a reload, and its link gives the flipped
-aims as hints.
+"Share" shows a link, and can copy it. The link itself holds the puzzle, the winning aims and the
+winning shot. It's offered, even after a reload, only while the draft is just as it was at its last
+win, apart from its title and any flips. So undoing an edit, even the removal of a head, brings it
+back. That win's roll and shot may take two minutes of play, leaving out misses and the wait at the
+jam. A slower one takes Share away, and the page says so.
 
-**Opening.** The page first plays a link's win out, unseen and unheard, and says that it's checking.
-If the link is unreadable, breaks a limit, or doesn't win within those two minutes, the page says
-so, keeps nothing of it, and opens as it would with no link. Otherwise the puzzle opens, and is
-listed by title after the eight, with its own stars, aims, shots and hints. Hints before the roll
-give the maker's winning aims. Links that differ only in the maker's win are the same puzzle, and
-the first one's hints stay. "Remove" takes a shared puzzle off the list, and opening its link brings
-it back just as it was. Opening a link never changes the draft.
+After a flip, the page gives the flipped win the check that a friend's page would, and says that
+it's checking. If it passes, Share needs no new win, and its link holds the flipped aims. If not,
+the page says to win again or to flip back, which brings the first link back.
 
-The rules further down hold for made puzzles too. The owner has also settled these:
+**Opening a link.** The page first plays the link's win out, unseen and unheard, and says that it's
+checking. Meanwhile the game can be played, and the check can be canceled. If the link is
+unreadable, breaks a limit or doesn't win in time, the page says so, keeps nothing of it, and opens
+as it would with no link. Otherwise the puzzle opens, and is listed by title after the eight, with
+its own stars, aims, shots and hints. Its hints before the roll give the maker's winning aims. The
+link stays in the address while its puzzle is open, so a reload checks it and comes back to it.
+Opening a link never changes the draft.
 
-- **A draft keeps its aims after a win,** for the next edit, since its maker has no hints to find
-  them again by. "Replay" starts it afresh, as a win does for any other puzzle.
-- **The order in which pieces were added doesn't matter.** They're played from left to right, so
-  putting a removed head back just as it was brings Share back. A head keeps its aim when it becomes
-  another character. A new piece is as small as it may be, and goes where there's most room.
-- **A title's characters are Unicode code points,** so 🎪 is one and a flag is two. If a title or a
-  number is refused, the draft keeps the one that it had before the typing began. Links with
-  different titles are different puzzles.
-- **Only the last win counts,** so one that's too slow takes Share away. Replacing the draft forgets
-  its win, even if the copy is the same puzzle. The two minutes leave out misses and the wait at a
-  jam.
-- **A flipped win that no longer wins isn't shared,** since a friend's page would refuse its link.
-  The beach balls are stacked off center, and a last digit can decide whether an arch falls, so a
-  mirror image doesn't play out just the same. In After You, King 52, 53 and Queen -45, 29 with a
-  shot at 7 is one such win. The flip is made, and the page says to win it again or flip back, which
-  brings the first link back.
-- **A link stays in the address while its puzzle is open,** so a reload checks it and comes back to
-  it. Any other reload opens the first of the eight that has no stars, even from the workshop. The
-  game can be played during a check, and the check can be canceled.
-
-## Rules of play
-
-The owner has settled these, where the spec is silent.
-
-- **A hint replaces one head's aim, and a win starts the puzzle afresh.** Shots and hints stay on
-  the count until that win.
-- **The small ball is counted only when its center crosses the sill.** A low arch can turn it back
-  just short of that, so a win may show "Small ball 0 / 1".
-- **It's a jam even if beach balls got through first,** and they're counted like the rest.
-- **A miss with every head through shows the wide view,** and says how many beach balls are still on
-  the ramp, since a drum may hold them out of sight of the door. Any other miss keeps the close-up.
-- **On a puzzle with a drum, a dragged outline allows for what it bounces off.** After each move of
-  the pointer, its middle is within 15 units of the spot that it's being dragged to, or else no
-  farther from that spot than if its aim had been left alone, since the last move or since the drag
-  began. With no drum, it's aimed as if the ramp were clear.
-
-  It can fall short in two ways. No aim reaches some spots, such as those in a drum's shadow. And
-  each move tries only a few aims, so it can miss a spot that takes a narrow gap or a glancing
-  bounce, most often in one quick flick. Then it goes to a place that it has found nearby, which
-  may be on a drum's other side. Moving the pointer about makes it look further.
-- **A heavier load has a wider line,** up to 60 heads' weight, and past that never a narrower one.
-  The solid orange stripe is 14 units wide for five heads' weight, and never over 32, before the
-  close-up enlarges it.
-
-In every puzzle, the storeroom's shelves and crate are whole, in the wide view and in the close-up,
-and clear of the cannon and its line of fire. The empty places on the shelves are easy to see in
-both.
+Links that differ only in the maker's win are the same puzzle, and the first one's hints stay. Links
+with different titles are different puzzles. "Remove" takes a shared puzzle off the list, and
+opening its link brings it back just as it was.
 
 ## Known limits
 
-The owner has left these as they are. REVIEWS.md has the steps for each.
-
-- A flip loses about one win in fifteen near the eight's answers, and one in eight in random
-  puzzles.
-- A try that's left open in another tab can undo a flip's aims, and cost the win, with no warning.
-- A double click on the workshop's "Remove" takes two pieces, and there's no undo.
-- Where a drum holds a beach ball back, Hint says to rebuild the arch, and not to move the drum.
-- Hint takes Rebuild's place at the moment of a jam, so a late click can cost a star.
-- After a character is picked from its list, F makes the head a Frog, and S the Sun.
-- A beach ball can balance on the very top of a drum, which spoils the win.
-
-**A roll or a shot has no time limit.** It goes on for as long as a ball is moving at 25 units a
-second, or a trembling head is creeping by a tenth of a unit in twelve seconds. None is known that
-never ends. Of about 900 trembling ones that a search found, all but five ended within 30 seconds,
-and the slowest in about a minute. An arch that trembled at 2 units a second wouldn't be resting,
-and so would be called stuck, but the most that's been seen is 1.8. A hint's search is slow and
-jerky on an arch that trembles after its shots.
-
-## The rules that it keeps
-
-The proofs cover the game's rules, and say nothing of a call that panics. They don't cover the page:
-its controls, its clock, its painting and what it saves are only tested.
-
-A *round* is one roll and the shot that follows it. A *tick* is a sixtieth of a second of play.
-
-**A jam is declared only when a resting chain of touching heads links one doorpost to the other.**
-Touching means a real overlap, with no allowance for a near miss. Resting means moving, and turning
-at the rim, at under 2 units a second, where a head is about 100 wide.
-
-- Proved: there's never a jam without such a chain, and a roll is never called stuck while one
-  stands (round.stet, arch.stet, terms.stet). A chain isn't enough for a jam, since the world also
-  has to settle, as described below.
-- Only tested: that the doorposts are placed at the door, and the formula for a head's distance from
-  a wall. So is the giving up of a roll once too few heads are left to span the door.
-
-**Heads never stick by any means except contact and friction.** Nothing is glued, snapped into place
-or put to sleep.
-
-- Proved: in every step, each body moves just as its load, its weight and the ramp's slowing
-  dictate, however slow it is (body.stet). Its load is the sum of the contacts that were found for
-  it, and is nothing if it touches nothing. A contact acts only while its surfaces overlap, and
-  pushes them straight apart. Its grip is at most 0.8 of its push, and its drag on rolling at most a
-  third (contact.stet, pair.stet, laws.stet). Unless the world is paused, a tick is twenty such
-  steps. No wall but the gate ever changes, and firing moves nothing (world.stet, round.stet).
-- Only tested: that every touch within the picture is found, how hard a contact pushes, that
-  friction acts against the sliding and rolling, that the gate opens, and that a heap never has more
-  energy than it began with. A body that has rolled out of the bottom of the picture may pass
-  through others.
-
-**The whole world pauses only once it has settled, and a standstill gets its outcome.** It pauses at
-a jam, at a miss and when the heads are stuck, so that a shot can be tried again. Settled means that
-no ball in the picture is moving at 25 units a second or more, and that the heads are either calm or
-at a lasting standstill. Balls get more leeway because they go on jostling behind a sound arch.
-
-*Calm* means that no head is moving or turning at 0.2 units a second or more. But a head that's
-wedged hard can tremble faster than that for ever, too finely to see. So it's a *lasting standstill*
-if for twelve seconds no head strays by a tenth of a unit and no ball reaches 25. After the first
-two of those, a copy of the world is played two minutes ahead. If the copy turns calm for half a
-second, or anything in it passes the door, the wait starts again. So trembling that dies away is
-waited for, and a link whose win came after such a wait still opens.
-
-- Proved: the world was settled at the end of each tick for half a second before any pause, and for
-  two seconds before a roll is called stuck. A shot starts that count again. Once the wait is over,
-  the outcome isn't put off (round.stet). A standstill lasts only if the heads have kept their
-  places for twelve seconds, and nothing passes the door in the copy's two minutes
-  (standstill.stet).
-- Only tested: that a standstill does come to count as lasting, on arches that are known to tremble,
-  and that trembling which dies away is waited for. So is that a world which is calm would stay put
-  if time ran on. No limit on speed can promise that, since a head could be all but balanced. The
-  tests run five more seconds on each puzzle's known arch, on six others for each, on their misses
-  and on a stuck roll. They also play shots after which an arch gives way very slowly, and roll 24
-  made puzzles at random.
-- Not promised: that everything comes to a standstill in the end, as "Known limits" explains.
-
-**A tap, a drag or a typed number changes only the head or piece that it was meant for.**
-
-- Proved: while the heads are being aimed, a spot that's on a face gives that head, however the
-  others are aimed (handle.stet).
-- Only tested: the turning of a pointer's place into a spot, what's done with the head, and which
-  arrow or outline a spot gives. So is all of the workshop: its typed numbers, their refusals, and
-  its presses, where the chosen piece's knob comes before a piece that it covers.
-
-**Every ball that passes the door is counted exactly once.** A body is marked the first time that
-its center crosses the sill, and a tally is the number of marked bodies. The small ball crosses from
-the storeroom's side. Taking back a shot takes back what it counted.
-
-- Proved: nothing is across the sill without its mark, and a step marks only what it leaves across
-  the sill (body.stet, world.stet). A round always has just its puzzle's heads and beach balls, and
-  one small ball once it's fired. Only taking back a shot or rebuilding undoes a count. Taking back
-  a miss restores the very round that was shot at, with its counts. A shot clears the puzzle when
-  every head and beach ball has been counted, and not otherwise. At a miss with every head through,
-  the number of beach balls left on the ramp is right (round.stet, session.stet).
-- Only tested: that nothing reaches the sill except between the posts, and the figures on the page.
-
-**On a puzzle with a drum, a dragged outline never runs away from the pointer.**
-
-- Proved: no move leaves the outline farther from its spot than it was just before. That's checked
-  on every move, and an aim that fails the check isn't taken. A drag changes no other head's aim,
-  and the outlines are always the forecast for the aims that are set (session.stet).
-- Only tested: that the outline follows the pointer at all. A steady drag gets within 15 of at least
-  nine in ten of the spots that random aims reach. So is the comparison with where the drag began,
-  that a move tries at most 25 aims, that the forecast matches the roll, and the turning of a
-  pointer's place into a spot.
-
-**A heavier load never has a narrower line.** This is only tested: at each thousandth of a head's
-weight up to 200, on random pairs of loads, and by measuring a few lines on the page.
-
-**No link opens a puzzle that breaks a limit or can't be won.**
-
-- Proved: a link passes its check only if it's within every limit, the cannon can turn to its shot,
-  and its aims and shot clear its puzzle within two minutes, by the game's own rules. The limits are
-  just those under "Making", and the check doesn't give up on a win that's undecided and has time
-  left. Only a link that has passed can bring in a new puzzle (limits.stet, referee.stet,
-  collection.stet). No change takes the draft outside the limits, and one that's refused changes
-  nothing (draft.stet).
-- Only tested: that the page opens the puzzle that was checked, that it names the right limit, and
-  the turning of a maker's numbers into heads and walls, which the check and the game share. What
-  the browser has kept is checked against the limits when it's read, but its win isn't played again.
-
-**Every link that Share gives opens the very puzzle that its maker won,** or its mirror image after
-a flip.
-
-- Proved: Share is offered just when the draft matches its last recorded win, and that win took at
-  most two minutes. After a flip, the flipped win also has to pass the check that a friend's page
-  will give it. The link holds the draft and that win's aims and shot, and reads back just as it was
-  written. No edit but a flip alters the win (draft.stet, link.stet, design.stet).
-- Only tested: that the win that's recorded is the one that was played, and so that its link opens.
-  So is that the page starts a flipped win's check, and keeps the verdict. No win of even a minute
-  is known, so the two minutes are tested with a clock that's set forward.
-
-**A flip is never refused, changes nothing but left and right, and is undone by another.**
-
-- Proved: a flip mirrors the door, each piece, each aim and the last win, and keeps the title and
-  every other number. The mirror image of a draft is within the limits, and two flips give back the
-  very same draft, with its aims and its link (design.stet, draft.stet).
-- Only tested: the button and the key, that the chosen piece stays chosen, that a flip ends a drag,
-  and that a flipped draft plays like one built by hand.
-- Not always so: that a flipped win still wins. The beach balls aren't mirrored, so a flip can take
-  Share away, as "The workshop" explains.
-
-**Making, trying or opening one puzzle never changes another's stars, aims, shots or hints.**
-
-- Proved: keeping one shared puzzle's aims or stars, or removing it, changes no other shared puzzle.
-  A link for a known puzzle only puts it back on the list, and no shared puzzle ever loses a star or
-  has its hints changed (collection.stet).
-- Only tested: which links count as the same puzzle, that the page saves what's done under the
-  puzzle that's open, and that a draft's heads keep their aims. The eight, the shared puzzles and
-  the draft are saved apart.
-
-**Your stars never go down, and every shot and hint counts.**
-
-- Proved: recording a result never lowers your stars. For as long as a puzzle stays open, each shot
-  and each hint is charged and never forgiven, and nothing takes back a win or changes its stars
-  (progress.stet, session.stet).
-- Only tested: which stars a win earns, and what's kept between visits.
-
-The rest is only tested: that each of the eight can be solved, the hints, the wide view at a miss,
-the gestures and the keys, and a few pixels of the arrows, the glowing lines, the sight, the
-shelves, their empty places and the crate. Which sounds are due is tested, but not how they sound.
+- **It has been tried only in Chromium,** and touch only in Chromium's emulation of it.
+- **A roll or a shot has no time limit.** It goes on until the world settles, and nothing promises
+  that it will, though none is known that never ends. Of about 900 trembling ones that a search
+  found, all but five ended within 30 seconds, and the slowest in about a minute.
+- **An arch that trembled at 2 units a second would be called stuck,** since it wouldn't be resting.
+  The most that's been seen is 1.8.
+- **A hint's search is slow and jerky** on an arch that trembles after its shots.
+- **A flip can lose a win.** The beach balls are stacked off center and aren't mirrored, and a last
+  digit can decide whether an arch falls. It loses about one win in fifteen near the eight's
+  answers, and one in eight in random puzzles. The example's aims with a shot at 7 are such a win.
+- **A try that's under way in another tab isn't flipped,** and what's aimed or won there is kept as
+  it was played. So with no warning, aiming there undoes the flip's aims, and winning there takes
+  Share away from the flipped draft.
+- **A double click on the workshop's "Remove" takes two pieces,** and there's no undo.
+- **Hint blames the arch where a drum holds a beach ball back.** It says to rebuild the arch, though
+  the cure is to move the drum.
+- **Hint takes Rebuild's place at the moment of a jam,** so a click that's meant for Rebuild and
+  comes a little late takes a hint, and costs a star.
+- **The list of characters keeps the focus once one is picked,** and takes a key as a first letter.
+  So F then makes the head a Frog and doesn't flip, and S makes it the Sun.
+- **A beach ball can balance on the very top of a drum,** which spoils the win. With 27 beach balls
+  and a drum of radius 20 at (393, 170), the example's shot is a miss at 26 / 27.
+- **An outline that's dragged past a drum can fall short.** No aim reaches some spots, such as those
+  in a drum's shadow. And each move tries only a few aims, so a quick flick can miss a spot that
+  takes a narrow gap or a glancing bounce. The outline then goes to a place that it has found
+  nearby, perhaps on the drum's other side. Moving the pointer about makes it look further.
+- **What the browser has kept isn't played again.** It's checked against the limits when it's read,
+  but its win is taken on trust.
+- **A body that has rolled out of the bottom of the picture may pass through others.**
 
 ## The code
 
-It's all in site/src.
+It's all in site/src. The files down to scout hold the rules, and the rest are the page.
 
 | Files | What they hold |
 |-|-|
-| body, wall, contact, pair, world | The physics, in fixed steps, so the same aims always play out alike |
+| vector, body, wall, contact, pair, world | The physics, in fixed steps, so the same aims always play out alike |
 | terms, laws | What the claims mean by touching, resting and a contact's load. None of it runs |
 | arch, standstill, round, session, spotter | The rules of a jam, settling, a round, a visit and a hint |
-| progress, attempt | What the browser keeps: the stars, and the puzzles that have been begun |
 | ramp, puzzle, puzzles, aim, cannon | The pieces, and the eight puzzles |
 | design, limits, draft | A made puzzle, its limits, and the one that's being made |
-| link, referee, collection | What a link holds, its check, and the shared puzzles that the browser keeps |
-| forecast, handle, grasp, load_lines, camera, cues | What's to be shown, grabbed or heard |
+| link, referee, collection | What a link holds, its check, and the shared puzzles |
+| progress, attempt, place | The stars, a puzzle that has been begun, and where a player can be |
+| forecast, load_lines, camera, cues | What's to be shown or heard |
+| head_handle, piece_handle | What a press takes hold of, in play and in the workshop |
 | scout | The search for a dragged outline's aim, where there's a drum |
-| game, workshop, opening, vetting, pointer, keys, typing, sound | The page's state, input and sound |
+| game, saves | Where the player is, and what the browser keeps for each place |
+| play, clock, sound | The visit that's under way, the ticks that move it on, and its sounds |
+| workshop, refusal | The draft as it's edited, and why a change was refused and when those words go |
+| opening, vetting | The check of a link, a frame at a time |
+| pointer, play_drag, workshop_drag, keys | The input |
 | app, stage, panel, controls, picker, banner, workbench, share, help, paint/ | The views, and the painting |
+| helpers.tests, pages.tests | What the tests share: puzzles, aims and rounds, and steps on the page |
 
-The page uses Stet's look, icons, dialog, shortcuts and toasts. A broken limit isn't a toast, since
-it comes and goes with each move of a drag, and mustn't catch the pointer. extra/sortable is left
-because pieces are dragged to places on a canvas, and not into an order. No other ready-made part
-fits.
+A spec function, such as `is_arch`, `is_calm`, `is_in_place` or `is_within_limits`, repeats its rule
+on purpose, and so does a test's model, such as `painted_at`. Keep each apart from the code that it
+checks, or one slip would change both.
+
+The page uses Stet's look, icons, dialog, shortcuts and toasts. A refusal isn't a toast, since it
+comes and goes with each move of a drag, and mustn't catch the pointer. It doesn't use
+extra/sortable, since pieces are dragged to places on a canvas and not into an order. No other
+ready-made part fits.
 
 Test a phase with `is`, and not `==`. In a page built by Stet 56, `phase == some(:cleared)` is also
 true when the phase is `:jammed`.

@@ -1,11 +1,11 @@
 import test_tabs { BrowserTab, TestColor, css, wait }
 import ./aim { Aim }
 import ./cannon
-import ./helpers { aims_of, answer, little_and_large_aims, rolled }
+import ./helpers { after_you_aims, aims_of, answer, little_and_large_aims, rolled }
 import ./load_lines { LoadLine, load_lines }
 import ./pages {
   banner, close_up, color, color_close_up, comes_to_say, drag, jam, jam_after_you, open_game,
-  readings, shoot, tally, win,
+  open_title, read_each, readings, set_aims, shoot, story, tally, win,
 }
 import ./puzzles
 import ./world { World }
@@ -34,6 +34,26 @@ fn pixels_across(tab: BrowserTab, line: LoadLine, reach: Size) -> List<TestColor
 // Measures the brightest part of a glowing line.
 fn core_width(tab: BrowserTab, line: LoadLine) -> F64 {
   F64(pixels_across(tab, line, 6).count(pixel => pixel.g == 250 and pixel.b == 205)) / 4.0
+}
+
+test "the README's example works just as it's shown" {
+  set_time_limit(3m)
+  tab = open_game()
+  expect open_title(tab) == ["After You"]
+  set_aims(tab, after_you_aims)
+  expect read_each(tab, name => "{name} {readings(tab).join(" ")}")
+    == ["King 52° right 53%", "Queen 45° left 29%"]
+
+  jam(tab)
+  expect banner(tab) == ["Jammed!"]
+  expect story(tab)
+    == "2 heads link the posts. Now point the cannon, and knock one of them out of line."
+  tab.type("Cannon", "-15")
+  expect readings(tab) == ["15° left"]
+  tab.click("Fire")
+  expect comes_to_say(tab, "Every head and every beach ball is in storage.")
+  expect banner(tab) == ["All through!"] and tally(tab) == ["2 / 2", "54 / 54", "1 / 1"]
+  expect tab.is_visible("After You, 3 stars")
 }
 
 test "heads that aren't aimed spill, and each ball is counted on its way through" {

@@ -37,7 +37,7 @@ pub fn Layout.flipped(self) -> Layout {
   Layout { ..self, door: picture_width - @door, pieces }
 }
 
-// The owner's words for a flip.
+// The rule for a flip.
 pub spec fn is_mirror_of(before: Layout, after: Layout) -> Bool {
   after.door == 800 - before.door
     and (after.gap, after.beach_balls) == (before.gap, before.beach_balls)

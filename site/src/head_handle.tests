@@ -15,7 +15,7 @@ fn owner(distances: [F64], reach: F64) -> Int? {
   if nearest < reach { distances.find(nearest) } else { none }
 }
 
-// Whose face or arrow is at a point, in the owner's order. A tip is painted with a radius of 19,
+// Whose face or arrow is at a point, in the README's order. A tip is painted with a radius of 19,
 // and the rest of an arrow is 12 wide.
 fn painted_at(session: Session, point: Vector, slack: F64 = 0.0) -> Int? {
   var faces = List<F64>(), tips = List<F64>(), shafts = List<F64>()

@@ -38,7 +38,7 @@ pub table Limit | words: Str {
   overlap       | "Two pieces may touch, but not overlap."
 }
 
-// The owner's words. The numbers are written out again, so that a slip above can't change the rule.
+// The rule itself. The numbers are written out again, so that a slip above can't change the rule.
 pub spec fn is_within_limits(design: Design) -> Bool {
   Layout { door, gap, beach_balls, pieces } = design.layout
   1 <= design.title.char_count() <= 30
